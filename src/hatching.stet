@@ -1,0 +1,98 @@
+// Decides how wide the lines are at one pixel, and whether that pixel is on one. It works in whole
+// numbers, so that the press's limits are kept exactly.
+
+// A distance on the plate, in 256ths of a pixel.
+pub type Span = Int where 0 <= it <= 1 << 40
+pub const span_per_pixel = 256
+
+// How much of the paper should be covered, in thousandths.
+pub type Tone = Int where 0 <= it <= 1000
+pub const black = 1000
+
+// The thinnest line and the thinnest gap that may be cut.
+pub data Limits { line: Span, gap: Span } where line > 0 and gap > 0
+
+// Where a pixel lies in a set of stripes. Stripes come in pairs: a lasting one, and a fading one
+// halfway to the next, which is dropped where the surface turns away and crowds them.
+pub data Place {
+  period: Span,    // from one lasting stripe to the next
+  offset: Span,    // from the pixel to the middle of the nearest lasting stripe
+  strength: Tone,  // `black` gives the fading stripe half of the pair's ink, and 0 gives it none
+} where period > 0 and 2 * offset <= period
+
+// The widths of a pair's lines. A line of width 0 isn't cut.
+data Pair { lasting: Span, fading: Span }
+
+// The lines that are cut at one pixel.
+data Hatching { main: Pair, cross: Pair }
+
+pub type Mark = paper | line | cross_line
+
+fn Pair.ink(self) -> Int { @lasting + @fading }
+
+// Each line is absent or wide enough to print, and each gap beside one is wide enough to stay open.
+spec fn is_printable(pair: Pair, period: Int, limits: Limits) -> Bool {
+  paper = period - pair.lasting - pair.fading
+  if pair.fading > 0 {
+    pair.lasting >= limits.line and pair.fading >= limits.line and paper >= 2 * limits.gap
+  } else {
+    pair.lasting == 0 or (pair.lasting >= limits.line and paper >= limits.gap)
+  }
+}
+
+// Widening the pair's lines until they reach the tone would leave their gaps too thin.
+spec fn would_close(pair: Pair, period: Int, tone: Int, limits: Limits) -> Bool {
+  gaps = if pair.fading > 0 { 2 } else { 1 }
+  (1000 - tone) * period < 1000 * gaps * limits.gap
+}
+
+// Shares `ink` between a pair's lines, as nearly as the limits allow.
+fn share_ink(ink: Span, place: Place, limits: Limits) -> Pair {
+  claim is_printable(result, place.period, limits)
+
+  Limits { line, gap } = limits
+  if 2 * ink < line or place.period < line + gap { return Pair { lasting: 0, fading: 0 } }
+
+  // A line that's nearly wide enough is widened, so that the tone is rounded and not cut short.
+  fading_ink = ink * place.strength / (2 * black)
+  if 4 * fading_ink < 3 * line or place.period < 2 * (line + gap) {
+    return Pair { lasting: ink.clamp(line, place.period - gap), fading: 0 }
+  }
+
+  total = ink.clamp(2 * line, place.period - 2 * gap)
+  fading = max(total * place.strength / (2 * black), line)
+  Pair { lasting: total - fading, fading }
+}
+
+fn hatch(tone: Tone, main: Place, cross: Place, limits: Limits) -> Hatching {
+  claim is_printable(result.main, main.period, limits)
+  claim is_printable(result.cross, cross.period, limits)
+  claim if result.cross.ink() > 0 { would_close(result.main, main.period, tone, limits) }
+
+  wanted = tone * main.period / black
+  first = share_ink(wanted, main, limits)
+  if first.lasting == 0 or first.ink() >= wanted {
+    return Hatching { main: first, cross: Pair { lasting: 0, fading: 0 } }
+  }
+
+  // The second set only darkens the paper that the first has left.
+  rest = (wanted - first.ink()) * black / (main.period - first.ink())
+  Hatching { main: first, cross: share_ink(rest * cross.period / black, cross, limits) }
+}
+
+fn Pair.covers(self, place: Place) -> Bool {
+  2 * place.offset < @lasting or place.period - 2 * place.offset < @fading
+}
+
+// Returns what's cut at a pixel of this tone, given its place in each set of stripes.
+pub fn mark(tone: Tone, main: Place, cross: Place, limits: Limits) -> Mark {
+  claim if result is :cross_line {
+    would_close(hatch(tone, main, cross, limits).main, main.period, tone, limits)
+  }
+
+  claim if tone == 0 { result is :paper }
+
+  hatching = hatch(tone, main, cross, limits)
+  if hatching.main.covers(main) { return :line }
+  if hatching.cross.covers(cross) { :cross_line } else { :paper }
+}
