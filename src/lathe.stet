@@ -1,0 +1,122 @@
+// Finds where a line of sight meets a profile that's swept around the z axis.
+import vectors { Vec3, vec2 }
+import ./profile { Piece, Point }
+
+pub type Vector = Vec3<F64>
+
+// A whole line, so a depth along it may be negative. The direction has length 1.
+pub data Ray { origin: Vector, direction: Vector }
+
+pub fn Ray.at(self, depth: F64) -> Vector { @origin + @direction * depth }
+
+// Returns the point of the profile's plane that sweeps through `point`.
+pub fn to_profile(point: Vector) -> Point { vec2(point.xy().length(), point.z) }
+
+// A box in the profile's plane.
+pub data Bounds { low: Point, high: Point }
+
+pub type Form {
+  pub readonly pieces: List<Piece>,
+  // A binary tree of boxes. Node n has children 2n and 2n + 1, and the second half of the list
+  // stands for the pieces themselves.
+  tree: List<Bounds>,
+}
+
+pub data Contact { depth: F64, piece: Int }
+
+// Rounding could let a ray slip between two pieces, so each is taken to be this much larger, in mm.
+const slack = 1e-6
+
+pub fn Form.new(take pieces: List<Piece>) -> Form {
+  var leaves = 1
+  while leaves < pieces.size { leaves *= 2 }
+
+  far = vec2(F64.infinity(), F64.infinity())
+  var tree = List.filled(2 * leaves, Bounds { low: far, high: -far })
+  for at, piece in pieces {
+    tree[leaves + at] = Bounds {
+      low: piece.start.point.min(piece.end.point).map(x => x - slack),
+      high: piece.start.point.max(piece.end.point).map(x => x + slack),
+    }
+  }
+
+  for node in reverse 1..leaves {
+    (left, right) = (tree[2 * node], tree[2 * node + 1])
+    tree[node] = Bounds { low: left.low.min(right.low), high: left.high.max(right.high) }
+  }
+
+  Form { pieces, tree }
+}
+
+pub fn Form.bounds(self) -> Bounds { @tree[1] }
+
+// A ray as the profile's plane sees it. At depth t, its distance from the axis is the square root
+// of a t² + 2 b t + c.
+data Sweep { ray: Ray, a: F64, b: F64, c: F64 }
+
+fn Sweep.new(ray: Ray) -> Sweep {
+  (origin, direction) = (ray.origin.xy(), ray.direction.xy())
+  Sweep { ray, a: direction.dot(direction), b: origin.dot(direction), c: origin.dot(origin) }
+}
+
+fn Sweep.radius_squared(self, depth: F64) -> F64 { (@a * depth + 2.0 * @b) * depth + @c }
+
+// Returns false only if the ray stays out of the box at every depth less than `limit`.
+fn Sweep.may_enter(self, box: Bounds, limit: F64) -> Bool {
+  if box.low.y > box.high.y { return false }
+
+  // A level ray is given the slightest of slopes, to keep these depths finite.
+  climb = max(@ray.direction.z.abs(), 1e-30).copysign(@ray.direction.z)
+  (bottom, top) = ((box.low.y - @ray.origin.z) / climb, (box.high.y - @ray.origin.z) / climb)
+  (near, far) = (min(bottom, top), min(max(bottom, top), limit))
+  if near > far { return false }
+
+  closest = if @a > 0.0 { (-@b / @a).clamp(near, far) } else { near }
+  inner = max(box.low.x, 0.0)
+  @radius_squared(closest) <= box.high.x * box.high.x
+    and max(@radius_squared(near), @radius_squared(far)) >= inner * inner
+}
+
+// Returns the least depth at which the ray meets the piece's band.
+fn Sweep.meet(self, piece: Piece) -> F64? {
+  // On the piece's whole cone, rise × radius = p + q t. Squaring that gives a quadratic, whose
+  // discriminant is factored here so that a flat band's is exactly 0.
+  chord = piece.end.point - piece.start.point
+  rise = chord.y
+  p = rise * piece.start.point.x + chord.x * (@ray.origin.z - piece.start.point.y)
+  q = chord.x * @ray.direction.z
+  reduced = rise * rise * (@b * @b - @a * @c) + @a * p * p - 2.0 * @b * p * q + @c * q * q
+  if reduced < 0.0 { return none }
+
+  linear = rise * rise * @b - p * q
+  pivot = -(linear + (rise * reduced.sqrt()).copysign(linear))
+  var least: F64? = none
+  for depth in [pivot / (rise * rise * @a - q * q), (rise * rise * @c - p * p) / pivot] {
+    if not depth.is_finite() or (least is some(other) and other <= depth) { continue }
+    if piece.distance_to(to_profile(@ray.at(depth))) <= slack { least = depth }
+  }
+
+  least
+}
+
+fn Form.search(self, node: Int, sweep: Sweep, edit nearest: Contact?) {
+  if not sweep.may_enter(@tree[node], nearest?.depth else F64.infinity()) { return }
+
+  piece = node - @tree.size / 2
+  if piece < 0 {
+    @search(2 * node, sweep, edit nearest)
+    @search(2 * node + 1, sweep, edit nearest)
+  } else if sweep.meet(@pieces[piece]) is some(depth) {
+    if depth < (nearest?.depth else F64.infinity()) { nearest = Contact { depth, piece } }
+  }
+}
+
+// Returns where the ray first meets the form.
+pub fn Form.first_contact(self, ray: Ray) -> Contact? {
+  // The sums are most exact when they start from beside the form.
+  start = -ray.origin.dot(ray.direction)
+  var nearest: Contact? = none
+  @search(1, Sweep(Ray { ..ray, origin: ray.at(start) }), edit nearest)
+  found = try nearest
+  Contact { ..found, depth: start + found.depth }
+}

@@ -1,0 +1,51 @@
+import random
+import vectors { vec3 }
+import ./profile { cut_into_pieces }
+import ./shapes { Shape }
+
+fn form_of(shape: Shape) -> Form { Form(cut_into_pieces(shape.parts(), vec2(20.0, 20.0))) }
+
+// Returns a ray from 100 mm away that passes near the middle of a form.
+fn random_ray(edit rng: random.Rng) -> Ray {
+  direction = vec3(rng.normal(), rng.normal(), rng.normal()).normalize_or_zero()
+  target = vec3(rng.normal(), rng.normal(), 2.0 + rng.normal()) * 5.0
+  Ray { origin: target - direction * 100.0, direction }
+}
+
+test "a ball is met where the formula for a sphere says" {
+  ball = form_of(:ball)
+  var rng = random.new(1)
+  for _ in 0..2000 {
+    ray = random_ray(edit rng)
+    middle = (vec3(0.0, 0.0, 10.0) - ray.origin).dot(ray.direction)
+    miss = (ray.at(middle) - vec3(0.0, 0.0, 10.0)).length()
+    contact = ball.first_contact(ray)
+    if miss > 10.01 { expect contact is none }
+    if miss < 9.9 {
+      expect contact is some(met) and met.depth.is_near(middle - (100.0 - miss * miss).sqrt(), 0.02)
+    }
+  }
+}
+
+test "the tree finds what trying every piece finds" {
+  form = form_of(each(Shape.all))
+  var rng = random.new(2)
+  for _ in 0..500 {
+    ray = random_ray(edit rng)
+    expected = form.pieces.filter_map(piece => Sweep(ray).meet(piece)).min_by(depth => depth)
+    expect (form.first_contact(ray)?.depth else -1.0).is_near(expected else -1.0, 1e-4)
+  }
+}
+
+test "rays along the axis and square to it meet flat and upright faces" {
+  bottle = form_of(:bottle)
+  down = Ray { origin: vec3(each(0.0, 0.5), 0.0, 50.0), direction: vec3(0.0, 0.0, -1.0) }
+  expect bottle.first_contact(down) is some(top) and top.depth.is_near(30.0, 1e-9)
+  level = Ray { origin: vec3(50.0, 0.0, 6.0), direction: vec3(-1.0, 0.0, 0.0) }
+  expect bottle.first_contact(level) is some(side) and side.depth.is_near(47.0, 1e-9)
+}
+
+test "looking into a bowl finds its floor" {
+  down = Ray { origin: vec3(0.0, 0.0, 50.0), direction: vec3(0.0, 0.0, -1.0) }
+  expect form_of(:bowl).first_contact(down) is some(floor) and floor.depth.is_near(46.0, 1e-4)
+}
