@@ -1,0 +1,78 @@
+const press_line = "press line 0.1 gap 0.12\n"
+
+fn complaint(text: Str) -> Text {
+  _ = parse(text) catch e { return "{e.line_number else 0}: {e.message}" }
+  "accepted"
+}
+
+test "every setting is read" {
+  text = """
+    # A comment, and then a blank line.
+
+    label width 60 height 40 dpi 600
+    press gap 0.2 line 0.1 spacing 0.9  # in any order
+    view above 30 base 5
+    light around 10 above 20 softness 0
+    table width 50 depth 30 tone 0.4
+    pear x -1 y 2 lift 3 size 4 stretch 5 tilt 6 turn 7 tone 0.8 gloss 0.9 stripes along
+    """
+  expect parse(text) == Scene {
+    label: Label { width: 60.0, height: 40.0, dpi: 600.0 },
+    press: Press { line: 0.1, gap: 0.2, spacing: 0.9 },
+    view: View { above: 30.0, base: 5.0 },
+    light: Light { around: 10.0, above: 20.0, softness: 0.0 },
+    tabletop: Tabletop { width: 50.0, depth: 30.0, tone: 0.4 },
+    solids: [
+      Solid {
+        shape: :pear,
+        x: -1.0,
+        y: 2.0,
+        lift: 3.0,
+        size: 4.0,
+        stretch: 5.0,
+        tilt: 6.0,
+        turn: 7.0,
+        tone: 0.8,
+        gloss: 0.9,
+        stripes: :along,
+      },
+    ],
+  }
+}
+
+test "only the press has to be stated" {
+  scene = parse("\u{feff}press line 0.1 gap 0.1\r\napple\r\napple\r\n")
+  expect scene.solids.size == 2 and scene.tabletop is none
+  advice = "state the thinnest line and gap, as in 'press line 0.1 gap 0.1'"
+  expect complaint("apple") == "0: {advice}"
+  expect complaint("apple\npress line 0.1") == "2: {advice}"
+}
+
+test "a mistake is named, with its line" {
+  expect complaint(press_line + "plum").starts_with("2: 'plum' isn't one of label, press,")
+  expect complaint(press_line + "apple x") == "2: 'x' needs a value after it"
+  expect complaint(press_line + "apple x 1 x 2") == "2: 'x' is given twice"
+  expect complaint(press_line + "apple hue 1") == "2: 'hue' isn't a setting of the apple"
+  expect complaint(press_line + "light x 1") == "2: 'x' isn't a setting of the light"
+  expect complaint(press_line + press_line) == "2: there's already a line for the press"
+  expect complaint(press_line + "bowl stripes up")
+    == "2: 'stripes' has to be around or along, and not 'up'"
+}
+
+test "a number has to be in its range" {
+  word = each("-0.1", "1.1", "nan", "inf", "1e999", "half")
+  expect complaint(press_line + "apple tone {word}")
+    == "2: 'tone' has to be a number from 0 to 1, and not '{word}'"
+}
+
+test "stripes that the press can't hold are refused, and the advice is accepted" {
+  expect complaint("press line 0.1 gap 0.12 spacing 0.25")
+    == "1: 'spacing' has to be at least 0.276 to hold a line and a gap"
+  expect complaint("press line 0.1 gap 0.12 spacing 0.276") == "accepted"
+}
+
+test "damaged text is read or refused, and never panics" (position: u16, damage: Text) {
+  text = "label width 60\npress line 0.1 gap 0.1 spacing 1\ntable\npear x 1 stripes along"
+  at = Int(position) % text.size
+  _ = complaint("{text[..at]}{damage}{text[at + 1..]}")
+}
