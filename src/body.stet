@@ -1,0 +1,92 @@
+// A solid in its place on the table.
+import math { tau }
+import vectors { vec2, vec3 }
+import ./lathe { Contact, Form, Ray, Vector, to_profile }
+import ./profile { cut_into_pieces }
+import ./scene { Solid }
+
+pub type Body {
+  pub readonly solid: Solid,
+  pub readonly form: Form,
+  // A ball that holds the whole body.
+  pub readonly center: Vector,
+  pub readonly radius: F64,
+  // The form's own origin and axes.
+  origin: Vector,
+  side: Vector,
+  back: Vector,
+  axis: Vector,
+}
+
+// A quantity that has a stripe at each whole number, and how fast it grows in each direction.
+pub data Field { value: F64, gradient: Vector }
+
+// A point of a surface, with the fields for its main lines and its crosshatching.
+pub data Surface { point: Vector, normal: Vector, main: Field, cross: Field }
+
+pub fn Body.new(solid: Solid) -> Body {
+  form = Form(cut_into_pieces(solid.shape.parts(), vec2(solid.stretch, 1.0) * solid.size))
+  (tilt, turn) = (solid.tilt.to_radians(), solid.turn.to_radians())
+  axis = vec3(tilt.sin() * turn.cos(), -tilt.sin() * turn.sin(), tilt.cos())
+  back = vec3(turn.sin(), turn.cos(), 0.0)
+
+  middle = vec2(0.0, (form.bounds().low.y + form.bounds().high.y) / 2.0)
+  var radius = 0.0, drop = 0.0
+  for piece in form.pieces {
+    for point in [piece.start.point - middle, piece.end.point - middle] {
+      radius = max(radius, point.length())
+      drop = max(drop, point.x * tilt.sin().abs() - point.y * tilt.cos())
+    }
+  }
+
+  center = vec3(solid.x, solid.y, solid.lift + drop)
+  origin = center - axis * middle.y
+  Body { solid, form, center, radius, origin, side: back.cross(axis), back, axis }
+}
+
+fn Body.turn_to_local(self, direction: Vector) -> Vector {
+  vec3(direction.dot(@side), direction.dot(@back), direction.dot(@axis))
+}
+
+pub fn Body.to_local(self, point: Vector) -> Vector { @turn_to_local(point - @origin) }
+
+pub fn Body.first_contact(self, ray: Ray) -> Contact? {
+  if (@center - ray.origin).cross(ray.direction).length_squared() > @radius * @radius {
+    return none
+  }
+
+  @form.first_contact(Ray {
+    origin: @to_local(ray.origin),
+    direction: @turn_to_local(ray.direction),
+  })
+}
+
+// The crosshatching is sheared by this much, which opens the cells into an engraver's lozenges.
+const shear = 0.7
+
+// Returns the surface at a point on one of the form's pieces. `spacing` is the distance between
+// rings, in mm.
+pub fn Body.surface(self, point: Vector, piece: Int, spacing: F64) -> Surface {
+  local = @to_local(point)
+  knot = @form.pieces[piece].knot_nearest(to_profile(local))
+  angle = local.y.atan2(local.x)
+  outward = @side * angle.cos() + @back * angle.sin()
+  climb = @axis * knot.normal.x - outward * knot.normal.y
+
+  // Meridians are counted in turns. Stripes are added by halving, so they meet up around the back.
+  girth = tau * max(knot.point.x, 1e-9)
+  meridians = Field { value: angle / tau, gradient: @axis.cross(outward) * (1.0 / girth) }
+  rings = Field { value: knot.arc / spacing, gradient: climb * (1.0 / spacing) }
+  twist = shear * spacing / (tau * @form.bounds().high.x)
+  spirals = Field {
+    value: meridians.value + rings.value * twist,
+    gradient: meridians.gradient + rings.gradient * twist,
+  }
+
+  (main, cross) = match @solid.stripes {
+    :around => (rings, spirals)
+    :along => (meridians, rings)
+  }
+
+  Surface { point, normal: outward * knot.normal.x + @axis * knot.normal.y, main, cross }
+}
