@@ -1,13 +1,15 @@
 // A solid in its place on the table.
 import math { tau }
 import vectors { vec2, vec3 }
+import ./clearance { Clearance }
 import ./lathe { Contact, Form, Ray, Vector, to_profile }
-import ./profile { cut_into_pieces }
+import ./profile { Piece, cut_into_pieces }
 import ./scene { Solid }
 
 pub type Body {
   pub readonly solid: Solid,
-  pub readonly form: Form,
+  form: Form,
+  clearance: Clearance,
   // A ball that holds the whole body.
   pub readonly center: Vector,
   pub readonly radius: F64,
@@ -41,14 +43,23 @@ pub fn Body.new(solid: Solid) -> Body {
 
   center = vec3(solid.x, solid.y, solid.lift + drop)
   origin = center - axis * middle.y
-  Body { solid, form, center, radius, origin, side: back.cross(axis), back, axis }
+  clearance = Clearance(form.pieces, form.bounds())
+  Body { solid, form, clearance, center, radius, origin, side: back.cross(axis), back, axis }
 }
 
 fn Body.turn_to_local(self, direction: Vector) -> Vector {
   vec3(direction.dot(@side), direction.dot(@back), direction.dot(@axis))
 }
 
-pub fn Body.to_local(self, point: Vector) -> Vector { @turn_to_local(point - @origin) }
+fn Body.to_local(self, point: Vector) -> Vector { @turn_to_local(point - @origin) }
+
+pub fn Body.piece(self, index: Int) -> Piece { @form.pieces[index] }
+
+// Returns about how far a point is from the body, which is negative inside it.
+pub fn Body.distance_to(self, point: Vector) -> F64 { @clearance.at(to_profile(@to_local(point))) }
+
+// Returns the size of the smallest feature that `distance_to` can see.
+pub fn Body.grain(self) -> F64 { @clearance.cell_size }
 
 pub fn Body.first_contact(self, ray: Ray) -> Contact? {
   if (@center - ray.origin).cross(ray.direction).length_squared() > @radius * @radius {

@@ -1,0 +1,99 @@
+// Works out a surface's tone, from 0 for bare paper to 1 for solid ink. The weights were chosen by
+// eye, to keep a form readable in its shadow as an engraver would.
+import vectors { vec3 }
+import ./body { Body, Surface }
+import ./lathe { Ray, Vector }
+import ./scene { Light, Tabletop }
+import ./stage { Hit, Stage }
+
+pub type Lamp {
+  direction: Vector,  // toward it
+  spread: F64,        // how far a shadow's edge blurs, for each mm that it's thrown
+}
+
+pub fn Lamp.new(light: Light) -> Lamp {
+  (around, above) = (light.around.to_radians(), light.above.to_radians())
+  Lamp {
+    direction: vec3(around.sin() * above.cos(), -around.cos() * above.cos(), above.sin()),
+    spread: 0.01 + 0.3 * light.softness,
+  }
+}
+
+// Rises smoothly from 0 at `low` to 1 at `high`.
+fn ramp(value: F64, low: F64, high: F64) -> F64 {
+  t = ((value - low) / (high - low)).clamp(0.0, 1.0)
+  t * t * (3.0 - 2.0 * t)
+}
+
+// Returns the share of the lamp's light that gets past one body.
+fn Lamp.light_past(self, body: Body, surface: Surface) -> F64 {
+  // Starting just off the surface keeps a body's roughly known shape from shading itself.
+  ray = Ray { origin: surface.point + surface.normal * (0.5 * body.grain()), direction: @direction }
+  middle = (body.center - ray.origin).dot(@direction)
+  reach = body.radius + @spread * max(middle + body.radius, 0.0)
+  if (ray.at(middle) - body.center).length_squared() > reach * reach { return 1.0 }
+
+  // The narrowest angle by which the ray clears the body, as a share of the lamp's own.
+  var narrowest = 1.0, depth = max(middle - reach, body.grain())
+  while depth < middle + reach and narrowest > -1.0 {
+    distance = body.distance_to(ray.at(depth))
+    narrowest = min(narrowest, distance / (@spread * depth))
+    depth += max(0.6 * distance.abs(), body.grain())
+  }
+
+  ramp(narrowest, -1.0, 1.0)
+}
+
+fn Lamp.light_on(self, bodies: [Body], surface: Surface) -> F64 {
+  if surface.normal.dot(@direction) <= 0.0 { return 0.0 }
+
+  var light = 1.0
+  for body in bodies { light *= @light_past(body, surface) }
+  light
+}
+
+// Returns the share of the room's own light that reaches a surface, which is less in a crevice.
+fn openness(bodies: [Body], surface: Surface) -> F64 {
+  var open = 1.0
+  for body in bodies {
+    height = 0.2 * body.radius
+    probe = surface.point + surface.normal * height
+    if (probe - body.center).length() > body.radius + height { continue }
+    open *= ramp(body.distance_to(probe) / height, -0.8, 1.0)
+  }
+
+  open
+}
+
+pub fn Lamp.body_tone(self, stage: Stage, hit: Hit, surface: Surface) -> F64 {
+  body = stage.bodies[hit.body]
+  (own_tone, gloss) = match body.piece(hit.piece).finish {
+    :body => (body.solid.tone, body.solid.gloss)
+    :stem => (0.6, 0.0)
+    :paper_label => (0.0, 0.0)
+  }
+
+  lit = @light_on(stage.bodies, surface)
+  facing = surface.normal.dot(@direction)
+  direct = lit * max(facing, 0.0)
+
+  // Light that bounces back lifts the far edge of the shadow.
+  indirect = openness(stage.bodies, surface) * (0.2 + 0.25 * max(-facing, 0.0))
+  brightness = (1.0 - own_tone) * min(0.9 * direct + indirect, 1.0)
+
+  halfway = (@direction - stage.forward).normalize_or_zero()
+  highlight = gloss * lit * ramp(surface.normal.dot(halfway), 0.88, 0.98)
+  (1.0 - highlight) * min(1.0 - brightness, darkest)
+}
+
+// A darker tone than this would print as a blot, with no lines to be seen in it.
+const darkest = 0.88
+
+pub fn Lamp.table_tone(self, stage: Stage, tabletop: Tabletop, surface: Surface) -> F64 {
+  from_middle =
+    (2.0 * surface.point.x / tabletop.width).hypot(2.0 * surface.point.y / tabletop.depth)
+  if from_middle >= 1.0 { return 0.0 }
+
+  light = openness(stage.bodies, surface) * (0.35 + 0.65 * @light_on(stage.bodies, surface))
+  ramp(from_middle, 1.0, 0.7) * min(1.0 - (1.0 - tabletop.tone) * light, darkest)
+}

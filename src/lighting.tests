@@ -1,0 +1,52 @@
+import ./scene_file
+import ./stage { front_hit }
+
+// Looks straight down on a table whose middle is at pixel (200, 200), at five pixels to the mm.
+fn tone_at(lines: Str, x: Int, y: Int) -> F64 {
+  setup = "label width 80 height 80 dpi 127\npress line 0.2 gap 0.2\nview above 90 base 40"
+  stage = Stage(scene_file.parse("{setup}\ntable width 200 tone 0.2\n{lines}"))
+  lamp = Lamp(stage.scene.light)
+  ray = stage.sight(x, y)
+  if front_hit(stage.bodies, ray) is some(hit) {
+    return lamp.body_tone(stage, hit, stage.body_surface(ray, hit))
+  }
+
+  lamp.table_tone(
+    stage,
+    stage.scene.tabletop else panic("there's a table"),
+    stage.table_surface(ray),
+  )
+}
+
+const lit_from_left = "light around -90 above 30\nball size 20 gloss 0"
+
+test "a ball darkens as it turns from the light" {
+  tones = [160, 180, 200, 215, 230].map(x => tone_at(lit_from_left, x, 200))
+  expect tones[0] < 0.2 and tones[4] > 0.7
+  for at in 1..tones.size { expect tones[at - 1] <= tones[at] }
+}
+
+test "a shadow falls on the table away from the light, with a soft edge" {
+  expect tone_at(lit_from_left, 100, 200).is_near(0.2, 1e-9)
+  expect tone_at(lit_from_left, 290, 200) > 0.65
+  expect 0.3 < tone_at(lit_from_left, 290, 250) < 0.6
+}
+
+test "one solid shades another" {
+  expect tone_at(lit_from_left + "\nball x -25 lift 12 size 26", 170, 200) > 0.7
+}
+
+test "a bowl shades its own inside" {
+  bowl = "light around -90 above 30\nbowl gloss 0"
+  expect tone_at(bowl, 120, 200) > 0.65 and tone_at(bowl, 290, 200) < 0.35
+}
+
+test "gloss gives even a black solid a white highlight" {
+  expect tone_at("light above 90\nball tone 1 gloss 1", 200, 200) == 0.0
+}
+
+test "distances to a ball are close to a sphere's" {
+  ball = Body(scene_file.parse("press line 1 gap 1\nball size 20").solids[0])
+  offset = vec3(each(3.0, 8.0, 12.0), 0.0, each(-9.0, 0.0, 4.0, 14.0))
+  expect ball.distance_to(ball.center + offset).is_near(offset.length() - 10.0, 0.02)
+}
