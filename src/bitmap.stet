@@ -1,0 +1,23 @@
+import parallel
+
+// A rectangle of pixels that are each set or clear.
+pub type Bitmap { pub readonly width: Size, pub readonly rows: List<List<Bool>> }
+  claim every row in @rows { row.size == @width }
+
+// Asks about each pixel, on all cores.
+pub inline fn Bitmap.filled_by(
+  width: Size,
+  height: Size,
+  is_set: pure fn(Int, Int) -> Bool,
+) -> Bitmap {
+  Bitmap { width, rows: parallel.filled_by(height, y => List.filled_by(width, x => is_set(x, y))) }
+}
+
+pub fn Bitmap.height(self) -> Size { @rows.size }
+
+// Every pixel outside the rectangle is clear.
+pub fn Bitmap.has(self, x: Int, y: Int) -> Bool {
+  0 <= y < @rows.size and 0 <= x < @width and @rows[y][x]
+}
+
+pub fn Bitmap.count(self) -> Int { @rows.sum(row => row.count(is_set => is_set)) }

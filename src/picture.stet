@@ -1,0 +1,25 @@
+// What's written to a file: flat colors on white paper.
+import ./bitmap { Bitmap }
+
+pub table Color | red: u8 | green: u8 | blue: u8 {
+  paper         | 255     | 255       | 255
+  ink           | 0       | 0         | 0
+}
+
+pub data Layer { color: Color, shape: Bitmap }
+
+// Later layers cover earlier ones.
+pub data Picture { width: Size, height: Size, layers: List<Layer> }
+
+pub fn Picture.color_at(self, x: Int, y: Int) -> Color {
+  @layers.last_where(layer => layer.shape.has(x, y))?.color else :paper
+}
+
+pub fn Picture.engraving(take ink: Bitmap) -> Picture {
+  claim result.width == (old ink).width and result.height == (old ink).height()
+  claim every x: Int, y: Int {
+    result.color_at(x, y) == if (old ink).has(x, y) { Color.ink } else { Color.paper }
+  }
+
+  Picture { width: ink.width, height: ink.height(), layers: [Layer { color: :ink, shape: ink }] }
+}
