@@ -1,8 +1,11 @@
 // Turns a scene into ink.
+import parallel
 import ./bitmap { Bitmap }
 import ./body { Surface }
 import ./hatching { Limits, black, span_per_pixel }
+import ./lathe { Ray }
 import ./lighting { Lamp }
+import ./outline { Spot, background }
 import ./scene { Scene }
 import ./stage { Stage, front_hit }
 import ./stripes
@@ -33,19 +36,40 @@ fn Engraver.is_on_line(self, surface: Surface, tone: F64) -> Bool {
   hatching.mark(thousandths, main, cross, @limits) is not :paper
 }
 
-fn Engraver.is_ink(self, x: Int, y: Int) -> Bool {
-  ray = @stage.sight(x, y)
-  if front_hit(@stage.bodies, ray) is some(hit) {
-    surface = @stage.body_surface(ray, hit)
-    return @is_on_line(surface, @lamp.body_tone(@stage, hit, surface))
-  }
-
+fn Engraver.is_table_ink(self, ray: Ray) -> Bool {
   tabletop = @stage.scene.tabletop else return false
   surface = @stage.table_surface(ray)
   @is_on_line(surface, @lamp.table_tone(@stage, tabletop, surface))
 }
 
+fn Engraver.spot(self, x: Int, y: Int) -> Spot {
+  // A pixel belongs to the body in front. No body goes below the table, so that's always behind.
+  claim result.owner == (front_hit(@stage.bodies, @stage.sight(x, y))?.body else background)
+
+  ray = @stage.sight(x, y)
+  hit = front_hit(@stage.bodies, ray) else return Spot {
+    owner: background,
+    piece: 0,
+    depth: 0.0,
+    shade: 0,
+    is_ink: @is_table_ink(ray),
+  }
+
+  surface = @stage.body_surface(ray, hit)
+  tone = @lamp.body_tone(@stage, hit, surface)
+  Spot {
+    owner: i32(hit.body),
+    piece: u16(hit.piece),
+    depth: F32(hit.depth / @stage.scene.label.pixel_size()),
+    shade: u8((255.0 * tone).to_int_clamped(0, 255)),
+    is_ink: @is_on_line(surface, tone),
+  }
+}
+
 pub fn engrave(scene: Scene) -> Bitmap {
   engraver = Engraver(scene)
-  Bitmap.filled_by(engraver.stage.width, engraver.stage.height, (x, y) => engraver.is_ink(x, y))
+  (width, height) = (engraver.stage.width, engraver.stage.height)
+  var spots = parallel.filled_by(height, y => List.filled_by(width, x => engraver.spot(x, y)))
+  outline.draw(edit spots, engraver.stage.bodies, engraver.limits)
+  Bitmap.filled_by(width, height, (x, y) => spots[y][x].is_ink)
 }
