@@ -8,9 +8,9 @@ pub type Bitmap { pub readonly width: Size, pub readonly rows: List<List<Bool>> 
 pub inline fn Bitmap.filled_by(
   width: Size,
   height: Size,
-  is_set: pure fn(Int, Int) -> Bool,
+  decide: pure fn(Int, Int) -> Bool,
 ) -> Bitmap {
-  Bitmap { width, rows: parallel.filled_by(height, y => List.filled_by(width, x => is_set(x, y))) }
+  Bitmap { width, rows: parallel.filled_by(height, y => List.filled_by(width, x => decide(x, y))) }
 }
 
 pub fn Bitmap.height(self) -> Size { @rows.size }
@@ -20,4 +20,9 @@ pub fn Bitmap.has(self, x: Int, y: Int) -> Bool {
   0 <= y < @rows.size and 0 <= x < @width and @rows[y][x]
 }
 
-pub fn Bitmap.count(self) -> Int { @rows.sum(row => row.count(is_set => is_set)) }
+// The same for claims, whose numbers have no limit.
+pub spec fn Bitmap.is_set(self, x: Int, y: Int) -> Bool {
+  0 <= y < @rows.size and 0 <= x < @width and @rows[y][x]
+}
+
+pub fn Bitmap.count(self) -> Int { @rows.sum(row => row.count(pixel => pixel)) }

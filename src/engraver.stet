@@ -2,6 +2,7 @@
 import parallel
 import ./bitmap { Bitmap }
 import ./body { Surface }
+import ./brush { Brush }
 import ./hatching { Limits, black, span_per_pixel }
 import ./lathe { Ray }
 import ./lighting { Lamp }
@@ -66,10 +67,16 @@ fn Engraver.spot(self, x: Int, y: Int) -> Spot {
   }
 }
 
-pub fn engrave(scene: Scene) -> Bitmap {
+fn draw(scene: Scene) -> Bitmap {
   engraver = Engraver(scene)
   (width, height) = (engraver.stage.width, engraver.stage.height)
   var spots = parallel.filled_by(height, y => List.filled_by(width, x => engraver.spot(x, y)))
   outline.draw(edit spots, engraver.stage.bodies, engraver.limits)
   Bitmap.filled_by(width, height, (x, y) => spots[y][x].is_ink)
+}
+
+// Where a line is cut short by an edge, or a stripe is dropped along its length, a sliver can be
+// left. The press wouldn't hold it, so it's trimmed off.
+pub fn engrave(scene: Scene) -> Bitmap {
+  Brush.round(scene.label.pixels(scene.press.line)).paint_within(draw(scene))
 }

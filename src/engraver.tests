@@ -49,3 +49,19 @@ test "lines swell on the side away from the light" {
   left = Bitmap.filled_by(200, 400, (x, y) => ink.has(x, y)).count()
   expect 3 * left < 2 * (ink.count() - left)
 }
+
+test "no mark is thinner than the press's line" {
+  ink = engrave(
+    scene_of("table\nbowl size 11 stripes along\npear size 18 lift 3 tilt 20\nball x 19 y -9")
+  )
+  expect ink.count() > 20_000
+
+  // A line of 2 pixels means that each inked pixel is in a square of four.
+  specks = Bitmap.filled_by(400, 400, (x, y) => {
+    ink.has(x, y) and not [(-1, -1), (-1, 1), (1, -1), (1, 1)].any(((right, down)) => {
+      ink.has(x + right, y) and ink.has(x, y + down) and ink.has(x + right, y + down)
+    })
+  })
+
+  expect specks.count() == 0
+}

@@ -1,0 +1,112 @@
+// Finds the parts of a shape that are at least a given width, by painting it with a round brush
+// that may never stray outside it.
+import parallel
+import ./bitmap { Bitmap }
+
+// A brush fills a square, apart from an inset at both ends of each row. Its position is that of the
+// square's top left corner.
+pub type Brush { insets: List<Size> }
+  claim every inset in @insets { 2 * inset < @insets.size }
+
+// Returns the pixels of a square whose middles are in its circle.
+pub fn Brush.round(diameter: Size) -> Brush {
+  claim result.size() == diameter
+
+  Brush {
+    insets: List.filled_by(diameter, down => {
+      rise = 2 * down + 1 - diameter
+      (diameter - (diameter * diameter - rise * rise).isqrt()) / 2
+    }),
+  }
+}
+
+pub fn Brush.size(self) -> Size { @insets.size }
+
+pub spec fn Brush.covers(self, right: Int, down: Int) -> Bool {
+  0 <= down < @insets.size and @insets[down] <= right < @insets.size - @insets[down]
+}
+
+// With the brush at (x, y), all of it is on the shape.
+pub spec fn Brush.fits(self, shape: Bitmap, x: Int, y: Int) -> Bool {
+  every down in 0..@insets.size {
+    every at in x + @insets[down]..x + @insets.size - @insets[down] { shape.is_set(at, y + down) }
+  }
+}
+
+// Returns, for each pixel of a row, where the next one with this value is, or the row's size.
+fn next_with(row: [Bool], value: Bool) -> List<u32> {
+  claim result.size == row.size
+  claim every x in 0..row.size { is_next(row, value, x, result[x]) }
+
+  var found = List.filled(row.size, u32(0)), next = row.size
+  for x in reverse 0..row.size {
+    invariant found.size == row.size and is_next(row, value, x, next)
+    invariant every done in x..row.size { is_next(row, value, done, found[done]) }
+
+    if row[x] == value { next = x }
+    found[x] = u32(next)
+  }
+
+  found
+}
+
+spec fn is_next(row: [Bool], value: Bool, x: Int, next: Int) -> Bool {
+  0 <= x <= next <= row.size
+    and (next == row.size or row[next] == value)
+    and every at in x..next { row[at] != value }
+}
+
+// Answers in one step whether a stretch of a row has a pixel with a certain value.
+type Finder { shape: read Bitmap, value: Bool, next: List<List<u32>> }
+  claim @next.size == @shape.rows.size
+  claim every y in 0..@next.size {
+    @next[y].size == @shape.width
+      and every x in 0..@shape.width { is_next(@shape.rows[y], @value, x, @next[y][x]) }
+  }
+
+fn Finder.new(shape: Bitmap, value: Bool) -> Finder {
+  Finder { shape, value, next: parallel.map(shape.rows, row => next_with(row, value)) }
+}
+
+fn Finder.finds(self, start: Int, end: Int, y: Int) -> Bool {
+  require start < end
+  claim result == any x in start..end { @shape.is_set(x, y) == @value }
+
+  (first, last) = (max(start, 0), min(end, @shape.width))
+  if not (0 <= y < @next.size and first < last) { return not @value }
+  if not @value and (start < first or last < end) { return true }
+  @next[y][first] < last
+}
+
+// Returns the positions at which the whole brush is on the shape.
+fn Brush.positions_in(self, shape: Bitmap) -> Bitmap {
+  holes = Finder(shape, false)
+  Bitmap.filled_by(shape.width, shape.height(), (x, y) => @misses(holes, x, y))
+}
+
+fn Brush.misses(self, holes: Finder, x: Int, y: Int) -> Bool {
+  for down, inset in @insets {
+    if holes.finds(x + inset, x + @size() - inset, y + down) { return false }
+  }
+
+  true
+}
+
+fn Brush.reaches(self, positions: Finder, x: Int, y: Int) -> Bool {
+  for down, inset in @insets {
+    if positions.finds(x + 1 - @size() + inset, x + 1 - inset, y - down) { return true }
+  }
+
+  false
+}
+
+// Returns all of the shape that the brush can paint without straying outside it.
+pub fn Brush.paint_within(self, shape: Bitmap) -> Bitmap {
+  positions = @positions_in(shape)
+  finder = Finder(positions, true)
+  Bitmap.filled_by(
+    shape.width,
+    shape.height(),
+    (x, y) => shape.has(x, y) and @reaches(finder, x, y),
+  )
+}
