@@ -80,11 +80,18 @@ fn Finder.finds(self, start: Int, end: Int, y: Int) -> Bool {
 
 // Returns the positions at which the whole brush is on the shape.
 fn Brush.positions_in(self, shape: Bitmap) -> Bitmap {
+  claim result.width == shape.width and result.rows.size == shape.rows.size
+  claim every y in 0..shape.rows.size, x in 0..shape.width {
+    result.rows[y][x] == @fits(shape, x, y)
+  }
+
   holes = Finder(shape, false)
   Bitmap.filled_by(shape.width, shape.height(), (x, y) => @misses(holes, x, y))
 }
 
 fn Brush.misses(self, holes: Finder, x: Int, y: Int) -> Bool {
+  claim if not holes.value { result == @fits(holes.shape, x, y) }
+
   for down, inset in @insets {
     if holes.finds(x + inset, x + @size() - inset, y + down) { return false }
   }
@@ -93,6 +100,12 @@ fn Brush.misses(self, holes: Finder, x: Int, y: Int) -> Bool {
 }
 
 fn Brush.reaches(self, positions: Finder, x: Int, y: Int) -> Bool {
+  claim if positions.value {
+    result == any left: Int, top: Int {
+      positions.shape.is_set(left, top) and @covers(x - left, y - top)
+    }
+  }
+
   for down, inset in @insets {
     if positions.finds(x + 1 - @size() + inset, x + 1 - inset, y - down) { return true }
   }
@@ -100,13 +113,52 @@ fn Brush.reaches(self, positions: Finder, x: Int, y: Int) -> Bool {
   false
 }
 
+// The brush can be put somewhere that covers this pixel, with all of it on the shape.
+pub spec fn Brush.can_paint(self, shape: Bitmap, x: Int, y: Int) -> Bool {
+  any top in 0..shape.rows.size, left in 0..shape.width {
+    @fits(shape, left, top) and @covers(x - left, y - top)
+  }
+}
+
 // Returns all of the shape that the brush can paint without straying outside it.
 pub fn Brush.paint_within(self, shape: Bitmap) -> Bitmap {
+  claim result.width == shape.width and result.rows.size == shape.rows.size
+  claim every y in 0..shape.rows.size, x in 0..shape.width {
+    result.rows[y][x] == @can_paint(shape, x, y)
+  }
+
+  // Nothing is added, and no part of what's left is thinner than the brush.
+  claim every y in 0..shape.rows.size, x in 0..shape.width {
+    if result.rows[y][x] { shape.rows[y][x] and @can_paint(result, x, y) }
+  }
+
   positions = @positions_in(shape)
   finder = Finder(positions, true)
-  Bitmap.filled_by(
+  painted = Bitmap.filled_by(
     shape.width,
     shape.height(),
     (x, y) => shape.has(x, y) and @reaches(finder, x, y),
   )
+  prove every y in 0..shape.rows.size, x in 0..shape.width {
+    painted.rows[y][x] == @can_paint(shape, x, y)
+  }
+
+  prove every top in 0..shape.rows.size, left in 0..shape.width {
+    if @fits(shape, left, top) { @fits(painted, left, top) }
+  } by {
+    keeps_fit(self, shape, painted, left, top)
+  }
+
+  painted
+}
+
+// Wherever the brush fits, it paints all that it covers.
+proof fn keeps_fit(brush: Brush, shape: Bitmap, painted: Bitmap, left: Int, top: Int) {
+  require 0 <= top < shape.rows.size, 0 <= left < shape.width
+  require painted.width == shape.width and painted.rows.size == shape.rows.size
+  require every y in 0..shape.rows.size, x in 0..shape.width {
+    painted.rows[y][x] == brush.can_paint(shape, x, y)
+  }
+
+  claim if brush.fits(shape, left, top) { brush.fits(painted, left, top) }
 }
