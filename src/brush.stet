@@ -113,6 +113,12 @@ fn Brush.reaches(self, positions: Finder, x: Int, y: Int) -> Bool {
   false
 }
 
+// Returns what's painted by centering the brush on each pixel of the shape.
+pub fn Brush.paint_around(self, shape: Bitmap) -> Bitmap {
+  (finder, middle) = (Finder(shape, true), @size() / 2)
+  Bitmap.filled_by(shape.width, shape.height(), (x, y) => @reaches(finder, x + middle, y + middle))
+}
+
 // The brush can be put somewhere that covers this pixel, with all of it on the shape.
 pub spec fn Brush.can_paint(self, shape: Bitmap, x: Int, y: Int) -> Bool {
   any top in 0..shape.rows.size, left in 0..shape.width {

@@ -32,3 +32,8 @@ test "a line that's one pixel wider than the brush stays whole at any slant" {
     }
   }
 }
+
+test "painting around a pixel makes a disc" {
+  dot = parse_drawing("...... ...... ..#... ...... ......")
+  expect drawing(Brush.round(5).paint_around(dot)) == ".###.. #####. #####. #####. .###.."
+}

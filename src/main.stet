@@ -1,6 +1,7 @@
 import cli
 import io
 import system
+import ./clogs
 import ./engraver
 import ./picture { Picture }
 import ./ppm
@@ -11,9 +12,10 @@ import ./scene_file
 data Options {
   scene: cli.File,      // the solids, the light and the press's limits
   engraving: cli.File,  // where to save the engraving
+  proof: cli.File,      // where to save the proof, which marks likely clogs in red
 }
 
-Options is cli.Cli { scene as "SCENE", engraving as "ENGRAVING" }
+Options is cli.Cli { scene as "SCENE", engraving as "ENGRAVING", proof as "PROOF" }
 
 // Each case holds the message for the user.
 type Failure = bad_scene(Text) | bad_files(Text) | write_failed(Text)
@@ -42,7 +44,20 @@ fn save(file: cli.File, picture: Picture) {
 fn run(options: Options) {
   scene = read_scene(options.scene)
   refuse_same_file(options.scene, options.engraving)
-  save(options.engraving, Picture.engraving(engraver.engrave(scene)))
+  refuse_same_file(options.scene, options.proof)
+  refuse_same_file(options.engraving, options.proof)
+
+  ink = engraver.engrave(scene)
+  gap = scene.label.pixels(scene.press.gap)
+  clogged = clogs.find(ink, gap)
+  area = F64(clogged.count()) * scene.label.pixel_size().powi(2)
+
+  save(options.engraving, Picture.engraving(ink))
+
+  // Two names for a new file can only be seen to be the same once it exists.
+  refuse_same_file(options.engraving, options.proof)
+  save(options.proof, Picture.proof(ink, clogged, gap))
+  Console.print("Likely clogs cover {area.to_fixed(2)} square mm.")
 }
 
 fn report_error(exit_code: u8, message: Str) -> u8 {

@@ -10,7 +10,7 @@ fn with_tool(commands: fn()) {
 
 test "every pixel of the engraving is pure ink or pure paper" with scenarios {
   with_tool(() => {
-    expect run_command("apple.txt a.ppm") == CommandResult {}
+    expect run_command("apple.txt a.ppm p.ppm").exit_code == 0
     file = read_file_bytes("a.ppm") else panic("it's saved")
     pixels = file.strip_prefix("P6\n200 237\n255\n") else panic("it has a header")
     ink = pixels.chunks(3).filter(pixel => pixel == [0, 0, 0]).size
@@ -26,19 +26,42 @@ fn refusal(exit_code: u8, message: Str) -> CommandResult {
 
 test "each failure has its message and exit code" with scenarios {
   with_tool(() => {
-    expect run_command("wrong.txt a.ppm")
+    expect run_command("wrong.txt a.ppm p.ppm")
       == refusal(1, "wrong.txt:2: 'size' has to be a number from 0.01 to 10000, and not 'big'")
-    expect run_command("none.txt a.ppm") == refusal(2, "\"none.txt\": no such file or folder")
+    expect run_command("none.txt a.ppm p.ppm") == refusal(2, "\"none.txt\": no such file or folder")
     expect read_file_bytes("a.ppm") is none
-    expect run_command("apple.txt none/a.ppm")
+    expect run_command("apple.txt none/a.ppm p.ppm")
       == refusal(3, "\"none/a.ppm\": no such file or folder")
   })
 }
 
 test "the scene is never written over" with scenarios {
   with_tool(() => {
-    expect run_command("apple.txt ./apple.txt")
+    expect run_command("apple.txt ./apple.txt p.ppm")
       == refusal(2, "apple.txt and ./apple.txt are the same file")
+    expect run_command("apple.txt a.ppm apple.txt")
+      == refusal(2, "apple.txt and apple.txt are the same file")
     expect read_file("apple.txt") == apple
+  })
+}
+
+test "the proof never replaces the engraving" with scenarios {
+  with_tool(() => {
+    expect run_command("apple.txt a.ppm p.ppm").exit_code == 0
+    expect run_command("apple.txt b.ppm ./b.ppm")
+      == refusal(2, "b.ppm and ./b.ppm are the same file")
+    expect read_file_bytes("b.ppm") == read_file_bytes("a.ppm")
+  })
+}
+
+test "the proof marks as much paper as is reported" with scenarios {
+  with_tool(() => {
+    report = run_command("apple.txt a.ppm p.ppm")
+    file = read_file_bytes("p.ppm") else panic("it's saved")
+    pixels = file.strip_prefix("P6\n200 237\n255\n") else panic("it has a header")
+    red = pixels.chunks(3).filter(pixel => pixel == [220, 0, 0]).size
+    expect red > 0
+    area = F64(red) * 0.127 * 0.127
+    expect report == CommandResult { stdout: "Likely clogs cover {area.to_fixed(2)} square mm.\n" }
   })
 }

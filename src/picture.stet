@@ -1,9 +1,13 @@
 // What's written to a file: flat colors on white paper.
 import ./bitmap { Bitmap }
+import ./brush { Brush }
 
 pub table Color | red: u8 | green: u8 | blue: u8 {
   paper         | 255     | 255       | 255
   ink           | 0       | 0         | 0
+  faded_ink     | 130     | 130       | 130
+  warning       | 255     | 224       | 70
+  clog          | 220     | 0         | 0
 }
 
 pub data Layer { color: Color, shape: Bitmap }
@@ -22,4 +26,20 @@ pub fn Picture.engraving(take ink: Bitmap) -> Picture {
   }
 
   Picture { width: ink.width, height: ink.height(), layers: [Layer { color: :ink, shape: ink }] }
+}
+
+// Shows clogs in red on a gray engraving. They're tiny, so each gets a yellow patch to catch the
+// eye.
+pub fn Picture.proof(take ink: Bitmap, take clogs: Bitmap, gap: Size) -> Picture {
+  claim every x: Int, y: Int { (result.color_at(x, y) is :clog) == (old clogs).has(x, y) }
+
+  Picture {
+    width: ink.width,
+    height: ink.height(),
+    layers: [
+      Layer { color: :faded_ink, shape: ink },
+      Layer { color: :warning, shape: Brush.round(4 * gap + 1).paint_around(clogs) },
+      Layer { color: :clog, shape: clogs },
+    ],
+  }
 }

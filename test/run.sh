@@ -8,7 +8,7 @@ table
 bottle x -20 y 20 size 70
 apple x 10
 END
-"$PROGRAM" scene.txt label.ppm
+"$PROGRAM" scene.txt label.ppm proof.ppm
 [ "$(head -n 2 label.ppm | tail -n 1)" = "4725 4725" ]
 [ "$(tail -n +4 label.ppm | wc -c)" -eq $((3 * 4725 * 4725)) ]
 [ "$(tail -n +4 label.ppm | LC_ALL=C tr -d '\000\377' | wc -c)" -eq 0 ]
