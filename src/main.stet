@@ -5,13 +5,14 @@ import ./clogs
 import ./engraver
 import ./picture { Picture }
 import ./ppm
-import ./scene { Scene }
+import ./scene { Label, Scene }
 import ./scene_file
+import ./svg
 
 // Draws a still life in engraved lines, for printing in one ink.
 data Options {
   scene: cli.File,      // the solids, the light and the press's limits
-  engraving: cli.File,  // where to save the engraving
+  engraving: cli.File,  // where to save the engraving, as .svg or .ppm
   proof: cli.File,      // where to save the proof, which marks likely clogs in red
 }
 
@@ -35,8 +36,19 @@ fn refuse_same_file(first: cli.File, second: cli.File) {
   }
 }
 
-fn save(file: cli.File, picture: Picture) {
-  io.save_with(file.path(), add => ppm.write(picture, add)) catch e {
+type Format = svg | ppm
+
+fn format_of(file: cli.File) -> Format {
+  name = file.text().lower_ascii()
+  Format.all.first_where(format => name.ends_with(".{format.name}"))
+    else fail Failure.bad_files("{file.text()} has to end in .svg or .ppm")
+}
+
+fn save(file: cli.File, format: Format, picture: Picture, label: Label) {
+  io.save_with(file.path(), add => match format {
+    :svg => svg.write(picture, label.pixel_size(), add)
+    :ppm => ppm.write(picture, add)
+  }) catch e {
     fail Failure.write_failed("{e}")
   }
 }
@@ -46,17 +58,18 @@ fn run(options: Options) {
   refuse_same_file(options.scene, options.engraving)
   refuse_same_file(options.scene, options.proof)
   refuse_same_file(options.engraving, options.proof)
+  (engraving_format, proof_format) = (format_of(options.engraving), format_of(options.proof))
 
   ink = engraver.engrave(scene)
   gap = scene.label.pixels(scene.press.gap)
   clogged = clogs.find(ink, gap)
   area = F64(clogged.count()) * scene.label.pixel_size().powi(2)
 
-  save(options.engraving, Picture.engraving(ink))
+  save(options.engraving, engraving_format, Picture.engraving(ink), scene.label)
 
   // Two names for a new file can only be seen to be the same once it exists.
   refuse_same_file(options.engraving, options.proof)
-  save(options.proof, Picture.proof(ink, clogged, gap))
+  save(options.proof, proof_format, Picture.proof(ink, clogged, gap), scene.label)
   Console.print("Likely clogs cover {area.to_fixed(2)} square mm.")
 }
 

@@ -65,3 +65,15 @@ test "the proof marks as much paper as is reported" with scenarios {
     expect report == CommandResult { stdout: "Likely clogs cover {area.to_fixed(2)} square mm.\n" }
   })
 }
+
+test "each file's name chooses its format" with scenarios {
+  with_tool(() => {
+    expect run_command("apple.txt a.svg p.png") == refusal(2, "p.png has to end in .svg or .ppm")
+    expect read_file("a.svg") is none
+    expect run_command("apple.txt a.svg p.SVG").exit_code == 0
+    expect read_file("a.svg") is some(engraving)
+      and engraving.contains("width='25.4000mm'")
+      and engraving.count("<path") == 1
+    expect read_file("p.SVG") is some(marked) and marked.contains("<path fill='#dc0000' d='M")
+  })
+}
