@@ -8,7 +8,7 @@ pub fn write<E>(picture: Picture, pixel_size: F64, add: fn([u8]) fails E) {
   (width, height) = (picture.width, picture.height)
   add("<svg xmlns='http://www.w3.org/2000/svg' viewBox='0 0 {width} {height}'")
   add(" width='{(F64(width) * pixel_size).to_fixed(4)}mm'")
-  add(" height='{(F64(height) * pixel_size).to_fixed(4)}mm' shape-rendering='crispEdges'>\n")
+  add(" height='{(F64(height) * pixel_size).to_fixed(4)}mm'>\n")
   add("<rect width='{width}' height='{height}' fill='{hex(:paper)}'/>\n")
   for layer in picture.layers {
     add("<path fill='{hex(layer.color)}' d='{path_data(layer.shape)}'/>\n")

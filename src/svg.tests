@@ -40,7 +40,7 @@ test "an engraving is one black path at its printed size" {
   ring = Bitmap.filled_by(4, 3, (x, y) => x > 0 and (x, y) != (2, 1))
   write(Picture.engraving(ring), 0.5, bytes => file.extend(bytes))
   expect file.utf8_lossy() == """
-    <svg xmlns='http://www.w3.org/2000/svg' viewBox='0 0 4 3' width='2.0000mm' height='1.5000mm' shape-rendering='crispEdges'>
+    <svg xmlns='http://www.w3.org/2000/svg' viewBox='0 0 4 3' width='2.0000mm' height='1.5000mm'>
     <rect width='4' height='3' fill='#ffffff'/>
     <path fill='#000000' d='M1 0h3v3h-3z
     M2 2h1v-1h-1z
