@@ -4,6 +4,7 @@ import vectors { vec3 }
 import ./body { Body, Surface }
 import ./lathe { Ray, Vector }
 import ./scene { Light, Tabletop }
+import ./shapes { Shape }
 import ./stage { Hit, Stage }
 
 pub type Lamp {
@@ -67,23 +68,33 @@ fn openness(bodies: [Body], surface: Surface) -> F64 {
 
 pub fn Lamp.body_tone(self, stage: Stage, hit: Hit, surface: Surface) -> F64 {
   body = stage.bodies[hit.body]
-  (own_tone, gloss) = match body.piece(hit.piece).finish {
-    :body => (body.solid.tone, body.solid.gloss)
-    :stem => (0.6, 0.0)
-    :paper_label => (0.0, 0.0)
-  }
-
   lit = @light_on(stage.bodies, surface)
   facing = surface.normal.dot(@direction)
   direct = lit * max(facing, 0.0)
 
   // Light that bounces back lifts the far edge of the shadow.
   indirect = openness(stage.bodies, surface) * (0.2 + 0.25 * max(-facing, 0.0))
-  brightness = (1.0 - own_tone) * min(0.9 * direct + indirect, 1.0)
+  brightness = min(0.9 * direct + indirect, 1.0)
 
-  halfway = (@direction - stage.forward).normalize_or_zero()
-  highlight = gloss * lit * ramp(surface.normal.dot(halfway), 0.88, 0.98)
-  (1.0 - highlight) * min(1.0 - brightness, darkest)
+  match body.piece(hit.piece).finish {
+    :body => {
+      highlight = body.solid.gloss * lit * @glint(stage.forward, surface.normal, body.solid.shape)
+      (1.0 - highlight) * min(1.0 - (1.0 - body.solid.tone) * brightness, darkest)
+    }
+    :stem => min(1.0 - 0.4 * brightness, darkest)
+    // This stays bare in the light, to leave room for lettering.
+    :paper_label => 0.6 * ramp(brightness, 0.8, 0.0)
+  }
+}
+
+// Returns how nearly a surface mirrors the lamp toward the viewer, from 0 to 1.
+fn Lamp.glint(self, forward: Vector, normal: Vector, shape: Shape) -> F64 {
+  halfway = (@direction - forward).normalize_or_zero()
+  if not shape.is_upright_vessel() { return ramp(normal.dot(halfway), 0.88, 0.98) }
+
+  // The lamp is taken to be a tall window, so only the compass bearing has to match.
+  streak = ramp(normal.xy().normalize_or_zero().dot(halfway.xy().normalize_or_zero()), 0.93, 0.995)
+  streak * ramp(normal.z.abs(), 0.98, 0.8)
 }
 
 // A darker tone than this would print as a blot, with no lines to be seen in it.
@@ -94,6 +105,6 @@ pub fn Lamp.table_tone(self, stage: Stage, tabletop: Tabletop, surface: Surface)
     (2.0 * surface.point.x / tabletop.width).hypot(2.0 * surface.point.y / tabletop.depth)
   if from_middle >= 1.0 { return 0.0 }
 
-  light = openness(stage.bodies, surface) * (0.35 + 0.65 * @light_on(stage.bodies, surface))
+  light = openness(stage.bodies, surface) * (0.28 + 0.72 * @light_on(stage.bodies, surface))
   ramp(from_middle, 1.0, 0.7) * min(1.0 - (1.0 - tabletop.tone) * light, darkest)
 }

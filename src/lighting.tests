@@ -50,3 +50,14 @@ test "distances to a ball are close to a sphere's" {
   offset = vec3(each(3.0, 8.0, 12.0), 0.0, each(-9.0, 0.0, 4.0, 14.0))
   expect ball.distance_to(ball.center + offset).is_near(offset.length() - 10.0, 0.02)
 }
+
+test "a bottle has a streak down its side, and its label is bare in the light" {
+  stage = Stage(scene_file.parse("label dpi 25.4\npress line 1 gap 1\nlight around 0\nbottle"))
+  tones = [77, 60, 46].map(y => {
+    ray = stage.sight(50, y)
+    hit = front_hit(stage.bodies, ray) else panic("the bottle is in the middle")
+    Lamp(stage.scene.light).body_tone(stage, hit, stage.body_surface(ray, hit))
+  })
+
+  expect tones.all(tone => tone < 0.05)
+}

@@ -14,6 +14,9 @@ pub table Shape | size: F64 | tone: F64 | gloss: F64 {
   goblet        | 38.0      | 0.2       | 1.0
 }
 
+// These have tall, smooth sides, down which a highlight runs as a streak.
+pub fn Shape.is_upright_vessel(self) -> Bool { self is :bottle | :goblet }
+
 pub fn Shape.parts(self) -> List<Part> {
   match self {
     :ball => [Part { points: half_circle() }]
