@@ -1,3 +1,5 @@
+import random
+import ./clogs
 import ./scene_file
 import ./shapes { Shape }
 
@@ -64,4 +66,41 @@ test "no mark is thinner than the press's line" {
   })
 
   expect specks.count() == 0
+}
+
+test "plain hatching and crosshatching leave no clogs" {
+  (tone, line, gap) = (0.1 * F64(each(0..=10)), each(0.1, 0.3), each(0.2, 0.5))
+  scene = scene_file.parse(
+    "label width 20 height 20 dpi 254\npress line {line} gap {gap}\ntable width 999 tone {tone}"
+  )
+  expect clogs.find(engrave(scene), scene.label.pixels(gap)).count() == 0
+}
+
+// Gives each setting one of its values, which are mostly the ends of its range.
+fn pick_settings(edit rng: random.Rng, template: Str) -> Text {
+  template.split(' ')
+    .map(word => {
+      choices = word.split('|').list()
+      "{choices[rng.below(choices.size)]}"
+    })
+    .join(" ")
+}
+
+test "settings at the ends of their ranges are engraved without a panic" {
+  var rng = random.new(each(0..150))
+  solid = " x 0|0|0|-10000 y 0|0|0|10000 lift 0|0|10000 size 0.01|1|20|10000 stretch 0.1|1|10"
+    + " tilt 0|90|180|-360|33 turn 0|90|-45 tone 0|1 gloss 0|1 stripes around|along \n"
+  setup = [
+    "label width 0.1 height 0.1 dpi 10|10000 \n press line 0.01 gap 0.01",
+    "label width 31 height 31 dpi 25.4 \n press line 0.01|15 gap 0.01|15",
+    "label width 200 height 200 dpi 10 \n press line 1 gap 1 spacing 11|10000",
+  ][rng.below(3)]
+  text = pick_settings(
+    edit rng,
+    "{setup} \n view above 1|45|90 base 0|0|15.5|-10000 \n table width 0.01|10000 tone 0|1 \n"
+      + " light around 0|90|180 above 0|45|90 softness 0|1 \n"
+      + " ball|apple|pear|lemon {solid} bottle|bowl|goblet {solid}",
+  )
+  ink = engrave(scene_file.parse(text))
+  expect ink.width > 0 and ink.height() > 0
 }

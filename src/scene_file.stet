@@ -108,6 +108,11 @@ fn read_scene(edit general: Map<Text, Statement>, take solids: List<Solid>) -> S
     solids,
   }
 
+  // This catches a press that's stated in microns.
+  if scene.press.line + scene.press.gap > min(label.width, label.height) {
+    fail general["press"].mistake("a line and a gap don't fit on the label. They're in mm")
+  }
+
   if scene.spacing() < scene.tightest_spacing() {
     least = ((scene.tightest_spacing() * label.pixel_size() * 1000.0).floor() + 1.0) / 1000.0
     fail general["press"].mistake("'spacing' has to be at least {least} to hold a line and a gap")

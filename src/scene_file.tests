@@ -76,3 +76,8 @@ test "damaged text is read or refused, and never panics" (position: u16, damage:
   at = Int(position) % text.size
   _ = complaint("{text[..at]}{damage}{text[at + 1..]}")
 }
+
+test "a press that's coarser than the whole label is refused" {
+  expect complaint("press line 100 gap 80")
+    == "1: a line and a gap don't fit on the label. They're in mm"
+}
