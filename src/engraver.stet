@@ -78,5 +78,11 @@ fn draw(scene: Scene) -> Bitmap {
 // Where a line is cut short by an edge, or a stripe is dropped along its length, a sliver can be
 // left. The press wouldn't hold it, so it's trimmed off.
 pub fn engrave(scene: Scene) -> Bitmap {
+  claim every y in 0..result.rows.size, x in 0..result.width {
+    if result.rows[y][x] {
+      Brush.round(scene.label.pixels(scene.press.line)).can_paint(result, x, y)
+    }
+  }
+
   Brush.round(scene.label.pixels(scene.press.line)).paint_within(draw(scene))
 }

@@ -46,6 +46,11 @@ spec fn would_close(pair: Pair, period: Int, tone: Int, limits: Limits) -> Bool 
   (1000 - tone) * period < 1000 * gaps * limits.gap
 }
 
+// The pair's gaps are as thin as they may be.
+spec fn is_full(pair: Pair, period: Int, limits: Limits) -> Bool {
+  period - pair.lasting - pair.fading == limits.gap * if pair.fading > 0 { 2 } else { 1 }
+}
+
 // Shares `ink` between a pair's lines, as nearly as the limits allow.
 fn share_ink(ink: Span, place: Place, limits: Limits) -> Pair {
   claim is_printable(result, place.period, limits)
@@ -68,6 +73,18 @@ fn hatch(tone: Tone, main: Place, cross: Place, limits: Limits) -> Hatching {
   claim is_printable(result.main, main.period, limits)
   claim is_printable(result.cross, cross.period, limits)
   claim if result.cross.ink() > 0 { would_close(result.main, main.period, tone, limits) }
+
+  // The harm would be a second set where the first had room to swell, or is missing altogether.
+  claim if result.cross.ink() > 0 {
+    result.main.lasting > 0 and is_full(result.main, main.period, limits)
+  }
+
+  // The first set follows the tone to within half of the thinnest line, until it's full.
+  claim if main.period >= limits.line + limits.gap {
+    error = result.main.ink() - tone * main.period / 1000
+    2 * error <= limits.line
+      and (-2 * error <= limits.line or is_full(result.main, main.period, limits))
+  }
 
   wanted = tone * main.period / black
   first = share_ink(wanted, main, limits)
