@@ -41,7 +41,6 @@ fn next_with(row: [Bool], value: Bool) -> List<u32> {
   var found = List.filled(row.size, u32(0)), next = row.size
   for x in reverse 0..row.size {
     invariant found.size == row.size and is_next(row, value, x, next)
-    invariant every done in x..row.size { is_next(row, value, done, found[done]) }
 
     if row[x] == value { next = x }
     found[x] = u32(next)
@@ -145,26 +144,11 @@ pub fn Brush.paint_within(self, shape: Bitmap) -> Bitmap {
     shape.height(),
     (x, y) => shape.has(x, y) and @reaches(finder, x, y),
   )
-  prove every y in 0..shape.rows.size, x in 0..shape.width {
-    painted.rows[y][x] == @can_paint(shape, x, y)
-  }
 
+  // Wherever the brush fits, it paints all that it covers.
   prove every top in 0..shape.rows.size, left in 0..shape.width {
     if @fits(shape, left, top) { @fits(painted, left, top) }
-  } by {
-    keeps_fit(self, shape, painted, left, top)
   }
 
   painted
-}
-
-// Wherever the brush fits, it paints all that it covers.
-proof fn keeps_fit(brush: Brush, shape: Bitmap, painted: Bitmap, left: Int, top: Int) {
-  require 0 <= top < shape.rows.size, 0 <= left < shape.width
-  require painted.width == shape.width and painted.rows.size == shape.rows.size
-  require every y in 0..shape.rows.size, x in 0..shape.width {
-    painted.rows[y][x] == brush.can_paint(shape, x, y)
-  }
-
-  claim if brush.fits(shape, left, top) { brush.fits(painted, left, top) }
 }

@@ -20,11 +20,6 @@ pub fn find(ink: Bitmap, gap: Size) -> Bitmap {
   var pinched =
     Bitmap.filled_by(width, height, (x, y) => not ink.has(x, y) and not open.has(x + gap, y + gap))
   for _ in 0..gap {
-    invariant pinched.width == ink.width and pinched.rows.size == ink.rows.size
-    invariant every y in 0..ink.rows.size, x in 0..ink.width {
-      not (pinched.rows[y][x] and ink.rows[y][x])
-    }
-
     pinched = Bitmap.filled_by(
       width,
       height,

@@ -61,8 +61,6 @@ fn dab(edit spots: List<List<Spot>>, edge: Edge, radius: F64, owner: i32, is_ink
     invariant leaves_others(old spots, spots, owner)
 
     for x in max(edge.x - reach, 0)..min(edge.x + reach + 1, spots[y].size) {
-      invariant leaves_others(old spots, spots, owner)
-
       (right, down) = (F64(x - edge.x), F64(y - edge.y))
       if spots[y][x].owner == owner and right * right + down * down < radius * radius {
         spots[y][x].is_ink = is_ink

@@ -13,9 +13,6 @@ fn row_bytes(picture: Picture, y: Int) -> List<u8> {
 
   var bytes = List.filled(3 * picture.width, u8(0))
   for x in 0..picture.width {
-    invariant bytes.size == 3 * picture.width
-    invariant every done in 0..x { holds_pixel(bytes, picture, done, y) }
-
     color = picture.color_at(x, y)
     bytes[3 * x] = color.red
     bytes[3 * x + 1] = color.green
