@@ -2,7 +2,10 @@
 
 ## Open questions
 
-None so far.
+- Is "a single set of lines" the set at the spacing that it has at that spot? It's taken so. Dropping
+  more stripes would let one coarse set get darker, but then shadows would be bars and not hatching.
+- Should likely clogs be repaired? They're only marked, as the spec says. Most scenes have a few
+  square mm of them, where lines run into a contour or a stripe is dropped.
 
 ## Rules that must always hold
 
@@ -10,5 +13,18 @@ None so far.
 2. Crosshatching appears only where a single set of lines can't get dark enough without closing its gaps.
 3. One object's lines never run across another that stands in front of it.
 4. No mark is thinner than the thinnest line that my press can hold.
-5. Neighboring lines leave a gap that my press can hold, and where paper is still pinched, the proof marks it.
+5. Lines are spaced to leave a gap that my press can hold, and where paper is still pinched, the proof marks it.
 6. A run never writes over my scene, and the proof never replaces the engraving.
+
+## Other rules
+
+- The press's line and gap are rounded up to whole pixels, and drawn one pixel wider still, so a low dpi gives coarser lines.
+- A likely clog is paper with no room for a circle as wide as the gap, unless it's within one gap of paper that has room. Ink spread isn't modeled.
+- A tone too light for half of the thinnest line is bare paper. Shading stops at 88% ink, so no shadow is a blot.
+- Each solid has a contour, and the lines behind it stop a gap short. A solid or a stem that's thinner than the press's line isn't drawn.
+- There's no perspective: moving a solid back raises it on the label, and doesn't shrink it.
+- Solids may pass through each other, and the label's edge crops them, without a warning.
+- A `spacing` with no room for a line and a gap is refused, and so are a line and a gap that don't fit on the label.
+- Lengths run from 0.01 to 10,000 mm, dpi from 10 to 10,000, and stretch from 0.1 to 10. Only memory limits the number of pixels, at about 15 bytes each.
+- An SVG engraving is one black path on a white rectangle. A viewer may smooth its edges on a screen.
+- Each picture is saved whole or not at all, the engraving first. If the proof can't be saved, the new engraving stays.
