@@ -58,8 +58,8 @@ Proved, for any run that finishes:
   line. The widths that are chosen never make a line or a gap too thin. Finding the tone and the
   place, and drawing lines at those widths, are only tested.
 - **What's in front.** Each pixel belongs to the nearest solid that its line of sight meets, and a
-  solid's contour changes only its own pixels. Where a line of sight meets a solid is only tested,
-  as is the whole rule, that a solid's lines don't change when another is put behind it.
+  solid's contour inks only its own pixels. Where a line of sight meets a solid is only tested,
+  as is the whole rule, that putting a solid behind another adds none of its lines to that one.
 - **No thin marks.** Every inked pixel is under a brush as wide as the press's line that lies wholly
   on ink. The brush's roundness, and turning mm into pixels, are only tested.
 - **Clogs.** Only paper is found to clog, and the proof is red exactly where a clog was found. That
