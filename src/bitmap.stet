@@ -25,4 +25,11 @@ pub spec fn Bitmap.is_set(self, x: Int, y: Int) -> Bool {
   0 <= y < @rows.size and 0 <= x < @width and @rows[y][x]
 }
 
+// Some set pixel is at most `reach` away, both across and down.
+pub spec fn Bitmap.is_near(self, x: Int, y: Int, reach: Int) -> Bool {
+  any column: Int, row: Int {
+    @is_set(column, row) and (column - x).abs() <= reach and (row - y).abs() <= reach
+  }
+}
+
 pub fn Bitmap.count(self) -> Int { @rows.sum(row => row.count(pixel => pixel)) }

@@ -114,6 +114,10 @@ fn Brush.reaches(self, positions: Finder, x: Int, y: Int) -> Bool {
 
 // Returns what's painted by centering the brush on each pixel of the shape.
 pub fn Brush.paint_around(self, shape: Bitmap) -> Bitmap {
+  claim every x: Int, y: Int {
+    if result.is_set(x, y) { shape.is_near(x, y, @size() / 2) }
+  }
+
   (finder, middle) = (Finder(shape, true), @size() / 2)
   Bitmap.filled_by(shape.width, shape.height(), (x, y) => @reaches(finder, x + middle, y + middle))
 }

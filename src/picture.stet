@@ -31,7 +31,15 @@ pub fn Picture.engraving(take ink: Bitmap) -> Picture {
 // Shows clogs in red on a gray engraving. They're tiny, so each gets a yellow patch to catch the
 // eye.
 pub fn Picture.proof(take ink: Bitmap, take clogs: Bitmap, gap: Size) -> Picture {
+  claim result.width == (old ink).width and result.height == (old ink).height()
   claim every x: Int, y: Int { (result.color_at(x, y) is :clog) == (old clogs).has(x, y) }
+
+  // Away from the clogs, it shows all of the engraving and nothing else.
+  claim every x: Int, y: Int {
+    if not (old clogs).is_near(x, y, 2 * gap) {
+      result.color_at(x, y) == if (old ink).has(x, y) { Color.faded_ink } else { Color.paper }
+    }
+  }
 
   Picture {
     width: ink.width,
