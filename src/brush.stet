@@ -11,12 +11,43 @@ pub type Brush { insets: List<Size> }
 // Returns the pixels of a square whose middles are in its circle.
 pub fn Brush.round(diameter: Size) -> Brush {
   claim result.size() == diameter
+  claim every down in 0..diameter, right in 0..diameter {
+    result.covers(right, down) == is_in_circle(diameter, right, down)
+  }
 
-  Brush {
-    insets: List.filled_by(diameter, down => {
-      rise = 2 * down + 1 - diameter
-      (diameter - (diameter * diameter - rise * rise).isqrt()) / 2
-    }),
+  Brush { insets: List.filled_by(diameter, down => round_inset(diameter, down)) }
+}
+
+// Distances from the circle's middle are doubled, to keep them whole.
+spec fn is_in_circle(diameter: Int, right: Int, down: Int) -> Bool {
+  (run, rise) = (2 * right + 1 - diameter, 2 * down + 1 - diameter)
+  run * run + rise * rise <= diameter * diameter
+}
+
+fn round_inset(diameter: Size, down: Size) -> Size {
+  require down < diameter
+  claim 2 * result < diameter
+  claim every right in 0..diameter {
+    (result <= right < diameter - result) == is_in_circle(diameter, right, down)
+  }
+
+  rise = 2 * down + 1 - diameter
+  chord = (diameter * diameter - rise * rise).isqrt()
+  prove every right in 0..diameter {
+    ((2 * right + 1 - diameter).abs() <= chord) == is_in_circle(diameter, right, down)
+  } by {
+    compare_squares(2 * right + 1 - diameter, chord)
+  }
+
+  (diameter - chord) / 2
+}
+
+proof fn compare_squares(run: Int, chord: Int) {
+  require chord >= 0
+  claim if run.abs() <= chord {
+    run * run <= chord * chord
+  } else {
+    run * run >= (chord + 1) * (chord + 1)
   }
 }
 
