@@ -32,4 +32,13 @@ pub spec fn Bitmap.is_near(self, x: Int, y: Int, reach: Int) -> Bool {
   }
 }
 
+// This is set wherever `other` is clear, and in a margin all around it.
+pub spec fn Bitmap.is_negative_of(self, other: Bitmap, margin: Int) -> Bool {
+  @width == other.width + 2 * margin
+    and @rows.size == other.rows.size + 2 * margin
+    and every y in 0..@rows.size, x in 0..@width {
+      @rows[y][x] != other.is_set(x - margin, y - margin)
+    }
+}
+
 pub fn Bitmap.count(self) -> Int { @rows.sum(row => row.count(pixel => pixel)) }

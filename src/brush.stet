@@ -64,6 +64,25 @@ pub spec fn Brush.fits(self, shape: Bitmap, x: Int, y: Int) -> Bool {
   }
 }
 
+// With the brush at (x, y), none of it is on the shape.
+pub spec fn Brush.avoids(self, shape: Bitmap, x: Int, y: Int) -> Bool {
+  every down in 0..@insets.size {
+    every at in x + @insets[down]..x + @insets.size - @insets[down] {
+      not shape.is_set(at, y + down)
+    }
+  }
+}
+
+pub proof fn Brush.fits_negative(self, shape: Bitmap, negative: Bitmap, x: Int, y: Int) {
+  require negative.is_negative_of(shape, @size())
+  require -@size() <= x <= shape.width, -@size() <= y <= shape.rows.size
+  claim @avoids(shape, x, y) == @fits(negative, x + @size(), y + @size())
+
+  prove every down in 0..@size(), at in x..x + @size() {
+    shape.is_set(at, y + down) != negative.is_set(at + @size(), y + @size() + down)
+  }
+}
+
 // Returns, for each pixel of a row, where the next one with this value is, or the row's size.
 fn next_with(row: [Bool], value: Bool) -> List<u32> {
   claim result.size == row.size
