@@ -30,6 +30,8 @@ fn read_scene(file: cli.File) -> Scene {
 }
 
 fn refuse_same_file(first: cli.File, second: cli.File) {
+  claim if succeeds { io.is_same_file(first.path(), second.path()) returned false }
+
   is_same = io.is_same_file(first.path(), second.path()) catch e { fail Failure.bad_files("{e}") }
   if is_same {
     fail Failure.bad_files("{first.text()} and {second.text()} are the same file")
@@ -45,6 +47,10 @@ fn format_of(file: cli.File) -> Format {
 }
 
 fn save(file: cli.File, format: Format, picture: Picture, label: Label) {
+  // `save_with` replaces a file whole or not at all.
+  claim never uses files except [io.save_with]
+  claim before io.save_with(path) { path == file.path() }
+
   io.save_with(file.path(), add => match format {
     :svg => svg.write(picture, label.pixel_size(), add)
     :ppm => ppm.write(picture, add)
@@ -53,7 +59,35 @@ fn save(file: cli.File, format: Format, picture: Picture, label: Label) {
   }
 }
 
+// Nothing is written but by `run`, so its claims cover the whole program.
+claim never uses files except [files.read, save]
+claim never uses save except [run]
+
 fn run(options: Options) {
+  claim before save(file) { refuse_same_file(options.scene, file) returned _ }
+  claim if succeeds { save.calls.size == 2 and save never failed }
+
+  // The first picture is the scene's engraving, and the second is its proof for the scene's press.
+  claim before save(file, _, picture, label) {
+    any read_scene(source) returned scene {
+      (ink, gap) = (engraver.engrave(scene), scene.label.pixels(scene.press.gap))
+      source == options.scene
+        and identical(label, scene.label)
+        and if save never called {
+          file == options.engraving and picture == Picture.engraving(ink)
+        } else {
+          file == options.proof
+            and gap >= 0
+            and picture == Picture.proof(ink, clogs.find(ink, gap), gap)
+        }
+    }
+  }
+
+  // A picture's file is compared with an earlier picture's, once that one exists.
+  claim before save(file) {
+    after save(earlier) returned _ { refuse_same_file(earlier, file) returned _ }
+  }
+
   scene = read_scene(options.scene)
   refuse_same_file(options.scene, options.engraving)
   refuse_same_file(options.scene, options.proof)

@@ -1,5 +1,6 @@
 // These tests run the real main on a simulated machine.
-import server/scenarios { CommandResult, read_file, read_file_bytes, run_command }
+import server/scenarios { CommandResult, read_file, read_file_bytes, run_command, write_file }
+import ./bitmap { Bitmap }
 
 const apple = "label width 25.4 height 30 dpi 200\npress line 0.2 gap 0.2\ntable\napple size 16\n"
 
@@ -75,5 +76,34 @@ test "each file's name chooses its format" with scenarios {
       and engraving.contains("width='25.4000mm'")
       and engraving.count("<path") == 1
     expect read_file("p.SVG") is some(marked) and marked.contains("<path fill='#dc0000' d='M")
+  })
+}
+
+// Returns the pixels of one color in a PPM of the apple's label.
+fn pixels_of(name: Str, color: [u8]) -> Bitmap {
+  file = read_file_bytes(name) else panic("it's saved")
+  pixels = file.strip_prefix("P6\n200 237\n255\n") else panic("it has a header")
+  Bitmap.filled_by(200, 237, (x, y) => pixels[3 * (200 * y + x)..].starts_with(color))
+}
+
+test "the proof shows the saved engraving, and its clogs at the press's gap" with scenarios {
+  (press, line, gap) = each(("line 0.2 gap 0.5", 2, 4), ("line 0.5 gap 0.2", 4, 2))
+  with_tool(() => {
+    write_file("press.txt", apple.replace("line 0.2 gap 0.2", press))
+    expect run_command("press.txt a.ppm p.ppm").exit_code == 0
+    (ink, red) = (pixels_of("a.ppm", [0, 0, 0]), pixels_of("p.ppm", [220, 0, 0]))
+    expect red == clogs.find(ink, gap) and red != clogs.find(ink, line)
+
+    (gray, yellow) = (pixels_of("p.ppm", [130, 130, 130]), pixels_of("p.ppm", [255, 224, 70]))
+    expect gray == Bitmap.filled_by(200, 237, (x, y) => ink.has(x, y) and not yellow.has(x, y))
+    expect 2 * gray.count() > ink.count()
+  })
+}
+
+test "the new engraving stays if the proof can't be saved" with scenarios {
+  with_tool(() => {
+    expect run_command("apple.txt a.ppm none/p.ppm")
+      == refusal(3, "\"none/p.ppm\": no such file or folder")
+    expect pixels_of("a.ppm", [0, 0, 0]) == engraver.engrave(scene_file.parse(apple))
   })
 }
