@@ -1,10 +1,10 @@
 // Turns a scene into ink.
 import parallel
 import ./bitmap { Bitmap }
-import ./body { Surface }
+import ./body { Field, Surface }
 import ./brush { Brush }
-import ./hatching { Limits, black, span_per_pixel }
-import ./lathe { Ray }
+import ./hatching { Limits, Place, Tone, black, span_per_pixel }
+import ./lathe { Ray, Vector }
 import ./lighting { Lamp }
 import ./outline { Spot, background }
 import ./scene { Scene }
@@ -17,8 +17,13 @@ type Engraver {
   limits: Limits,
   closest: F64,  // the spacing at which a stripe is dropped, in pixels
 }
+  // The hatching's claims are about these limits, which are the press's own and one pixel more.
+  claim @limits.line == (@stage.scene.label.pixels(@stage.scene.press.line) + 1) * span_per_pixel
+  claim @limits.gap == (@stage.scene.label.pixels(@stage.scene.press.gap) + 1) * span_per_pixel
 
 fn Engraver.new(scene: Scene) -> Engraver {
+  claim identical(result.stage.scene, scene)
+
   Engraver {
     stage: Stage(scene),
     lamp: Lamp(scene.light),
@@ -30,11 +35,25 @@ fn Engraver.new(scene: Scene) -> Engraver {
   }
 }
 
+fn Engraver.place(self, field: Field, normal: Vector) -> Place {
+  stripes.place(@stage.project(field, normal), @closest)
+}
+
+fn thousandths(tone: F64) -> Tone {
+  (tone * F64(black)).round().to_int() else panic("a tone is from 0 to 1")
+}
+
 fn Engraver.is_on_line(self, surface: Surface, tone: F64) -> Bool {
-  main = stripes.place(@stage.project(surface.main, surface.normal), @closest)
-  cross = stripes.place(@stage.project(surface.cross, surface.normal), @closest)
-  thousandths = (tone * F64(black)).round().to_int() else panic("a tone is from 0 to 1")
-  hatching.mark(thousandths, main, cross, @limits) is not :paper
+  // The surface's main lines are always inked, and any other ink has to be needed.
+  spec stripe = @place(surface.main, surface.normal)
+  claim if hatching.is_on_single_set(thousandths(tone), stripe, @limits) {
+    result
+  } else {
+    not result or hatching.needs_second_set(thousandths(tone), stripe, @limits)
+  }
+
+  (main, cross) = (@place(surface.main, surface.normal), @place(surface.cross, surface.normal))
+  hatching.mark(thousandths(tone), main, cross, @limits) is not :paper
 }
 
 fn Engraver.is_table_ink(self, ray: Ray) -> Bool {

@@ -76,6 +76,55 @@ test "plain hatching and crosshatching leave no clogs" {
   expect clogs.find(engrave(scene), scene.label.pixels(gap)).count() == 0
 }
 
+// Returns each width that a run of ink has, or of paper, leaving out the runs at the two ends.
+fn run_widths(pixels: [Bool], is_ink: Bool) -> List<Int> {
+  var widths = Set<Int>(), start = 0
+  for at in 1..pixels.size {
+    if pixels[at] == pixels[start] { continue }
+    if start > 0 and pixels[start] == is_ink { widths.add(at - start) }
+    start = at
+  }
+
+  widths.keys()
+}
+
+// The table's level lines are 20 pixels apart. The press holds a line of 2 pixels and a gap of 5,
+// which are drawn as 3 and 6, so one set can reach a tone of 0.7.
+fn evenly_toned(tone: F64) -> Bitmap {
+  engrave(
+    scene_file.parse(
+      "label width 10 height 10 dpi 254\npress line 0.2 gap 0.5 spacing 2.5\nview base 2.02\ntable width 999 tone {tone}"
+    )
+  )
+}
+
+fn has_only_level_lines(ink: Bitmap) -> Bool {
+  ink.rows.all(row => not (row.has(true) and row.has(false)))
+}
+
+test "one set of lines swells from the press's line until it leaves the press's gap" {
+  (tone, width) = each((0.12, 3), (0.2, 4), (0.5, 10), (0.65, 13), (0.7, 14))
+  ink = evenly_toned(tone)
+  expect has_only_level_lines(ink)
+  column = ink.rows.map(row => row[0])
+  expect run_widths(column, true) == [width]
+  expect run_widths(column, false) == [20 - width]
+}
+
+test "past that, crosshatching makes up the tone, as far as 88% ink" {
+  tone = each(0.72, 0.8, 0.88, 1.0)
+  ink = evenly_toned(tone)
+  expect not has_only_level_lines(ink)
+  expect run_widths(ink.rows.map(row => not row.has(false)), false) == [6]
+  expect (F64(ink.count()) / 10_000.0).is_near(min(tone, 0.88), 0.01)
+}
+
+test "a tone too light for half of the thinnest line is bare paper" {
+  // The last lines to go are 40 pixels apart, so half of one is a tone of 0.0375.
+  expect evenly_toned(0.037).count() == 0
+  expect run_widths(evenly_toned(0.038).rows.map(row => row[0]), true) == [3]
+}
+
 // Gives each setting one of its values, which are mostly the ends of its range.
 fn pick_settings(edit rng: random.Rng, template: Str) -> Text {
   template.split(' ')

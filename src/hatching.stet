@@ -69,6 +69,10 @@ fn share_ink(ink: Span, place: Place, limits: Limits) -> Pair {
   Pair { lasting: total - fading, fading }
 }
 
+fn single_set(tone: Tone, place: Place, limits: Limits) -> Pair {
+  share_ink(tone * place.period / black, place, limits)
+}
+
 fn hatch(tone: Tone, main: Place, cross: Place, limits: Limits) -> Hatching {
   claim is_printable(result.main, main.period, limits)
   claim is_printable(result.cross, cross.period, limits)
@@ -87,7 +91,7 @@ fn hatch(tone: Tone, main: Place, cross: Place, limits: Limits) -> Hatching {
   }
 
   wanted = tone * main.period / black
-  first = share_ink(wanted, main, limits)
+  first = single_set(tone, main, limits)
   if first.lasting == 0 or first.ink() >= wanted {
     return Hatching { main: first, cross: Pair { lasting: 0, fading: 0 } }
   }
@@ -101,15 +105,49 @@ fn Pair.covers(self, place: Place) -> Bool {
   2 * place.offset < @lasting or place.period - 2 * place.offset < @fading
 }
 
+// The pixel would be inked if there were only this one set of lines.
+pub spec fn is_on_single_set(tone: Tone, place: Place, limits: Limits) -> Bool {
+  single_set(tone, place, limits).covers(place)
+}
+
+// One set of lines has swollen until its gaps are as thin as they may be, and is still too light.
+pub spec fn needs_second_set(tone: Tone, place: Place, limits: Limits) -> Bool {
+  pair = single_set(tone, place, limits)
+  pair.lasting > 0
+    and is_full(pair, place.period, limits)
+    and would_close(pair, place.period, tone, limits)
+}
+
 // Returns what's cut at a pixel of this tone, given its place in each set of stripes.
 pub fn mark(tone: Tone, main: Place, cross: Place, limits: Limits) -> Mark {
   claim if result is :cross_line {
     would_close(hatch(tone, main, cross, limits).main, main.period, tone, limits)
   }
 
+  claim if result is :cross_line { needs_second_set(tone, main, limits) }
+  claim (result is :line) == is_on_single_set(tone, main, limits)
   claim if tone == 0 { result is :paper }
 
   hatching = hatch(tone, main, cross, limits)
   if hatching.main.covers(main) { return :line }
   if hatching.cross.covers(cross) { :cross_line } else { :paper }
+}
+
+// This says the same of what's drawn, with no mention of widths. Where there's crosshatching, two
+// points in one gap of the first set are never farther apart than the thinnest gap.
+pub proof fn crosshatched_gaps_are_thinnest(
+  tone: Tone,
+  a: Place,
+  b: Place,
+  cross: Place,
+  limits: Limits,
+) {
+  require a.period == b.period, a.strength == b.strength, limits.line >= span_per_pixel
+  claim if mark(tone, a, cross, limits) is :cross_line
+      and mark(tone, b, cross, limits) is not :line {
+    // With no fading line, the gap goes on past the halfway point, as far as `a`'s mirror image.
+    is_halfway = b.offset == b.period / 2
+    (a.offset - b.offset).abs() <= limits.gap
+      and (not is_halfway or a.period - 2 * a.offset <= limits.gap)
+  }
 }
