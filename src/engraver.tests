@@ -1,4 +1,5 @@
 import random
+import vectors { vec3 }
 import ./clogs
 import ./scene_file
 import ./shapes { Shape }
@@ -123,6 +124,48 @@ test "a tone too light for half of the thinnest line is bare paper" {
   // The last lines to go are 40 pixels apart, so half of one is a tone of 0.0375.
   expect evenly_toned(0.037).count() == 0
   expect run_widths(evenly_toned(0.038).rows.map(row => row[0]), true) == [3]
+}
+
+// Returns how often a step of half a stripe's spacing goes between ink and paper, on a ball that's
+// 300 pixels wide and seen from above. `heading` gives the step's direction at a point of the ball.
+fn share_of_crossings(ink: Bitmap, heading: fn(Vector) -> Vector) -> F64 {
+  var crossings = 0
+  for y in 120..280 {
+    for x in 120..280 {
+      (right, back) = (F64(x) - 199.5, 199.5 - F64(y))
+      point = vec3(right, back, (150.0 * 150.0 - right * right - back * back).sqrt())
+      step = (heading(point).xy().normalize_or_zero() * 6.0).map(F64.round)
+      (across, up) = (step.x.to_int_clamped(-6, 6), step.y.to_int_clamped(-6, 6))
+      if ink.has(x, y) != ink.has(x + across, y - up) { crossings += 1 }
+    }
+  }
+
+  F64(crossings) / (160.0 * 160.0)
+}
+
+test "stripes run around a solid's axis or along it, as asked, however it leans" {
+  (lean, axis) = each(
+    ("tilt 0", vec3(0.0, 0.0, 1.0)),
+    ("tilt 90", vec3(1.0, 0.0, 0.0)),
+    ("tilt 90 turn 45", vec3(1.0, -1.0, 0.0)),
+    ("tilt -45", vec3(-1.0, 0.0, 1.0)),
+  )
+  way = each("around", "along")
+  ball = "ball size 30 tone 0.4 gloss 0 {lean} stripes {way}"
+  ink = engrave(scene_of("view above 90 base 20\nlight above 90\n{ball}"))
+  around = share_of_crossings(ink, point => axis.cross(point))
+  along = share_of_crossings(ink, point => axis.cross(point).cross(point))
+  (following, crossing) = if way == "around" { (around, along) } else { (along, around) }
+  expect following < 0.1
+  expect crossing > 0.6
+}
+
+test "a solid's crosshatching cuts across its main lines" {
+  ball = "ball size 30 tone 1 gloss 0 tilt 90 stripes {each("around", "along")}"
+  ink = engrave(scene_of("view above 90 base 20\n{ball}"))
+  axis = vec3(1.0, 0.0, 0.0)
+  expect share_of_crossings(ink, point => axis.cross(point)) > 0.15
+  expect share_of_crossings(ink, point => axis.cross(point).cross(point)) > 0.15
 }
 
 // Gives each setting one of its values, which are mostly the ends of its range.
