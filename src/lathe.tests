@@ -49,3 +49,39 @@ test "looking into a bowl finds its floor" {
   down = Ray { origin: vec3(0.0, 0.0, 50.0), direction: vec3(0.0, 0.0, -1.0) }
   expect form_of(:bowl).first_contact(down) is some(floor) and floor.depth.is_near(46.0, 1e-4)
 }
+
+// A point is inside if a level line outward from it leaves the solid more often than it enters.
+fn Form.holds(self, point: Vector) -> Bool {
+  var exits = 0
+  for piece in @pieces {
+    (start, end) = (piece.start.point, piece.end.point)
+    if (start.y <= point.z) == (end.y <= point.z) { continue }
+    radius = start.x + (end.x - start.x) * (point.z - start.y) / (end.y - start.y)
+    if radius > point.x.hypot(point.y) {
+      exits += if end.y > start.y { 1 } else { -1 }
+    }
+  }
+
+  exits > 0
+}
+
+test "a ray is outside a solid until its first contact, which is on the surface" {
+  (size, stretch) = each((20.0, 1.0), (0.01, 0.1), (10_000.0, 0.1), (10_000.0, 10.0))
+  form = Form(cut_into_pieces(each(Shape.all).parts(), vec2(size * stretch, size)))
+  reach = size * max(1.0, 2.0 * stretch)
+  var rng = random.new(3)
+  for _ in 0..100 {
+    direction = vec3(rng.normal(), rng.normal(), rng.normal()).normalize_or_zero()
+    origin = vec3(rng.float() * form.bounds().high.x, 0.0, rng.float() * form.bounds().high.y)
+    ray = Ray { origin, direction }
+    contact = form.first_contact(ray)
+    if contact is some(met) {
+      expect form.pieces[met.piece].distance_to(to_profile(ray.at(met.depth))) < 1e-5
+    }
+
+    for step in -100..100 {
+      depth = reach * F64(step) / 100.0
+      if depth < (contact?.depth else reach) { expect not form.holds(ray.at(depth)) }
+    }
+  }
+}
