@@ -1,5 +1,5 @@
 // Finds where a line of sight meets a profile that's swept around the z axis.
-import vectors { Vec3, vec2 }
+import vectors { Vec3, vec2, vec3 }
 import ./profile { Piece, Point }
 
 pub type Vector = Vec3<F64>
@@ -72,13 +72,23 @@ fn Sweep.may_enter(self, box: Bounds, limit: F64) -> Bool {
   if near > far { return false }
 
   closest = if @a > 0.0 { (-@b / @a).clamp(near, far) } else { near }
-  inner = max(box.low.x, 0.0)
-  @radius_squared(closest) <= box.high.x * box.high.x
-    and max(@radius_squared(near), @radius_squared(far)) >= inner * inner
+  if @radius_squared(closest) > box.high.x * box.high.x { return false }
+
+  // A box that reaches the axis has no hole, though a squared radius may round below 0 there.
+  box.low.x <= 0.0 or max(@radius_squared(near), @radius_squared(far)) >= box.low.x * box.low.x
 }
 
 // Returns the least depth at which the ray meets the piece's band.
 fn Sweep.meet(self, piece: Piece) -> F64? {
+  tip = if piece.start.point.x < piece.end.point.x { piece.start.point } else { piece.end.point }
+  if tip.x > slack { return @solve(piece) }
+
+  // Near a cone's tip the roots lose half of their digits, unless the ray starts from there.
+  start = (vec3(0.0, 0.0, tip.y) - @ray.origin).dot(@ray.direction)
+  start + try Sweep(Ray { ..@ray, origin: @ray.at(start) }).solve(piece)
+}
+
+fn Sweep.solve(self, piece: Piece) -> F64? {
   // On the piece's whole cone, rise × radius = p + q t. Squaring that gives a quadratic, whose
   // discriminant is factored here so that a flat band's is exactly 0.
   chord = piece.end.point - piece.start.point
@@ -86,10 +96,11 @@ fn Sweep.meet(self, piece: Piece) -> F64? {
   p = rise * piece.start.point.x + chord.x * (@ray.origin.z - piece.start.point.y)
   q = chord.x * @ray.direction.z
   reduced = rise * rise * (@b * @b - @a * @c) + @a * p * p - 2.0 * @b * p * q + @c * q * q
-  if reduced < 0.0 { return none }
 
+  // At a cone's tip the two roots are one, and rounding can take the discriminant below 0. So that
+  // doesn't show a miss, which is left to the distance test.
   linear = rise * rise * @b - p * q
-  pivot = -(linear + (rise * reduced.sqrt()).copysign(linear))
+  pivot = -(linear + (rise * max(reduced, 0.0).sqrt()).copysign(linear))
   var least: F64? = none
   for depth in [pivot / (rise * rise * @a - q * q), (rise * rise * @c - p * p) / pivot] {
     if not depth.is_finite() or (least is some(other) and other <= depth) { continue }

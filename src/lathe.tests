@@ -85,3 +85,21 @@ test "a ray is outside a solid until its first contact, which is on the surface"
     }
   }
 }
+
+test "no ray slips through a pole, or between two pieces" {
+  (size, stretch) = each((20.0, 1.0), (0.01, 0.1), (10_000.0, 0.1), (10_000.0, 10.0))
+  form = Form(cut_into_pieces(each(Shape.all).parts(), vec2(size * stretch, size)))
+  var rng = random.new(4)
+  for knot in form.pieces.flat_map(piece => [piece.start, piece.end]) {
+    for scatter in [0.0, 1e-16, 1e-16, 0.1, 0.1, 0.1] {
+      inward = -vec3(knot.normal.x, 0.0, knot.normal.y)
+      direction = inward + vec3(rng.normal(), rng.normal(), rng.normal()) * scatter
+      ray = Ray {
+        origin: vec3(knot.point.x, 0.0, knot.point.y),
+        direction: direction.normalize_or_zero(),
+      }
+
+      expect form.first_contact(ray) is some(met) and met.depth < 1e-5
+    }
+  }
+}

@@ -62,3 +62,11 @@ test "a ruling's rate is how much it changes between neighboring pixels" {
   down = stage.rulings_at(x, y + 1)[set].value - stage.rulings_at(x, y - 1)[set].value
   expect (across.hypot(down) / 2.0 / stage.rulings_at(x, y)[set].rate).is_near(1.0, 0.03)
 }
+
+test "a solid has no pinhole where a pixel's middle falls on its pole" {
+  // These stand on one pole, so the other is exactly `size` above the table.
+  (shape, size) = (each("ball", "lemon"), each(10..30))
+  stage = stage_of("view above 60 base 10.05\n{shape} x 0.05 size {size}")
+  ray = stage.sight(200, 299 - 5 * size)
+  expect front_hit(stage.bodies, ray) is some(hit) and ray.at(hit.depth).z.is_near(F64(size), 1e-5)
+}
