@@ -66,6 +66,16 @@ fn Engraver.spot(self, x: Int, y: Int) -> Spot {
   // A pixel belongs to the body in front. No body goes below the table, so that's always behind.
   claim result.owner == (front_hit(@stage.bodies, @stage.sight(x, y))?.body else background)
 
+  // It's inked by that surface's lines, and by no other's.
+  spec sight = @stage.sight(x, y)
+  claim result.is_ink
+    == if front_hit(@stage.bodies, sight) is some(front) {
+      own = @stage.body_surface(sight, front)
+      @is_on_line(own, @lamp.body_tone(@stage, front, own))
+    } else {
+      @is_table_ink(sight)
+    }
+
   ray = @stage.sight(x, y)
   hit = front_hit(@stage.bodies, ray) else return Spot {
     owner: background,
@@ -86,22 +96,44 @@ fn Engraver.spot(self, x: Int, y: Int) -> Spot {
   }
 }
 
-fn draw(scene: Scene) -> Bitmap {
-  engraver = Engraver(scene)
-  (width, height) = (engraver.stage.width, engraver.stage.height)
-  var spots = parallel.filled_by(height, y => List.filled_by(width, x => engraver.spot(x, y)))
-  outline.draw(edit spots, engraver.stage.bodies, engraver.limits)
-  Bitmap.filled_by(width, height, (x, y) => spots[y][x].is_ink)
+// Returns what's seen at every pixel, before any contour is drawn.
+fn Engraver.spots(self) -> List<List<Spot>> {
+  claim result.size == @stage.height and every y in 0..result.size {
+    result[y].size == @stage.width
+      and every x in 0..@stage.width { identical(result[y][x], @spot(x, y)) }
+  }
+
+  parallel.filled_by(@stage.height, y => List.filled_by(@stage.width, x => @spot(x, y)))
+}
+
+// Each inked pixel is on a line of the surface that's seen there, or by that body's own edge.
+spec fn Engraver.has_only_own_ink(self, ink: Bitmap, seen: [List<Spot>]) -> Bool {
+  ink.rows.size == seen.size and every y in 0..seen.size {
+    ink.width == seen[y].size and every x in 0..ink.width {
+      not ink.rows[y][x]
+        or seen[y][x].is_ink
+        or outline.is_by_own_edge(seen, @stage.bodies, @limits, x, y)
+    }
+  }
+}
+
+fn Engraver.draw(self) -> Bitmap {
+  claim @has_only_own_ink(result, @spots())
+
+  var spots = @spots()
+  outline.draw(edit spots, @stage.bodies, @limits)
+  Bitmap.filled_by(@stage.width, @stage.height, (x, y) => spots[y][x].is_ink)
 }
 
 // Where a line is cut short by an edge, or a stripe is dropped along its length, a sliver can be
 // left. The press wouldn't hold it, so it's trimmed off.
 pub fn engrave(scene: Scene) -> Bitmap {
+  claim Engraver(scene).has_only_own_ink(result, Engraver(scene).spots())
   claim every y in 0..result.rows.size, x in 0..result.width {
     if result.rows[y][x] {
       Brush.round(scene.label.pixels(scene.press.line)).can_paint(result, x, y)
     }
   }
 
-  Brush.round(scene.label.pixels(scene.press.line)).paint_within(draw(scene))
+  Brush.round(scene.label.pixels(scene.press.line)).paint_within(Engraver(scene).draw())
 }

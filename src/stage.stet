@@ -48,6 +48,7 @@ pub fn front_hit(bodies: [Body], ray: Ray) -> Hit? {
     0 <= hit.body < bodies.size
       and bodies[hit.body].first_contact(ray) is some(own)
       and identical(own.depth, hit.depth)
+      and own.piece == hit.piece
   }
 
   claim every body in bodies {
