@@ -117,8 +117,18 @@ spec fn Engraver.has_only_own_ink(self, ink: Bitmap, seen: [List<Spot>]) -> Bool
   }
 }
 
+// No ink touches the ink of another body, or the table's.
+spec fn keeps_bodies_apart(ink: Bitmap, seen: [List<Spot>]) -> Bool {
+  every x: Int, y: Int, column: Int, row: Int {
+    if outline.is_border(seen, x, y, column, row) {
+      not (ink.is_set(x, y) and ink.is_set(column, row))
+    }
+  }
+}
+
 fn Engraver.draw(self) -> Bitmap {
   claim @has_only_own_ink(result, @spots())
+  claim keeps_bodies_apart(result, @spots())
 
   var spots = @spots()
   outline.draw(edit spots, @stage.bodies, @limits)
@@ -129,6 +139,7 @@ fn Engraver.draw(self) -> Bitmap {
 // left. The press wouldn't hold it, so it's trimmed off.
 pub fn engrave(scene: Scene) -> Bitmap {
   claim Engraver(scene).has_only_own_ink(result, Engraver(scene).spots())
+  claim keeps_bodies_apart(result, Engraver(scene).spots())
   claim every y in 0..result.rows.size, x in 0..result.width {
     if result.rows[y][x] {
       Brush.round(scene.label.pixels(scene.press.line)).can_paint(result, x, y)

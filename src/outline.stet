@@ -22,6 +22,8 @@ spec fn Edge.is_near(self, x: Int, y: Int, reach: Int) -> Bool {
   (@x - x).abs() <= reach and (@y - y).abs() <= reach
 }
 
+const sides = [(-1, 0), (1, 0), (0, -1), (0, 1)]
+
 // Neighbors whose depths differ by less than this many pixels are touching.
 const touching: F32 = 8.0
 
@@ -36,9 +38,10 @@ fn is_edge(spot: Spot, neighbor: Spot, bodies: [Body]) -> Bool {
   if spot.owner == background { return false }
   if neighbor.owner == background { return true }
 
-  is_apart = (spot.depth - neighbor.depth).abs() >= touching
+  is_in_front = neighbor.depth - spot.depth >= touching
+  is_apart = is_in_front or spot.depth - neighbor.depth >= touching
   if spot.owner != neighbor.owner {
-    return if is_apart { spot.depth < neighbor.depth } else { spot.owner < neighbor.owner }
+    return if is_apart { is_in_front } else { spot.owner < neighbor.owner }
   }
 
   // Depth also leaps where a smooth surface is seen edge on, but there the pieces are neighbors.
@@ -46,6 +49,16 @@ fn is_edge(spot: Spot, neighbor: Spot, bodies: [Body]) -> Bool {
   body = bodies[Int(spot.owner)]
   (is_apart and spot.piece - neighbor.piece > 3)
     or body.piece(spot.piece).part != body.piece(neighbor.piece).part
+}
+
+proof fn one_is_edge(a: Spot, b: Spot, bodies: [Body]) {
+  require a.owner != b.owner
+  claim is_edge(a, b, bodies) returns _ and is_edge(b, a, bodies) returns _
+  claim is_edge(a, b, bodies) or is_edge(b, a, bodies)
+}
+
+spec fn are_neighbors(x: Int, y: Int, column: Int, row: Int) -> Bool {
+  (column - x).abs() + (row - y).abs() == 1
 }
 
 spec fn is_within(spots: [List<Spot>], x: Int, y: Int) -> Bool {
@@ -63,7 +76,7 @@ spec fn ends_against(
 ) -> Bool {
   is_within(spots, x, y)
     and is_within(spots, column, row)
-    and (column - x).abs() + (row - y).abs() == 1
+    and are_neighbors(x, y, column, row)
     and is_edge(spots[y][x], spots[row][column], bodies) returns _
     and is_edge(spots[y][x], spots[row][column], bodies)
 }
@@ -90,14 +103,38 @@ pub spec fn is_by_own_edge(
   }
 }
 
+spec fn lists(edges: [Edge], x: Int, y: Int, behind: i32) -> Bool {
+  any edge in edges { edge.x == x and edge.y == y and edge.behind == behind }
+}
+
+// Each way in which the pixel at (x, y) is an edge is in the list.
+spec fn lists_all_at(edges: [Edge], spots: [List<Spot>], bodies: [Body], x: Int, y: Int) -> Bool {
+  every column: Int, row: Int {
+    if ends_against(spots, bodies, x, y, column, row) {
+      lists(edges, x, y, spots[row][column].owner)
+    }
+  }
+}
+
 fn edges_in_row(spots: [List<Spot>], y: Int, bodies: [Body]) -> List<Edge> {
+  require 0 <= y < spots.size
+  claim every x in 0..spots[y].size { lists_all_at(result, spots, bodies, x, y) }
   claim every edge in result { is_edge_of(spots, bodies, edge.owner, edge.x, edge.y) }
 
   var edges = List<Edge>()
   for x, spot in spots[y] {
+    invariant every done in 0..x { lists_all_at(edges, spots, bodies, done, y) }
     invariant every edge in edges { is_edge_of(spots, bodies, edge.owner, edge.x, edge.y) }
 
-    for (right, down) in [(-1, 0), (1, 0), (0, -1), (0, 1)] {
+    for side, (right, down) in sides {
+      invariant every done in 0..x { lists_all_at(edges, spots, bodies, done, y) }
+      invariant every done in 0..side {
+        (column, row) = (x + sides[done].0, y + sides[done].1)
+        if ends_against(spots, bodies, x, y, column, row) {
+          lists(edges, x, y, spots[row][column].owner)
+        }
+      }
+
       invariant every edge in edges { is_edge_of(spots, bodies, edge.owner, edge.x, edge.y) }
 
       neighbor = spots.get(y + down)?.get(x + right) else continue
@@ -112,31 +149,96 @@ fn edges_in_row(spots: [List<Spot>], y: Int, bodies: [Body]) -> List<Edge> {
 }
 
 fn find_edges(spots: [List<Spot>], bodies: [Body]) -> List<Edge> {
+  claim every y in 0..spots.size, x in 0..spots[y].size {
+    lists_all_at(result, spots, bodies, x, y)
+  }
+
   claim every edge in result { is_edge_of(spots, bodies, edge.owner, edge.x, edge.y) }
 
-  parallel.filled_by(spots.size, y => edges_in_row(spots, y, bodies)).join([])
+  rows = parallel.filled_by(spots.size, y => edges_in_row(spots, y, bodies))
+  edges = join_rows(rows)
+  prove every y in 0..spots.size, x in 0..spots[y].size {
+    lists_all_at(edges, spots, bodies, x, y)
+  } by {
+    prove lists_all_at(rows[y], spots, bodies, x, y)
+    prove every behind: i32 {
+      if lists(rows[y], x, y, behind) { lists(edges, x, y, behind) }
+    }
+  }
+
+  edges
+}
+
+fn join_rows(rows: [List<Edge>]) -> List<Edge> {
+  claim every edge in result {
+    any row in rows { row.has(edge) }
+  }
+
+  claim every row in rows {
+    every edge in row { result.has(edge) }
+  }
+
+  rows.join([])
 }
 
 // Inks or clears a round patch, but only where `owner` is what's seen.
 fn dab(edit spots: List<List<Spot>>, edge: Edge, radius: F64, owner: i32, is_ink: Bool) {
   claim leaves_others(old spots, spots, owner)
-  claim every y in 0..spots.size, x in 0..spots[y].size {
-    if spots[y][x].is_ink != (old spots)[y][x].is_ink {
-      spots[y][x].is_ink == is_ink
-        and radius.ceil().to_int() is some(most)
-        and edge.is_near(x, y, most)
-    }
-  }
+  claim if radius >= 1.001 { is_set_beside(spots, edge, owner, is_ink) }
+  claim radius.ceil().to_int() is some(most)
+    and sets_only_near(old spots, spots, edge, most, is_ink)
 
   reach = radius.ceil().to_int() else panic("a dab is a few lines wide")
   for y in max(edge.y - reach, 0)..min(edge.y + reach + 1, spots.size) {
     invariant leaves_others(old spots, spots, owner)
+    invariant sets_only_near(old spots, spots, edge, reach, is_ink)
+    invariant if radius >= 1.001 { is_set_beside(spots.first_items(y), edge, owner, is_ink) }
 
     for x in max(edge.x - reach, 0)..min(edge.x + reach + 1, spots[y].size) {
-      (right, down) = (F64(x - edge.x), F64(y - edge.y))
-      if spots[y][x].owner == owner and right * right + down * down < radius * radius {
+      invariant leaves_others(old spots, spots, owner)
+      invariant sets_only_near(old spots, spots, edge, reach, is_ink)
+      invariant if radius >= 1.001 { is_set_beside(spots.first_items(y), edge, owner, is_ink) }
+      invariant every done in 0..min(x, spots[y].size) {
+        if radius >= 1.001
+            and are_neighbors(edge.x, edge.y, done, y)
+            and spots[y][done].owner == owner {
+          spots[y][done].is_ink == is_ink
+        }
+      }
+
+      if spots[y][x].owner == owner and is_in_dab(x - edge.x, y - edge.y, radius) {
         spots[y][x].is_ink = is_ink
       }
+    }
+  }
+}
+
+fn is_in_dab(right: Int, down: Int, radius: F64) -> Bool {
+  claim if radius >= 1.001 and right.abs() + down.abs() == 1 { result }
+
+  F64(right * right + down * down) < radius * radius
+}
+
+spec fn sets_only_near(
+  before: [List<Spot>],
+  after: [List<Spot>],
+  edge: Edge,
+  reach: Int,
+  is_ink: Bool,
+) -> Bool {
+  after.size == before.size and every y in 0..before.size {
+    after[y].size == before[y].size and every x in 0..before[y].size {
+      after[y][x].is_ink == before[y][x].is_ink
+        or (after[y][x].is_ink == is_ink and edge.is_near(x, y, reach))
+    }
+  }
+}
+
+// Each of the edge's neighbors that `owner` has is ink, or each is paper.
+spec fn is_set_beside(spots: [List<Spot>], edge: Edge, owner: i32, is_ink: Bool) -> Bool {
+  every y in 0..spots.size, x in 0..spots[y].size {
+    if are_neighbors(edge.x, edge.y, x, y) and spots[y][x].owner == owner {
+      spots[y][x].is_ink == is_ink
     }
   }
 }
@@ -188,21 +290,51 @@ pub spec fn adds_only_own_contours(
   }
 }
 
+// These two pixels share a side, and have different owners.
+pub spec fn is_border(spots: [List<Spot>], x: Int, y: Int, column: Int, row: Int) -> Bool {
+  is_within(spots, x, y)
+    and is_within(spots, column, row)
+    and are_neighbors(x, y, column, row)
+    and spots[y][x].owner != spots[row][column].owner
+}
+
 pub fn draw(edit spots: List<List<Spot>>, bodies: [Body], limits: Limits) {
   claim adds_only_own_contours(old spots, spots, bodies, limits)
 
+  // The harm would be a line that seems to run on, from one body to another.
+  claim every x: Int, y: Int, column: Int, row: Int {
+    if is_border(old spots, x, y, column, row) {
+      not (spots[y][x].is_ink and spots[row][column].is_ink)
+    }
+  }
+
   edges = find_edges(spots, bodies)
+  prove every x: Int, y: Int, column: Int, row: Int {
+    if is_border(spots, x, y, column, row) {
+      lists(edges, x, y, spots[row][column].owner) or lists(edges, column, row, spots[y][x].owner)
+    }
+  } by {
+    one_is_edge(spots[y][x], spots[row][column], bodies)
+    prove ends_against(spots, bodies, x, y, column, row)
+      or ends_against(spots, bodies, column, row, x, y)
+    prove lists_all_at(edges, spots, bodies, x, y)
+      and lists_all_at(edges, spots, bodies, column, row)
+  }
+
   for edge in edges {
     invariant adds_only_own_contours(old spots, spots, bodies, limits)
 
     draw_contour(edit spots, edge, limits.line)
   }
 
-  for edge in edges {
+  margin = in_pixels(limits.gap) + 1.0
+  prove margin >= 1.001
+  for at, edge in edges {
     invariant adds_only_own_contours(old spots, spots, bodies, limits)
-
-    if edge.behind != edge.owner {
-      dab(edit spots, edge, in_pixels(limits.gap) + 1.0, edge.behind, false)
+    invariant every done in edges[..at] {
+      done.behind == done.owner or is_set_beside(spots, done, done.behind, false)
     }
+
+    if edge.behind != edge.owner { dab(edit spots, edge, margin, edge.behind, false) }
   }
 }
