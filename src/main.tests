@@ -52,6 +52,11 @@ test "the proof never replaces the engraving" with scenarios {
     expect run_command("apple.txt b.ppm ./b.ppm")
       == refusal(2, "b.ppm and ./b.ppm are the same file")
     expect read_file_bytes("b.ppm") == read_file_bytes("a.ppm")
+
+    // A file that's already there is left as it was.
+    write_file("c.ppm", "old")
+    expect run_command("apple.txt c.ppm c.ppm") == refusal(2, "c.ppm and c.ppm are the same file")
+    expect read_file("c.ppm") == "old"
   })
 }
 
@@ -76,6 +81,10 @@ test "each file's name chooses its format" with scenarios {
       and engraving.contains("width='25.4000mm'")
       and engraving.count("<path") == 1
     expect read_file("p.SVG") is some(marked) and marked.contains("<path fill='#dc0000' d='M")
+
+    expect run_command("apple.txt b.svg q.ppm").exit_code == 0
+    expect read_file("b.svg") == read_file("a.svg")
+    expect read_file_bytes("q.ppm") is some(pixels) and pixels.starts_with("P6")
   })
 }
 

@@ -48,6 +48,21 @@ test "only the press has to be stated" {
   expect complaint("apple\npress line 0.1") == "2: {advice}"
 }
 
+test "the defaults are those in the README" {
+  stated = """
+    label width 100 height 100 dpi 1200
+    view above 20 base 20
+    light around -55 above 40 softness 0.3
+    table width 100 depth 100 tone 0.15
+    pear x 0 y 0 lift 0 stretch 1 tilt 0 turn 0 stripes around
+    """
+  expect parse(press_line + "table\npear") == parse(press_line + stated)
+
+  small = press_line + "label width 60 height 40\n"
+  expect parse(small + "table") == parse(small + "view base 8\ntable width 60 depth 60")
+  expect parse(small + "table width 9") == parse(small + "table width 9 depth 9")
+}
+
 test "a mistake is named, with its line" {
   expect complaint(press_line + "plum").starts_with("2: 'plum' isn't one of label, press,")
   expect complaint(press_line + "apple x") == "2: 'x' needs a value after it"

@@ -49,3 +49,23 @@ test "an engraving is one black path at its printed size" {
 
     """
 }
+
+test "painting a proof's paths in order gives each pixel its color" (bits: u64) {
+  ink = Bitmap.filled_by(9, 7, (x, y) => ((bits >> (9 * y + x)) & 1) == 1)
+  picture = Picture.proof(ink, Bitmap.filled_by(9, 7, (x, y) => x == 2 and y == 1), 1)
+  var file = List<u8>()
+  write(picture, 0.5, bytes => file.extend(bytes))
+
+  var canvas = List.filled(7, List.filled(9, hex(:paper)))
+  text = file.utf8_lossy()
+  for element in text.split_text("<path ").list()[1..] {
+    ["fill=", color, " d=", path, ..] = element.split('\'').list() else panic("it's a path")
+    for y, row in fill(path, 9, 7) {
+      for x, is_painted in row {
+        if is_painted { canvas[y][x] = color }
+      }
+    }
+  }
+
+  expect canvas == List.filled_by(7, y => List.filled_by(9, x => hex(picture.color_at(x, y))))
+}
