@@ -21,6 +21,9 @@ type Engraver {
   claim @limits.line == (@stage.scene.label.pixels(@stage.scene.press.line) + 1) * span_per_pixel
   claim @limits.gap == (@stage.scene.label.pixels(@stage.scene.press.gap) + 1) * span_per_pixel
 
+  // A stripe is dropped before it's too close to the next to hold a line and a gap.
+  claim not (@closest < @stage.scene.tightest_spacing())
+
 fn Engraver.new(scene: Scene) -> Engraver {
   claim identical(result.stage.scene, scene)
 

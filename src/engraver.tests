@@ -168,6 +168,34 @@ test "a solid's crosshatching cuts across its main lines" {
   expect share_of_crossings(ink, point => axis.cross(point).cross(point)) > 0.15
 }
 
+test "stripes that face the viewer are the stated distance apart" {
+  // The default is 2.2 times a line of 4 pixels and a gap of 6.
+  (spacing, pixels) = each(("", 22), ("spacing 1.5", 15), ("spacing 3", 30))
+  press = "label width 20 height 1 dpi 254\npress line 0.3 gap 0.5 {spacing}\n"
+
+  // All that's seen is the straight band of a bottle on its side, in an even shade.
+  bottle = "view above 90 base 0.5\nlight around 90 above 0\nbottle x 80 size 400 tilt 90"
+  row = engrave(scene_file.parse(press + bottle)).rows[5]
+  expect row[pixels..] == row[..200 - pixels]
+  expect run_widths(row, true) is [line] and run_widths(row, false) == [pixels - line]
+}
+
+test "a contour is drawn where a solid folds over itself, and at a crease" {
+  // Below row 100, the only mark down the middle is the goblet's knob, or the edge of the label.
+  (lines, row) = each(
+    ("view above 60 base 20\nlight around 0 above 60\ngoblet size 120 tone 0", 120),
+    ("view above 1 base -20\nlight around 0 above 0\nbottle size 200 tone 0", 262),
+  )
+  ink = engrave(scene_of(lines))
+  expect ink.has(200, row)
+  expect ink.rows[100..].count(pixels => pixels[200]) == 3
+}
+
+test "a contour is a whole line wide even where the light falls squarely on it" {
+  ink = engrave(scene_of("view above 90 base 20\nlight around -90 above 0\nball size 30 tone 0"))
+  for y in 195..205 { expect ink.rows[y][49..53] == [false, true, true, true] }
+}
+
 // Gives each setting one of its values, which are mostly the ends of its range.
 fn pick_settings(edit rng: random.Rng, template: Str) -> Text {
   template.split(' ')
