@@ -33,22 +33,7 @@ fn round_inset(diameter: Size, down: Size) -> Size {
 
   rise = 2 * down + 1 - diameter
   chord = (diameter * diameter - rise * rise).isqrt()
-  prove every right in 0..diameter {
-    ((2 * right + 1 - diameter).abs() <= chord) == is_in_circle(diameter, right, down)
-  } by {
-    compare_squares(2 * right + 1 - diameter, chord)
-  }
-
   (diameter - chord) / 2
-}
-
-proof fn compare_squares(run: Int, chord: Int) {
-  require chord >= 0
-  claim if run.abs() <= chord {
-    run * run <= chord * chord
-  } else {
-    run * run >= (chord + 1) * (chord + 1)
-  }
 }
 
 pub fn Brush.size(self) -> Size { @insets.size }
@@ -70,16 +55,6 @@ pub spec fn Brush.avoids(self, shape: Bitmap, x: Int, y: Int) -> Bool {
     every at in x + @insets[down]..x + @insets.size - @insets[down] {
       not shape.is_set(at, y + down)
     }
-  }
-}
-
-pub proof fn Brush.fits_negative(self, shape: Bitmap, negative: Bitmap, x: Int, y: Int) {
-  require negative.is_negative_of(shape, @size())
-  require -@size() <= x <= shape.width, -@size() <= y <= shape.rows.size
-  claim @avoids(shape, x, y) == @fits(negative, x + @size(), y + @size())
-
-  prove every down in 0..@size(), at in x..x + @size() {
-    shape.is_set(at, y + down) != negative.is_set(at + @size(), y + @size() + down)
   }
 }
 

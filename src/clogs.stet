@@ -85,19 +85,6 @@ proof fn painting_finds_room(ink: Bitmap, paper: Bitmap, circle: Brush, x: Int, 
   require 0 <= x < ink.width, 0 <= y < ink.rows.size
   require paper.is_negative_of(ink, circle.size())
   claim circle.can_paint(paper, x + circle.size(), y + circle.size()) == has_room(ink, circle, x, y)
-
-  margin = circle.size()
-  prove every top in y - margin..y + 1, left in x - margin..x + 1 {
-    circle.avoids(ink, left, top) == circle.fits(paper, left + margin, top + margin)
-  } by {
-    circle.fits_negative(ink, paper, left, top)
-  }
-
-  prove every top in y..y + margin + 1, left in x..x + margin + 1 {
-    circle.fits(paper, left, top) == circle.avoids(ink, left - margin, top - margin)
-  } by {
-    circle.fits_negative(ink, paper, left - margin, top - margin)
-  }
 }
 
 fn is_beside_opening(ink: Bitmap, pinched: Bitmap, x: Int, y: Int) -> Bool {

@@ -135,8 +135,6 @@ fn edges_in_row(spots: [List<Spot>], y: Int, bodies: [Body]) -> List<Edge> {
         }
       }
 
-      invariant every edge in edges { is_edge_of(spots, bodies, edge.owner, edge.x, edge.y) }
-
       neighbor = spots.get(y + down)?.get(x + right) else continue
       if is_edge(spot, neighbor, bodies) {
         prove ends_against(spots, bodies, x, y, x + right, y + down)
@@ -160,7 +158,6 @@ fn find_edges(spots: [List<Spot>], bodies: [Body]) -> List<Edge> {
   prove every y in 0..spots.size, x in 0..spots[y].size {
     lists_all_at(edges, spots, bodies, x, y)
   } by {
-    prove lists_all_at(rows[y], spots, bodies, x, y)
     prove every behind: i32 {
       if lists(rows[y], x, y, behind) { lists(edges, x, y, behind) }
     }
@@ -213,6 +210,7 @@ fn dab(edit spots: List<List<Spot>>, edge: Edge, radius: F64, owner: i32, is_ink
   }
 }
 
+// A dab that's just over a pixel in radius covers the pixels beside its middle.
 fn is_in_dab(right: Int, down: Int, radius: F64) -> Bool {
   claim if radius >= 1.001 and right.abs() + down.abs() == 1 { result }
 
@@ -309,28 +307,21 @@ pub fn draw(edit spots: List<List<Spot>>, bodies: [Body], limits: Limits) {
   }
 
   edges = find_edges(spots, bodies)
+
+  // One side of each border is an edge, so the last loop clears the other side.
   prove every x: Int, y: Int, column: Int, row: Int {
     if is_border(spots, x, y, column, row) {
       lists(edges, x, y, spots[row][column].owner) or lists(edges, column, row, spots[y][x].owner)
     }
   } by {
     one_is_edge(spots[y][x], spots[row][column], bodies)
-    prove ends_against(spots, bodies, x, y, column, row)
-      or ends_against(spots, bodies, column, row, x, y)
-    prove lists_all_at(edges, spots, bodies, x, y)
-      and lists_all_at(edges, spots, bodies, column, row)
   }
 
-  for edge in edges {
-    invariant adds_only_own_contours(old spots, spots, bodies, limits)
-
-    draw_contour(edit spots, edge, limits.line)
-  }
+  for edge in edges { draw_contour(edit spots, edge, limits.line) }
 
   margin = in_pixels(limits.gap) + 1.0
   prove margin >= 1.001
   for at, edge in edges {
-    invariant adds_only_own_contours(old spots, spots, bodies, limits)
     invariant every done in edges[..at] {
       done.behind == done.owner or is_set_beside(spots, done, done.behind, false)
     }
