@@ -22,6 +22,8 @@
 - A likely clog is paper with no room for a circle as wide as the gap, unless it's within one gap of paper that has room. Ink spread isn't modeled.
 - A tone too light for half of the thinnest line is bare paper. Shading stops at 88% ink, so no shadow is a blot.
 - Each solid has a contour, and the lines behind it stop a gap short. A solid or a stem that's thinner than the press's line isn't drawn.
+- Where two solids are within 8 pixels of each other in depth, the one that's listed first gets the contour. Where they coincide, only that one is drawn.
+- In the proof, a clog's yellow patch reaches two gaps around it, and hides the lines there.
 - There's no perspective: moving a solid back raises it on the label, and doesn't shrink it.
 - Solids may pass through each other, and the label's edge crops them, without a warning.
 - A `spacing` with no room for a line and a gap is refused, and so are a line and a gap that don't fit on the label.

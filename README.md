@@ -52,18 +52,31 @@ Proved, for any run that finishes:
 
 - **Pure ink or paper.** Each pixel in a PPM engraving's rows is pure black or pure white. The SVG,
   and putting the rows in a file, are only tested.
-- **Crosshatching.** Given a pixel's tone and its place among the stripes, a second set of lines is
-  cut only if the first has swollen until its gaps are as thin as they may be, and is still too light.
-  Until then, if there's room for a line, the first set follows the tone to within half a thinnest
-  line. The widths that are chosen never make a line or a gap too thin. Finding the tone and the
-  place, and drawing lines at those widths, are only tested.
-- **What's in front.** Each pixel belongs to the nearest solid that its line of sight meets, and a
-  solid's contour inks only its own pixels. Where a line of sight meets a solid is only tested,
-  as is the whole rule, that putting a solid behind another adds none of its lines to that one.
-- **No thin marks.** Every inked pixel is under a brush as wide as the press's line that lies wholly
-  on ink. The brush's roundness, and turning mm into pixels, are only tested.
-- **Clogs.** Only paper is found to clog, and the proof is red exactly where a clog was found. That
-  the right places are found is only tested.
+- **Crosshatching.** A surface's main lines come first. A second set is cut only if the first has
+  swollen until its gaps are as thin as they may be, and is still too light. Until then, if there's
+  room for a line, the first set follows the tone to within half a thinnest line. The widths that are
+  chosen never make a line or a gap too thin. The thinnest line and gap are your press's, in whole
+  pixels, and one pixel more. Finding a pixel's tone and its place among the stripes, which way the
+  main lines run, and drawing lines at the chosen widths, are only tested.
+- **What's in front.** Each pixel belongs to the nearest solid that its line of sight meets, or else
+  to the table. In the finished engraving, an inked pixel is on a line of that surface, or within two
+  lines' width, across and down, of that solid's own edge, fold or crease. No ink lies side by side
+  with another solid's, or the table's. Placing the solids, where a line of sight meets one, finding
+  folds and creases, and that contours are drawn in full, are only tested. Tests of whole pictures
+  have fruit in a bowl, a goblet's stem, a stalk, and solids that touch or pass through each other.
+- **No thin marks.** Every inked pixel is under a round brush as wide as the press's line that lies
+  wholly on ink.
+- **Clogs.** A pixel is found to clog exactly if it's paper with no room for a circle as wide as the
+  press's gap, and is more than a gap's walk over paper from any that has room, or from the label's
+  edge. The proof is red exactly there. More than two gaps from any clog, across or down, it shows
+  all of the engraving in gray, and nothing else. That the patches are drawn, and the colors' values,
+  are only tested.
+- **Your files.** A run that succeeds saves two pictures: the scene's engraving, and then the proof
+  of that engraving for the scene's gap. Nothing else is written. Before each save, the system has
+  said that the file isn't the scene's, and before the second, that it isn't the engraving that was
+  just saved. That this catches links, and writing each picture in its format, are only tested.
+  Saving a file whole or not at all is left to Stet's library.
 
-Reading scenes, lighting, adding and dropping stripes, and never writing over the scene or the
-engraving are only tested. Array bounds and arithmetic that aren't proved are checked as it runs.
+Turning mm into whole pixels, which several of those rely on, is only tested. So are reading scenes,
+lighting, and spacing, adding and dropping stripes. Array bounds and arithmetic that aren't proved
+are checked as it runs.
