@@ -78,5 +78,6 @@ Proved, for any run that finishes:
   Saving a file whole or not at all is left to Stet's library.
 
 Turning mm into whole pixels, which several of those rely on, is only tested. So are reading scenes,
-lighting, and spacing, adding and dropping stripes. Array bounds and arithmetic that aren't proved
-are checked as it runs.
+lighting, and spacing, adding and dropping stripes. The proofs about a finished engraving only limit
+where its ink may be, so that its lines are there at all is tested too. Array bounds and arithmetic
+that aren't proved are checked as it runs.

@@ -50,6 +50,7 @@ fn save(file: cli.File, format: Format, picture: Picture, label: Label) {
   // `save_with` replaces a file whole or not at all.
   claim never uses files except [io.save_with]
   claim before io.save_with(path) { path == file.path() }
+  claim if succeeds { io.save_with returned _ }
 
   io.save_with(file.path(), add => match format {
     :svg => svg.write(picture, label.pixel_size(), add)
