@@ -52,6 +52,18 @@ test "fruit stays off a bowl's near wall, and its far wall stays off the fruit" 
   expect_no_lines_across(fruit, bowl)
 }
 
+test "a bowl's near rim is unbroken where fruit goes down behind it" {
+  (bowl, fruit) = ("bowl size 12 tone 0", "ball size 14 lift 2.4")
+  (near, far) = (depths_of(bowl), depths_of(fruit))
+  hidden = pixels_where((x, y) => far[y][x].is_finite() and near[y][x] < far[y][x])
+  shown = pixels_where((x, y) => far[y][x] < near[y][x])
+  rim = pixels_where((x, y) => hidden.has(x, y) and shown.has(x, y - 1))
+  expect rim.count() > 50
+
+  ink = engrave(scene_of("{bowl}\n{fruit}"))
+  expect pixels_where((x, y) => rim.has(x, y) and not ink.has(x, y)).count() == 0
+}
+
 test "a solid behind a goblet stays off its stem" {
   expect_no_lines_across("goblet y -12 size 34", "{each("apple", "bowl")} y 8 size 10")
 }
