@@ -1,0 +1,39 @@
+// These tests draw contours on a plate that starts out all ink, 24 pixels square.
+
+// The margin beside a contour reaches 3 pixels.
+const limits = Limits { line: 2 * span_per_pixel, gap: 3 * span_per_pixel }
+
+fn inked(owner: Int, depth: Int) -> Spot {
+  Spot { owner: i32(owner), piece: 0, depth: F32(depth), shade: 0, is_ink: true }
+}
+
+// A flat part of a body. A body may have several, as a bowl has a near wall and a far one.
+data Patch { owner: Few, layer: Few, left: Step, top: Step, width: Step, height: Step }
+type Few = Int where 0 <= it <= 2
+type Step = Int where 0 <= it <= 15
+
+fn plate_of(patches: [Patch]) -> List<List<Spot>> {
+  List.filled_by(24, y => List.filled_by(24, x => {
+    seen = patches.last_where(patch => {
+      0 <= x - patch.left <= patch.width and 0 <= y - patch.top <= patch.height
+    })
+
+    if seen is some(patch) { inked(patch.owner, 10 * patch.layer) } else { inked(background, 0) }
+  }))
+}
+
+test "a body only loses ink beside another that isn't behind it" (patches: List<Patch>) {
+  var spots = plate_of(patches)
+  draw(edit spots, [], limits)
+  for y, row in spots {
+    for x, spot in row {
+      if spot.is_ink or spot.owner == background { continue }
+      around = spots[max(y - 3, 0)..min(y + 4, 24)].flat_map(
+        near => copy near[max(x - 3, 0)..min(x + 4, 24)]
+      )
+      expect around.any(other => {
+        other.owner != background and other.owner != spot.owner and other.depth <= spot.depth
+      })
+    }
+  }
+}
