@@ -16,7 +16,7 @@ pub data Spot {
 pub const background = -1
 
 // A pixel at which a body ends, or folds over itself.
-data Edge { x: Int, y: Int, owner: i32, behind: i32, shade: u8 }
+data Edge { x: Int, y: Int, owner: i32, behind: i32, depth: F32, shade: u8 }
 
 spec fn Edge.is_near(self, x: Int, y: Int, reach: Int) -> Bool {
   (@x - x).abs() <= reach and (@y - y).abs() <= reach
@@ -26,6 +26,10 @@ const sides = [(-1, 0), (1, 0), (0, -1), (0, 1)]
 
 // Neighbors whose depths differ by less than this many pixels are touching.
 const touching: F32 = 8.0
+
+fn Spot.is_clearly_nearer(self, depth: F32) -> Bool {
+  @owner != background and depth - @depth >= touching
+}
 
 // Returns whether `spot` carries the contour between itself and its neighbor.
 fn is_edge(spot: Spot, neighbor: Spot, bodies: [Body]) -> Bool {
@@ -107,6 +111,11 @@ spec fn lists(edges: [Edge], x: Int, y: Int, behind: i32) -> Bool {
   any edge in edges { edge.x == x and edge.y == y and edge.behind == behind }
 }
 
+// The edge is a real one, and has its pixel's owner and depth.
+spec fn Edge.is_in(self, spots: [List<Spot>], bodies: [Body]) -> Bool {
+  is_edge_of(spots, bodies, @owner, @x, @y) and identical(@depth, spots[@y][@x].depth)
+}
+
 // Each way in which the pixel at (x, y) is an edge is in the list.
 spec fn lists_all_at(edges: [Edge], spots: [List<Spot>], bodies: [Body], x: Int, y: Int) -> Bool {
   every column: Int, row: Int {
@@ -119,12 +128,12 @@ spec fn lists_all_at(edges: [Edge], spots: [List<Spot>], bodies: [Body], x: Int,
 fn edges_in_row(spots: [List<Spot>], y: Int, bodies: [Body]) -> List<Edge> {
   require 0 <= y < spots.size
   claim every x in 0..spots[y].size { lists_all_at(result, spots, bodies, x, y) }
-  claim every edge in result { is_edge_of(spots, bodies, edge.owner, edge.x, edge.y) }
+  claim every edge in result { edge.is_in(spots, bodies) }
 
   var edges = List<Edge>()
   for x, spot in spots[y] {
     invariant every done in 0..x { lists_all_at(edges, spots, bodies, done, y) }
-    invariant every edge in edges { is_edge_of(spots, bodies, edge.owner, edge.x, edge.y) }
+    invariant every edge in edges { edge.is_in(spots, bodies) }
 
     for side, (right, down) in sides {
       invariant every done in 0..x { lists_all_at(edges, spots, bodies, done, y) }
@@ -138,7 +147,8 @@ fn edges_in_row(spots: [List<Spot>], y: Int, bodies: [Body]) -> List<Edge> {
       neighbor = spots.get(y + down)?.get(x + right) else continue
       if is_edge(spot, neighbor, bodies) {
         prove ends_against(spots, bodies, x, y, x + right, y + down)
-        edges.push(Edge { x, y, owner: spot.owner, behind: neighbor.owner, shade: spot.shade })
+        Spot { owner, depth, shade, .. } = spot
+        edges.push(Edge { x, y, owner, behind: neighbor.owner, depth, shade })
       }
     }
   }
@@ -151,7 +161,7 @@ fn find_edges(spots: [List<Spot>], bodies: [Body]) -> List<Edge> {
     lists_all_at(result, spots, bodies, x, y)
   }
 
-  claim every edge in result { is_edge_of(spots, bodies, edge.owner, edge.x, edge.y) }
+  claim every edge in result { edge.is_in(spots, bodies) }
 
   rows = parallel.filled_by(spots.size, y => edges_in_row(spots, y, bodies))
   edges = join_rows(rows)
@@ -168,17 +178,40 @@ fn find_edges(spots: [List<Spot>], bodies: [Body]) -> List<Edge> {
 
 fn join_rows(rows: [List<Edge>]) -> List<Edge> {
   claim every edge in result {
-    any row in rows { row.has(edge) }
+    any row in rows {
+      any own in row { identical(own, edge) }
+    }
   }
 
   claim every row in rows {
-    every edge in row { result.has(edge) }
+    every edge in row {
+      any joined in result { identical(joined, edge) }
+    }
   }
 
   rows.join([])
 }
 
-// Inks or clears a round patch, but only where `owner` is what's seen.
+// Returns whether a pixel is on a surface that passes in front of the edge, as a bowl's near rim
+// passes the fruit in it. One that only slopes toward the viewer has no leap on the way there.
+fn passes_in_front(spots: [List<Spot>], edge: Edge, x: Int, y: Int) -> Bool {
+  claim if result { spots[y][x].is_clearly_nearer(edge.depth) }
+
+  if not spots[y][x].is_clearly_nearer(edge.depth) { return false }
+
+  steps = max((x - edge.x).abs(), (y - edge.y).abs())
+  var before = spots[edge.y][edge.x]
+  for step in 1..=steps {
+    spot = spots[edge.y + (y - edge.y) * step / steps][edge.x + (x - edge.x) * step / steps]
+    if before.owner == background or spot.is_clearly_nearer(before.depth) { return true }
+    before = spot
+  }
+
+  false
+}
+
+// Inks or clears a round patch, but only where `owner` is what's seen. It clears nothing that
+// passes in front of the edge.
 fn dab(edit spots: List<List<Spot>>, edge: Edge, radius: F64, owner: i32, is_ink: Bool) {
   claim leaves_others(old spots, spots, owner)
   claim if radius >= 1.001 { is_set_beside(spots, edge, owner, is_ink) }
@@ -198,14 +231,15 @@ fn dab(edit spots: List<List<Spot>>, edge: Edge, radius: F64, owner: i32, is_ink
       invariant every done in 0..min(x, spots[y].size) {
         if radius >= 1.001
             and are_neighbors(edge.x, edge.y, done, y)
-            and spots[y][done].owner == owner {
+            and spots[y][done].owner == owner
+            and not spots[y][done].is_clearly_nearer(edge.depth) {
           spots[y][done].is_ink == is_ink
         }
       }
 
-      if spots[y][x].owner == owner and is_in_dab(x - edge.x, y - edge.y, radius) {
-        spots[y][x].is_ink = is_ink
-      }
+      if spots[y][x].owner != owner or spots[y][x].is_ink == is_ink { continue }
+      if not is_in_dab(x - edge.x, y - edge.y, radius) { continue }
+      if is_ink or not passes_in_front(spots, edge, x, y) { spots[y][x].is_ink = is_ink }
     }
   }
 }
@@ -232,10 +266,12 @@ spec fn sets_only_near(
   }
 }
 
-// Each of the edge's neighbors that `owner` has is ink, or each is paper.
+// Each of the edge's neighbors that `owner` has is ink, or each is paper, unless it's in front.
 spec fn is_set_beside(spots: [List<Spot>], edge: Edge, owner: i32, is_ink: Bool) -> Bool {
   every y in 0..spots.size, x in 0..spots[y].size {
-    if are_neighbors(edge.x, edge.y, x, y) and spots[y][x].owner == owner {
+    if are_neighbors(edge.x, edge.y, x, y)
+        and spots[y][x].owner == owner
+        and not spots[y][x].is_clearly_nearer(edge.depth) {
       spots[y][x].is_ink == is_ink
     }
   }
@@ -245,6 +281,7 @@ spec fn leaves_others(before: [List<Spot>], after: [List<Spot>], owner: i32) -> 
   after.size == before.size and every y in 0..before.size {
     after[y].size == before[y].size and every x in 0..before[y].size {
       after[y][x].owner == before[y][x].owner
+        and identical(after[y][x].depth, before[y][x].depth)
         and (before[y][x].owner == owner or after[y][x].is_ink == before[y][x].is_ink)
     }
   }
@@ -311,7 +348,9 @@ pub fn draw(edit spots: List<List<Spot>>, bodies: [Body], limits: Limits) {
   // One side of each border is an edge, so the last loop clears the other side.
   prove every x: Int, y: Int, column: Int, row: Int {
     if is_border(spots, x, y, column, row) {
-      lists(edges, x, y, spots[row][column].owner) or lists(edges, column, row, spots[y][x].owner)
+      (here, there) = (spots[y][x], spots[row][column])
+      (lists(edges, x, y, there.owner) and not there.is_clearly_nearer(here.depth))
+        or (lists(edges, column, row, here.owner) and not here.is_clearly_nearer(there.depth))
     }
   } by {
     one_is_edge(spots[y][x], spots[row][column], bodies)

@@ -37,3 +37,15 @@ test "a body only loses ink beside another that isn't behind it" (patches: List<
     }
   }
 }
+
+test "a surface stops a gap short of a contour, even if it slopes toward the viewer from there" {
+  (drop, slope) = (each(0, 9), each(0..=7))
+  var spots = List.filled(24, List.filled_by(24, x => {
+    if x < 12 { inked(0, 100) } else { inked(1, 100 + drop - slope * (x - 12)) }
+  }))
+
+  draw(edit spots, [], limits)
+  for row in spots {
+    for x, spot in row { expect spot.is_ink == not (12 <= x < 15) }
+  }
+}
