@@ -89,3 +89,10 @@ test "of two solids in the very same place, only the first is drawn" {
   expect engrave(scene_of(first + "pear size 25 tone 1 stripes along"))
     == engrave(scene_of(first + first))
 }
+
+test "a solid that's listed again with a turn isn't drawn as speckles" {
+  first = "pear size 25 tone 0.1\n"
+  (turned, twice) =
+    (engrave(scene_of(first + "pear size 25 turn 30")), engrave(scene_of(first + first)))
+  expect pixels_where((x, y) => turned.has(x, y) != twice.has(x, y)).count() == 0
+}
