@@ -70,3 +70,36 @@ test "a solid has no pinhole where a pixel's middle falls on its pole" {
   ray = stage.sight(200, 299 - 5 * size)
   expect front_hit(stage.bodies, ray) is some(hit) and ray.at(hit.depth).z.is_near(F64(size), 1e-5)
 }
+
+// Returns how many of a grid of pixels show the second body, though the first is there too.
+fn Stage.count_second_over_first(self) -> Int {
+  var count = 0
+  for y in 0..400 by 7 {
+    for x in 0..400 by 7 {
+      is_over_first = @bodies[0].first_contact(@sight(x, y)) is not none
+      if is_over_first and @body_at(x, y) != 0 { count += 1 }
+    }
+  }
+
+  count
+}
+
+type Angle = Int where -180 <= it <= 180
+type Above = Int where 1 <= it <= 90
+
+test "where two surfaces coincide, only the first is seen" (
+  shape: Shape,
+  tilt: Angle,
+  turn: Angle,
+  above: Above,
+) {
+  solid = "{shape.name} x 1 y 2 size 20"
+  (first, second) = each(
+    ("{solid} turn {tilt}", "{solid} turn {turn}"),
+    ("{solid} tilt {tilt} turn {turn}", "{solid} tilt {-tilt} turn {turn + 180}"),
+    // A ball's pieces fall differently each way that it leans.
+    ("ball size 20 turn {turn}", "ball size 20 tilt {tilt}"),
+  )
+  stage = stage_of("view above {above}\n{first}\n{second}")
+  expect stage.count_second_over_first() == 0
+}
