@@ -58,12 +58,13 @@ Proved, for any run that finishes:
   chosen never make a line or a gap too thin. The thinnest line and gap are your press's, in whole
   pixels, and one pixel more. Finding a pixel's tone and its place among the stripes, which way the
   main lines run, and drawing lines at the chosen widths, are only tested.
-- **What's in front.** Each pixel belongs to the nearest solid that its line of sight meets, or else
-  to the table. In the finished engraving, an inked pixel is on a line of that surface, or within two
-  lines' width, across and down, of that solid's own edge, fold or crease. No ink lies side by side
-  with another solid's, or the table's. Placing the solids, where a line of sight meets one, finding
-  folds and creases, and that contours are drawn in full, are only tested. Tests of whole pictures
-  have fruit in a bowl, a goblet's stem, a stalk, and solids that touch or pass through each other.
+- **What's in front.** Each pixel belongs to the nearest solid that its line of sight meets, to within
+  0.00001 mm, or else to the table. In the finished engraving, an inked pixel is on a line of that
+  surface, or within two lines' width, across and down, of that solid's own edge, fold or crease. No
+  ink lies side by side with another solid's, or the table's. Placing the solids, where a line of
+  sight meets one, finding folds and creases, and that contours are drawn in full and aren't cut by a
+  solid behind them, are only tested. Tests of whole pictures have fruit in a bowl, a goblet's stem, a
+  stalk, and solids that touch, coincide or pass through each other.
 - **No thin marks.** Every inked pixel is under a round brush as wide as the press's line that lies
   wholly on ink.
 - **Clogs.** A pixel is found to clog exactly if it's paper with no room for a circle as wide as the

@@ -3,7 +3,7 @@
 import vectors { vec3 }
 import ./body { Body, Field, Surface }
 import ./lathe { Ray, Vector }
-import ./scene { Scene }
+import ./scene { Scene, Solid }
 import ./stripes { Ruling }
 
 pub type Stage {
@@ -28,7 +28,7 @@ pub fn Stage.new(scene: Scene) -> Stage {
   down = vec3(0.0, -above.sin(), -above.cos()) * pixel
   Stage {
     scene,
-    bodies: scene.solids.map(solid => Body(solid)),
+    bodies: place_solids(scene.solids),
     width,
     height,
     forward: vec3(0.0, above.cos(), -above.sin()),
@@ -38,8 +38,34 @@ pub fn Stage.new(scene: Scene) -> Stage {
   }
 }
 
+// A ball that only repeats an earlier one is left out. If it leaned another way, its flat pieces
+// would poke through the first's.
+fn place_solids(solids: [Solid]) -> List<Body> {
+  var bodies = List<Body>()
+  for solid in solids {
+    if not bodies.any(body => are_same_ball(body.solid, solid)) { bodies.push(Body(solid)) }
+  }
+
+  bodies
+}
+
+fn are_same_ball(a: Solid, b: Solid) -> Bool {
+  [a, b].all(solid => solid.shape is :ball and solid.stretch == 1.0)
+    and (a.x, a.y, a.lift, a.size) == (b.x, b.y, b.lift, b.size)
+}
+
 pub fn Stage.sight(self, x: Int, y: Int) -> Ray {
   Ray { origin: @corner + @right * F64(x) + @down * F64(y), direction: @forward }
+}
+
+// Where two surfaces coincide, rounding leaves their depths less than this far apart, in mm.
+const tie = 1e-5
+
+fn is_nearer(depth: F64, other: F64) -> Bool {
+  claim if result { depth < other }
+  claim not (depth + tie < depth)
+
+  depth + tie < other
 }
 
 // Returns the body that stands in front of all the others along a ray. In a tie, it's the first.
@@ -53,14 +79,14 @@ pub fn front_hit(bodies: [Body], ray: Ray) -> Hit? {
 
   claim every body in bodies {
     if body.first_contact(ray) is some(other) {
-      result is some(hit) and not (other.depth < hit.depth)
+      result is some(hit) and not (other.depth + tie < hit.depth)
     }
   }
 
   var front: Hit? = none
   for at, body in bodies {
     contact = body.first_contact(ray) else continue
-    if front is some(hit) and not (contact.depth < hit.depth) { continue }
+    if front is some(hit) and not is_nearer(contact.depth, hit.depth) { continue }
     front = Hit { body: at, piece: contact.piece, depth: contact.depth }
   }
 

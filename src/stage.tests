@@ -103,3 +103,16 @@ test "where two surfaces coincide, only the first is seen" (
   stage = stage_of("view above {above}\n{first}\n{second}")
   expect stage.count_second_over_first() == 0
 }
+
+test "only the first of two bottles is seen where their straight sides coincide" {
+  bottle = "bottle size 200 x 0.3"
+  stage = stage_of("view above {each(1, 5, 10)} base -45\n{bottle}\n{bottle} lift {each(0.1, 3.0)}")
+  expect stage.body_at(200, 200) == 0 and stage.count_second_over_first() == 0
+}
+
+test "a ball that differs at all from an earlier one is seen where it's in front" {
+  second = each("x 0.01", "y -0.01", "lift 0.01", "stretch 1.001")
+  for lines in ["ball size 20 {second}", "ball size 20.01", "apple size 20"] {
+    expect stage_of("ball size 20\n{lines}").count_second_over_first() > 100
+  }
+}
