@@ -61,3 +61,10 @@ test "a bottle has a streak down its side, and its label is bare in the light" {
 
   expect tones.all(tone => tone < 0.05)
 }
+
+test "a bottle on its side has a streak along it, wherever the light is" {
+  // This is a line across the glass, between the bottle's label and its shoulder.
+  lying = "light around {each(0, -55, 90)} above 40\nbottle size 80 tilt 90"
+  across = List.filled_by(110, step => tone_at(lying, 190, 145 + step))
+  expect 10 < across.count(tone => tone < 0.05) < 30
+}
