@@ -1,3 +1,4 @@
+import ./scene { Scene, View }
 import ./scene_file
 import ./stage { front_hit }
 
@@ -67,4 +68,36 @@ test "a bottle on its side has a streak along it, wherever the light is" {
   lying = "light around {each(0, -55, 90)} above 40\nbottle size 80 tilt 90"
   across = List.filled_by(110, step => tone_at(lying, 190, 145 + step))
   expect 10 < across.count(tone => tone < 0.05) < 30
+}
+
+type Angle = Int where -180 <= it <= 180
+
+// Returns the tones of a solid that leans toward the viewer, when the light and the viewer have
+// both been carried round with it.
+fn tones_when_leaning(shape: Shape, light: Light, above: F64, lean: F64) -> List<F64> {
+  scene = scene_file.parse("press line 1 gap 1\n{shape.name} size 20 gloss 1 tilt {lean} turn 90")
+  stage = Stage(Scene { ..scene, view: View { ..scene.view, above: above - lean } })
+  (sin, cos) = (lean.to_radians().sin(), lean.to_radians().cos())
+  (right, back, up) = (vec3(1.0, 0.0, 0.0), vec3(0.0, cos, sin), vec3(0.0, -sin, cos))
+  level = Lamp(light).direction
+  lamp = Lamp { ..Lamp(light), direction: right * level.x + back * level.y + up * level.z }
+
+  List.filled_by(20 * 20, at => {
+    offset = right * (F64(at % 20) - 9.4) * 0.3 + right.cross(stage.forward) * (F64(at / 20) - 9.4)
+    ray = Ray { origin: stage.bodies[0].center + offset, direction: stage.forward }
+    hit = front_hit(stage.bodies, ray) else return 0.0
+    lamp.body_tone(stage, hit, stage.body_surface(ray, hit))
+  })
+}
+
+test "a solid's shading depends on where the light and the viewer are, and not on which way is up" (
+  shape: Shape,
+  around: Angle,
+  lean: Angle,
+) {
+  (light, above) = (Light { around: F64(around), above: 35.0, softness: 0.3 }, each(10.0, 60.0))
+  upright = tones_when_leaning(shape, light, above, 0.0)
+  leaning = tones_when_leaning(shape, light, above, F64(lean))
+  expect upright.count(tone => tone > 0.0) > 50
+  for at, tone in leaning { expect tone.is_near(upright[at], 1e-6) }
 }
