@@ -47,7 +47,8 @@ pub fn Body.new(solid: Solid) -> Body {
   Body { solid, form, clearance, center, radius, origin, side: back.cross(axis), back, axis }
 }
 
-fn Body.turn_to_local(self, direction: Vector) -> Vector {
+// Returns a direction in the form's own axes, where z is along its axis.
+pub fn Body.turn_to_local(self, direction: Vector) -> Vector {
   vec3(direction.dot(@side), direction.dot(@back), direction.dot(@axis))
 }
 

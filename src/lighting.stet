@@ -4,7 +4,6 @@ import vectors { vec3 }
 import ./body { Body, Surface }
 import ./lathe { Ray, Vector }
 import ./scene { Light, Tabletop }
-import ./shapes { Shape }
 import ./stage { Hit, Stage }
 
 pub type Lamp {
@@ -78,7 +77,7 @@ pub fn Lamp.body_tone(self, stage: Stage, hit: Hit, surface: Surface) -> F64 {
 
   match body.piece(hit.piece).finish {
     :body => {
-      highlight = body.solid.gloss * lit * @glint(stage.forward, surface.normal, body.solid.shape)
+      highlight = body.solid.gloss * lit * @glint(stage.forward, surface.normal, body)
       (1.0 - highlight) * min(1.0 - (1.0 - body.solid.tone) * brightness, darkest)
     }
     :stem => min(1.0 - 0.4 * brightness, darkest)
@@ -88,13 +87,14 @@ pub fn Lamp.body_tone(self, stage: Stage, hit: Hit, surface: Surface) -> F64 {
 }
 
 // Returns how nearly a surface mirrors the lamp toward the viewer, from 0 to 1.
-fn Lamp.glint(self, forward: Vector, normal: Vector, shape: Shape) -> F64 {
+fn Lamp.glint(self, forward: Vector, normal: Vector, body: Body) -> F64 {
   halfway = (@direction - forward).normalize_or_zero()
-  if not shape.is_upright_vessel() { return ramp(normal.dot(halfway), 0.88, 0.98) }
+  if not body.solid.shape.is_tall_vessel() { return ramp(normal.dot(halfway), 0.88, 0.98) }
 
-  // The lamp is taken to be a tall window, so only the compass bearing has to match.
-  streak = ramp(normal.xy().normalize_or_zero().dot(halfway.xy().normalize_or_zero()), 0.93, 0.995)
-  streak * ramp(normal.z.abs(), 0.98, 0.8)
+  // The lamp is taken to be a long window, so only the bearing around the axis has to match.
+  (facing, wanted) = (body.turn_to_local(normal), body.turn_to_local(halfway))
+  streak = ramp(facing.xy().normalize_or_zero().dot(wanted.xy().normalize_or_zero()), 0.93, 0.995)
+  streak * ramp(facing.z.abs(), 0.98, 0.8)
 }
 
 // A darker tone than this would print as a blot, with no lines to be seen in it.

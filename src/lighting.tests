@@ -1,5 +1,6 @@
 import ./scene { Scene, View }
 import ./scene_file
+import ./shapes { Shape }
 import ./stage { front_hit }
 
 // Looks straight down on a table whose middle is at pixel (200, 200), at five pixels to the mm.

@@ -15,7 +15,7 @@ pub table Shape | size: F64 | tone: F64 | gloss: F64 {
 }
 
 // These have tall, smooth sides, down which a highlight runs as a streak.
-pub fn Shape.is_upright_vessel(self) -> Bool { self is :bottle | :goblet }
+pub fn Shape.is_tall_vessel(self) -> Bool { self is :bottle | :goblet }
 
 pub fn Shape.parts(self) -> List<Part> {
   match self {
