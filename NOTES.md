@@ -4,8 +4,19 @@
 
 - Is "a single set of lines" the set at the spacing that it has at that spot? It's taken so. Dropping
   more stripes would let one coarse set get darker, but then shadows would be bars and not hatching.
+  On the table, for a press of 0.1 and 0.1, crosshatching starts at about 72% ink and could wait for 86%.
 - Should likely clogs be repaired? They're only marked, as the spec says. Most scenes have a few
   square mm of them, where lines run into a contour or a stripe is dropped.
+- Should the proof warn of what's too thin to draw? A stalk or a goblet's stem that's thinner than the
+  press's line is left out without a word, so a cup can float above its foot. It could be thickened instead.
+- Should a dpi at which the gap is one pixel be refused? No paper is then too narrow, so the proof
+  always reports no clogs. That's so for a gap of 0.08 mm at 300 dpi.
+- Should a short pinch count as a clog? One that's open at both ends and up to two gaps long isn't
+  marked, however narrow it is. Marking it could also mark the corners of open paper.
+- Should the proof's yellow patches go under the lines? They hide the lines that pinch, but under them
+  they'd be hard to see in a dark shadow.
+- Should a bowl or a goblet cast as dark a shadow as a fruit? Soft light gets partly through a thin
+  wall, so at the default softness a bowl's shadow can be 53% ink where a ball's is 76%.
 
 ## Rules that must always hold
 
@@ -21,12 +32,16 @@
 - The press's line and gap are rounded up to whole pixels, and drawn one pixel wider still, so a low dpi gives coarser lines.
 - A likely clog is paper with no room for a circle as wide as the gap, unless it's within one gap of paper that has room. Ink spread isn't modeled.
 - A tone too light for half of the thinnest line is bare paper. Shading stops at 88% ink, so no shadow is a blot.
-- Each solid has a contour, and the lines behind it stop a gap short. A solid or a stem that's thinner than the press's line isn't drawn.
+- Each solid has a contour, and the lines behind it stop a gap short. That gap never cuts a surface that passes in front.
+- A solid or a stem that's thinner than the press's line isn't drawn, but the lines behind it still stop short.
+- A bottle's or a goblet's highlight is a streak along its axis, however it leans.
+- The table's lines are 0.8 of `spacing` apart. Stripes within a quarter of the least spacing start to be dropped, so asking for the very least gives about twice that.
 - Where two solids are within 8 pixels of each other in depth, the one that's listed first gets the contour. Where they coincide, only that one is drawn.
 - In the proof, a clog's yellow patch reaches two gaps around it, and hides the lines there.
 - There's no perspective: moving a solid back raises it on the label, and doesn't shrink it.
 - Solids may pass through each other, and the label's edge crops them, without a warning.
 - A `spacing` with no room for a line and a gap is refused, and so are a line and a gap that don't fit on the label.
+- A scene is UTF-8, and its lines end in LF or CR LF. A CR alone doesn't end a line or a comment.
 - Lengths run from 0.01 to 10,000 mm, dpi from 10 to 10,000, and stretch from 0.1 to 10. Only memory limits the number of pixels, at about 15 bytes each.
 - An SVG engraving is one black path on a white rectangle. A viewer may smooth its edges on a screen.
 - Each picture is saved whole or not at all, the engraving first. If the proof can't be saved, the new engraving stays.

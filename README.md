@@ -14,7 +14,8 @@ prints their area. It exits with 1 for a mistake in the scene, 2 for a wrong arg
 that can't be read, and 3 if a picture can't be saved.
 
 The first example has 29 million pixels, and takes about 5 seconds on four cores and 430 MB. Both
-grow with the number of pixels: at 3600 dpi it takes 54 seconds and 3.8 GB.
+grow with the number of pixels: at 3600 dpi it takes 54 seconds and 3.8 GB. A coarser press is slower
+too: with a line and a gap of 1 mm, it takes two to three times as long.
 
 ## Scenes
 
@@ -29,7 +30,7 @@ has to be stated. Lengths are in mm on the printed label, and angles are in degr
 | Subject | Setting | Meaning | Default |
 |-|-|-|-|
 | `press` | `line`, `gap` | the thinnest that the press can hold | |
-| | `spacing` | between stripes on a surface that faces you | 2.2 times a drawn line and gap |
+| | `spacing` | between rings on a solid's surface that faces you. Near the least that's allowed, every other one is dropped | 2.2 times a drawn line and gap |
 | `label` | `width`, `height`, `dpi` | the picture's size | 100, 100, 1200 |
 | `view` | `above` | how steeply you look down, from 1 to 90 | 20 |
 | | `base` | from the label's bottom edge up to the table's middle | a fifth of the height |
@@ -66,7 +67,7 @@ Proved, for any run that finishes:
   solid behind them, are only tested. Tests of whole pictures have fruit in a bowl, a goblet's stem, a
   stalk, and solids that touch, coincide or pass through each other.
 - **No thin marks.** Every inked pixel is under a round brush as wide as the press's line that lies
-  wholly on ink.
+  wholly on ink. The brush is made of pixels, so on a slant it can be a fraction of one narrower.
 - **Clogs.** A pixel is found to clog exactly if it's paper with no room for a circle as wide as the
   press's gap, and is more than a gap's walk over paper from any that has room, or from the label's
   edge. The proof is red exactly there. More than two gaps from any clog, across or down, it shows
