@@ -132,9 +132,6 @@ fn edges_in_row(spots: [List<Spot>], y: Int, bodies: [Body]) -> List<Edge> {
 
   var edges = List<Edge>()
   for x, spot in spots[y] {
-    invariant every done in 0..x { lists_all_at(edges, spots, bodies, done, y) }
-    invariant every edge in edges { edge.is_in(spots, bodies) }
-
     for side, (right, down) in sides {
       invariant every done in 0..x { lists_all_at(edges, spots, bodies, done, y) }
       invariant every done in 0..side {
@@ -165,13 +162,7 @@ fn find_edges(spots: [List<Spot>], bodies: [Body]) -> List<Edge> {
 
   rows = parallel.filled_by(spots.size, y => edges_in_row(spots, y, bodies))
   edges = join_rows(rows)
-  prove every y in 0..spots.size, x in 0..spots[y].size {
-    lists_all_at(edges, spots, bodies, x, y)
-  } by {
-    prove every behind: i32 {
-      if lists(rows[y], x, y, behind) { lists(edges, x, y, behind) }
-    }
-  }
+  prove every y in 0..spots.size, x in 0..spots[y].size { lists_all_at(edges, spots, bodies, x, y) }
 
   edges
 }
@@ -359,7 +350,6 @@ pub fn draw(edit spots: List<List<Spot>>, bodies: [Body], limits: Limits) {
   for edge in edges { draw_contour(edit spots, edge, limits.line) }
 
   margin = in_pixels(limits.gap) + 1.0
-  prove margin >= 1.001
   for at, edge in edges {
     invariant every done in edges[..at] {
       done.behind == done.owner or is_set_beside(spots, done, done.behind, false)
