@@ -96,3 +96,11 @@ test "a press that's coarser than the whole label is refused" {
   expect complaint("press line 100 gap 80")
     == "1: a line and a gap don't fit on the label. They're in mm"
 }
+
+test "a label of more than 500,000,000 pixels is refused, and one of just that many isn't" {
+  expect complaint(press_line + "label width 2500 height 2000 dpi 254") == "accepted"
+  expect complaint(press_line + "label width 2500 height 2000.01 dpi 254")
+    == "2: the label is 25000 by 20001 pixels, and the limit is 500,000,000 in all. Its size is in mm"
+  expect complaint("label width 1200 height 1100\n" + press_line)
+    .starts_with("1: the label is 56693 by 51969 pixels")
+}
