@@ -13,6 +13,11 @@ const shortest = 0.01
 const longest = 10_000.0
 
 pub fn parse(text: Str) -> Scene {
+  claim if succeeds {
+    label = result.label
+    label.pixels(label.width) * label.pixels(label.height) <= 500_000_000
+  }
+
   var general = Map<Text, Statement>(), solids = List<Solid>()
   for index, line in text.trim_prefix("\u{feff}").lines() {
     var statement = parse_statement(line, index + 1) else continue
