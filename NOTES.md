@@ -42,6 +42,6 @@
 - Solids may pass through each other, and the label's edge crops them, without a warning.
 - A `spacing` with no room for a line and a gap is refused, and so are a line and a gap that don't fit on the label.
 - A scene is UTF-8, and its lines end in LF or CR LF. A CR alone doesn't end a line or a comment.
-- Lengths run from 0.01 to 10,000 mm, dpi from 10 to 10,000, and stretch from 0.1 to 10. Only memory limits the number of pixels, at about 15 bytes each.
+- Lengths run from 0.01 to 10,000 mm, dpi from 10 to 10,000, and stretch from 0.1 to 10.
 - An SVG engraving is one black path on a white rectangle. A viewer may smooth its edges on a screen.
 - Each picture is saved whole or not at all, the engraving first. If the proof can't be saved, the new engraving stays.

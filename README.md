@@ -15,7 +15,8 @@ that can't be read, and 3 if a picture can't be saved.
 
 The first example has 29 million pixels, and takes about 5 seconds on four cores and 430 MB. Both
 grow with the number of pixels: at 3600 dpi it takes 54 seconds and 3.8 GB. A coarser press is slower
-too: with a line and a gap of 1 mm, it takes two to three times as long.
+too: with a line and a gap of 1 mm, it takes two to three times as long. A label of more than
+500,000,000 pixels is refused as a mistake in the scene.
 
 ## Scenes
 

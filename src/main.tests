@@ -36,6 +36,16 @@ test "each failure has its message and exit code" with scenarios {
   })
 }
 
+test "a label with too many pixels is refused before anything is saved" with scenarios {
+  with_tool(() => {
+    write_file("huge.txt", "label width 500 height 500\npress line 0.1 gap 0.1\nball\n")
+    limit = "the limit is 500,000,000 in all. Its size is in mm"
+    expect run_command("huge.txt a.ppm p.ppm")
+      == refusal(1, "huge.txt:1: the label is 23623 by 23623 pixels, and {limit}")
+    expect read_file_bytes("a.ppm") is none and read_file_bytes("p.ppm") is none
+  })
+}
+
 test "the scene is never written over" with scenarios {
   with_tool(() => {
     expect run_command("apple.txt ./apple.txt p.ppm")

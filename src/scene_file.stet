@@ -12,6 +12,9 @@ type Statement { line_number: Int?, subject: Text, settings: Map<Text, Text> }
 const shortest = 0.01
 const longest = 10_000.0
 
+// Each takes about 15 bytes while it's drawn.
+const most_pixels = 500_000_000
+
 pub fn parse(text: Str) -> Scene {
   claim if succeeds {
     label = result.label
@@ -36,6 +39,14 @@ pub fn parse(text: Str) -> Scene {
 
   scene = read_scene(edit general, solids)
   for _, statement in general { statement.finish() }
+
+  label = scene.label
+  (width, height) = (label.pixels(label.width), label.pixels(label.height))
+  if width * height > most_pixels {
+    limit = "the limit is {most_pixels.with_commas()} in all. Its size is in mm"
+    fail general["label"].mistake("the label is {width} by {height} pixels, and {limit}")
+  }
+
   scene
 }
 

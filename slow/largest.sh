@@ -1,0 +1,16 @@
+#!/bin/sh
+# Runs the built program, $PROGRAM, on a label with as many pixels as are allowed. That takes a
+# minute or two and 7 GB, so the gate leaves it out. Start it in an empty folder.
+set -eu
+
+cat > scene.txt <<'END'
+label width 125 height 100 dpi 5080
+press line 0.02 gap 0.02
+table
+bowl x -20 y 20
+goblet x 30 size 60
+apple x -10 y -25
+END
+"$PROGRAM" scene.txt label.svg proof.svg
+grep -q "viewBox='0 0 25000 20000'" label.svg
+grep -q '</svg>' proof.svg
