@@ -126,3 +126,13 @@ test "the new engraving stays if the proof can't be saved" with scenarios {
     expect pixels_of("a.ppm", [0, 0, 0]) == engraver.engrave(scene_file.parse(apple))
   })
 }
+
+test "where the gap is one pixel, both pictures are saved with advice and no area" with scenarios {
+  (dpi, press, least) = each((300, "line 0.08 gap 0.08", 318), (254, "line 0.2 gap 0.1", 255))
+  with_tool(() => {
+    write_file("draft.txt", "label width 30 height 30 dpi {dpi}\npress {press}\nball size 20\n")
+    expect run_command("draft.txt a.ppm p.ppm")
+      == CommandResult { stdout: "Clogs can't be found at this dpi. Use {least} or more.\n" }
+    expect read_file_bytes("a.ppm") is not none and read_file_bytes("p.ppm") is not none
+  })
+}
