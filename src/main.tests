@@ -136,3 +136,32 @@ test "where the gap is one pixel, both pictures are saved with advice and no are
     expect read_file_bytes("a.ppm") is not none and read_file_bytes("p.ppm") is not none
   })
 }
+
+type Microns = Int where 10 <= it <= 1000
+type Dpi = Int where 10 <= it <= 2600
+
+// Returns whether the thinnest slot that a picture can have, walled in by ink, is found to clog.
+fn could_find_clog(gap: Microns, dpi: Int) -> Bool {
+  slot = Bitmap.filled_by(3, 3, (x, y) => x != 1 or y != 1)
+  clogs.find(slot, (gap * dpi).ceil_div(25_400)).count() > 0
+}
+
+test "an area is only reported if a clog could be found, and otherwise the least dpi for that is" (
+  gap: Microns,
+  drawn_dpi: Dpi,
+) with scenarios {
+  var least = 10
+  while not could_find_clog(gap, least) { least += 1 }
+
+  dpi = each(drawn_dpi, least - 1, least)
+  with_tool(() => {
+    press = "press line 0.05 gap {F64(gap) / 1000.0}"
+    write_file("bare.txt", "label width 1.1 height 1.1 dpi {dpi}\n{press}")
+    expect run_command("bare.txt a.ppm p.ppm").stdout
+      == if could_find_clog(gap, dpi) {
+        "Likely clogs cover 0.00 square mm.\n"
+      } else {
+        "Clogs can't be found at this dpi. Use {least} or more.\n"
+      }
+  })
+}
