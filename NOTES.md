@@ -9,8 +9,6 @@
   square mm of them, where lines run into a contour or a stripe is dropped.
 - Should the proof warn of what's too thin to draw? A stalk or a goblet's stem that's thinner than the
   press's line is left out without a word, so a cup can float above its foot. It could be thickened instead.
-- Should a dpi at which the gap is one pixel be refused? No paper is then too narrow, so the proof
-  always reports no clogs. That's so for a gap of 0.08 mm at 300 dpi.
 - Should a short pinch count as a clog? One that's open at both ends and up to two gaps long isn't
   marked, however narrow it is. Marking it could also mark the corners of open paper.
 - Should the proof's yellow patches go under the lines? They hide the lines that pinch, but under them
@@ -26,6 +24,7 @@
 4. No mark is thinner than the thinnest line that my press can hold.
 5. Lines are spaced to leave a gap that my press can hold, and where paper is still pinched, the proof marks it.
 6. A run never writes over my scene, and the proof never replaces the engraving.
+7. I'm never given an area of clogs at a dpi where none could be found.
 
 ## Other rules
 

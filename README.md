@@ -10,8 +10,9 @@ your press can hold. It saves the engraving, and a proof that marks likely clogs
 
 Each file's name chooses SVG or PPM. An SVG has its printed size, and the same shapes as the PPM.
 The proof shows the engraving in gray, and each likely clog in red on a yellow patch. The command
-prints their area. It exits with 1 for a mistake in the scene, 2 for a wrong argument or a scene
-that can't be read, and 3 if a picture can't be saved.
+prints their area. If the press's gap rounds up to just one pixel, no clog can be found, so it saves
+both pictures and prints the least dpi that would do. It exits with 1 for a mistake in the scene, 2
+for a wrong argument or a scene that can't be read, and 3 if a picture can't be saved.
 
 The first example has 29 million pixels, and takes about 5 seconds on four cores and 430 MB. Both
 grow with the number of pixels: at 3600 dpi it takes 54 seconds and 3.8 GB. A coarser press is slower

@@ -1,6 +1,7 @@
 import cli
 import io
 import system
+import ./bitmap { Bitmap }
 import ./clogs
 import ./engraver
 import ./picture { Picture }
@@ -60,6 +61,20 @@ fn save(file: cli.File, format: Format, picture: Picture, label: Label) {
   }
 }
 
+// No paper is narrower than a pixel, so a clog can only show if the gap is wider than that.
+fn can_find_clogs(label: Label, gap: F64) -> Bool { label.pixels(gap) > 1 }
+
+fn clog_report(scene: Scene, clogged: Bitmap) -> Text {
+  if can_find_clogs(scene.label, scene.press.gap) {
+    area = F64(clogged.count()) * scene.label.pixel_size().powi(2)
+    return "Likely clogs cover {area.to_fixed(2)} square mm."
+  }
+
+  var dpi = scene.label.dpi.ceil()
+  while not can_find_clogs(Label { ..scene.label, dpi }, scene.press.gap) { dpi += 1.0 }
+  "Clogs can't be found at this dpi. Use {dpi} or more."
+}
+
 // Nothing is written but by `run`, so its claims cover the whole program.
 claim never uses files except [files.read, save]
 claim never uses save except [run]
@@ -98,14 +113,14 @@ fn run(options: Options) {
   ink = engraver.engrave(scene)
   gap = scene.label.pixels(scene.press.gap)
   clogged = clogs.find(ink, gap)
-  area = F64(clogged.count()) * scene.label.pixel_size().powi(2)
+  report = clog_report(scene, clogged)
 
   save(options.engraving, engraving_format, Picture.engraving(ink), scene.label)
 
   // Two names for a new file can only be seen to be the same once it exists.
   refuse_same_file(options.engraving, options.proof)
   save(options.proof, proof_format, Picture.proof(ink, clogged, gap), scene.label)
-  Console.print("Likely clogs cover {area.to_fixed(2)} square mm.")
+  Console.print(report)
 }
 
 fn report_error(exit_code: u8, message: Str) -> u8 {

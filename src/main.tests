@@ -1,6 +1,5 @@
 // These tests run the real main on a simulated machine.
 import server/scenarios { CommandResult, read_file, read_file_bytes, run_command, write_file }
-import ./bitmap { Bitmap }
 
 const apple = "label width 25.4 height 30 dpi 200\npress line 0.2 gap 0.2\ntable\napple size 16\n"
 
