@@ -1,5 +1,7 @@
 // These tests run the real main on a simulated machine.
+import codec
 import server/scenarios { CommandResult, read_file, read_file_bytes, run_command, write_file }
+import ./brush { Brush }
 
 const apple = "label width 25.4 height 30 dpi 200\npress line 0.2 gap 0.2\ntable\napple size 16\n"
 
@@ -112,9 +114,31 @@ test "the proof shows the saved engraving, and its clogs at the press's gap" wit
     (ink, red) = (pixels_of("a.ppm", [0, 0, 0]), pixels_of("p.ppm", [220, 0, 0]))
     expect red == clogs.find(ink, gap) and red != clogs.find(ink, line)
 
-    (gray, yellow) = (pixels_of("p.ppm", [130, 130, 130]), pixels_of("p.ppm", [255, 224, 70]))
-    expect gray == Bitmap.filled_by(200, 237, (x, y) => ink.has(x, y) and not yellow.has(x, y))
+    (gray, amber) = (pixels_of("p.ppm", [130, 130, 130]), pixels_of("p.ppm", [150, 100, 0]))
+    patches = Brush.round(4 * gap + 1).paint_around(red)
+    expect gray == Bitmap.filled_by(200, 237, (x, y) => ink.has(x, y) and not patches.has(x, y))
+    expect amber == Bitmap.filled_by(200, 237, (x, y) => ink.has(x, y) and patches.has(x, y))
+    expect pixels_of("p.ppm", [255, 224, 70]) == Bitmap.filled_by(
+      200,
+      237,
+      (x, y) => patches.has(x, y) and not ink.has(x, y) and not red.has(x, y),
+    )
     expect 2 * gray.count() > ink.count()
+  })
+}
+
+test "the lines that pinch show in amber, in both formats" with scenarios {
+  with_tool(() => {
+    press = "label width 20 height 20 dpi 600\npress line 0.1 gap 0.1 spacing 0.5\n"
+    write_file("dark.txt", press + "view above 90 base 10\ntable width 22 tone 0.8\n")
+    expect run_command("dark.txt a.ppm p.ppm").stdout == "Likely clogs cover 0.02 square mm.\n"
+    expect run_command("dark.txt a.svg p.svg").exit_code == 0
+    file = read_file_bytes("p.ppm") else panic("it's saved")
+    pixels = file.strip_prefix("P6\n473 473\n255\n") else panic("it has a header")
+    for color in ["dc0000", "ffe046", "966400", "828282"] {
+      expect pixels.chunks(3).any(pixel => codec.hex(pixel) == color)
+      expect read_file("p.svg") is some(paths) and paths.contains("<path fill='#{color}' d='M")
+    }
   })
 }
 

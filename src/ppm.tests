@@ -9,9 +9,9 @@ test "ink is black and paper is white, row by row from the top" {
   expect file == concat(["P6\n2 3\n255\n", [255, 255, 255, 0, 0, 0], List.filled(12, u8(255))])
 }
 
-test "a proof has gray ink, and each clog in red on a yellow patch" {
+test "a proof has gray ink, and each clog in red on a yellow patch with amber ink" {
   ink = Bitmap.filled_by(9, 1, (x, _) => x is 0 | 3 | 5 | 7)
   clogs = Bitmap.filled_by(9, 1, (x, _) => x == 4)
   pixels = row_bytes(Picture.proof(ink, clogs, 1), 0).chunks(3).map(pixel => codec.hex(pixel))
-  expect pixels.join(" ") == "828282 ffffff ffe046 ffe046 dc0000 ffe046 ffe046 828282 ffffff"
+  expect pixels.join(" ") == "828282 ffffff ffe046 966400 dc0000 966400 ffe046 828282 ffffff"
 }
