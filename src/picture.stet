@@ -7,6 +7,7 @@ pub table Color | red: u8 | green: u8 | blue: u8 {
   ink           | 0       | 0         | 0
   faded_ink     | 130     | 130       | 130
   warning       | 255     | 224       | 70
+  warning_ink   | 150     | 100       | 0
   clog          | 220     | 0         | 0
 }
 
@@ -33,6 +34,13 @@ pub fn Picture.engraving(take ink: Bitmap) -> Picture {
 pub fn Picture.proof(take ink: Bitmap, take clogs: Bitmap, gap: Size) -> Picture {
   claim result.width == (old ink).width and result.height == (old ink).height()
   claim every x: Int, y: Int { (result.color_at(x, y) is :clog) == (old clogs).has(x, y) }
+
+  // A patch hides no ink, and nothing else looks like ink.
+  claim every x: Int, y: Int {
+    if not (old clogs).has(x, y) {
+      (result.color_at(x, y) is :faded_ink | :warning_ink) == (old ink).has(x, y)
+    }
+  }
 
   // Away from the clogs, it shows all of the engraving and nothing else.
   claim every x: Int, y: Int {
