@@ -11,8 +11,6 @@
   press's line is left out without a word, so a cup can float above its foot. It could be thickened instead.
 - Should a short pinch count as a clog? One that's open at both ends and up to two gaps long isn't
   marked, however narrow it is. Marking it could also mark the corners of open paper.
-- Should the proof's yellow patches go under the lines? They hide the lines that pinch, but under them
-  they'd be hard to see in a dark shadow.
 - Should a bowl or a goblet cast as dark a shadow as a fruit? Soft light gets partly through a thin
   wall, so at the default softness a bowl's shadow can be 53% ink where a ball's is 76%.
 
@@ -25,6 +23,7 @@
 5. Lines are spaced to leave a gap that my press can hold, and where paper is still pinched, the proof marks it.
 6. A run never writes over my scene, and the proof never replaces the engraving.
 7. I'm never given an area of clogs at a dpi where none could be found.
+8. The proof shows every inked pixel of my engraving, as gray or amber, and no other pixel has those colors.
 
 ## Other rules
 
@@ -36,7 +35,7 @@
 - A bottle's or a goblet's highlight is a streak along its axis, however it leans.
 - The table's lines are 0.8 of `spacing` apart. Stripes within a quarter of the least spacing start to be dropped, so asking for the very least gives about twice that.
 - Where two solids are within 8 pixels of each other in depth, the one that's listed first gets the contour. Where they coincide, only that one is drawn.
-- In the proof, a clog's yellow patch reaches two gaps around it, and hides the lines there.
+- In the proof, a clog's yellow patch reaches two gaps around it.
 - There's no perspective: moving a solid back raises it on the label, and doesn't shrink it.
 - Solids may pass through each other, and the label's edge crops them, without a warning.
 - A `spacing` with no room for a line and a gap is refused, and so are a line and a gap that don't fit on the label.

@@ -9,10 +9,13 @@ your press can hold. It saves the engraving, and a proof that marks likely clogs
     tmp/main examples/goblet.txt tmp/goblet.ppm tmp/goblet-proof.ppm
 
 Each file's name chooses SVG or PPM. An SVG has its printed size, and the same shapes as the PPM.
-The proof shows the engraving in gray, and each likely clog in red on a yellow patch. The command
-prints their area. If the press's gap rounds up to just one pixel, no clog can be found, so it saves
-both pictures and prints the least dpi that would do. It exits with 1 for a mistake in the scene, 2
-for a wrong argument or a scene that can't be read, and 3 if a picture can't be saved.
+The proof shows the engraving in gray, and each likely clog in red on a patch where the paper is
+yellow and the ink is amber.
+
+The command prints the clogs' area. If the press's gap rounds up to just one pixel, none can be
+found, so it saves both pictures and prints the least dpi that would do. It exits with 1 for a
+mistake in the scene, 2 for a wrong argument or a scene that can't be read, and 3 if a picture can't
+be saved.
 
 The first example has 29 million pixels, and takes about 5 seconds on four cores and 430 MB. Both
 grow with the number of pixels: at 3600 dpi it takes 54 seconds and 3.8 GB. A coarser press is slower
@@ -72,9 +75,9 @@ Proved, for any run that finishes:
   wholly on ink. The brush is made of pixels, so on a slant it can be a fraction of one narrower.
 - **Clogs.** A pixel is found to clog exactly if it's paper with no room for a circle as wide as the
   press's gap, and is more than a gap's walk over paper from any that has room, or from the label's
-  edge. The proof is red exactly there. More than two gaps from any clog, across or down, it shows
-  all of the engraving in gray, and nothing else. That the patches are drawn, and the colors' values,
-  are only tested.
+  edge. The proof is red exactly there, and gray or amber exactly where the engraving has ink. More
+  than two gaps from any clog, across or down, it has only gray and bare paper. That the patches are
+  drawn, the colors' values, and the area or advice that's printed, are only tested.
 - **Your files.** A run that succeeds saves two pictures: the scene's engraving, and then the proof
   of that engraving for the scene's gap. Nothing else is written. Before each save, the system has
   said that the file isn't the scene's, and before the second, that it isn't the engraving that was

@@ -125,8 +125,10 @@ fn run(options: Options) {
 
 // The proof that `run` saves shows every inked pixel, and nothing else in it looks like ink.
 pub proof fn proof_shows_all_ink(ink: Bitmap, gap: Size, x: Int, y: Int) {
-  claim (Picture.proof(ink, clogs.find(ink, gap), gap).color_at(x, y) is :faded_ink | :warning_ink)
-    == ink.has(x, y)
+  claim if clogs.find(ink, gap) returns clogged
+      and Picture.proof(ink, clogged, gap) returns picture {
+    (picture.color_at(x, y) is :faded_ink | :warning_ink) == ink.has(x, y)
+  }
 }
 
 fn report_error(exit_code: u8, message: Str) -> u8 {

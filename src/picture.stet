@@ -30,7 +30,7 @@ pub fn Picture.engraving(take ink: Bitmap) -> Picture {
 }
 
 // Shows clogs in red on a gray engraving. They're tiny, so each gets a yellow patch to catch the
-// eye.
+// eye, where the ink is amber.
 pub fn Picture.proof(take ink: Bitmap, take clogs: Bitmap, gap: Size) -> Picture {
   claim result.width == (old ink).width and result.height == (old ink).height()
   claim every x: Int, y: Int { (result.color_at(x, y) is :clog) == (old clogs).has(x, y) }
@@ -49,12 +49,16 @@ pub fn Picture.proof(take ink: Bitmap, take clogs: Bitmap, gap: Size) -> Picture
     }
   }
 
+  patches = Brush.round(4 * gap + 1).paint_around(clogs)
+  patched_ink =
+    Bitmap.filled_by(ink.width, ink.height(), (x, y) => ink.has(x, y) and patches.has(x, y))
   Picture {
     width: ink.width,
     height: ink.height(),
     layers: [
       Layer { color: :faded_ink, shape: ink },
-      Layer { color: :warning, shape: Brush.round(4 * gap + 1).paint_around(clogs) },
+      Layer { color: :warning, shape: patches },
+      Layer { color: :warning_ink, shape: patched_ink },
       Layer { color: :clog, shape: clogs },
     ],
   }
