@@ -224,3 +224,17 @@ test "settings at the ends of their ranges are engraved without a panic" {
   ink = engrave(scene_file.parse(text))
   expect ink.width > 0 and ink.height() > 0
 }
+
+// Returns the share of ink at the middle of the table, with a low light on the left.
+fn ink_in_shadow(light: Str, solids: Str) -> F64 {
+  setup = "label width 6 height 6 dpi 600\npress line 0.1 gap 0.1\nview above 90 base 3"
+  scene = scene_file.parse("{setup}\nlight around -90 above 25 {light}\ntable width 400\n{solids}")
+  ink = engrave(scene)
+  expect clogs.find(ink, scene.label.pixels(scene.press.gap)).count() == 0
+  F64(ink.count()) / F64(ink.width * ink.height())
+}
+
+test "a solid casts its shadow, wherever it comes in the scene" {
+  (near, far) = ("ball size 30 x -34\n", "ball size 10 x 100\n")
+  expect 0.73 <= ink_in_shadow("softness 0", each(near + far, far + near, far + near + far)) <= 0.79
+}

@@ -38,6 +38,18 @@ test "one solid shades another" {
   expect tone_at(lit_from_left + "\nball x -25 lift 12 size 26", 170, 200) > 0.7
 }
 
+test "a solid is shaded by another, wherever that comes in the scene" {
+  (shade, aside) = ("\nball x -25 lift 12 size 26", "\nball x 30 y 30 size 5")
+  expect tone_at(lit_from_left + each(shade + aside, aside + shade), 170, 200) > 0.7
+}
+
+test "where two shadows' edges overlap, it's darker than in either" {
+  (near, far) = ("\nball size 20 y -10", "\nball size 20 y 10")
+  tones =
+    [near, far, near + far].map(solids => tone_at("light around -90 above 30{solids}", 290, 200))
+  expect tones[2] > max(tones[0], tones[1]) + 0.1
+}
+
 test "a bowl shades its own inside" {
   bowl = "light around -90 above 30\nbowl gloss 0"
   expect tone_at(bowl, 120, 200) > 0.65 and tone_at(bowl, 290, 200) < 0.35
