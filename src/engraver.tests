@@ -238,3 +238,8 @@ test "a solid casts its shadow, wherever it comes in the scene" {
   (near, far) = ("ball size 30 x -34\n", "ball size 10 x 100\n")
   expect 0.73 <= ink_in_shadow("softness 0", each(near + far, far + near, far + near + far)) <= 0.79
 }
+
+test "a bowl's or a goblet's shadow is as dark as a ball's" {
+  (light, solid) = each(("", "bowl size 14 x -34"), ("softness 0", "goblet size 40 x -72"))
+  expect 0.73 <= ink_in_shadow(light, solid) <= 0.79
+}
