@@ -1,3 +1,5 @@
+import random
+import ./body { Field }
 import ./scene { Scene, View }
 import ./scene_file
 import ./shapes { Shape }
@@ -113,4 +115,60 @@ test "a solid's shading depends on where the light and the viewer are, and not o
   leaning = tones_when_leaning(shape, light, above, F64(lean))
   expect upright.count(tone => tone > 0.0) > 50
   for at, tone in leaning { expect tone.is_near(upright[at], 1e-6) }
+}
+
+type Seed = u32
+
+fn pick(edit rng: random.Rng, choices: [F64]) -> F64 { choices[rng.below(choices.size)] }
+
+// Looks back at a point from all over the lamp, and from a little beyond its rim.
+fn Lamp.is_hidden_from(self, point: Vector, body: Body) -> Bool {
+  across = @direction.unit_perpendicular() else panic("it's a direction")
+  List.filled_by(5 * 24, at => at).all(at => {
+    (share, angle) = (0.3 * F64(at / 24), (15.0 * F64(at)).to_radians())
+    aside = across * angle.cos() + @direction.cross(across) * angle.sin()
+    direction = -(@direction + aside * share * @spread).normalize_or_zero()
+    body.first_contact(Ray { origin: point, direction }) is some(met) and met.depth < 0.0
+  })
+}
+
+test "no light gets past a solid that hides the whole lamp" (shape: Shape, seed: Seed) {
+  var rng = random.new(Int(seed))
+  stretch = pick(edit rng, [0.1, 0.3, 1.0, 1.0, 3.0, 10.0])
+  solid = "{shape.name} size 20 stretch {stretch} tilt {rng.below(360)} turn {rng.below(360)}"
+  body = Stage(scene_file.parse("press line 0.1 gap 0.1\n{solid}")).bodies[0]
+  softness = pick(edit rng, [0.0, 0.1, 0.3, 1.0])
+  lamp = Lamp(Light { around: 360.0 * rng.float(), above: 90.0 * rng.float(), softness })
+
+  // These points lie beyond the solid, and in its hollows.
+  field = Field { value: 0.0, gradient: lamp.direction }
+  for _ in 0..300 {
+    scatter =
+      vec3(rng.normal(), rng.normal(), rng.normal()) * 0.3 - lamp.direction * 2.0 * rng.float()
+    point = body.center + scatter * body.radius * rng.float()
+    lifted = point + lamp.direction * 0.5 * body.grain()
+    if body.distance_to(lifted) > 0.0 and lamp.is_hidden_from(lifted, body) {
+      surface = Surface { point, normal: lamp.direction, main: field, cross: field }
+      expect lamp.light_on([body], surface) == 0.0
+    }
+  }
+}
+
+test "a shadow's edge is soft, whatever casts it" {
+  (shape, above) = (each(Shape.all), each(15.0, 40.0, 90.0))
+  solid = "{shape.name} size 20 lift 10 stretch {each(0.3, 1.0, 3.0)} tilt {each(0, 70)}"
+  body = Stage(scene_file.parse("press line 0.1 gap 0.1\n{solid}")).bodies[0]
+  lamp = Lamp(Light { around: 0.0, above, softness: 0.3 })
+
+  // This line runs out from the middle of the shadow, in steps of a fortieth of its blur.
+  depth = 2.0 * body.radius
+  field = Field { value: 0.0, gradient: lamp.direction }
+  lights = List.filled_by(400, step => {
+    aside = vec3(F64(step) * lamp.spread * depth / 40.0, 0.0, 0.0)
+    point = body.center - lamp.direction * depth + aside
+    lamp.light_on([body], Surface { point, normal: lamp.direction, main: field, cross: field })
+  })
+
+  expect lights[0] < 0.6 and lights[399] == 1.0
+  for at in 1..lights.size { expect (lights[at] - lights[at - 1]).abs() < 0.06 }
 }
