@@ -11,8 +11,6 @@
   press's line is left out without a word, so a cup can float above its foot. It could be thickened instead.
 - Should a short pinch count as a clog? One that's open at both ends and up to two gaps long isn't
   marked, however narrow it is. Marking it could also mark the corners of open paper.
-- Should a bowl or a goblet cast as dark a shadow as a fruit? Soft light gets partly through a thin
-  wall, so at the default softness a bowl's shadow can be 53% ink where a ball's is 76%.
 
 ## Rules that must always hold
 
@@ -32,6 +30,7 @@
 - A tone too light for half of the thinnest line is bare paper. Shading stops at 88% ink, so no shadow is a blot.
 - Each solid has a contour, and the lines behind it stop a gap short. That gap never cuts a surface that passes in front.
 - A solid or a stem that's thinner than the press's line isn't drawn, but the lines behind it still stop short.
+- Every solid casts a shadow. Wherever one hides the whole light, that's as dark as a ball's, however thin its wall. Its edges are soft.
 - A bottle's or a goblet's highlight is a streak along its axis, however it leans.
 - The table's lines are 0.8 of `spacing` apart. Stripes within a quarter of the least spacing start to be dropped, so asking for the very least gives about twice that.
 - Where two solids are within 8 pixels of each other in depth, the one that's listed first gets the contour. Where they coincide, only that one is drawn.

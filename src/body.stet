@@ -73,6 +73,11 @@ pub fn Body.first_contact(self, ray: Ray) -> Contact? {
   })
 }
 
+// Returns whether any of the body lies ahead of the ray's origin, however thin it is there.
+pub fn Body.blocks(self, ray: Ray) -> Bool {
+  @form.stops(Ray { origin: @to_local(ray.origin), direction: -@turn_to_local(ray.direction) })
+}
+
 // The crosshatching is sheared by this much, which opens the cells into an engraver's lozenges.
 const shear = 0.7
 

@@ -131,3 +131,20 @@ pub fn Form.first_contact(self, ray: Ray) -> Contact? {
   found = try nearest
   Contact { ..found, depth: start + found.depth }
 }
+
+fn Form.meets_before(self, node: Int, sweep: Sweep, limit: F64) -> Bool {
+  if not sweep.may_enter(@tree[node], limit) { return false }
+
+  piece = node - @tree.size / 2
+  if piece >= 0 {
+    return sweep.meet(@pieces[piece]) is some(depth) and depth < limit
+  }
+
+  @meets_before(2 * node, sweep, limit) or @meets_before(2 * node + 1, sweep, limit)
+}
+
+// Returns whether the ray meets the form on its way to its origin.
+pub fn Form.stops(self, ray: Ray) -> Bool {
+  start = -ray.origin.dot(ray.direction)
+  @meets_before(1, Sweep(Ray { ..ray, origin: ray.at(start) }), -start)
+}

@@ -33,22 +33,68 @@ fn Lamp.light_past(self, body: Body, surface: Surface) -> F64 {
   reach = body.radius + @spread * max(middle + body.radius, 0.0)
   if (ray.at(middle) - body.center).length_squared() > reach * reach { return 1.0 }
 
-  // The narrowest angle by which the ray clears the body, as a share of the lamp's own.
-  var narrowest = 1.0, depth = max(middle - reach, body.grain())
-  while depth < middle + reach and narrowest > -1.0 {
+  // If the ray clears the body by this angle, a strip of the lamp is seen that's one radius wider.
+  (near, far) = (max(middle - reach, body.grain()), middle + reach)
+  angle = @clearing_angle(body, ray, near, far)
+  if angle <= -1.0 { return 0.0 }
+
+  // But a ray through a thin wall is never deep inside, so it seems to have almost got by. The
+  // strip only counts as far as a ray that really gets by, from the lamp's middle or rim, shows it.
+  strip = min(angle, 1.0) + 1.0
+  var shown = if angle > 0.0 and not body.blocks(ray) { middle_weight * angle } else { 0.0 }
+  for turn in rim_turns {
+    if shown >= strip { break }
+    probe = Ray { ..ray, direction: @toward_rim(ray.at(middle) - body.center, turn) }
+    if not body.blocks(probe) {
+      shown = max(shown, rim_weight * @clearing_angle(body, probe, near, far))
+    }
+  }
+
+  ramp(min(angle, shown - 1.0), -1.0, 1.0)
+}
+
+// Past a straight edge, the best ray from the rim clears it by the strip's width, and its weight
+// allows for trying only a few. The middle's ray is for light that comes through a slot. More
+// weight would spare rays from the rim, but would harden the slot's edges.
+const rim_weight = 1.2
+const middle_weight = 3.0
+
+// The cosine and sine of each eighth of a turn, with the likeliest to see past a body first.
+const rim_turns: List<(F64, F64)> = [0.0, 45.0, -45.0, 90.0, -90.0, 135.0, -135.0, 180.0].map(
+  angle => (angle.to_radians().cos(), angle.to_radians().sin())
+)
+
+// Returns the direction of a point on the lamp's rim, this far around from the side at `outward`.
+fn Lamp.toward_rim(self, outward: Vector, turn: (F64, F64)) -> Vector {
+  across = @direction.cross(outward).normalize()
+    else @direction.unit_perpendicular()
+    else panic("a lamp has a direction")
+  aside = across.cross(@direction) * turn.0 + across * turn.1
+  (@direction + aside * @spread).normalize_or_zero()
+}
+
+// Returns the narrowest angle by which a stretch of a ray clears a body, as a share of the lamp's
+// radius. It's negative if the ray goes inside.
+fn Lamp.clearing_angle(self, body: Body, ray: Ray, near: F64, far: F64) -> F64 {
+  var narrowest = F64.infinity(), depth = near
+  while depth < far and narrowest > -1.0 {
     distance = body.distance_to(ray.at(depth))
     narrowest = min(narrowest, distance / (@spread * depth))
     depth += max(0.6 * distance.abs(), body.grain())
   }
 
-  ramp(narrowest, -1.0, 1.0)
+  narrowest
 }
 
 fn Lamp.light_on(self, bodies: [Body], surface: Surface) -> F64 {
   if surface.normal.dot(@direction) <= 0.0 { return 0.0 }
 
   var light = 1.0
-  for body in bodies { light *= @light_past(body, surface) }
+  for body in bodies {
+    light *= @light_past(body, surface)
+    if light == 0.0 { break }
+  }
+
   light
 }
 
