@@ -1,8 +1,12 @@
 // Tests of whole pictures in which a stalk or a goblet's stem is about as thin as the press's line.
+import random
+import vectors { vec3 }
 import ./bitmap { Bitmap }
 import ./clogs
 import ./engraver { engrave }
+import ./lathe { Ray, Vector }
 import ./scene_file
+import ./stage { Stage }
 
 // Takes the pixels that are joined side by side to this one out of `rows`.
 fn remove_region(edit rows: List<List<Bool>>, start_x: Int, start_y: Int) {
@@ -14,16 +18,19 @@ fn remove_region(edit rows: List<List<Bool>>, start_x: Int, start_y: Int) {
   }
 }
 
-// Counts the separate pieces of ink. Shading that a contour encloses belongs to that contour.
-fn count_pieces(ink: Bitmap) -> Int {
+// Returns the ink and all that it encloses, with a border one pixel wide around it.
+fn filled_in(ink: Bitmap) -> List<List<Bool>> {
   (width, height) = (ink.width + 2, ink.height() + 2)
   var enclosed = List.filled_by(height, y => List.filled_by(width, x => not ink.has(x - 1, y - 1)))
   remove_region(edit enclosed, 0, 0)
 
-  var left =
-    List.filled_by(height, y => List.filled_by(width, x => enclosed[y][x] or ink.has(x - 1, y - 1)))
-  var count = 0
-  for y in 0..height {
+  List.filled_by(height, y => List.filled_by(width, x => enclosed[y][x] or ink.has(x - 1, y - 1)))
+}
+
+// Counts the separate pieces of ink. Shading that a contour encloses belongs to that contour.
+fn count_pieces(ink: Bitmap) -> Int {
+  var left = filled_in(ink), count = 0
+  for y in 0..left.size {
     while left[y].find(true) is some(x) {
       remove_region(edit left, x, y)
       count += 1
@@ -52,5 +59,57 @@ test "a thin stem or stalk is one unbroken line, at most two drawn lines wide" {
   for row in ink.rows {
     expect row.split_where(is_ink => not is_ink).filter(run => run.size > 0) is [run]
       and run.size <= 18
+  }
+}
+
+// Returns a number from `low` to `high` that's as likely to be in any one doubling as another.
+fn between(edit rng: random.Rng, low: F64, high: F64) -> F64 { low * (high / low).pow(rng.float()) }
+
+fn distance_from(ray: Ray, point: Vector) -> F64 {
+  (point - ray.origin).cross(ray.direction).length()
+}
+
+test "any stalk or stem prints whole, and is widened to no more than two drawn lines" (seed: u32) {
+  // A pixel is 0.1 mm. The height includes any stalk, and both it and the width are for size 1.
+  var rng = random.new(Int(seed))
+  (shape, height, width) = each(("apple", 1.17, 1.12), ("pear", 1.17, 0.73), ("goblet", 1.0, 0.54))
+  (line, size) = (between(edit rng, 0.05, 0.9), between(edit rng, 0.3, 8.0))
+  stretch = between(edit rng, 0.1, min(8.0 / size, 10.0))
+  solid = "{shape} size {size} stretch {stretch} tilt {rng.below(360)} turn {rng.below(360)}"
+  view = "view above {1 + rng.below(90)} base 7\n{solid} x {rng.float() / 10.0}"
+  scene = scene_file.parse("label width 14 height 20 dpi 254\npress line {line} gap 0.2\n{view}")
+  (stage, ink) = (Stage(scene), engrave(scene))
+  expect count_pieces(ink) <= 1
+
+  // This is the solid's true shape, as the finest press of all would have it.
+  exact =
+    Stage(scene_file.parse("label width 1 dpi 10000\npress line 0.01 gap 0.01\n{solid}")).bodies[0]
+  (body, drawn_line) = (stage.bodies[0], 0.1 * F64(scene.label.pixels(line) + 1))
+  axis = vec3(
+    body.turn_to_local(vec3(1.0, 0.0, 0.0)).z,
+    body.turn_to_local(vec3(0.0, 1.0, 0.0)).z,
+    body.turn_to_local(vec3(0.0, 0.0, 1.0)).z,
+  )
+  spine = List.filled_by(101, at => body.center + axis * height * size * (F64(at) / 100.0 - 0.5))
+
+  var covered = List<Ray>()
+  for y, row in filled_in(ink) {
+    for x, is_covered in row {
+      if not is_covered { continue }
+      ray = stage.sight(x - 1, y - 1)
+      covered.push(ray)
+      if exact.first_contact(Ray { ..ray, origin: ray.origin - body.center + exact.center })
+          is none {
+        expect not ink.has(x - 1, y - 1)
+          or spine.any(point => distance_from(ray, point) <= drawn_line)
+      }
+    }
+  }
+
+  // Nothing is missing between its foot and its tip.
+  if size * min(width * stretch, 1.0) >= line and size * height >= drawn_line {
+    for point in spine {
+      expect covered.any(ray => distance_from(ray, point) <= drawn_line)
+    }
   }
 }
