@@ -7,8 +7,6 @@
   On the table, for a press of 0.1 and 0.1, crosshatching starts at about 72% ink and could wait for 86%.
 - Should likely clogs be repaired? They're only marked, as the spec says. Most scenes have a few
   square mm of them, where lines run into a contour or a stripe is dropped.
-- Should the proof warn of what's too thin to draw? A stalk or a goblet's stem that's thinner than the
-  press's line is left out without a word, so a cup can float above its foot. It could be thickened instead.
 - Should a short pinch count as a clog? One that's open at both ends and up to two gaps long isn't
   marked, however narrow it is. Marking it could also mark the corners of open paper.
 
@@ -22,6 +20,7 @@
 6. A run never writes over my scene, and the proof never replaces the engraving.
 7. I'm never given an area of clogs at a dpi where none could be found.
 8. The proof shows every inked pixel of my engraving, as gray or amber, and no other pixel has those colors.
+9. A stalk or a stem that's drawn never comes apart from its solid, unless something in front hides the join or the label's edge crops it.
 
 ## Other rules
 
@@ -29,7 +28,8 @@
 - A likely clog is paper with no room for a circle as wide as the gap, unless it's within one gap of paper that has room. Ink spread isn't modeled.
 - A tone too light for half of the thinnest line is bare paper. Shading stops at 88% ink, so no shadow is a blot.
 - Each solid has a contour, and the lines behind it stop a gap short. That gap never cuts a surface that passes in front.
-- A solid or a stem that's thinner than the press's line isn't drawn, but the lines behind it still stop short.
+- An apple, a pear or a goblet is widened to one drawn line wherever it's thinner, even below its stalk or above its stem. It casts its shadow, and rests on the table, as widened.
+- Anything else that's thinner than the press's line isn't drawn, but the lines behind it still stop short.
 - Every solid casts a shadow. Wherever one hides the whole light, that's as dark as a ball's, however thin its wall. Its edges are soft.
 - A bottle's or a goblet's highlight is a streak along its axis, however it leans.
 - The table's lines are 0.8 of `spacing` apart. Stripes within a quarter of the least spacing start to be dropped, so asking for the very least gives about twice that.

@@ -4,6 +4,7 @@ import vectors { vec2, vec3 }
 import ./clearance { Clearance }
 import ./lathe { Contact, Form, Ray, Vector, to_profile }
 import ./profile { Piece, cut_into_pieces }
+import ./rod { Gauge, rod_for }
 import ./scene { Solid }
 
 pub type Body {
@@ -26,8 +27,9 @@ pub data Field { value: F64, gradient: Vector }
 // A point of a surface, with the fields for its main lines and its crosshatching.
 pub data Surface { point: Vector, normal: Vector, main: Field, cross: Field }
 
-pub fn Body.new(solid: Solid) -> Body {
-  form = Form(cut_into_pieces(solid.shape.parts(), vec2(solid.stretch, 1.0) * solid.size))
+pub fn Body.new(solid: Solid, gauge: Gauge) -> Body {
+  pieces = cut_into_pieces(solid.shape.parts(), vec2(solid.stretch, 1.0) * solid.size)
+  form = Form(if solid.shape.has_stem() { pieces + rod_for(pieces, gauge) } else { pieces })
   (tilt, turn) = (solid.tilt.to_radians(), solid.turn.to_radians())
   axis = vec3(tilt.sin() * turn.cos(), -tilt.sin() * turn.sin(), tilt.cos())
   back = vec3(turn.sin(), turn.cos(), 0.0)

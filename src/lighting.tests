@@ -62,7 +62,7 @@ test "gloss gives even a black solid a white highlight" {
 }
 
 test "distances to a ball are close to a sphere's" {
-  ball = Body(scene_file.parse("press line 1 gap 1\nball size 20").solids[0])
+  ball = Stage(scene_file.parse("press line 1 gap 1\nball size 20")).bodies[0]
   offset = vec3(each(3.0, 8.0, 12.0), 0.0, each(-9.0, 0.0, 4.0, 14.0))
   expect ball.distance_to(ball.center + offset).is_near(offset.length() - 10.0, 0.02)
 }

@@ -72,6 +72,20 @@ test "a solid behind a fruit stays off its stalk" {
   expect_no_lines_across("apple y -12 size 20", "bottle y 14 size 60")
 }
 
+test "a widened stem hides and is hidden like the rest of its solid" {
+  goblet = "goblet size 34 stretch 0.1"
+  expect_no_lines_across("{goblet} y -20 lift 3", "bottle size 80 y 10")
+
+  // The ball covers part of the stem, and the light is behind the viewer.
+  ball = "light around 0\nball size 6 y -20 lift 12 tone 0"
+  (near, far) = (depths_of(ball), depths_of(goblet))
+  hidden = pixels_where((x, y) => near[y][x].is_finite() and far[y][x].is_finite())
+  (alone, together) = (engrave(scene_of(ball)), engrave(scene_of("{goblet}\n{ball}")))
+  expect pixels_where((x, y) => hidden.has(x, y) and not alone.has(x, y)).count() > 20
+  expect pixels_where((x, y) => hidden.has(x, y) and alone.has(x, y) != together.has(x, y)).count()
+    == 0
+}
+
 test "solids that touch stay off each other" {
   // These middles are 20 apart, which is the sum of the radii.
   expect_no_lines_across("ball x -6 y -8 size 20", "ball x 6 y 8 size 20")

@@ -3,6 +3,7 @@
 import vectors { vec3 }
 import ./body { Body, Field, Surface }
 import ./lathe { Ray, Vector }
+import ./rod { Gauge }
 import ./scene { Scene, Solid }
 import ./stripes { Ruling }
 
@@ -28,7 +29,7 @@ pub fn Stage.new(scene: Scene) -> Stage {
   down = vec3(0.0, -above.sin(), -above.cos()) * pixel
   Stage {
     scene,
-    bodies: place_solids(scene.solids),
+    bodies: place_solids(scene.solids, gauge_of(scene)),
     width,
     height,
     forward: vec3(0.0, above.cos(), -above.sin()),
@@ -38,12 +39,21 @@ pub fn Stage.new(scene: Scene) -> Stage {
   }
 }
 
+// Marks are trimmed by a brush of whole pixels, which can fit in up to two less than its own width.
+fn gauge_of(scene: Scene) -> Gauge {
+  (label, line) = (scene.label, scene.press.line)
+  Gauge {
+    drawn_line: F64(label.pixels_to_hold(line)) * label.pixel_size(),
+    vanishing: F64(label.pixels(line) - 2) * label.pixel_size(),
+  }
+}
+
 // A ball that only repeats an earlier one is left out. If it leaned another way, its flat pieces
 // would poke through the first's.
-fn place_solids(solids: [Solid]) -> List<Body> {
+fn place_solids(solids: [Solid], gauge: Gauge) -> List<Body> {
   var bodies = List<Body>()
   for solid in solids {
-    if not bodies.any(body => are_same_ball(body.solid, solid)) { bodies.push(Body(solid)) }
+    if not bodies.any(body => are_same_ball(body.solid, solid)) { bodies.push(Body(solid, gauge)) }
   }
 
   bodies

@@ -27,18 +27,23 @@ fn filled_in(ink: Bitmap) -> List<List<Bool>> {
   List.filled_by(height, y => List.filled_by(width, x => enclosed[y][x] or ink.has(x - 1, y - 1)))
 }
 
-// Counts the separate pieces of ink. Shading that a contour encloses belongs to that contour.
-fn count_pieces(ink: Bitmap) -> Int {
+// Counts the separate pieces of ink that have a chosen pixel. Shading that a contour encloses
+// belongs to that contour.
+fn count_pieces_at(ink: Bitmap, is_chosen: fn(Int, Int) -> Bool) -> Int {
   var left = filled_in(ink), count = 0
-  for y in 0..left.size {
-    while left[y].find(true) is some(x) {
-      remove_region(edit left, x, y)
-      count += 1
+  for y in 0..ink.height() {
+    for x in 0..ink.width {
+      if left[y + 1][x + 1] and is_chosen(x, y) {
+        remove_region(edit left, x + 1, y + 1)
+        count += 1
+      }
     }
   }
 
   count
 }
+
+fn count_pieces(ink: Bitmap) -> Int { count_pieces_at(ink, (_, _) => true) }
 
 // At 600 dpi, this line is 8 pixels, and is drawn as 9.
 const coarse_press = "press line 0.3 gap 0.3\n"
@@ -79,7 +84,6 @@ test "any stalk or stem prints whole, and is widened to no more than two drawn l
   view = "view above {1 + rng.below(90)} base 7\n{solid} x {rng.float() / 10.0}"
   scene = scene_file.parse("label width 14 height 20 dpi 254\npress line {line} gap 0.2\n{view}")
   (stage, ink) = (Stage(scene), engrave(scene))
-  expect count_pieces(ink) <= 1
 
   // This is the solid's true shape, as the finest press of all would have it.
   exact =
@@ -91,6 +95,13 @@ test "any stalk or stem prints whole, and is widened to no more than two drawn l
     body.turn_to_local(vec3(0.0, 0.0, 1.0)).z,
   )
   spine = List.filled_by(101, at => body.center + axis * height * size * (F64(at) / 100.0 - 0.5))
+
+  // Away from the axis, a wide foot that's seen edge on may still leave a crumb of its rim.
+  pieces = count_pieces_at(ink, (x, y) => {
+    spine.any(point => distance_from(stage.sight(x, y), point) <= drawn_line / 2.0)
+  })
+
+  expect pieces <= 1
 
   var covered = List<Ray>()
   for y, row in filled_in(ink) {

@@ -1,0 +1,57 @@
+// A stalk or a stem that's thinner than the press's line would be trimmed away in places. So it
+// gets a rod along its axis, one drawn line thick, which only shows where the solid is thinner than
+// that.
+import vectors { vec2 }
+import ./profile { Part, Piece, cut_into_pieces }
+
+// These widths are in mm.
+pub data Gauge {
+  drawn_line: F64,  // a mark this wide stays whole at any slant
+  vanishing: F64,   // and one that's narrower than this leaves no trace
+}
+
+// Returns the rod's pieces, or none of them if the profile doesn't need one.
+pub fn rod_for(pieces: [Piece], gauge: Gauge) -> List<Piece> {
+  knots = pieces.flat_map(piece => [piece.start.point, piece.end.point])
+  heights = knots.map(point => point.y).sorted_by(y => y)
+  (bottom, top, radius) = (heights[0], heights[heights.size - 1], gauge.drawn_line / 2.0)
+
+  // A solid that's a mere speck, or too thin to print at all, has nothing to hold together.
+  if top - bottom < gauge.drawn_line or knots.all(point => 2.0 * point.x < gauge.vanishing) {
+    return []
+  }
+
+  // Every stalk is thin at its very tip, which is too short to break off.
+  is_thin = heights.map(y => radius_at(pieces, min(y, top - radius)) < radius)
+  (some(first), some(last)) =
+    (is_thin.find(true), is_thin.find_last_where(thin => thin)) else return []
+
+  // The rod starts well inside the solid. It ends flat where that's thick again, so that it can't
+  // poke up into a cup, or else in a dome at the tip.
+  start = (bottom + heights[max(first - 1, 0)]) / 2.0
+  end = heights.get(last + 1) else top
+  shoulder = min(end, top - radius)
+  parts = [
+    Part { points: [(0.0, start), (radius, start)] },
+    Part { points: [(radius, start), (radius, shoulder)] },
+    Part {
+      points: [(radius, shoulder), (0.7 * radius, shoulder + 0.7 * (end - shoulder)), (0.0, end)],
+    },
+  ]
+
+  part = pieces[pieces.size - 1].part + 1
+  cut_into_pieces(parts, vec2(1.0, 1.0)).map(piece => Piece { ..piece, part, finish: :stem })
+}
+
+// Returns how far the profile reaches from the axis at one height.
+fn radius_at(pieces: [Piece], y: F64) -> F64 {
+  var radius = 0.0
+  for piece in pieces {
+    (start, end) = (piece.start.point, piece.end.point)
+    if start.y != end.y and min(start.y, end.y) <= y <= max(start.y, end.y) {
+      radius = max(radius, start.mix(end, (y - start.y) / (end.y - start.y)).x)
+    }
+  }
+
+  radius
+}
