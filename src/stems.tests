@@ -5,8 +5,9 @@ import ./bitmap { Bitmap }
 import ./clogs
 import ./engraver { engrave }
 import ./lathe { Ray, Vector }
+import ./scene { Scene }
 import ./scene_file
-import ./stage { Stage }
+import ./stage { Stage, front_hit }
 
 // Takes the pixels that are joined side by side to this one out of `rows`.
 fn remove_region(edit rows: List<List<Bool>>, start_x: Int, start_y: Int) {
@@ -123,4 +124,28 @@ test "any stalk or stem prints whole, and is widened to no more than two drawn l
       expect covered.any(ray => distance_from(ray, point) <= drawn_line)
     }
   }
+}
+
+// Returns the ink of the scene's last solid.
+fn ink_of_last(scene: Scene) -> Bitmap {
+  (stage, ink) = (Stage(scene), engrave(scene))
+  Bitmap.filled_by(ink.width, ink.height(), (x, y) => {
+    ink.has(x, y) and front_hit(stage.bodies, stage.sight(x, y))?.body == stage.bodies.size - 1
+  })
+}
+
+// The viewer looks down on the flat top of this bottle, which is 100 mm above the table.
+const backdrop = "view above 90 base 7\nbottle size 100 stretch 10\n"
+
+test "a stalk stays whole where it rests on a solid that's listed first" {
+  pear = "pear size 8 lift 100 tilt 135"
+  ink = ink_of_last(
+    scene_file.parse("label width 14 height 14 dpi 300\n{coarse_press}{backdrop}{pear}")
+  )
+  alone = engrave(
+    scene_file.parse("label width 14 height 14 dpi 300\n{coarse_press}view above 90 base 7\n{pear}")
+  )
+  expect count_pieces(ink) == 1
+  expect ink.rows.map(row => row.find_last_where(pixel => pixel))
+    == alone.rows.map(row => row.find_last_where(pixel => pixel))
 }
