@@ -2,6 +2,7 @@
 import random
 import vectors { vec3 }
 import ./bitmap { Bitmap }
+import ./body { Body }
 import ./clogs
 import ./engraver { engrave }
 import ./lathe { Ray, Vector }
@@ -75,6 +76,23 @@ fn distance_from(ray: Ray, point: Vector) -> F64 {
   (point - ray.origin).cross(ray.direction).length()
 }
 
+// Returns 101 points of a body's axis, from its foot to its tip.
+fn spine_of(body: Body, height: F64) -> List<Vector> {
+  axis = vec3(
+    body.turn_to_local(vec3(1.0, 0.0, 0.0)).z,
+    body.turn_to_local(vec3(0.0, 1.0, 0.0)).z,
+    body.turn_to_local(vec3(0.0, 0.0, 1.0)).z,
+  )
+  List.filled_by(101, at => body.center + axis * height * (F64(at) / 100.0 - 0.5))
+}
+
+fn count_pieces_along(ink: Bitmap, stage: Stage, points: [Vector], width: F64) -> Int {
+  count_pieces_at(
+    ink,
+    (x, y) => points.any(point => distance_from(stage.sight(x, y), point) <= width / 2.0),
+  )
+}
+
 test "any stalk or stem prints whole, and is widened to no more than two drawn lines" (seed: u32) {
   // A pixel is 0.1 mm. The height includes any stalk, and both it and the width are for size 1.
   var rng = random.new(Int(seed))
@@ -90,19 +108,10 @@ test "any stalk or stem prints whole, and is widened to no more than two drawn l
   exact =
     Stage(scene_file.parse("label width 1 dpi 10000\npress line 0.01 gap 0.01\n{solid}")).bodies[0]
   (body, drawn_line) = (stage.bodies[0], 0.1 * F64(scene.label.pixels(line) + 1))
-  axis = vec3(
-    body.turn_to_local(vec3(1.0, 0.0, 0.0)).z,
-    body.turn_to_local(vec3(0.0, 1.0, 0.0)).z,
-    body.turn_to_local(vec3(0.0, 0.0, 1.0)).z,
-  )
-  spine = List.filled_by(101, at => body.center + axis * height * size * (F64(at) / 100.0 - 0.5))
+  spine = spine_of(body, height * size)
 
   // Away from the axis, a wide foot that's seen edge on may still leave a crumb of its rim.
-  pieces = count_pieces_at(ink, (x, y) => {
-    spine.any(point => distance_from(stage.sight(x, y), point) <= drawn_line / 2.0)
-  })
-
-  expect pieces <= 1
+  expect count_pieces_along(ink, stage, spine, drawn_line) <= 1
 
   var covered = List<Ray>()
   for y, row in filled_in(ink) {
@@ -148,4 +157,24 @@ test "a stalk stays whole where it rests on a solid that's listed first" {
   expect count_pieces(ink) == 1
   expect ink.rows.map(row => row.find_last_where(pixel => pixel))
     == alone.rows.map(row => row.find_last_where(pixel => pixel))
+}
+
+test "a solid behind a stalk or a stem takes nothing from it, however close it is" (seed: u32) {
+  var rng = random.new(Int(seed))
+  (shape, height) = each(("apple", 1.17), ("pear", 1.17), ("goblet", 1.0))
+  (line, gap) = (between(edit rng, 0.05, 0.5), between(edit rng, 0.05, 0.5))
+  (size, stretch) = (between(edit rng, 3.0, 10.0), between(edit rng, 0.3, 1.0))
+  lean = "tilt {60 + rng.below(75)} turn {rng.below(360)} lift {100.0 + rng.float() / 2.0}"
+  setup = "label width 14 height 14 dpi 254\npress line {line} gap {gap}\n{backdrop}"
+  scene = scene_file.parse("{setup}{shape} size {size} stretch {stretch} {lean}")
+  (stage, ink) = (Stage(scene), ink_of_last(scene))
+
+  // This stretch has the stalk or the stem, and its joins.
+  spine = spine_of(stage.bodies[1], height * size)
+  stem = if shape == "goblet" { spine[5..50] } else { spine[70..] }
+  drawn_line = 0.1 * F64(scene.label.pixels(line) + 1)
+  expect count_pieces_along(ink, stage, stem, drawn_line) == 1
+  for point in stem {
+    expect count_pieces_along(ink, stage, [point], 2.0 * drawn_line) > 0
+  }
 }
