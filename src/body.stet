@@ -58,6 +58,8 @@ fn Body.to_local(self, point: Vector) -> Vector { @turn_to_local(point - @origin
 
 pub fn Body.piece(self, index: Int) -> Piece { @form.pieces[index] }
 
+pub fn Body.distance_from_axis(self, point: Vector) -> F64 { to_profile(@to_local(point)).x }
+
 // Returns about how far a point is from the body, which is negative inside it.
 pub fn Body.distance_to(self, point: Vector) -> F64 { @clearance.at(to_profile(@to_local(point))) }
 

@@ -1,7 +1,7 @@
 // Turns a scene into ink.
 import parallel
 import ./bitmap { Bitmap }
-import ./body { Field, Surface }
+import ./body { Body, Field, Surface }
 import ./brush { Brush }
 import ./hatching { Limits, Place, Tone, black, span_per_pixel }
 import ./lathe { Ray, Vector }
@@ -65,6 +65,14 @@ fn Engraver.is_table_ink(self, ray: Ray) -> Bool {
   @is_on_line(surface, @lamp.table_tone(@stage, tabletop, surface))
 }
 
+// This takes in a stalk or a stem, and as much of its solid as a margin on each side could cut
+// through.
+fn Engraver.is_slender(self, body: Body, point: Vector) -> Bool {
+  reach = F64(outline.touching) + F64(@limits.line + @limits.gap) / F64(span_per_pixel)
+  body.solid.shape.has_stem()
+    and body.distance_from_axis(point) < reach * @stage.scene.label.pixel_size()
+}
+
 fn Engraver.spot(self, x: Int, y: Int) -> Spot {
   // A pixel belongs to the body in front. No body goes below the table, so that's always behind.
   claim result.owner == (front_hit(@stage.bodies, @stage.sight(x, y))?.body else background)
@@ -92,10 +100,11 @@ fn Engraver.spot(self, x: Int, y: Int) -> Spot {
   tone = @lamp.body_tone(@stage, hit, surface)
   Spot {
     owner: i32(hit.body),
-    piece: u16(hit.piece),
+    piece: u8(hit.piece),
     depth: F32(hit.depth / @stage.scene.label.pixel_size()),
     shade: u8((255.0 * tone).to_int_clamped(0, 255)),
     is_ink: @is_on_line(surface, tone),
+    is_slender: @is_slender(@stage.bodies[hit.body], surface.point),
   }
 }
 

@@ -7,10 +7,11 @@ import ./hatching { Limits, Span, span_per_pixel }
 // What's seen at one pixel. It's kept small, since a label has millions.
 pub data Spot {
   owner: i32,  // a body's index, or `background`
-  piece: u16,
+  piece: u8,
   depth: F32,  // in pixels
   shade: u8,   // 255 is black
   is_ink: Bool,
+  is_slender: Bool = false,  // on a thin stalk or stem, or by its join
 }
 
 pub const background = -1
@@ -25,10 +26,12 @@ spec fn Edge.is_near(self, x: Int, y: Int, reach: Int) -> Bool {
 const sides = [(-1, 0), (1, 0), (0, -1), (0, 1)]
 
 // Neighbors whose depths differ by less than this many pixels are touching.
-const touching: F32 = 8.0
+pub const touching: F32 = 8.0
 
+// All of a slender stalk may be touching what it rests on, whose margin would wipe it out. So it
+// only has to be nearer at all.
 fn Spot.is_clearly_nearer(self, depth: F32) -> Bool {
-  @owner != background and depth - @depth >= touching
+  @owner != background and (depth - @depth >= touching or (@is_slender and @depth < depth))
 }
 
 // Returns whether `spot` carries the contour between itself and its neighbor.
@@ -36,22 +39,21 @@ fn is_edge(spot: Spot, neighbor: Spot, bodies: [Body]) -> Bool {
   // Neither the background nor a body that's clearly behind another gets the contour between them.
   claim if spot.owner == background { not result }
   claim if result and neighbor.owner != background and neighbor.owner != spot.owner {
-    not (spot.depth - neighbor.depth >= touching)
+    not (spot.depth - neighbor.depth >= touching) and not neighbor.is_clearly_nearer(spot.depth)
   }
 
   if spot.owner == background { return false }
   if neighbor.owner == background { return true }
 
-  is_in_front = neighbor.depth - spot.depth >= touching
-  is_apart = is_in_front or spot.depth - neighbor.depth >= touching
   if spot.owner != neighbor.owner {
-    return if is_apart { is_in_front } else { spot.owner < neighbor.owner }
+    if neighbor.is_clearly_nearer(spot.depth) { return false }
+    return spot.is_clearly_nearer(neighbor.depth) or spot.owner < neighbor.owner
   }
 
   // Depth also leaps where a smooth surface is seen edge on, but there the pieces are neighbors.
   if spot.piece <= neighbor.piece { return false }
   body = bodies[Int(spot.owner)]
-  (is_apart and spot.piece - neighbor.piece > 3)
+  ((spot.depth - neighbor.depth).abs() >= touching and spot.piece - neighbor.piece > 3)
     or body.piece(spot.piece).part != body.piece(neighbor.piece).part
 }
 
@@ -273,6 +275,7 @@ spec fn leaves_others(before: [List<Spot>], after: [List<Spot>], owner: i32) -> 
     after[y].size == before[y].size and every x in 0..before[y].size {
       after[y][x].owner == before[y][x].owner
         and identical(after[y][x].depth, before[y][x].depth)
+        and after[y][x].is_slender == before[y][x].is_slender
         and (before[y][x].owner == owner or after[y][x].is_ink == before[y][x].is_ink)
     }
   }

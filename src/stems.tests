@@ -178,3 +178,12 @@ test "a solid behind a stalk or a stem takes nothing from it, however close it i
     expect count_pieces_along(ink, stage, [point], 2.0 * drawn_line) > 0
   }
 }
+
+test "a stalk stays on a pear that's sunk almost to its axis in another solid" {
+  pear = "pear size 12 stretch 0.3 tilt 90 lift 98.95"
+  scene = scene_file.parse("label width 16 height 14 dpi 600\n{coarse_press}{backdrop}{pear}")
+  (stage, ink) = (Stage(scene), ink_of_last(scene))
+  spine = spine_of(stage.bodies[1], 1.17 * 12.0)
+  expect count_pieces_along(ink, stage, spine[70..], 0.3) == 1
+  expect count_pieces_along(ink, stage, [spine[99]], 0.3) == 1
+}
