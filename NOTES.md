@@ -2,13 +2,8 @@
 
 ## Open questions
 
-- Is "a single set of lines" the set at the spacing that it has at that spot? It's taken so. Dropping
-  more stripes would let one coarse set get darker, but then shadows would be bars and not hatching.
-  On the table, for a press of 0.1 and 0.1, crosshatching starts at about 72% ink and could wait for 86%.
-- Should likely clogs be repaired? They're only marked, as the spec says. Most scenes have a few
-  square mm of them, where lines run into a contour or a stripe is dropped.
-- Should a short pinch count as a clog? One that's open at both ends and up to two gaps long isn't
-  marked, however narrow it is. Marking it could also mark the corners of open paper.
+- Should a feather edge be widened as a stem is? With a line of one or two pixels, the rim of a goblet's
+  foot or of a flattened fruit that's seen edge on can leave a loose crumb. It's left as it is.
 
 ## Rules that must always hold
 
@@ -25,6 +20,9 @@
 ## Other rules
 
 - The press's line and gap are rounded up to whole pixels, and drawn one pixel wider still, so a low dpi gives coarser lines.
+- "A single set of lines" is the set at the spacing that it has at that spot. No stripe is dropped to put off crosshatching.
+- Clogs are marked, and not repaired.
+- A pinch up to two gaps long that's open at both ends isn't a clog, however narrow it is.
 - A likely clog is paper with no room for a circle as wide as the gap, unless it's within one gap of paper that has room. Ink spread isn't modeled.
 - A tone too light for half of the thinnest line is bare paper. Shading stops at 88% ink, so no shadow is a blot.
 - Each solid has a contour, and the lines behind it stop a gap short. That gap never cuts a surface that passes in front.

@@ -10,17 +10,18 @@ your press can hold. It saves the engraving, and a proof that marks likely clogs
 
 Each file's name chooses SVG or PPM. An SVG has its printed size, and the same shapes as the PPM.
 The proof shows the engraving in gray, and each likely clog in red on a patch where the paper is
-yellow and the ink is amber.
+yellow and the ink is amber. Clogs are marked, and not repaired. A pinch up to two gaps long that's
+open at both ends isn't a clog, however narrow it is.
 
 The command prints the clogs' area. If the press's gap rounds up to just one pixel, none can be
 found, so it saves both pictures and prints the least dpi that would do. It exits with 1 for a
 mistake in the scene, 2 for a wrong argument or a scene that can't be read, and 3 if a picture can't
 be saved.
 
-The first example has 29 million pixels, and takes about 5 seconds on four cores and 430 MB. Both
-grow with the number of pixels: at 3600 dpi it takes 54 seconds and 3.8 GB. A coarser press is slower
-too: with a line and a gap of 1 mm, it takes two to three times as long. A label of more than
-500,000,000 pixels is refused as a mistake in the scene.
+The first example has 29 million pixels, and takes about 6 seconds on four cores and 430 MB. Both
+grow with the number of pixels. A label of more than 500,000,000 is refused as a mistake in the scene,
+and one of that many takes about 100 seconds and 7 GB. A coarser press is slower too: with a line and
+a gap of 1 mm, it takes two to three times as long.
 
 ## Scenes
 
@@ -87,8 +88,11 @@ Proved, for any run that finishes:
   said that the file isn't the scene's, and before the second, that it isn't the engraving that was
   just saved. That this catches links, and writing each picture in its format, are only tested.
   Saving a file whole or not at all is left to Stet's library.
+- **A label's size.** No scene is accepted whose label has more than 500,000,000 pixels. That one of
+  just that many is accepted, and the message, are only tested.
 
-Turning mm into whole pixels, which several of those rely on, is only tested. So are reading scenes,
-lighting, and spacing, adding and dropping stripes. The proofs about a finished engraving only limit
-where its ink may be, so that its lines are there at all is tested too. Array bounds and arithmetic
-that aren't proved are checked as it runs.
+Turning mm into whole pixels, which several of those rely on, is only tested. So are the rest of
+reading scenes, lighting and shadows, that stalks and stems print in one piece, and spacing, adding
+and dropping stripes. The proofs about a finished engraving only limit where its ink may be, so that
+its lines are there at all is tested too. Array bounds and arithmetic that aren't proved are checked
+as it runs.

@@ -22,3 +22,11 @@ test "a thin gap isn't let off by open paper beyond a thin line" {
 test "paper at the picture's edge is open" {
   expect find(Bitmap.filled_by(20, 20, (x, y) => x > 0 and y < 19), 5).count() == 0
 }
+
+test "a pinch that's open at both ends is only a clog if it's more than two gaps long" {
+  (gap, length) = (each(2..=6), each(1..=20))
+  ink = Bitmap.filled_by(41, 60, (x, y) => x != 20 and 20 <= y < 20 + length)
+  marked = find(ink, gap).count()
+  if length <= 2 * gap { expect marked == 0 }
+  if length > 2 * gap + 2 { expect marked > 0 }
+}
