@@ -26,7 +26,7 @@
 - A likely clog is paper with no room for a circle as wide as the gap, unless it's within one gap of paper that has room. Ink spread isn't modeled.
 - A tone too light for half of the thinnest line is bare paper. Shading stops at 88% ink, so no shadow is a blot.
 - Each solid has a contour, and the lines behind it stop a gap short. That gap never cuts a surface that passes in front.
-- An apple, a pear or a goblet is widened to one drawn line wherever it's thinner, even below its stalk or above its stem. It casts its shadow, and rests on the table, as widened.
+- An apple, a pear or a goblet is widened to one drawn line wherever it's thinner, even below its stalk or above its stem, unless all of it is too small or too thin to print. It casts its shadow, and rests on the table, as widened.
 - Anything else that's thinner than the press's line isn't drawn, but the lines behind it still stop short.
 - Every solid casts a shadow. Wherever one hides the whole light, that's as dark as a ball's, however thin its wall. Its edges are soft.
 - A bottle's or a goblet's highlight is a streak along its axis, however it leans.
