@@ -93,6 +93,20 @@ fn count_pieces_along(ink: Bitmap, stage: Stage, points: [Vector], width: F64) -
   )
 }
 
+// Expects ink, or paper that it encloses, within `reach` of where each point is seen.
+fn expect_covered(ink: Bitmap, stage: Stage, points: [Vector], reach: F64) {
+  var covered = List<Ray>()
+  for y, row in filled_in(ink) {
+    for x, is_covered in row {
+      if is_covered { covered.push(stage.sight(x - 1, y - 1)) }
+    }
+  }
+
+  for point in points {
+    expect covered.any(ray => distance_from(ray, point) <= reach)
+  }
+}
+
 test "any stalk or stem prints whole, and is widened to no more than two drawn lines" (seed: u32) {
   // A pixel is 0.1 mm. The height includes any stalk, and both it and the width are for size 1.
   var rng = random.new(Int(seed))
@@ -113,25 +127,20 @@ test "any stalk or stem prints whole, and is widened to no more than two drawn l
   // Away from the axis, a wide foot that's seen edge on may still leave a crumb of its rim.
   expect count_pieces_along(ink, stage, spine, drawn_line) <= 1
 
-  var covered = List<Ray>()
-  for y, row in filled_in(ink) {
-    for x, is_covered in row {
-      if not is_covered { continue }
-      ray = stage.sight(x - 1, y - 1)
-      covered.push(ray)
-      if exact.first_contact(Ray { ..ray, origin: ray.origin - body.center + exact.center })
-          is none {
-        expect not ink.has(x - 1, y - 1)
-          or spine.any(point => distance_from(ray, point) <= drawn_line)
+  for y, row in ink.rows {
+    for x, is_ink in row {
+      ray = stage.sight(x, y)
+      if is_ink
+          and exact.first_contact(Ray { ..ray, origin: ray.origin - body.center + exact.center })
+            is none {
+        expect spine.any(point => distance_from(ray, point) <= drawn_line)
       }
     }
   }
 
   // Nothing is missing between its foot and its tip.
   if size * min(width * stretch, 1.0) >= line and size * height >= drawn_line {
-    for point in spine {
-      expect covered.any(ray => distance_from(ray, point) <= drawn_line)
-    }
+    expect_covered(ink, stage, spine, drawn_line)
   }
 }
 
@@ -174,9 +183,7 @@ test "a solid behind a stalk or a stem takes nothing from it, however close it i
   stem = if shape == "goblet" { spine[5..50] } else { spine[70..] }
   drawn_line = 0.1 * F64(scene.label.pixels(line) + 1)
   expect count_pieces_along(ink, stage, stem, drawn_line) == 1
-  for point in stem {
-    expect count_pieces_along(ink, stage, [point], 2.0 * drawn_line) > 0
-  }
+  expect_covered(ink, stage, stem, drawn_line)
 }
 
 test "a stalk stays on a pear that's sunk almost to its axis in another solid" {
