@@ -2,8 +2,8 @@
 
 ## Open questions
 
-- Should a feather edge be widened as a stem is? With a line of one or two pixels, the rim of a goblet's
-  foot or of a flattened fruit that's seen edge on can leave a loose crumb. It's left as it is.
+- May a repair thin a contour? I've taken it that thinning isn't breaking, so a contour can lose its
+  swelling beside a clog, down to the press's line.
 
 ## Rules that must always hold
 
@@ -15,19 +15,27 @@
 6. A run never writes over my scene, and the proof never replaces the engraving.
 7. I'm never given an area of clogs at a dpi where none could be found.
 8. The proof shows every inked pixel of my engraving, as gray or amber, and no other pixel has those colors.
-9. A stalk or a stem that's drawn never comes apart from its solid, unless something in front hides the join or the label's edge crops it.
+9. A stalk or a stem that's drawn never comes apart from its solid, unless something in front hides the join or the label's edge crops it. A repair may remove either as a speck.
+10. When I'm told that all were repaired, or nothing needed it, my saved engraving has no likely clog and no speck.
+11. A repaired engraving has no mark thinner than my press's line, and no object's ink runs across or touches another's.
+12. Repair changes nothing away from the clogs and specks, and the proof shows every pixel that it changed, unless a mark for what's left covers it.
+13. A repair leaves no new clog or speck, and breaks no contour, stalk or stem, except by removing a speck.
 
 ## Other rules
 
 - The press's line and gap are rounded up to whole pixels, and drawn one pixel wider still, so a low dpi gives coarser lines.
 - "A single set of lines" is the set at the spacing that it has at that spot. No stripe is dropped to put off crosshatching.
-- Clogs are marked, and not repaired.
+- A speck is a separate piece of ink whose width and height are both less than `dot`, in whole pixels. Pixels that touch at a corner are joined. A whole tiny solid, or a cropped piece, can be one.
+- Clogs and specks are only repaired with `repair yes`, and never if the gap is one pixel. What can't be repaired stays.
+- A clog that's more than ten gaps long is opened wherever the rules allow. Others may be filled or opened.
+- Apart from specks, a repair changes nothing more than two drawn lines and two drawn gaps from a clog, across or down.
+- An apple's or a pear's stalk has its lines along it, whatever `stripes` says.
 - A pinch up to two gaps long that's open at both ends isn't a clog, however narrow it is.
 - A likely clog is paper with no room for a circle as wide as the gap, unless it's within one gap of paper that has room. Ink spread isn't modeled.
 - A tone too light for half of the thinnest line is bare paper. Shading stops at 88% ink, so no shadow is a blot.
 - Each solid has a contour, and the lines behind it stop a gap short. That gap never cuts a surface that passes in front.
 - An apple, a pear or a goblet is widened to one drawn line wherever it's thinner, even below its stalk or above its stem, unless all of it is too small or too thin to print. It casts its shadow, and rests on the table, as widened.
-- Anything else that's thinner than the press's line isn't drawn, but the lines behind it still stop short.
+- Anything else that's thinner than the press's line isn't drawn, but the lines behind it still stop short. A thin rim isn't widened, so it can leave a loose crumb.
 - Every solid casts a shadow. Wherever one hides the whole light, that's as dark as a ball's, however thin its wall. Its edges are soft.
 - A bottle's or a goblet's highlight is a streak along its axis, however it leans.
 - The table's lines are 0.8 of `spacing` apart. Stripes within a quarter of the least spacing start to be dropped, so asking for the very least gives about twice that.
