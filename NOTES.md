@@ -29,7 +29,7 @@
 - Clogs and specks are only repaired with `repair yes`, and never if the gap is one pixel. What can't be repaired stays.
 - A clog that's more than ten gaps long is opened wherever the rules allow. Others may be filled or opened.
 - Apart from specks, a repair changes nothing more than two drawn lines and two drawn gaps from a clog, across or down.
-- An apple's or a pear's stalk has its lines along it, whatever `stripes` says.
+- An apple's or a pear's stalk has its lines along it, whatever `stripes` says. In deep shade it's crosshatched, like any other surface.
 - A pinch up to two gaps long that's open at both ends isn't a clog, however narrow it is.
 - A likely clog is paper with no room for a circle as wide as the gap, unless it's within one gap of paper that has room. Ink spread isn't modeled.
 - A tone too light for half of the thinnest line is bare paper. Shading stops at 88% ink, so no shadow is a blot.

@@ -51,7 +51,7 @@ has to be stated. Lengths are in mm on the printed label, and angles are in degr
 | | `stretch` | multiplies its width | 1 |
 | | `tilt`, `turn` | leans its top to the right, and then swings that toward you | 0 |
 | | `tone`, `gloss` | its own darkness, and its highlight, from 0 to 1 | by shape |
-| | `stripes` | `around` its axis, or `along` it | `around` |
+| | `stripes` | `around` its axis, or `along` it. A stalk's always run along it | `around` |
 
 A stalk or a goblet's stem that's too thin for the press is widened to one drawn line, which is the
 press's line in whole pixels and one more, so that it prints in one piece with its solid. A stalk

@@ -5,7 +5,7 @@ import ./clearance { Clearance }
 import ./lathe { Contact, Form, Ray, Vector, to_profile }
 import ./profile { Piece, cut_into_pieces }
 import ./rod { Gauge, rod_for }
-import ./scene { Solid }
+import ./scene { Solid, Stripes }
 
 pub type Body {
   pub readonly solid: Solid,
@@ -82,6 +82,12 @@ pub fn Body.blocks(self, ray: Ray) -> Bool {
   @form.stops(Ray { origin: @to_local(ray.origin), direction: -@turn_to_local(ray.direction) })
 }
 
+// Rings would make a stalk look like a screw.
+fn Body.stripes_on(self, piece: Int) -> Stripes {
+  is_stalk = @solid.shape.has_stalk() and @form.pieces[piece].finish is :stem
+  if is_stalk { :along } else { @solid.stripes }
+}
+
 // The crosshatching is sheared by this much, which opens the cells into an engraver's lozenges.
 const shear = 0.7
 
@@ -104,7 +110,7 @@ pub fn Body.surface(self, point: Vector, piece: Int, spacing: F64) -> Surface {
     gradient: meridians.gradient + rings.gradient * twist,
   }
 
-  (main, cross) = match @solid.stripes {
+  (main, cross) = match @stripes_on(piece) {
     :around => (rings, spirals)
     :along => (meridians, rings)
   }

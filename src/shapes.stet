@@ -19,6 +19,8 @@ pub fn Shape.is_tall_vessel(self) -> Bool { self is :bottle | :goblet }
 
 pub fn Shape.has_stem(self) -> Bool { self is :apple | :pear | :goblet }
 
+pub fn Shape.has_stalk(self) -> Bool { self is :apple | :pear }
+
 pub fn Shape.parts(self) -> List<Part> {
   match self {
     :ball => [Part { points: half_circle() }]

@@ -194,3 +194,23 @@ test "a stalk stays on a pear that's sunk almost to its axis in another solid" {
   expect count_pieces_along(ink, stage, spine[70..], 0.3) == 1
   expect count_pieces_along(ink, stage, [spine[99]], 0.3) == 1
 }
+
+test "a stalk's lines run along it, whatever its fruit's do" {
+  // All that's seen is a stretch of the stalk.
+  fruit = each("apple size 100", "pear size 100 stretch 1.5")
+  setup = "label width 10 height 4 dpi 254\npress line 0.1 gap 0.1 spacing 1.2\n"
+    + "view above 1 base -104\nlight around 0 above 0\n{fruit}"
+  ink = engrave(scene_file.parse("{setup} stripes around"))
+  expect ink == engrave(scene_file.parse("{setup} stripes along"))
+
+  // A ring would join its two contours.
+  for row in ink.rows {
+    expect row.split_where(is_ink => not is_ink).filter(run => run.size > 0).size >= 4
+  }
+}
+
+test "the rest of a fruit, and a goblet's stem, are striped as asked" {
+  setup = "label width 4 height 4 dpi 254\npress line 0.1 gap 0.1\nview above 1 base -16\n"
+    + "{each("apple", "pear", "goblet")} size 100"
+  expect engrave(scene_file.parse(setup)) != engrave(scene_file.parse("{setup} stripes along"))
+}
