@@ -13,6 +13,12 @@ pub inline fn Bitmap.filled_by(
   Bitmap { width, rows: parallel.filled_by(height, y => List.filled_by(width, x => decide(x, y))) }
 }
 
+pub fn Bitmap.blank(width: Size, height: Size) -> Bitmap {
+  Bitmap.filled_by(width, height, (_, _) => false)
+}
+
+pub fn Bitmap.set(edit self, x: Int, y: Int, value: Bool) { @rows[y][x] = value }
+
 pub fn Bitmap.height(self) -> Size { @rows.size }
 
 // Every pixel outside the rectangle is clear.
@@ -42,3 +48,25 @@ pub spec fn Bitmap.is_negative_of(self, other: Bitmap, margin: Int) -> Bool {
 }
 
 pub fn Bitmap.count(self) -> Int { @rows.sum(row => row.count(pixel => pixel)) }
+
+// A pixel's column and row.
+pub type Pixel = (Int, Int)
+
+// A rectangle that stops just before `right` and `bottom`.
+pub data Window { left: Int, top: Int, right: Int, bottom: Int }
+
+pub fn Window.of_pixel(x: Int, y: Int) -> Window {
+  Window { left: x, top: y, right: x + 1, bottom: y + 1 }
+}
+
+pub fn Window.including(self, x: Int, y: Int) -> Window {
+  Window {
+    left: min(@left, x),
+    top: min(@top, y),
+    right: max(@right, x + 1),
+    bottom: max(@bottom, y + 1),
+  }
+}
+
+pub fn Window.width(self) -> Size { @right - @left }
+pub fn Window.height(self) -> Size { @bottom - @top }

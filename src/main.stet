@@ -8,6 +8,7 @@ import ./picture { Picture }
 import ./ppm
 import ./scene { Label, Scene }
 import ./scene_file
+import ./specks
 import ./svg
 
 // Draws a still life in engraved lines, for printing in one ink.
@@ -94,7 +95,12 @@ fn run(options: Options) {
         } else {
           file == options.proof
             and gap >= 0
-            and picture == Picture.proof(ink, clogs.find(ink, gap), gap)
+            and picture == Picture.proof(
+              ink,
+              clogs.find(ink, gap),
+              specks.draw(specks.find(ink, scene.dot_in_pixels()), ink),
+              gap,
+            )
         }
     }
   }
@@ -113,20 +119,27 @@ fn run(options: Options) {
   ink = engraver.engrave(scene)
   gap = scene.label.pixels(scene.press.gap)
   clogged = clogs.find(ink, gap)
-  report = clog_report(scene, clogged)
+  loose = specks.find(ink, scene.dot_in_pixels())
+  var report = clog_report(scene, clogged)
+  if scene.press.dot is not none { report.add("\nLoose specks: {loose.size}.") }
 
   save(options.engraving, engraving_format, Picture.engraving(ink), scene.label)
 
   // Two names for a new file can only be seen to be the same once it exists.
   refuse_same_file(options.engraving, options.proof)
-  save(options.proof, proof_format, Picture.proof(ink, clogged, gap), scene.label)
+  save(
+    options.proof,
+    proof_format,
+    Picture.proof(ink, clogged, specks.draw(loose, ink), gap),
+    scene.label,
+  )
   Console.print(report)
 }
 
 // The proof that `run` saves shows every inked pixel, and nothing else in it looks like ink.
-pub proof fn proof_shows_all_ink(ink: Bitmap, gap: Size, x: Int, y: Int) {
+pub proof fn proof_shows_all_ink(ink: Bitmap, loose: Bitmap, gap: Size, x: Int, y: Int) {
   claim if clogs.find(ink, gap) returns clogged
-      and Picture.proof(ink, clogged, gap) returns picture {
+      and Picture.proof(ink, clogged, loose, gap) returns picture {
     (picture.color_at(x, y) is :faded_ink | :warning_ink) == ink.has(x, y)
   }
 }

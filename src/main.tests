@@ -188,3 +188,16 @@ test "an area is only reported if a clog could be found, and otherwise the least
       }
   })
 }
+
+test "with a dot, specks are counted and marked, and the engraving is the same" with scenarios {
+  with_tool(() => {
+    write_file("dot.txt", apple.replace("gap 0.2", "gap 0.2 dot 1.2"))
+    (plain, dotted) = (run_command("apple.txt a.ppm p.ppm"), run_command("dot.txt b.ppm q.ppm"))
+    expect read_file_bytes("b.ppm") == read_file_bytes("a.ppm")
+
+    loose = specks.find(pixels_of("b.ppm", [0, 0, 0]), 10)
+    expect loose.size > 0 and dotted.stdout == "{plain.stdout}Loose specks: {loose.size}.\n"
+    amber = pixels_of("q.ppm", [150, 100, 0])
+    expect loose.all(speck => speck.pixels().all(((x, y)) => amber.has(x, y)))
+  })
+}

@@ -30,8 +30,8 @@ pub fn Picture.engraving(take ink: Bitmap) -> Picture {
 }
 
 // Shows clogs in red on a gray engraving. They're tiny, so each gets a yellow patch to catch the
-// eye, where the ink is amber.
-pub fn Picture.proof(take ink: Bitmap, take clogs: Bitmap, gap: Size) -> Picture {
+// eye, where the ink is amber. So does each speck.
+pub fn Picture.proof(take ink: Bitmap, take clogs: Bitmap, specks: Bitmap, gap: Size) -> Picture {
   claim result.width == (old ink).width and result.height == (old ink).height()
   claim every x: Int, y: Int { (result.color_at(x, y) is :clog) == (old clogs).has(x, y) }
 
@@ -42,14 +42,15 @@ pub fn Picture.proof(take ink: Bitmap, take clogs: Bitmap, gap: Size) -> Picture
     }
   }
 
-  // Away from the clogs, it shows all of the engraving and nothing else.
+  // Away from the clogs and specks, it shows all of the engraving and nothing else.
   claim every x: Int, y: Int {
-    if not (old clogs).is_near(x, y, 2 * gap) {
+    if not (old clogs).is_near(x, y, 2 * gap) and not specks.is_near(x, y, 2 * gap) {
       result.color_at(x, y) == if (old ink).has(x, y) { Color.faded_ink } else { Color.paper }
     }
   }
 
-  patches = Brush.round(4 * gap + 1).paint_around(clogs)
+  faults = Bitmap.filled_by(ink.width, ink.height(), (x, y) => clogs.has(x, y) or specks.has(x, y))
+  patches = Brush.round(4 * gap + 1).paint_around(faults)
   patched_ink =
     Bitmap.filled_by(ink.width, ink.height(), (x, y) => ink.has(x, y) and patches.has(x, y))
   Picture {

@@ -12,6 +12,16 @@ test "ink is black and paper is white, row by row from the top" {
 test "a proof has gray ink, and each clog in red on a yellow patch with amber ink" {
   ink = Bitmap.filled_by(9, 1, (x, _) => x is 0 | 3 | 5 | 7)
   clogs = Bitmap.filled_by(9, 1, (x, _) => x == 4)
-  pixels = row_bytes(Picture.proof(ink, clogs, 1), 0).chunks(3).map(pixel => codec.hex(pixel))
+  pixels = row_bytes(Picture.proof(ink, clogs, Bitmap.blank(9, 1), 1), 0)
+    .chunks(3)
+    .map(pixel => codec.hex(pixel))
   expect pixels.join(" ") == "828282 ffffff ffe046 966400 dc0000 966400 ffe046 828282 ffffff"
+}
+
+test "a speck is amber, on a patch like a clog's" {
+  ink = Bitmap.filled_by(9, 1, (x, _) => x is 0 | 4 | 6 | 7)
+  speck = Bitmap.filled_by(9, 1, (x, _) => x == 4)
+  picture = Picture.proof(ink, Bitmap.blank(9, 1), speck, 1)
+  pixels = row_bytes(picture, 0).chunks(3).map(pixel => codec.hex(pixel))
+  expect pixels.join(" ") == "828282 ffffff ffe046 ffe046 966400 ffe046 966400 828282 ffffff"
 }

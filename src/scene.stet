@@ -14,7 +14,12 @@ pub data Scene {
 pub data Label { width: F64, height: F64, dpi: F64 }
 
 // The thinnest line and gap that the press can hold, and how far apart to draw the stripes.
-pub data Press { line: F64, gap: F64, spacing: F64? }
+pub data Press {
+  line: F64,
+  gap: F64,
+  spacing: F64?,
+  dot: F64?,  // the smallest loose mark that the plate holds
+}
 
 // `base` is the height of the table's middle above the label's bottom edge.
 pub data View { above: F64, base: F64 }
@@ -54,6 +59,9 @@ pub fn Label.pixels(self, length: F64) -> Int {
 // Returns how many pixels to draw for a line or a gap that has to be this wide. The extra one makes
 // up for the steps in a slanted edge.
 pub fn Label.pixels_to_hold(self, length: F64) -> Int { @pixels(length) + 1 }
+
+// With no `dot`, this is 0, and no mark is smaller than that.
+pub fn Scene.dot_in_pixels(self) -> Size { @press.dot.map(dot => @label.pixels(dot)) else 0 }
 
 // Returns the least distance between stripes that has room for a line and a gap, in pixels.
 pub fn Scene.tightest_spacing(self) -> F64 {

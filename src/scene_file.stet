@@ -150,7 +150,7 @@ fn read_press(edit line: Statement) -> Press {
   (some(thinnest), some(gap)) = (line.length("line"), line.length("gap"))
     else fail line.mistake("state the thinnest line and gap, as in 'press line 0.1 gap 0.1'")
 
-  Press { line: thinnest, gap, spacing: line.length("spacing") }
+  Press { line: thinnest, gap, spacing: line.length("spacing"), dot: line.length("dot") }
 }
 
 fn read_view(edit line: Statement, label: Label) -> View {

@@ -10,7 +10,7 @@ test "every setting is read" {
     # A comment, and then a blank line.
 
     label width 60 height 40 dpi 600
-    press gap 0.2 line 0.1 spacing 0.9  # in any order
+    press gap 0.2 line 0.1 spacing 0.9 dot 0.3  # in any order
     view above 30 base 5
     light around 10 above 20 softness 0
     table width 50 depth 30 tone 0.4
@@ -18,7 +18,7 @@ test "every setting is read" {
     """
   expect parse(text) == Scene {
     label: Label { width: 60.0, height: 40.0, dpi: 600.0 },
-    press: Press { line: 0.1, gap: 0.2, spacing: 0.9 },
+    press: Press { line: 0.1, gap: 0.2, spacing: 0.9, dot: 0.3 },
     view: View { above: 30.0, base: 5.0 },
     light: Light { around: 10.0, above: 20.0, softness: 0.0 },
     tabletop: Tabletop { width: 50.0, depth: 30.0, tone: 0.4 },
