@@ -47,6 +47,13 @@ pub spec fn Bitmap.is_negative_of(self, other: Bitmap, margin: Int) -> Bool {
     }
 }
 
+// Returns the pixels at which the two differ.
+pub fn Bitmap.difference(self, other: Bitmap) -> Bitmap {
+  Bitmap.filled_by(@width, @height(), (x, y) => @has(x, y) != other.has(x, y))
+}
+
+pub fn Bitmap.is_blank(self) -> Bool { @rows.all(row => not row.has(true)) }
+
 pub fn Bitmap.count(self) -> Int { @rows.sum(row => row.count(pixel => pixel)) }
 
 // A pixel's column and row.

@@ -1,14 +1,11 @@
 import cli
 import io
 import system
-import ./bitmap { Bitmap }
-import ./clogs
-import ./engraver
+import ./artwork { Artwork }
 import ./picture { Picture }
 import ./ppm
 import ./scene { Label, Scene }
 import ./scene_file
-import ./specks
 import ./svg
 
 // Draws a still life in engraved lines, for printing in one ink.
@@ -62,18 +59,22 @@ fn save(file: cli.File, format: Format, picture: Picture, label: Label) {
   }
 }
 
-// No paper is narrower than a pixel, so a clog can only show if the gap is wider than that.
-fn can_find_clogs(label: Label, gap: F64) -> Bool { label.pixels(gap) > 1 }
-
-fn clog_report(scene: Scene, clogged: Bitmap) -> Text {
-  if can_find_clogs(scene.label, scene.press.gap) {
-    area = F64(clogged.count()) * scene.label.pixel_size().powi(2)
+fn clog_report(scene: Scene, clogged_pixels: Int) -> Text {
+  if scene.label.can_find_clogs(scene.press.gap) {
+    area = F64(clogged_pixels) * scene.label.pixel_size().powi(2)
     return "Likely clogs cover {area.to_fixed(2)} square mm."
   }
 
   var dpi = scene.label.dpi.ceil()
-  while not can_find_clogs(Label { ..scene.label, dpi }, scene.press.gap) { dpi += 1.0 }
+  while not (Label { ..scene.label, dpi }).can_find_clogs(scene.press.gap) { dpi += 1.0 }
   "Clogs can't be found at this dpi. Use {dpi} or more."
+}
+
+fn report(scene: Scene, art: Artwork) -> Text {
+  var lines = clog_report(scene, art.found.clogged_pixels)
+  if scene.press.dot is not none { lines.add("\nLoose specks: {art.found.specks}.") }
+  if art.verdict is some(verdict) { lines.add("\n{verdict.message}") }
+  lines
 }
 
 // Nothing is written but by `run`, so its claims cover the whole program.
@@ -87,20 +88,13 @@ fn run(options: Options) {
   // The first picture is the scene's engraving, and the second is its proof for the scene's press.
   claim before save(file, _, picture, label) {
     any read_scene(source) returned scene {
-      (ink, gap) = (engraver.engrave(scene), scene.label.pixels(scene.press.gap))
+      art = artwork.prepare(scene)
       source == options.scene
         and identical(label, scene.label)
         and if save never called {
-          file == options.engraving and picture == Picture.engraving(ink)
+          file == options.engraving and picture == Picture.engraving(art.ink)
         } else {
-          file == options.proof
-            and gap >= 0
-            and picture == Picture.proof(
-              ink,
-              clogs.find(ink, gap),
-              specks.draw(specks.find(ink, scene.dot_in_pixels()), ink),
-              gap,
-            )
+          file == options.proof and picture == art.proof(scene.sizes().gap)
         }
     }
   }
@@ -116,31 +110,19 @@ fn run(options: Options) {
   refuse_same_file(options.engraving, options.proof)
   (engraving_format, proof_format) = (format_of(options.engraving), format_of(options.proof))
 
-  ink = engraver.engrave(scene)
-  gap = scene.label.pixels(scene.press.gap)
-  clogged = clogs.find(ink, gap)
-  loose = specks.find(ink, scene.dot_in_pixels())
-  var report = clog_report(scene, clogged)
-  if scene.press.dot is not none { report.add("\nLoose specks: {loose.size}.") }
-
-  save(options.engraving, engraving_format, Picture.engraving(ink), scene.label)
+  art = artwork.prepare(scene)
+  save(options.engraving, engraving_format, Picture.engraving(art.ink), scene.label)
 
   // Two names for a new file can only be seen to be the same once it exists.
   refuse_same_file(options.engraving, options.proof)
-  save(
-    options.proof,
-    proof_format,
-    Picture.proof(ink, clogged, specks.draw(loose, ink), gap),
-    scene.label,
-  )
-  Console.print(report)
+  save(options.proof, proof_format, art.proof(scene.sizes().gap), scene.label)
+  Console.print(report(scene, art))
 }
 
 // The proof that `run` saves shows every inked pixel, and nothing else in it looks like ink.
-pub proof fn proof_shows_all_ink(ink: Bitmap, loose: Bitmap, gap: Size, x: Int, y: Int) {
-  claim if clogs.find(ink, gap) returns clogged
-      and Picture.proof(ink, clogged, loose, gap) returns picture {
-    (picture.color_at(x, y) is :faded_ink | :warning_ink) == ink.has(x, y)
+pub proof fn proof_shows_all_ink(scene: Scene, gap: Size, x: Int, y: Int) {
+  claim if artwork.prepare(scene) returns art and art.proof(gap) returns picture {
+    (picture.color_at(x, y) is :faded_ink | :warning_ink) == art.ink.has(x, y)
   }
 }
 

@@ -1,7 +1,11 @@
 // These tests run the real main on a simulated machine.
 import codec
 import server/scenarios { CommandResult, read_file, read_file_bytes, run_command, write_file }
+import ./bitmap { Bitmap }
 import ./brush { Brush }
+import ./clogs
+import ./engraver
+import ./specks
 
 const apple = "label width 25.4 height 30 dpi 200\npress line 0.2 gap 0.2\ntable\napple size 16\n"
 
@@ -99,11 +103,13 @@ test "each file's name chooses its format" with scenarios {
   })
 }
 
-// Returns the pixels of one color in a PPM of the apple's label.
+// Returns the pixels of one color in a PPM.
 fn pixels_of(name: Str, color: [u8]) -> Bitmap {
   file = read_file_bytes(name) else panic("it's saved")
-  pixels = file.strip_prefix("P6\n200 237\n255\n") else panic("it has a header")
-  Bitmap.filled_by(200, 237, (x, y) => pixels[3 * (200 * y + x)..].starts_with(color))
+  [width, height, ..] =
+    file[..16].words().filter_map(word => word.to_int()) else panic("it has a size")
+  pixels = file.strip_prefix("P6\n{width} {height}\n255\n") else panic("it has a header")
+  Bitmap.filled_by(width, height, (x, y) => pixels[3 * (width * y + x)..].starts_with(color))
 }
 
 test "the proof shows the saved engraving, and its clogs at the press's gap" with scenarios {
@@ -199,5 +205,73 @@ test "with a dot, specks are counted and marked, and the engraving is the same" 
     expect loose.size > 0 and dotted.stdout == "{plain.stdout}Loose specks: {loose.size}.\n"
     amber = pixels_of("q.ppm", [150, 100, 0])
     expect loose.all(speck => speck.pixels().all(((x, y)) => amber.has(x, y)))
+  })
+}
+
+const black: [u8] = [0, 0, 0]
+const blue: [u8] = [0, 110, 230]
+
+// Saves a.ppm and p.ppm, and returns what's printed.
+fn run_scene(scene: Str) -> Text {
+  write_file("scene.txt", scene)
+  outcome = run_command("scene.txt a.ppm p.ppm")
+  expect outcome.exit_code == 0 and outcome.stderr == ""
+  outcome.stdout
+}
+
+test "a repair removes a ball that's narrower than the dot, and shows it in blue" with scenarios {
+  scene = "label width 10 height 4 dpi 254\npress line 0.3 gap 0.3 dot 0.71 repair yes\n"
+    + "view above 90 base 2\nball x -2 size 0.8\nball x 2.05 y 0.05 size 0.7\n"
+  drawn = engraver.engrave(scene_file.parse(scene))
+  with_tool(() => {
+    expect run_scene(scene)
+      == "Likely clogs cover 0.00 square mm.\nLoose specks: 1.\nAll were repaired.\n"
+    expect pixels_of("a.ppm", black)
+      == Bitmap.filled_by(100, 40, (x, y) => drawn.has(x, y) and x < 50)
+    expect pixels_of("p.ppm", blue)
+      == Bitmap.filled_by(100, 40, (x, y) => drawn.has(x, y) and x >= 50)
+  })
+}
+
+test "an engraving with no faults needs no repair" with scenarios {
+  scene =
+    "label width 6 height 6 dpi 600\nview above 90 base 3\ntable width 400\npress line 0.1 gap 0.1"
+  with_tool(() => {
+    expect run_scene("{scene} dot 0.1 repair yes")
+      == "Likely clogs cover 0.00 square mm.\nLoose specks: 0.\nNothing needed repair.\n"
+    expect pixels_of("a.ppm", black) == engraver.engrave(scene_file.parse(scene))
+  })
+}
+
+test "where the gap is one pixel, not even specks are repaired" with scenarios {
+  scene = "label width 30 height 30 dpi 300\nball size 20\npress line 0.08 gap 0.08"
+  with_tool(() => {
+    expect run_scene("{scene} dot 0.4 repair yes")
+      == "Clogs can't be found at this dpi. Use 318 or more.\nLoose specks: 4.\n"
+        + "Nothing was repaired.\n"
+    expect pixels_of("a.ppm", black) == engraver.engrave(scene_file.parse(scene))
+  })
+}
+
+test "a repair that's neither yes nor no is a mistake, and nothing is saved" with scenarios {
+  with_tool(() => {
+    write_file(
+      "scene.txt",
+      "label width 30 height 30 dpi 600\npress line 0.1 gap 0.1 repair maybe\nball size 20\n",
+    )
+    expect run_command("scene.txt a.ppm p.ppm")
+      == refusal(1, "scene.txt:2: 'repair' has to be yes or no, and not 'maybe'")
+    expect read_file_bytes("a.ppm") is none and read_file_bytes("p.ppm") is none
+  })
+}
+
+test "an SVG proof only has a blue path if some ink was removed" with scenarios {
+  (settings, paths) = each(("", 0), ("dot 1.2", 0), ("dot 1.2 repair yes", 1))
+  with_tool(() => {
+    write_file("scene.txt", apple.replace("gap 0.2", "gap 0.2 {settings}"))
+    expect run_command("scene.txt a.svg p.svg").exit_code == 0
+    expect read_file("p.svg") is some(marked)
+      and marked.count("<path") == 4 + paths
+      and marked.count("<path fill='#006ee6' d='M") == paths
   })
 }

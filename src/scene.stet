@@ -19,6 +19,7 @@ pub data Press {
   gap: F64,
   spacing: F64?,
   dot: F64?,  // the smallest loose mark that the plate holds
+  repair: Bool,
 }
 
 // `base` is the height of the table's middle above the label's bottom edge.
@@ -60,8 +61,19 @@ pub fn Label.pixels(self, length: F64) -> Int {
 // up for the steps in a slanted edge.
 pub fn Label.pixels_to_hold(self, length: F64) -> Int { @pixels(length) + 1 }
 
-// With no `dot`, this is 0, and no mark is smaller than that.
-pub fn Scene.dot_in_pixels(self) -> Size { @press.dot.map(dot => @label.pixels(dot)) else 0 }
+// No paper is narrower than a pixel, so a clog can only show if the gap is wider than that.
+pub fn Label.can_find_clogs(self, gap: F64) -> Bool { @pixels(gap) > 1 }
+
+// What the press can hold, in whole pixels. With no `dot`, that's 0, and no mark is smaller.
+pub data Sizes { line: Size, gap: Size, dot: Size }
+
+pub fn Scene.sizes(self) -> Sizes {
+  Sizes {
+    line: @label.pixels(@press.line),
+    gap: @label.pixels(@press.gap),
+    dot: @press.dot.map(dot => @label.pixels(dot)) else 0,
+  }
+}
 
 // Returns the least distance between stripes that has room for a line and a gap, in pixels.
 pub fn Scene.tightest_spacing(self) -> F64 {

@@ -150,7 +150,18 @@ fn read_press(edit line: Statement) -> Press {
   (some(thinnest), some(gap)) = (line.length("line"), line.length("gap"))
     else fail line.mistake("state the thinnest line and gap, as in 'press line 0.1 gap 0.1'")
 
-  Press { line: thinnest, gap, spacing: line.length("spacing"), dot: line.length("dot") }
+  repair = line.settings.swap_remove("repair") else "no"
+  if repair != "yes" and repair != "no" {
+    fail line.mistake("'repair' has to be yes or no, and not '{repair}'")
+  }
+
+  Press {
+    line: thinnest,
+    gap,
+    spacing: line.length("spacing"),
+    dot: line.length("dot"),
+    repair: repair == "yes",
+  }
 }
 
 fn read_view(edit line: Statement, label: Label) -> View {

@@ -10,7 +10,7 @@ test "every setting is read" {
     # A comment, and then a blank line.
 
     label width 60 height 40 dpi 600
-    press gap 0.2 line 0.1 spacing 0.9 dot 0.3  # in any order
+    press gap 0.2 line 0.1 spacing 0.9 dot 0.3 repair yes  # in any order
     view above 30 base 5
     light around 10 above 20 softness 0
     table width 50 depth 30 tone 0.4
@@ -18,7 +18,7 @@ test "every setting is read" {
     """
   expect parse(text) == Scene {
     label: Label { width: 60.0, height: 40.0, dpi: 600.0 },
-    press: Press { line: 0.1, gap: 0.2, spacing: 0.9, dot: 0.3 },
+    press: Press { line: 0.1, gap: 0.2, spacing: 0.9, dot: 0.3, repair: true },
     view: View { above: 30.0, base: 5.0 },
     light: Light { around: 10.0, above: 20.0, softness: 0.0 },
     tabletop: Tabletop { width: 50.0, depth: 30.0, tone: 0.4 },
@@ -57,6 +57,7 @@ test "the defaults are those in the README" {
     pear x 0 y 0 lift 0 stretch 1 tilt 0 turn 0 stripes around
     """
   expect parse(press_line + "table\npear") == parse(press_line + stated)
+  expect parse(press_line) == parse("press line 0.1 gap 0.12 repair no")
 
   small = press_line + "label width 60 height 40\n"
   expect parse(small + "table") == parse(small + "view base 8\ntable width 60 depth 60")

@@ -52,8 +52,9 @@ test "an engraving is one black path at its printed size" {
 
 test "painting a proof's paths in order gives each pixel its color" (bits: u64) {
   ink = Bitmap.filled_by(9, 7, (x, y) => ((bits >> (9 * y + x)) & 1) == 1)
-  picture =
-    Picture.proof(ink, Bitmap.filled_by(9, 7, (x, y) => x == 2 and y == 1), Bitmap.blank(9, 7), 1)
+  changed = Bitmap.filled_by(9, 7, (x, y) => x == y)
+  (clog, speck) = (Bitmap.filled_by(9, 7, (x, y) => x == 2 and y == 1), Bitmap.blank(9, 7))
+  picture = Picture.proof(ink, clog, speck, changed, 1)
   var file = List<u8>()
   write(picture, 0.5, bytes => file.extend(bytes))
 

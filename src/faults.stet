@@ -1,0 +1,20 @@
+// What wouldn't print as it's drawn.
+import ./bitmap { Bitmap }
+import ./clogs
+import ./pieces { Piece }
+import ./scene { Sizes }
+import ./specks
+
+pub data Faults { clogs: Bitmap, specks: List<Piece> }
+
+pub fn find(ink: Bitmap, sizes: Sizes) -> Faults {
+  Faults { clogs: clogs.find(ink, sizes.gap), specks: specks.find(ink, sizes.dot) }
+}
+
+pub data Tally { clogged_pixels: Int, specks: Int }
+
+pub fn Faults.tally(self) -> Tally {
+  Tally { clogged_pixels: @clogs.count(), specks: @specks.size }
+}
+
+pub fn Tally.is_clean(self) -> Bool { @clogged_pixels == 0 and @specks == 0 }
