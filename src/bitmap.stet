@@ -21,6 +21,10 @@ pub fn Bitmap.set(edit self, x: Int, y: Int, value: Bool) { @rows[y][x] = value 
 
 pub fn Bitmap.height(self) -> Size { @rows.size }
 
+pub fn Bitmap.window(self) -> Window {
+  Window { left: 0, top: 0, right: @width, bottom: @height() }
+}
+
 // Every pixel outside the rectangle is clear.
 pub fn Bitmap.has(self, x: Int, y: Int) -> Bool {
   0 <= y < @rows.size and 0 <= x < @width and @rows[y][x]
@@ -74,6 +78,8 @@ pub fn Window.including(self, x: Int, y: Int) -> Window {
     bottom: max(@bottom, y + 1),
   }
 }
+
+pub fn Window.has(self, x: Int, y: Int) -> Bool { @left <= x < @right and @top <= y < @bottom }
 
 pub fn Window.width(self) -> Size { @right - @left }
 pub fn Window.height(self) -> Size { @bottom - @top }

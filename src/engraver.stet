@@ -5,6 +5,7 @@ import ./body { Body, Field, Surface }
 import ./brush { Brush }
 import ./hatching { Limits, Place, Tone, black, span_per_pixel }
 import ./lathe { Ray, Vector }
+import ./layout { Layout }
 import ./lighting { Lamp }
 import ./outline { Spot, background }
 import ./scene { Scene }
@@ -138,17 +139,21 @@ spec fn keeps_bodies_apart(ink: Bitmap, seen: [List<Spot>]) -> Bool {
   }
 }
 
-fn Engraver.draw(self) -> Bitmap {
+fn Engraver.draw(self, take spots: List<List<Spot>>) -> Bitmap {
+  proved require identical(spots, @spots())
   claim @has_only_own_ink(result, @spots())
   claim keeps_bodies_apart(result, @spots())
 
-  var spots = @spots()
   outline.draw(edit spots, @stage.bodies, @limits)
   Bitmap.filled_by(@stage.width, @stage.height, (x, y) => spots[y][x].is_ink)
 }
 
 // Where a line is cut short by an edge, or a stripe is dropped along its length, a sliver can be
 // left. The press wouldn't hold it, so it's trimmed off.
+fn trimmed(ink: Bitmap, scene: Scene) -> Bitmap {
+  Brush.round(scene.label.pixels(scene.press.line)).paint_within(ink)
+}
+
 pub fn engrave(scene: Scene) -> Bitmap {
   claim Engraver(scene).has_only_own_ink(result, Engraver(scene).spots())
   claim keeps_bodies_apart(result, Engraver(scene).spots())
@@ -158,5 +163,16 @@ pub fn engrave(scene: Scene) -> Bitmap {
     }
   }
 
-  Brush.round(scene.label.pixels(scene.press.line)).paint_within(Engraver(scene).draw())
+  engraver = Engraver(scene)
+  trimmed(engraver.draw(engraver.spots()), scene)
+}
+
+// A layout takes five more bytes a pixel, so it's only made for a repair.
+pub fn engrave_with_layout(scene: Scene) -> (Bitmap, Layout) {
+  claim result.0 == engrave(scene)
+
+  engraver = Engraver(scene)
+  spots = engraver.spots()
+  layout = Layout.of(spots, engraver.stage.bodies, engraver.stage.width)
+  (trimmed(engraver.draw(spots), scene), layout)
 }

@@ -1,6 +1,7 @@
 // Draws a contour around each body, and stops the lines behind it a little short, as an engraver
 // does to lift a form off its background.
 import parallel
+import ./bitmap { Pixel }
 import ./body { Body }
 import ./hatching { Limits, Span, span_per_pixel }
 
@@ -165,6 +166,11 @@ fn find_edges(spots: [List<Spot>], bodies: [Body]) -> List<Edge> {
 
   rows = parallel.filled_by(spots.size, y => edges_in_row(spots, y, bodies))
   join_rows(rows)
+}
+
+// Returns the pixels at which a body ends, folds or creases.
+pub fn edge_pixels(spots: [List<Spot>], bodies: [Body]) -> List<Pixel> {
+  find_edges(spots, bodies).map(edge => (edge.x, edge.y))
 }
 
 fn join_rows(rows: [List<Edge>]) -> List<Edge> {

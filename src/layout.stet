@@ -1,0 +1,32 @@
+// What a repair has to know about the scene behind an engraving.
+import parallel
+import ./bitmap { Bitmap }
+import ./body { Body }
+import ./outline { Spot }
+
+pub data Layout {
+  owners: List<List<i32>>,  // the body that's seen at each pixel, or the background
+  contours: Bitmap,         // a thread through each contour, a pixel to each side of a body's edge
+}
+
+pub fn Layout.of(spots: [List<Spot>], bodies: [Body], width: Size) -> Layout {
+  var contours = Bitmap.blank(width, spots.size)
+  for (x, y) in outline.edge_pixels(spots, bodies) {
+    for (column, row) in [(x, y), (x - 1, y), (x + 1, y), (x, y - 1), (x, y + 1)] {
+      if contours.window().has(column, row) { contours.set(column, row, true) }
+    }
+  }
+
+  Layout { owners: parallel.map(spots, row => row.map(spot => spot.owner)), contours }
+}
+
+// Returns whether ink at this pixel would touch another owner's, even at a corner.
+pub fn Layout.touches_other(self, ink: Bitmap, x: Int, y: Int) -> Bool {
+  for row in y - 1..y + 2 {
+    for column in x - 1..x + 2 {
+      if ink.has(column, row) and @owners[row][column] != @owners[y][x] { return true }
+    }
+  }
+
+  false
+}
