@@ -56,6 +56,25 @@ pub fn Bitmap.difference(self, other: Bitmap) -> Bitmap {
   Bitmap.filled_by(@width, @height(), (x, y) => @has(x, y) != other.has(x, y))
 }
 
+pub fn Bitmap.crop(self, window: Window) -> Bitmap {
+  Bitmap.filled_by(window.width(), window.height(), (x, y) => @has(window.left + x, window.top + y))
+}
+
+// Returns the pixels that are set.
+pub fn Bitmap.pixels(self) -> List<Pixel> { @pixels_from(@window()) }
+
+// Returns where the set pixels of a crop are, in the picture that it came from.
+pub fn Bitmap.pixels_from(self, window: Window) -> List<Pixel> {
+  var pixels = List<Pixel>()
+  for y, row in @rows {
+    for x, is_set in row {
+      if is_set { pixels.push((window.left + x, window.top + y)) }
+    }
+  }
+
+  pixels
+}
+
 pub fn Bitmap.is_blank(self) -> Bool { @rows.all(row => not row.has(true)) }
 
 pub fn Bitmap.count(self) -> Int { @rows.sum(row => row.count(pixel => pixel)) }
@@ -76,6 +95,32 @@ pub fn Window.including(self, x: Int, y: Int) -> Window {
     top: min(@top, y),
     right: max(@right, x + 1),
     bottom: max(@bottom, y + 1),
+  }
+}
+
+// Returns the least window that has all of the pixels, if there are any.
+pub fn Window.around(pixels: [Pixel]) -> Window? {
+  first = try pixels.first()
+  var window = Window.of_pixel(first.0, first.1)
+  for (x, y) in pixels { window = window.including(x, y) }
+  window
+}
+
+pub fn Window.grown(self, margin: Int) -> Window {
+  Window {
+    left: @left - margin,
+    top: @top - margin,
+    right: @right + margin,
+    bottom: @bottom + margin,
+  }
+}
+
+pub fn Window.within(self, other: Window) -> Window {
+  Window {
+    left: max(@left, other.left),
+    top: max(@top, other.top),
+    right: min(@right, other.right),
+    bottom: min(@bottom, other.bottom),
   }
 }
 

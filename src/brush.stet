@@ -147,6 +147,17 @@ pub fn Brush.paint_around(self, shape: Bitmap) -> Bitmap {
   Bitmap.filled_by(shape.width, shape.height(), (x, y) => @reaches(finder, x + middle, y + middle))
 }
 
+// Returns the pixels that are at most `reach` from the shape, both across and down. It's as quick
+// for a long reach as for a short one.
+pub fn spread(shape: Bitmap, reach: Size) -> Bitmap {
+  spread_and_transpose(spread_and_transpose(shape, reach), reach)
+}
+
+fn spread_and_transpose(shape: Bitmap, reach: Size) -> Bitmap {
+  finder = Finder(shape, true)
+  Bitmap.filled_by(shape.height(), shape.width, (y, x) => finder.finds(x - reach, x + reach + 1, y))
+}
+
 // The brush can be put somewhere that covers this pixel, with all of it on the shape.
 pub spec fn Brush.can_paint(self, shape: Bitmap, x: Int, y: Int) -> Bool {
   any top in 0..shape.rows.size, left in 0..shape.width {

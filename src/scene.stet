@@ -67,6 +67,9 @@ pub fn Label.can_find_clogs(self, gap: F64) -> Bool { @pixels(gap) > 1 }
 // What the press can hold, in whole pixels. With no `dot`, that's 0, and no mark is smaller.
 pub data Sizes { line: Size, gap: Size, dot: Size }
 
+// Returns how far from a clog a repair may go, which is two drawn lines and two drawn gaps.
+pub fn Sizes.reach(self) -> Size { 2 * (@line + 1) + 2 * (@gap + 1) }
+
 pub fn Scene.sizes(self) -> Sizes {
   Sizes {
     line: @label.pixels(@press.line),

@@ -1,0 +1,86 @@
+// An engraving that's being repaired. It refuses any retouch that breaks a rule, so the code that
+// proposes one doesn't have to be right.
+import ./bitmap { Bitmap, Pixel, Window }
+import ./brush { Brush }
+import ./clogs
+import ./rules { Rules }
+import ./specks
+
+pub type Plate {
+  pub readonly ink: Bitmap,
+  pub readonly clogs: Bitmap,
+  pub readonly rules: read Rules,
+}
+
+pub fn Plate.new(take ink: Bitmap, rules: Rules) -> Plate {
+  Plate { clogs: clogs.find(ink, rules.sizes.gap), ink, rules }
+}
+
+pub type Refusal =
+  | forbidden
+  | too_thin
+  | would_clog(List<Pixel>)
+  | would_loosen(List<Pixel>)  // these would be specks
+
+// Turns each of these pixels from ink to paper or the other way. If that's refused, nothing
+// changes.
+pub fn Plate.retouch(edit self, flips: Set<Pixel>) -> Refusal? {
+  area = try Window.around(flips.keys())
+
+  // A pixel can decide whether paper clogs up to two gaps away.
+  reach = 2 * @rules.sizes.gap
+  affected = area.grown(reach).within(@ink.window())
+  @flip(flips)
+  clogged = @clogs_in(affected, reach)
+  if @refusal(flips, area, clogged) is some(refusal) {
+    @flip(flips)
+    return refusal
+  }
+
+  for (x, y) in @clogs.crop(affected).pixels_from(affected) { @clogs.set(x, y, false) }
+  for (x, y) in clogged { @clogs.set(x, y, true) }
+  none
+}
+
+fn Plate.flip(edit self, flips: Set<Pixel>) {
+  for (x, y) in flips { @ink.set(x, y, not @ink.has(x, y)) }
+}
+
+fn Plate.clogs_in(self, area: Window, reach: Int) -> List<Pixel> {
+  window = area.grown(reach).within(@ink.window())
+  clogs.find(@ink.crop(window), @rules.sizes.gap)
+    .pixels_from(window)
+    .filter(((x, y)) => area.has(x, y))
+}
+
+// Judges flips that have just been made within `area`.
+fn Plate.refusal(self, flips: Set<Pixel>, area: Window, clogged: [Pixel]) -> Refusal? {
+  for (x, y) in flips {
+    is_allowed = if @ink.has(x, y) { @rules.may_ink(@ink, x, y) } else { @rules.may_clear(x, y) }
+    if not is_allowed { return :forbidden }
+  }
+
+  fresh = clogged.filter(((x, y)) => not @clogs.has(x, y))
+  if not fresh.is_empty() { return :would_clog(fresh) }
+  if @has_thin_mark_by(area) { return :too_thin }
+
+  loose = @specks_by(area)
+  if loose.is_empty() { none } else { :would_loosen(loose) }
+}
+
+fn Plate.has_thin_mark_by(self, area: Window) -> Bool {
+  line = @rules.sizes.line
+  (affected, window) = (area.grown(line), area.grown(2 * line).within(@ink.window()))
+  ink = @ink.crop(window)
+  thin = ink.difference(Brush.round(line).paint_within(ink))
+  thin.pixels_from(window).any(((x, y)) => affected.has(x, y))
+}
+
+// A piece that reaches from beside the area to the window's edge is too large to be a speck.
+fn Plate.specks_by(self, area: Window) -> List<Pixel> {
+  (beside, window) = (area.grown(1), area.grown(@rules.sizes.dot).within(@ink.window()))
+  specks.find(@ink.crop(window), @rules.sizes.dot)
+    .map(speck => speck.pixels().map(((x, y)) => (window.left + x, window.top + y)))
+    .filter(pixels => pixels.any(((x, y)) => beside.has(x, y)))
+    .join([])
+}
