@@ -31,9 +31,9 @@ pub fn prepare(scene: Scene) -> Artwork {
     return Artwork { ink, changed: Bitmap.blank(0, 0), found: left.tally(), left, verdict }
   }
 
-  drawn = engraver.engrave(scene)
+  (drawn, layout) = engraver.engrave_with_layout(scene)
   found = faults.find(drawn, sizes)
-  ink = repair.repaired(drawn, found)
+  ink = repair.repaired(drawn, found, layout, sizes)
   left = faults.find(ink, sizes)
   verdict = judge(found.tally(), left.tally())
   Artwork { changed: ink.difference(drawn), ink, found: found.tally(), left, verdict }

@@ -5,7 +5,7 @@ import ./bitmap { Bitmap }
 
 // A brush fills a square, apart from an inset at both ends of each row. Its position is that of the
 // square's top left corner.
-pub type Brush { insets: List<Size> }
+pub type Brush { pub readonly insets: List<Size> }
   claim every inset in @insets { 2 * inset < @insets.size }
 
 // Returns the pixels of a square whose middles are in its circle.
@@ -145,6 +145,12 @@ pub fn Brush.paint_around(self, shape: Bitmap) -> Bitmap {
 
   (finder, middle) = (Finder(shape, true), @size() / 2)
   Bitmap.filled_by(shape.width, shape.height(), (x, y) => @reaches(finder, x + middle, y + middle))
+}
+
+// Returns what's painted by putting the brush at each of these positions.
+pub fn Brush.paint_at(self, positions: Bitmap) -> Bitmap {
+  finder = Finder(positions, true)
+  Bitmap.filled_by(positions.width, positions.height(), (x, y) => @reaches(finder, x, y))
 }
 
 // Returns the pixels that are at most `reach` from the shape, both across and down. It's as quick

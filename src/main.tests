@@ -275,3 +275,32 @@ test "an SVG proof only has a blue path if some ink was removed" with scenarios 
       and marked.count("<path fill='#006ee6' d='M") == paths
   })
 }
+
+// The saved engraving has no fault, and its proof shows it and exactly what the repair changed.
+fn expect_clean(text: Str) {
+  scene = scene_file.parse(text)
+  (drawn, ink) = (engraver.engrave(scene), pixels_of("a.ppm", black))
+  expect clogs.find(ink, scene.sizes().gap).is_blank()
+    and specks.find(ink, scene.sizes().dot).is_empty()
+  for (color, was_ink, is_ink) in [
+    ("828282", true, true),
+    ("966400", false, true),
+    ("006ee6", true, false),
+    ("ffffff", false, false),
+  ] {
+    expected = Bitmap.filled_by(
+      ink.width,
+      ink.height(),
+      (x, y) => drawn.has(x, y) == was_ink and ink.has(x, y) == is_ink,
+    )
+    expect pixels_of("p.ppm", codec.from_hex(color) else panic("it's hex")) == expected
+  }
+}
+
+test "a ball's clogs are all repaired" with scenarios {
+  scene = "label width 30 height 30 dpi 600\npress line 0.1 gap 0.1 repair yes\nball size 20\n"
+  with_tool(() => {
+    expect run_scene(scene) == "Likely clogs cover 0.43 square mm.\nAll were repaired.\n"
+    expect_clean(scene)
+  })
+}
