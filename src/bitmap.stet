@@ -19,6 +19,10 @@ pub fn Bitmap.blank(width: Size, height: Size) -> Bitmap {
 
 pub fn Bitmap.set(edit self, x: Int, y: Int, value: Bool) { @rows[y][x] = value }
 
+pub fn Bitmap.set_all(edit self, pixels: [Pixel], value: Bool) {
+  for (x, y) in pixels { @set(x, y, value) }
+}
+
 pub fn Bitmap.height(self) -> Size { @rows.size }
 
 pub fn Bitmap.window(self) -> Window {
@@ -81,6 +85,8 @@ pub fn Bitmap.count(self) -> Int { @rows.sum(row => row.count(pixel => pixel)) }
 
 // A pixel's column and row.
 pub type Pixel = (Int, Int)
+
+pub fn neighbors(x: Int, y: Int) -> [Pixel; 4] { [(x - 1, y), (x + 1, y), (x, y - 1), (x, y + 1)] }
 
 // A rectangle that stops just before `right` and `bottom`.
 pub data Window { left: Int, top: Int, right: Int, bottom: Int }

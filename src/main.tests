@@ -5,6 +5,7 @@ import ./bitmap { Bitmap }
 import ./brush { Brush }
 import ./clogs
 import ./engraver
+import ./pieces
 import ./specks
 
 const apple = "label width 25.4 height 30 dpi 200\npress line 0.2 gap 0.2\ntable\napple size 16\n"
@@ -302,5 +303,26 @@ test "a ball's clogs are all repaired" with scenarios {
   with_tool(() => {
     expect run_scene(scene) == "Likely clogs cover 0.43 square mm.\nAll were repaired.\n"
     expect_clean(scene)
+  })
+}
+
+test "a white line runs unbroken along the front of a repaired goblet's rim" with scenarios {
+  set_time_limit(120s)
+  scene = "label width 30 height 56 dpi 1200\n"
+    + "press line 0.12 gap 0.12 spacing 0.6 dot 0.8 repair yes\n"
+    + "view above 28 base 7\nlight around 60 above 35\ngoblet size 48\n"
+  with_tool(() => {
+    expect run_scene(scene)
+      == "Likely clogs cover 6.25 square mm.\nLoose specks: 14.\nAll were repaired.\n"
+    expect_clean(scene)
+
+    // This is the paper with room for a gap, within 12 pixels of the middle of the rim.
+    ink = pixels_of("a.ppm", black)
+    rim = Brush.round(6).paint_within(Bitmap.filled_by(1418, 700, (x, y) => {
+      middle = 315.0 + 0.4695 * (584.0 * 584.0 - F64(x - 709).powi(2)).sqrt()
+      not ink.has(x, y) and (F64(y) - middle).abs() <= 12.0
+    }))
+
+    expect pieces.split(rim).any(line => line.bounds.left < 300 and line.bounds.right > 1118)
   })
 }

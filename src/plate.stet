@@ -37,8 +37,8 @@ pub fn Plate.retouch(edit self, flips: Set<Pixel>) -> Refusal? {
     return refusal
   }
 
-  for (x, y) in @clogs.crop(affected).pixels_from(affected) { @clogs.set(x, y, false) }
-  for (x, y) in clogged { @clogs.set(x, y, true) }
+  @clogs.set_all(@clogs.crop(affected).pixels_from(affected), false)
+  @clogs.set_all(clogged, true)
   none
 }
 

@@ -1,29 +1,96 @@
 // Retouches an engraving, so that it's ready for the plate.
-import ./bitmap { Bitmap, Pixel }
+import ./bitmap { Bitmap, Pixel, Window, neighbors }
 import ./faults { Faults }
 import ./filling
 import ./layout { Layout }
+import ./opening { Spare }
 import ./pieces
 import ./plate { Plate }
 import ./rules { Rules }
 import ./scene { Sizes }
 import ./specks
 
+type Way = fill | open(Spare)
+
 pub fn repaired(drawn: Bitmap, found: Faults, take layout: Layout, sizes: Sizes) -> Bitmap {
   rules = Rules(found, layout, sizes)
   var plate = Plate(drawn.difference(specks.draw(found.specks, drawn)), rules)
-  for clog in pieces.split(plate.clogs) { _ = fill(edit plate, clog.pixels()) }
-  plate.ink
+  open_long_clogs(edit plate, found.clogs)
+
+  // One retouch can make way for another.
+  loop {
+    clogged = plate.clogs.count()
+    for clog in pieces.split(plate.clogs) { mend_any_way(edit plate, clog.pixels()) }
+    if plate.clogs.count() == clogged { return plate.ink }
+  }
 }
 
-const most_tries = 4
+// These start with the gentlest.
+const openings: List<Way> = Spare.all.map(spare => Way.open(spare))
 
-fn fill(edit plate: Plate, clog: [Pixel]) -> Bool {
-  var targets = clog.filter(((x, y)) => plate.clogs.has(x, y))
+// Filled, a long clog would turn two lines into a black band.
+fn open_long_clogs(edit plate: Plate, clogs: Bitmap) {
+  long = pieces.split(clogs)
+    .map(clog => clog.pixels())
+    .filter(clog => length_of(clog, clogs) > 10 * plate.rules.sizes.gap)
+  for clog in long { mend_in_parts(edit plate, clog, openings[0]) }
+  for way in openings[1..] {
+    for clog in long { mend_in_parts(edit plate, still_clogged(plate, clog), way) }
+  }
+}
+
+// This is half of a clog's outline, which is never too little, however it curves.
+fn length_of(clog: [Pixel], clogs: Bitmap) -> Int {
+  clog.sum(((x, y)) => neighbors(x, y).count(((column, row)) => not clogs.has(column, row))) / 2
+}
+
+fn still_clogged(plate: Plate, pixels: [Pixel]) -> List<Pixel> {
+  pixels.filter(((x, y)) => plate.clogs.has(x, y))
+}
+
+fn propose(plate: Plate, clog: [Pixel], way: Way) -> List<Pixel> {
+  match way {
+    :fill => filling.propose(plate, clog)
+    :open(spare) => opening.propose(plate, clog, spare)
+  }
+}
+
+// Starts with whichever of filling and gentle opening changes less.
+fn mend_any_way(edit plate: Plate, pixels: [Pixel]) {
+  clog = still_clogged(plate, pixels)
+  var ways = [Way.fill] + openings
+  if propose(plate, clog, ways[1]).size < propose(plate, clog, ways[0]).size { ways.swap(0, 1) }
+  for way in ways { _ = mend(edit plate, still_clogged(plate, clog), way) }
+  for way in ways { mend_in_parts(edit plate, still_clogged(plate, clog), way) }
+}
+
+// Halves a clog that's refused, so that one bad spot doesn't hold up the rest. A very long one is
+// halved anyway, since the work grows with the area around it.
+fn mend_in_parts(edit plate: Plate, clog: [Pixel], way: Way) {
+  bounds = Window.around(clog) else return
+  (extent, sizes) = (max(bounds.width(), bounds.height()), plate.rules.sizes)
+  if extent <= 16 * sizes.reach() and mend(edit plate, clog, way) { return }
+  if extent <= sizes.gap { return }
+
+  sorted = clog.sorted_by(((x, y)) => if extent == bounds.width() { x } else { y })
+  mend_in_parts(edit plate, sorted[..sorted.size / 2], way)
+  mend_in_parts(edit plate, sorted[sorted.size / 2..], way)
+}
+
+const most_tries = 6
+
+// Returns false if it's refused. A clog or a speck that one try would make is taken into the next.
+fn mend(edit plate: Plate, clog: [Pixel], way: Way) -> Bool {
+  var targets = copy clog, loose = List<Pixel>()
   for _ in 0..most_tries {
-    refusal = plate.retouch(Set.of(filling.propose(plate, targets))) else return true
-    :would_clog(pinched) = refusal else break
-    targets.extend(pinched)
+    var flips = Set.of(propose(plate, targets, way))
+    flips.extend(loose)
+    refusal = plate.retouch(flips) else return true
+    match refusal {
+      :would_clog(pinched) => targets.extend(pinched)
+      :would_loosen(crumbs) => loose.extend(crumbs)
+      :forbidden | :too_thin => break
+    }
   }
 
   false

@@ -1,7 +1,14 @@
+import ./brush { Brush }
+
 const sizes = Sizes { line: 4, gap: 4, dot: 8 }
 
 // The picture is 100 by 60 pixels, and all on one body that has no contour.
 fn picture(is_ink: pure fn(Int, Int) -> Bool) -> Bitmap { Bitmap.filled_by(100, 60, is_ink) }
+
+// Like any engraving, this is trimmed to have no thin marks.
+fn engraving(is_ink: pure fn(Int, Int) -> Bool) -> Bitmap {
+  Brush.round(sizes.line).paint_within(picture(is_ink))
+}
 
 fn one_body() -> Layout {
   Layout { owners: List.filled(60, List.filled(100, i32(0))), contours: Bitmap.blank(100, 60) }
@@ -13,13 +20,49 @@ fn after_repair(drawn: Bitmap, layout: Layout) -> Bitmap {
 
 test "a pinhole or a short crack is filled" {
   length = each(1, 5, 30)
-  drawn = picture((x, y) => not (y == 30 and 20 <= x < 20 + length))
-  expect after_repair(drawn, one_body()) == picture((_, _) => true)
+  drawn = engraving((x, y) => not (y == 30 and 20 <= x < 20 + length))
+  expect after_repair(drawn, one_body()) == engraving((_, _) => true)
 }
 
 test "a clog between two bodies' contours stays as it is" {
-  drawn = picture((x, y) => 20 <= x < 50 and y is 26..=29 | 31..=34)
+  drawn = engraving((x, y) => 20 <= x < 50 and y is 26..=29 | 31..=34)
   owners = List.filled_by(60, y => List.filled(100, i32(y / 30)))
   expect not faults.find(drawn, sizes).tally().is_clean()
   expect after_repair(drawn, Layout { owners, contours: picture((_, y) => y is 29 | 31) }) == drawn
+}
+
+fn column_of(ink: Bitmap, x: Int) -> Text {
+  ink.rows[20..40].map(row => if row[x] { "#" } else { "." }).join("")
+}
+
+test "a crack that's more than ten gaps long is opened, at any slant" {
+  rise = each(0..=8)
+  crack = picture((x, y) => 20 <= x < 61 and y == 10 + (x - 20) * rise / 8)
+  ink = after_repair(engraving((x, y) => not crack.has(x, y)), one_body())
+  expect crack.pixels().all(((x, y)) => not ink.has(x, y))
+  expect faults.find(ink, sizes).tally().is_clean()
+}
+
+test "a crack that curls is as long as its whole course" {
+  crack = picture((x, y) => (F64(x - 50).hypot(F64(y - 30)) - 8.0).abs() < 0.5)
+  ink = after_repair(engraving((x, y) => not crack.has(x, y)), one_body())
+  expect crack.pixels().all(((x, y)) => not ink.has(x, y))
+}
+
+test "a long clog takes its ink from the line that can spare it" {
+  drawn = engraving((_, y) => y is 22..=25 | 27..=36)
+  expect column_of(after_repair(drawn, one_body()), each(10, 50, 90)) == "..####....#######..."
+}
+
+test "if neither can, the line that isn't a contour goes, and leaves no speck" {
+  drawn = engraving((_, y) => y is 22..=25 | 27..=30)
+  (contour, column) = each((22, "..####.............."), (30, ".......####........."))
+  ink = after_repair(drawn, Layout { ..one_body(), contours: picture((_, y) => y == contour) })
+  expect column_of(ink, 50) == column and faults.find(ink, sizes).tally().is_clean()
+}
+
+test "a long clog between two thin contours of one body is filled" {
+  drawn = engraving((_, y) => y is 22..=25 | 27..=30)
+  ink = after_repair(drawn, Layout { ..one_body(), contours: picture((_, y) => y is 22 | 30) })
+  expect column_of(ink, 50) == "..#########........." and faults.find(ink, sizes).tally().is_clean()
 }

@@ -1,0 +1,84 @@
+// Proposes to open a clog, by taking ink from beside it.
+import ./bitmap { Bitmap, Pixel, Window, neighbors }
+import ./brush { Brush }
+import ./dabs
+import ./plate { Plate }
+import ./scene { Sizes }
+
+// What has to keep a whole line's width.
+pub type Spare = all_lines | contours
+
+// Returns the ink to remove. Where there's no room to open the clog, that part of it is left.
+pub fn propose(plate: Plate, clog: [Pixel], spare: Spare) -> List<Pixel> {
+  Sizes { line, gap, .. } = plate.rules.sizes
+  area = Window.around(clog)?.grown(gap + line) else return []
+  window = area.grown(line)
+  (ink, brush) = (plate.ink.crop(window), Brush.round(line))
+  targets = clog.map(((x, y)) => (x - window.left, y - window.top))
+  distances = distances_from(targets, window)
+
+  // A line that's spared keeps the side that's farthest from the clog.
+  anchors = ink.pixels().filter(((x, y)) => {
+    area.has(window.left + x, window.top + y)
+      and distances[y][x] <= diagonal_step * (gap + line)
+      and (not plate.rules.may_clear(window.left + x, window.top + y)
+        or (spare is :all_lines and faces_away(ink, distances, x, y)))
+  })
+
+  var spared = Bitmap.blank(ink.width, ink.height())
+  spared.set_all(
+    dabs.cover(brush, anchors, (x, y) => if ink.has(x, y) { -distances[y][x] } else { none }),
+    true,
+  )
+
+  var cut = copy ink
+  cut.set_all(
+    dabs.cover(Brush.round(gap), targets, (x, y) => {
+      if spared.has(x, y) { none } else if ink.has(x, y) { 1 } else { 0 }
+    }),
+    false,
+  )
+
+  // Whatever the cut leaves too thin goes with it.
+  ink.difference(brush.paint_within(cut)).pixels_from(window).filter(((x, y)) => area.has(x, y))
+}
+
+fn faces_away(ink: Bitmap, distances: [List<Int>], x: Int, y: Int) -> Bool {
+  neighbors(x, y).any(((column, row)) => {
+    not ink.has(column, row) and distances[row][column] > distances[y][x]
+  })
+}
+
+// These are nearly in the ratio of a pixel's side to its diagonal.
+const side_step = 5
+const diagonal_step = 7
+
+// Returns about how far each pixel of a crop is from the nearest target.
+fn distances_from(targets: [Pixel], window: Window) -> List<List<Int>> {
+  (width, height) = (window.width(), window.height())
+  var distances = List.filled(height, List.filled(width, side_step * (width + height)))
+  for (x, y) in targets { distances[y][x] = 0 }
+
+  // One pass carries distances down the picture, and the other does so with it turned around.
+  for _ in 0..2 {
+    for y in 0..height {
+      for x in 0..width {
+        for (column, row, step) in [
+          (x - 1, y, side_step),
+          (x, y - 1, side_step),
+          (x - 1, y - 1, diagonal_step),
+          (x + 1, y - 1, diagonal_step),
+        ] {
+          if row >= 0 and 0 <= column < width {
+            distances[y][x] = min(distances[y][x], distances[row][column] + step)
+          }
+        }
+      }
+    }
+
+    distances.reverse()
+    for edit row in distances { row.reverse() }
+  }
+
+  distances
+}
