@@ -2,8 +2,8 @@
 
 ## Open questions
 
-- May a repair thin a contour? I've taken it that thinning isn't breaking, so a contour can lose its
-  swelling beside a clog, down to the press's line.
+- May a repair thin a contour? I've taken it that thinning isn't breaking, so beside a clog a contour can be
+  shaved down to the press's line. As a last resort that's from its outside, as where two solids nearly touch.
 
 ## Rules that must always hold
 

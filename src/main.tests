@@ -326,3 +326,16 @@ test "a white line runs unbroken along the front of a repaired goblet's rim" wit
     expect pieces.split(rim).any(line => line.bounds.left < 300 and line.bounds.right > 1118)
   })
 }
+
+test "a bowl of fruit is only repaired if that's asked for" with scenarios {
+  set_time_limit(120s)
+  scene = "label width 50 height 36 dpi 600\nview above 25 base 10\ntable\nbowl size 12\n"
+    + "ball x -5 lift 5 size 12\nlemon x 7 lift 5 size 14 tilt 70\npress line 0.15 gap 0.15"
+  found = "Likely clogs cover 1.60 square mm.\nLoose specks: 1.\n"
+  with_tool(() => {
+    expect run_scene("{scene} dot 1 repair no") == found
+    expect pixels_of("a.ppm", black) == engraver.engrave(scene_file.parse(scene))
+    expect run_scene("{scene} dot 1 repair yes") == "{found}All were repaired.\n"
+    expect_clean("{scene} dot 1")
+  })
+}

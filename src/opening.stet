@@ -5,8 +5,12 @@ import ./dabs
 import ./plate { Plate }
 import ./scene { Sizes }
 
-// What has to keep a whole line's width.
-pub type Spare = all_lines | contours
+// What stays where it is, with a whole line's width. The gentlest comes first.
+pub table Spare  | far_sides: Bool | contours: Bool {
+  everything     | true            | true
+  only_contours  | false           | true   // so other lines may go
+  only_far_sides | true            | false  // so a contour may be shaved from its outside
+}
 
 // Returns the ink to remove. Where there's no room to open the clog, that part of it is left.
 pub fn propose(plate: Plate, clog: [Pixel], spare: Spare) -> List<Pixel> {
@@ -21,8 +25,8 @@ pub fn propose(plate: Plate, clog: [Pixel], spare: Spare) -> List<Pixel> {
   anchors = ink.pixels().filter(((x, y)) => {
     area.has(window.left + x, window.top + y)
       and distances[y][x] <= diagonal_step * (gap + line)
-      and (not plate.rules.may_clear(window.left + x, window.top + y)
-        or (spare is :all_lines and faces_away(ink, distances, x, y)))
+      and ((spare.contours and plate.contours.has(window.left + x, window.top + y))
+        or (spare.far_sides and faces_away(ink, distances, x, y)))
   })
 
   var spared = Bitmap.blank(ink.width, ink.height())

@@ -3,22 +3,25 @@
 import ./bitmap { Bitmap, Pixel, Window }
 import ./brush { Brush }
 import ./clogs
+import ./contours
 import ./rules { Rules }
 import ./specks
 
 pub type Plate {
   pub readonly ink: Bitmap,
   pub readonly clogs: Bitmap,
+  pub readonly contours: Bitmap,
   pub readonly rules: read Rules,
 }
 
 pub fn Plate.new(take ink: Bitmap, rules: Rules) -> Plate {
-  Plate { clogs: clogs.find(ink, rules.sizes.gap), ink, rules }
+  Plate { clogs: clogs.find(ink, rules.sizes.gap), ink, contours: rules.contours_to_keep(), rules }
 }
 
 pub type Refusal =
   | forbidden
   | too_thin
+  | cuts_contour
   | would_clog(List<Pixel>)
   | would_loosen(List<Pixel>)  // these would be specks
 
@@ -26,6 +29,10 @@ pub type Refusal =
 // changes.
 pub fn Plate.retouch(edit self, flips: Set<Pixel>) -> Refusal? {
   area = try Window.around(flips.keys())
+
+  removed = flips.keys().filter(((x, y)) => @ink.has(x, y))
+  moves_contour = removed.any(((x, y)) => @contours.has(x, y))
+  if moves_contour and not @can_shave(removed, area.grown(1)) { return :cuts_contour }
 
   // A pixel can decide whether paper clogs up to two gaps away.
   reach = 2 * @rules.sizes.gap
@@ -39,7 +46,12 @@ pub fn Plate.retouch(edit self, flips: Set<Pixel>) -> Refusal? {
 
   @clogs.set_all(@clogs.crop(affected).pixels_from(affected), false)
   @clogs.set_all(clogged, true)
+  if moves_contour { contours.reroute(edit @contours, @ink, removed) }
   none
+}
+
+fn Plate.can_shave(self, pixels: [Pixel], window: Window) -> Bool {
+  contours.can_shave(@ink.crop(window), pixels.map(((x, y)) => (x - window.left, y - window.top)))
 }
 
 fn Plate.flip(edit self, flips: Set<Pixel>) {

@@ -36,11 +36,12 @@ test "a retouch is judged as it would be by looking at the whole plate" (seed: u
     is_fair = brush.paint_within(after) == after
       and left.specks.is_empty()
       and left.clogs.pixels().all(((x, y)) => plate.clogs.has(x, y))
-      and flips.all(((x, y)) => if is_ink {
-        not rules.layout.touches_other(after, x, y)
+      and if is_ink {
+        flips.all(((x, y)) => not rules.layout.touches_other(after, x, y))
       } else {
-        y != 3
-      })
+        flips.all(((x, y)) => not plate.contours.has(x, y))
+          or contours.can_shave(copy before, copy flips)
+      }
 
     expect (plate.retouch(Set.of(flips)) is none) == is_fair
     expect plate.ink == if is_fair { after } else { before }
@@ -58,4 +59,13 @@ test "a repair reaches two drawn lines and two drawn gaps from a clog, across an
   square = Bitmap.filled_by(40, 40, (x, y) => 5 <= x <= 25 and 10 <= y <= 30)
   expect Bitmap.filled_by(40, 40, (x, y) => rules.may_clear(x, y)) == square
   expect Bitmap.filled_by(40, 40, (x, y) => rules.may_ink(bare, x, y)) == square
+}
+
+test "a contour can't be cut by shaving it again and again" {
+  rules = rules_for(Sizes { line: 1, gap: 2, dot: 0 })
+  var plate = Plate(Bitmap.filled_by(30, 40, (_, y) => 3 <= y <= 5), rules)
+  for y in 3..=5 {
+    refusal = plate.retouch(Set.of(List.filled_by(10, x => (10 + x, y))))
+    expect if y < 5 { refusal is none } else { refusal is some(:cuts_contour) }
+  }
 }

@@ -89,7 +89,7 @@ fn mend(edit plate: Plate, clog: [Pixel], way: Way) -> Bool {
     match refusal {
       :would_clog(pinched) => targets.extend(pinched)
       :would_loosen(crumbs) => loose.extend(crumbs)
-      :forbidden | :too_thin => break
+      :forbidden | :too_thin | :cuts_contour => break
     }
   }
 

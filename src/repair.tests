@@ -24,7 +24,7 @@ test "a pinhole or a short crack is filled" {
   expect after_repair(drawn, one_body()) == engraving((_, _) => true)
 }
 
-test "a clog between two bodies' contours stays as it is" {
+test "a clog between two bodies' thin contours stays as it is" {
   drawn = engraving((x, y) => 20 <= x < 50 and y is 26..=29 | 31..=34)
   owners = List.filled_by(60, y => List.filled(100, i32(y / 30)))
   expect not faults.find(drawn, sizes).tally().is_clean()
@@ -65,4 +65,11 @@ test "a long clog between two thin contours of one body is filled" {
   drawn = engraving((_, y) => y is 22..=25 | 27..=30)
   ink = after_repair(drawn, Layout { ..one_body(), contours: picture((_, y) => y is 22 | 30) })
   expect column_of(ink, 50) == "..#########........." and faults.find(ink, sizes).tally().is_clean()
+}
+
+test "a clog between two bodies is opened by shaving their contours, if they're thick enough" {
+  drawn = engraving((_, y) => y is 25..=29 | 31..=36)
+  owners = List.filled_by(60, y => List.filled(100, i32(y / 30)))
+  ink = after_repair(drawn, Layout { owners, contours: picture((_, y) => y is 29 | 31) })
+  expect column_of(ink, 50) == ".....####....####..." and faults.find(ink, sizes).tally().is_clean()
 }

@@ -22,6 +22,14 @@ pub fn Rules.may_ink(self, ink: Bitmap, x: Int, y: Int) -> Bool {
   @near_clogs.has(x, y) and not @layout.touches_other(ink, x, y)
 }
 
-pub fn Rules.may_clear(self, x: Int, y: Int) -> Bool {
-  @specks.has(x, y) or (@near_clogs.has(x, y) and not @layout.contours.has(x, y))
+pub fn Rules.may_clear(self, x: Int, y: Int) -> Bool { @specks.has(x, y) or @near_clogs.has(x, y) }
+
+// A tiny solid that's a speck has no contour to keep.
+pub fn Rules.contours_to_keep(self) -> Bitmap {
+  contours = @layout.contours
+  Bitmap.filled_by(
+    contours.width,
+    contours.height(),
+    (x, y) => contours.has(x, y) and not @specks.has(x, y),
+  )
 }
