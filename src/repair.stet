@@ -4,7 +4,7 @@ import ./faults { Faults }
 import ./filling
 import ./layout { Layout }
 import ./opening { Spare }
-import ./pieces
+import ./pieces { Piece }
 import ./plate { Plate }
 import ./rules { Rules }
 import ./scene { Sizes }
@@ -14,7 +14,7 @@ type Way = fill | open(Spare)
 
 pub fn repaired(drawn: Bitmap, found: Faults, take layout: Layout, sizes: Sizes) -> Bitmap {
   rules = Rules(found, layout, sizes)
-  var plate = Plate(drawn.difference(specks.draw(found.specks, drawn)), rules)
+  var plate = without_specks(drawn, found.specks, rules)
   open_long_clogs(edit plate, found.clogs)
 
   // One retouch can make way for another.
@@ -23,6 +23,30 @@ pub fn repaired(drawn: Bitmap, found: Faults, take layout: Layout, sizes: Sizes)
     for clog in pieces.split(plate.clogs) { mend_any_way(edit plate, clog.pixels()) }
     if plate.clogs.count() == clogged { return plate.ink }
   }
+}
+
+// A speck in a tight spot would leave a new clog in its place, so it only goes if that can be
+// opened.
+fn without_specks(drawn: Bitmap, found: [Piece], rules: Rules) -> Plate {
+  var free = copy found, tight = List<Piece>()
+  loop {
+    var plate = Plate(drawn.difference(specks.draw(free, drawn)), rules)
+    clogging = free.filter(speck => has_clog(plate, speck))
+    if clogging.is_empty() {
+      for speck in tight {
+        _ = mend(edit plate, [], :open(:only_contours), speck.pixels())
+      }
+
+      return plate
+    }
+
+    tight.append(clogging)
+    free.retain(speck => not has_clog(plate, speck))
+  }
+}
+
+fn has_clog(plate: Plate, speck: Piece) -> Bool {
+  not still_clogged(plate, speck.pixels()).is_empty()
 }
 
 // These start with the gentlest.
@@ -80,8 +104,8 @@ fn mend_in_parts(edit plate: Plate, clog: [Pixel], way: Way) {
 const most_tries = 6
 
 // Returns false if it's refused. A clog or a speck that one try would make is taken into the next.
-fn mend(edit plate: Plate, clog: [Pixel], way: Way) -> Bool {
-  var targets = copy clog, loose = List<Pixel>()
+fn mend(edit plate: Plate, clog: [Pixel], way: Way, speck: [Pixel] = []) -> Bool {
+  var targets = copy clog, loose = speck.filter(((x, y)) => plate.ink.has(x, y))
   for _ in 0..most_tries {
     var flips = Set.of(propose(plate, targets, way))
     flips.extend(loose)

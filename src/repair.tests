@@ -73,3 +73,20 @@ test "a clog between two bodies is opened by shaving their contours, if they're 
   ink = after_repair(drawn, Layout { owners, contours: picture((_, y) => y is 29 | 31) })
   expect column_of(ink, 50) == ".....####....####..." and faults.find(ink, sizes).tally().is_clean()
 }
+
+test "removing a speck from a tight spot leaves no new clog" {
+  fine = Sizes { line: 1, gap: 5, dot: 2 }
+  drawn = picture((x, y) => max((x - 50).abs(), (y - 30).abs()) != 1)
+  ink = repaired(drawn, faults.find(drawn, fine), one_body(), fine)
+  expect not ink.has(50, 30) and faults.find(ink, fine).tally().is_clean()
+
+  // Here it's inside another body's thin contour, so nothing can be done.
+  ringed = picture((x, y) => max((x - 50).abs(), (y - 30).abs()) is 0 | 2)
+  ring = picture((x, y) => max((x - 50).abs(), (y - 30).abs()) == 2)
+  layout = Layout {
+    owners: ring.rows.map(row => row.map(pixel => i32(if pixel { 1 } else { 0 }))),
+    contours: ring,
+  }
+
+  expect repaired(ringed, faults.find(ringed, fine), layout, fine) == ringed
+}
