@@ -22,12 +22,13 @@ pub type Refusal =
   | forbidden
   | too_thin
   | cuts_contour
+  | no_help  // it had to clear some of a clog
   | would_clog(List<Pixel>)
   | would_loosen(List<Pixel>)  // these would be specks
 
 // Turns each of these pixels from ink to paper or the other way. If that's refused, nothing
 // changes.
-pub fn Plate.retouch(edit self, flips: Set<Pixel>) -> Refusal? {
+pub fn Plate.retouch(edit self, flips: Set<Pixel>, must_help: Bool = false) -> Refusal? {
   area = try Window.around(flips.keys())
 
   removed = flips.keys().filter(((x, y)) => @ink.has(x, y))
@@ -39,12 +40,19 @@ pub fn Plate.retouch(edit self, flips: Set<Pixel>) -> Refusal? {
   affected = area.grown(reach).within(@ink.window())
   @flip(flips)
   clogged = @clogs_in(affected, reach)
-  if @refusal(flips, area, clogged) is some(refusal) {
+  were_clogged = @clogs.crop(affected).pixels_from(affected)
+  refusal: Refusal? = if must_help and clogged == were_clogged {
+    :no_help
+  } else {
+    @refusal(flips, area, clogged)
+  }
+
+  if refusal is not none {
     @flip(flips)
     return refusal
   }
 
-  @clogs.set_all(@clogs.crop(affected).pixels_from(affected), false)
+  @clogs.set_all(were_clogged, false)
   @clogs.set_all(clogged, true)
   if moves_contour { contours.reroute(edit @contours, @ink, removed) }
   none

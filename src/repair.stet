@@ -86,6 +86,19 @@ fn mend_any_way(edit plate: Plate, pixels: [Pixel]) {
   if propose(plate, clog, ways[1]).size < propose(plate, clog, ways[0]).size { ways.swap(0, 1) }
   for way in ways { _ = mend(edit plate, still_clogged(plate, clog), way) }
   for way in ways { mend_in_parts(edit plate, still_clogged(plate, clog), way) }
+  widen_mouths(edit plate, still_clogged(plate, clog))
+}
+
+// A pinch that can't be opened may still be made too short to clog.
+fn widen_mouths(edit plate: Plate, clog: [Pixel]) {
+  var paper = Set.of(clog)
+  for _ in 0..plate.rules.sizes.gap {
+    for (x, y) in paper.keys() {
+      paper.extend(neighbors(x, y).filter(((column, row)) => not plate.ink.has(column, row)))
+    }
+  }
+
+  _ = plate.retouch(Set.of(opening.propose(plate, paper.keys(), :only_far_sides)), must_help: true)
 }
 
 // Halves a clog that's refused, so that one bad spot doesn't hold up the rest. A very long one is
@@ -113,7 +126,7 @@ fn mend(edit plate: Plate, clog: [Pixel], way: Way, speck: [Pixel] = []) -> Bool
     match refusal {
       :would_clog(pinched) => targets.extend(pinched)
       :would_loosen(crumbs) => loose.extend(crumbs)
-      :forbidden | :too_thin | :cuts_contour => break
+      :forbidden | :too_thin | :cuts_contour | :no_help => break
     }
   }
 
