@@ -1,4 +1,10 @@
+import random
+import ./bitmap { Pixel, Window, neighbors }
+import ./brush { Brush }
+import ./pieces
 import ./scene_file
+import ./shapes { Shape }
+import ./stage { Stage, front_hit }
 
 test "a pinch between two solids that can't be opened is shortened, until it's no clog" {
   text = """
@@ -11,4 +17,90 @@ test "a pinch between two solids that can't be opened is shortened, until it's n
     pear x -4.76 y -1.19 size 11.17 tilt 87.45 turn 353.39
     """
   expect prepare(scene_file.parse(text)).verdict is some(:all_repaired)
+}
+
+// The label is 120 pixels square, and the solids crowd its middle.
+fn any_scene(seed: u32, solids: Int, is_on_table: Bool) -> Scene {
+  var rng = random.new(Int(seed))
+  (line, gap) = (0.05 + 0.4 * rng.float(), 0.11 + 0.4 * rng.float())
+  var text = "label width 12 height 12 dpi 254\nview above {1 + rng.below(90)} base 3\n"
+  text.add("press line {line} gap {gap} dot {0.01 + 1.5 * rng.float()} repair yes\n")
+  text.add("light around {rng.below(360)}\n{if is_on_table { "table" } else { "" }}\n")
+  for _ in 0..solids {
+    text.add("{Shape.all[rng.below(Shape.all.size)].name} size {1.0 + 7.0 * rng.float()}")
+    text.add(" x {6.0 * rng.float() - 3.0} y {3.0 * rng.float()} stretch {0.2 + rng.float()}")
+    text.add(
+      " tilt {rng.below(360)} turn {rng.below(360)} stripes {["around", "along"][rng.below(2)]}\n"
+    )
+  }
+
+  scene_file.parse(text)
+}
+
+test "a repair of any scene does no harm, and is truly reported" (seed: u32) {
+  scene = any_scene(seed, 3, true)
+  (drawn, art, stage, sizes) =
+    (engraver.engrave(scene), prepare(scene), Stage(scene), scene.sizes())
+  (before, after) = (faults.find(drawn, sizes), faults.find(art.ink, sizes))
+  loose = specks.draw(before.specks, drawn)
+  expect (art.verdict is some(:some_left)) == not after.tally().is_clean()
+  expect Brush.round(sizes.line).paint_within(art.ink) == art.ink
+  expect after.clogs.pixels().all(((x, y)) => before.clogs.has(x, y))
+  expect specks.draw(after.specks, drawn).pixels().all(((x, y)) => loose.has(x, y))
+
+  for (x, y) in art.ink.difference(drawn).pixels() {
+    around = Window.of_pixel(x, y).grown(2 * (sizes.line + sizes.gap) + 4)
+    expect loose.has(x, y) or not before.clogs.crop(around).is_blank()
+  }
+
+  // Solids that pass through each other can be drawn touching at a corner, even far from any clog.
+  expect contacts(drawn, stage).has_all(contacts(art.ink, stage))
+}
+
+// Returns each pair of inked pixels that touch, and are on different solids or the table.
+fn contacts(ink: Bitmap, stage: Stage) -> Set<(Pixel, Pixel)> {
+  owners = List.filled_by(
+    ink.height(),
+    y => List.filled_by(ink.width, x => front_hit(stage.bodies, stage.sight(x, y))?.body),
+  )
+  var pairs = Set<(Pixel, Pixel)>()
+  for (x, y) in ink.pixels() {
+    for (column, row) in [(x + 1, y), (x - 1, y + 1), (x, y + 1), (x + 1, y + 1)] {
+      if ink.has(column, row) and owners[row][column] != owners[y][x] {
+        pairs.add(((x, y), (column, row)))
+      }
+    }
+  }
+
+  pairs
+}
+
+// Returns the ink and all that it encloses, with a border one pixel wide around it. Where the label
+// crops a solid, there's no outline, so the label's edge stands in for one.
+fn silhouette(ink: Bitmap, stage: Stage) -> Bitmap {
+  walls = Bitmap.filled_by(ink.width, ink.height(), (x, y) => {
+    is_on_edge = not ink.window().grown(-1).has(x, y)
+    ink.has(x, y) or (is_on_edge and front_hit(stage.bodies, stage.sight(x, y)) is not none)
+  })
+
+  var inside = Bitmap.filled_by(ink.width + 2, ink.height() + 2, (_, _) => true)
+  var waiting: List<Pixel> = [(0, 0)]
+  while waiting.pop() is some((x, y)) {
+    if not inside.has(x, y) or walls.has(x - 1, y - 1) { continue }
+    inside.set(x, y, false)
+    waiting.extend(neighbors(x, y))
+  }
+
+  inside
+}
+
+test "a repair breaks no solid's outline, stalk or stem" (seed: u32) {
+  scene = any_scene(seed, 1, false)
+  (drawn, stage, sizes) = (engraver.engrave(scene), Stage(scene), scene.sizes())
+  kept = drawn.difference(specks.draw(specks.find(drawn, sizes.dot), drawn))
+  (before, after) = (silhouette(kept, stage), silhouette(prepare(scene).ink, stage))
+  expect pieces.split(after).size <= pieces.split(before).size
+
+  // No paper that the outline enclosed has been let out.
+  expect before.pixels().all(((x, y)) => after.has(x, y) or kept.has(x - 1, y - 1))
 }
