@@ -2,6 +2,9 @@
 
 ## Open questions
 
+- May a repair part two solids' ink away from any clog? Solids that pass through each other are now and then
+  drawn with two pixels touching at a corner, though never side by side. Rule 11 would part them, and rule 12
+  forbids it. They're parted where a clog is near and the other rules allow, and otherwise left unmarked.
 - May a repair thin a contour? I've taken it that thinning isn't breaking, so beside a clog a contour can be
   shaved down to the press's line. As a last resort that's from its outside, as where two solids nearly touch.
 

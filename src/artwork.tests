@@ -75,6 +75,12 @@ fn contacts(ink: Bitmap, stage: Stage) -> Set<(Pixel, Pixel)> {
   pairs
 }
 
+test "solids whose ink meets at a corner near a clog are parted" {
+  scene = any_scene(each(115, 208, 354, 363), 3, true)
+  expect not contacts(engraver.engrave(scene), Stage(scene)).is_empty()
+  expect contacts(prepare(scene).ink, Stage(scene)).is_empty()
+}
+
 // Returns the ink and all that it encloses, with a border one pixel wide around it. Where the label
 // crops a solid, there's no outline, so the label's edge stands in for one.
 fn silhouette(ink: Bitmap, stage: Stage) -> Bitmap {

@@ -35,16 +35,28 @@ pub fn propose(plate: Plate, clog: [Pixel], spare: Spare) -> List<Pixel> {
     true,
   )
 
-  var cut = copy ink
-  cut.set_all(
-    dabs.cover(Brush.round(gap), targets, (x, y) => {
-      if spared.has(x, y) { none } else if ink.has(x, y) { 1 } else { 0 }
-    }),
-    false,
-  )
+  cut = dabs.cover(Brush.round(gap), targets, (x, y) => {
+    if spared.has(x, y) { none } else if ink.has(x, y) { 1 } else { 0 }
+  })
 
-  // Whatever the cut leaves too thin goes with it.
-  ink.difference(brush.paint_within(cut)).pixels_from(window).filter(((x, y)) => area.has(x, y))
+  cut_and_trim(ink, cut, window, line)
+}
+
+// Returns an inked pixel, and whatever would be too thin without it.
+pub fn nick(plate: Plate, x: Int, y: Int) -> List<Pixel> {
+  line = plate.rules.sizes.line
+  area = Window.of_pixel(x, y).grown(line)
+  window = area.grown(line)
+  cut_and_trim(plate.ink.crop(window), [(2 * line, 2 * line)], window, line)
+}
+
+// Whatever a cut leaves too thin goes with it. The crop's rim only seems thin, so that's left out.
+fn cut_and_trim(ink: Bitmap, cut: [Pixel], window: Window, line: Size) -> List<Pixel> {
+  var rest = copy ink
+  rest.set_all(cut, false)
+  ink.difference(Brush.round(line).paint_within(rest))
+    .pixels_from(window)
+    .filter(((x, y)) => window.grown(-line).has(x, y))
 }
 
 fn faces_away(ink: Bitmap, distances: [List<Int>], x: Int, y: Int) -> Bool {

@@ -58,8 +58,17 @@ pub fn Plate.retouch(edit self, flips: Set<Pixel>, must_help: Bool = false) -> R
   none
 }
 
+// Each body's ink is judged alone, since parting it from another's breaks no contour.
 fn Plate.can_shave(self, pixels: [Pixel], window: Window) -> Bool {
-  contours.can_shave(@ink.crop(window), pixels.map(((x, y)) => (x - window.left, y - window.top)))
+  owners = @rules.layout.owners
+  pixels.group_by(((x, y)) => owners[y][x]).all((owner, own) => {
+    ink = Bitmap.filled_by(window.width(), window.height(), (right, down) => {
+      (x, y) = (window.left + right, window.top + down)
+      @ink.has(x, y) and owners[y][x] == owner
+    })
+
+    contours.can_shave(ink, own.map(((x, y)) => (x - window.left, y - window.top)))
+  })
 }
 
 fn Plate.flip(edit self, flips: Set<Pixel>) {

@@ -40,7 +40,7 @@ test "a retouch is judged as it would be by looking at the whole plate" (seed: u
         flips.all(((x, y)) => not rules.layout.touches_other(after, x, y))
       } else {
         flips.all(((x, y)) => not plate.contours.has(x, y))
-          or contours.can_shave(copy before, copy flips)
+          or plate.can_shave(flips, before.window())
       }
 
     expect (plate.retouch(Set.of(flips)) is none) == is_fair

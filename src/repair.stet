@@ -21,8 +21,24 @@ pub fn repaired(drawn: Bitmap, found: Faults, take layout: Layout, sizes: Sizes)
   loop {
     clogged = plate.clogs.count()
     for clog in pieces.split(plate.clogs) { mend_any_way(edit plate, clog.pixels()) }
-    if plate.clogs.count() == clogged { return plate.ink }
+    if plate.clogs.count() == clogged { break }
   }
+
+  part_bodies(edit plate)
+  plate.ink
+}
+
+// Bodies that pass through each other can be drawn with their ink touching at a corner.
+fn part_bodies(edit plate: Plate) {
+  contacts =
+    Bitmap.filled_by(plate.ink.width, plate.ink.height(), (x, y) => is_contact(plate, x, y))
+  for (x, y) in contacts.pixels() {
+    if is_contact(plate, x, y) { _ = plate.retouch(Set.of(opening.nick(plate, x, y))) }
+  }
+}
+
+fn is_contact(plate: Plate, x: Int, y: Int) -> Bool {
+  plate.ink.has(x, y) and plate.rules.layout.touches_other(plate.ink, x, y)
 }
 
 // A speck in a tight spot would leave a new clog in its place, so it only goes if that can be
