@@ -43,7 +43,7 @@ test "a repair of any scene does no harm, and is truly reported" (seed: u32) {
     (engraver.engrave(scene), prepare(scene), Stage(scene), scene.sizes())
   (before, after) = (faults.find(drawn, sizes), faults.find(art.ink, sizes))
   loose = specks.draw(before.specks, drawn)
-  expect (art.verdict is some(:some_left)) == not after.tally().is_clean()
+  expect (art.verdict is some(:some_left)) == not after.is_clean()
   expect Brush.round(sizes.line).paint_within(art.ink) == art.ink
   expect after.clogs.pixels().all(((x, y)) => before.clogs.has(x, y))
   expect specks.draw(after.specks, drawn).pixels().all(((x, y)) => loose.has(x, y))

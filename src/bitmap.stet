@@ -79,7 +79,13 @@ pub fn Bitmap.pixels_from(self, window: Window) -> List<Pixel> {
   pixels
 }
 
-pub fn Bitmap.is_blank(self) -> Bool { @rows.all(row => not row.has(true)) }
+pub fn Bitmap.is_blank(self) -> Bool {
+  claim if result {
+    every x: Int, y: Int { not @is_set(x, y) }
+  }
+
+  @rows.all(row => not row.has(true))
+}
 
 pub fn Bitmap.count(self) -> Int { @rows.sum(row => row.count(pixel => pixel)) }
 

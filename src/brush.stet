@@ -156,10 +156,20 @@ pub fn Brush.paint_at(self, positions: Bitmap) -> Bitmap {
 // Returns the pixels that are at most `reach` from the shape, both across and down. It's as quick
 // for a long reach as for a short one.
 pub fn spread(shape: Bitmap, reach: Size) -> Bitmap {
+  claim every x: Int, y: Int {
+    if result.is_set(x, y) { shape.is_near(x, y, reach) }
+  }
+
   spread_and_transpose(spread_and_transpose(shape, reach), reach)
 }
 
 fn spread_and_transpose(shape: Bitmap, reach: Size) -> Bitmap {
+  claim every x: Int, y: Int {
+    if result.is_set(y, x) {
+      any column in x - reach..x + reach + 1 { shape.is_set(column, y) }
+    }
+  }
+
   finder = Finder(shape, true)
   Bitmap.filled_by(shape.height(), shape.width, (y, x) => finder.finds(x - reach, x + reach + 1, y))
 }

@@ -140,9 +140,9 @@ spec fn keeps_bodies_apart(ink: Bitmap, seen: [List<Spot>]) -> Bool {
 }
 
 fn Engraver.draw(self, take spots: List<List<Spot>>) -> Bitmap {
-  proved require identical(spots, @spots())
-  claim @has_only_own_ink(result, @spots())
-  claim keeps_bodies_apart(result, @spots())
+  proved require spots.size == @stage.height and every row in spots { row.size == @stage.width }
+  claim @has_only_own_ink(result, old spots)
+  claim keeps_bodies_apart(result, old spots)
 
   outline.draw(edit spots, @stage.bodies, @limits)
   Bitmap.filled_by(@stage.width, @stage.height, (x, y) => spots[y][x].is_ink)
@@ -170,6 +170,7 @@ pub fn engrave(scene: Scene) -> Bitmap {
 // A layout takes five more bytes a pixel, so it's only made for a repair.
 pub fn engrave_with_layout(scene: Scene) -> (Bitmap, Layout) {
   claim result.0 == engrave(scene)
+  claim result.1.has_owners_of(Engraver(scene).spots())
 
   engraver = Engraver(scene)
   spots = engraver.spots()

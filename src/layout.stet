@@ -10,6 +10,8 @@ pub data Layout {
 }
 
 pub fn Layout.of(spots: [List<Spot>], bodies: [Body], width: Size) -> Layout {
+  claim result.has_owners_of(spots)
+
   var contours = Bitmap.blank(width, spots.size)
   for (x, y) in outline.edge_pixels(spots, bodies) {
     for (column, row) in [(x, y), (x - 1, y), (x + 1, y), (x, y - 1), (x, y + 1)] {
@@ -20,8 +22,23 @@ pub fn Layout.of(spots: [List<Spot>], bodies: [Body], width: Size) -> Layout {
   Layout { owners: parallel.map(spots, row => row.map(spot => spot.owner)), contours }
 }
 
+pub spec fn Layout.has_owners_of(self, spots: [List<Spot>]) -> Bool {
+  @owners.size == spots.size and every y in 0..spots.size {
+    @owners[y].size == spots[y].size
+      and every x in 0..spots[y].size { @owners[y][x] == spots[y][x].owner }
+  }
+}
+
+pub spec fn is_same_owner(owners: [List<i32>], x: Int, y: Int, column: Int, row: Int) -> Bool {
+  owners.get(y)?.get(x) == owners.get(row)?.get(column)
+}
+
 // Returns whether ink at this pixel would touch another owner's, even at a corner.
 pub fn Layout.touches_other(self, ink: Bitmap, x: Int, y: Int) -> Bool {
+  claim result or every row in y - 1..y + 2, column in x - 1..x + 2 {
+    if ink.is_set(column, row) { is_same_owner(@owners, x, y, column, row) }
+  }
+
   for row in y - 1..y + 2 {
     for column in x - 1..x + 2 {
       if ink.has(column, row) and @owners[row][column] != @owners[y][x] { return true }

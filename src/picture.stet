@@ -59,6 +59,17 @@ pub fn Picture.proof(
     }
   }
 
+  // Only a mark for what's left can cover a change.
+  claim every x: Int, y: Int {
+    if changed.has(x, y) and not (old clogs).has(x, y) {
+      if (old ink).has(x, y) {
+        result.color_at(x, y) is :warning_ink
+      } else {
+        result.color_at(x, y) is :removed_ink | :warning
+      }
+    }
+  }
+
   // Away from the clogs and specks, it shows all of the engraving, each change, and nothing else.
   claim every x: Int, y: Int {
     if not (old clogs).is_near(x, y, 2 * gap) and not specks.is_near(x, y, 2 * gap) {

@@ -85,8 +85,7 @@ fn Plate.clogs_in(self, area: Window, reach: Int) -> List<Pixel> {
 // Judges flips that have just been made within `area`.
 fn Plate.refusal(self, flips: Set<Pixel>, area: Window, clogged: [Pixel]) -> Refusal? {
   for (x, y) in flips {
-    is_allowed = if @ink.has(x, y) { @rules.may_ink(@ink, x, y) } else { @rules.may_clear(x, y) }
-    if not is_allowed { return :forbidden }
+    if not @rules.may_have_changed(@ink, x, y) { return :forbidden }
   }
 
   fresh = clogged.filter(((x, y)) => not @clogs.has(x, y))

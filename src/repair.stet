@@ -1,4 +1,5 @@
 // Retouches an engraving, so that it's ready for the plate.
+import ./audit
 import ./bitmap { Bitmap, Pixel, Window, neighbors }
 import ./faults { Faults }
 import ./filling
@@ -13,7 +14,18 @@ import ./specks
 type Way = fill | open(Spare)
 
 pub fn repaired(drawn: Bitmap, found: Faults, take layout: Layout, sizes: Sizes) -> Bitmap {
+  claim result.width == drawn.width and result.rows.size == drawn.rows.size
+  claim audit.has_no_thin_mark(result, sizes.line)
+  claim audit.joins_no_bodies(drawn, result, (old layout).owners)
+  claim audit.changes_only_faults(drawn, result, found.clogs, found.speck_pixels(), sizes)
+
   rules = Rules(found, layout, sizes)
+  ink = retouched(drawn, found, rules)
+  if not audit.passes(drawn, ink, rules) { panic("the plate allowed a retouch that breaks a rule") }
+  ink
+}
+
+fn retouched(drawn: Bitmap, found: Faults, rules: Rules) -> Bitmap {
   var plate = without_specks(drawn, found.specks, rules)
   open_long_clogs(edit plate, found.clogs)
 

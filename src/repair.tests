@@ -27,7 +27,7 @@ test "a pinhole or a short crack is filled" {
 test "a clog between two bodies' thin contours stays as it is" {
   drawn = engraving((x, y) => 20 <= x < 50 and y is 26..=29 | 31..=34)
   owners = List.filled_by(60, y => List.filled(100, i32(y / 30)))
-  expect not faults.find(drawn, sizes).tally().is_clean()
+  expect not faults.find(drawn, sizes).is_clean()
   expect after_repair(drawn, Layout { owners, contours: picture((_, y) => y is 29 | 31) }) == drawn
 }
 
@@ -40,7 +40,7 @@ test "a crack that's more than ten gaps long is opened, at any slant" {
   crack = picture((x, y) => 20 <= x < 61 and y == 10 + (x - 20) * rise / 8)
   ink = after_repair(engraving((x, y) => not crack.has(x, y)), one_body())
   expect crack.pixels().all(((x, y)) => not ink.has(x, y))
-  expect faults.find(ink, sizes).tally().is_clean()
+  expect faults.find(ink, sizes).is_clean()
 }
 
 test "a crack that curls is as long as its whole course" {
@@ -58,27 +58,27 @@ test "if neither can, the line that isn't a contour goes, and leaves no speck" {
   drawn = engraving((_, y) => y is 22..=25 | 27..=30)
   (contour, column) = each((22, "..####.............."), (30, ".......####........."))
   ink = after_repair(drawn, Layout { ..one_body(), contours: picture((_, y) => y == contour) })
-  expect column_of(ink, 50) == column and faults.find(ink, sizes).tally().is_clean()
+  expect column_of(ink, 50) == column and faults.find(ink, sizes).is_clean()
 }
 
 test "a long clog between two thin contours of one body is filled" {
   drawn = engraving((_, y) => y is 22..=25 | 27..=30)
   ink = after_repair(drawn, Layout { ..one_body(), contours: picture((_, y) => y is 22 | 30) })
-  expect column_of(ink, 50) == "..#########........." and faults.find(ink, sizes).tally().is_clean()
+  expect column_of(ink, 50) == "..#########........." and faults.find(ink, sizes).is_clean()
 }
 
 test "a clog between two bodies is opened by shaving their contours, if they're thick enough" {
   drawn = engraving((_, y) => y is 25..=29 | 31..=36)
   owners = List.filled_by(60, y => List.filled(100, i32(y / 30)))
   ink = after_repair(drawn, Layout { owners, contours: picture((_, y) => y is 29 | 31) })
-  expect column_of(ink, 50) == ".....####....####..." and faults.find(ink, sizes).tally().is_clean()
+  expect column_of(ink, 50) == ".....####....####..." and faults.find(ink, sizes).is_clean()
 }
 
 test "removing a speck from a tight spot leaves no new clog" {
   fine = Sizes { line: 1, gap: 5, dot: 2 }
   drawn = picture((x, y) => max((x - 50).abs(), (y - 30).abs()) != 1)
   ink = repaired(drawn, faults.find(drawn, fine), one_body(), fine)
-  expect not ink.has(50, 30) and faults.find(ink, fine).tally().is_clean()
+  expect not ink.has(50, 30) and faults.find(ink, fine).is_clean()
 
   // Here it's inside another body's thin contour, so nothing can be done.
   ringed = picture((x, y) => max((x - 50).abs(), (y - 30).abs()) is 0 | 2)

@@ -4,7 +4,6 @@ import ./brush
 import ./faults { Faults }
 import ./layout { Layout }
 import ./scene { Sizes }
-import ./specks
 
 pub type Rules {
   pub readonly sizes: Sizes,
@@ -14,8 +13,24 @@ pub type Rules {
 }
 
 pub fn Rules.new(found: Faults, take layout: Layout, sizes: Sizes) -> Rules {
+  claim result.sizes == sizes and result.layout == old layout
+  claim every x: Int, y: Int {
+    if result.is_by_fault(x, y) {
+      found.clogs.is_near(x, y, sizes.reach()) or found.speck_pixels().is_set(x, y)
+    }
+  }
+
   near_clogs = brush.spread(found.clogs, sizes.reach())
-  Rules { sizes, layout, near_clogs, specks: specks.draw(found.specks, found.clogs) }
+  Rules { sizes, layout, near_clogs, specks: found.speck_pixels() }
+}
+
+pub spec fn Rules.is_by_fault(self, x: Int, y: Int) -> Bool {
+  @near_clogs.is_set(x, y) or @specks.is_set(x, y)
+}
+
+// Judges a pixel that has been changed to what it now is.
+pub fn Rules.may_have_changed(self, ink: Bitmap, x: Int, y: Int) -> Bool {
+  if ink.has(x, y) { @may_ink(ink, x, y) } else { @may_clear(x, y) }
 }
 
 pub fn Rules.may_ink(self, ink: Bitmap, x: Int, y: Int) -> Bool {
