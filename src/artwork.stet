@@ -33,7 +33,7 @@ pub fn prepare(scene: Scene) -> Artwork {
 
   // The harm would be to send a label to the plate on a false assurance.
   claim if result.verdict is some(:all_repaired | :not_needed) {
-    specks.find(result.ink, press.dot).is_empty()
+    (every mark: Bitmap { not specks.is_loose(mark, result.ink, press.dot) })
       and every x: Int, y: Int { not clogs.find(result.ink, press.gap).is_set(x, y) }
   }
 

@@ -17,7 +17,15 @@ pub fn Bitmap.blank(width: Size, height: Size) -> Bitmap {
   Bitmap.filled_by(width, height, (_, _) => false)
 }
 
-pub fn Bitmap.set(edit self, x: Int, y: Int, value: Bool) { @rows[y][x] = value }
+pub fn Bitmap.set(edit self, x: Int, y: Int, value: Bool) {
+  claim @width == old @width and @rows.size == (old @rows).size
+  claim every column: Int, row: Int {
+    @is_set(column, row)
+      == if column == x and row == y { value } else { (old self).is_set(column, row) }
+  }
+
+  @rows[y][x] = value
+}
 
 pub fn Bitmap.set_all(edit self, pixels: [Pixel], value: Bool) {
   for (x, y) in pixels { @set(x, y, value) }
