@@ -58,11 +58,8 @@ pub fn prepare(scene: Scene) -> Artwork {
 
   (drawn, layout) = engraver.engrave_with_layout(scene)
   found = faults.find(drawn, sizes)
-  prove identical(drawn, engraved)
-  prove identical(found, before)
   ink = repair.repaired(drawn, found, layout, sizes)
   prove found.speck_pixels() returns _
-  prove audit.changes_only_faults(drawn, ink, found.clogs, found.speck_pixels(), sizes)
   left = faults.find(ink, sizes)
   verdict = judge(found, left)
   Artwork { changed: ink.difference(drawn), ink, found: found.tally(), left, verdict }

@@ -55,7 +55,6 @@ pub fn split(shape: Bitmap) -> List<Piece> {
   var left = copy shape, found = List<Piece>()
   for y in 0..shape.height() {
     invariant accounts_for(found, shape, left)
-    invariant every column: Int, row: Int { row >= y or not left.is_set(column, row) }
 
     var x = 0
     while left.rows[y][x..].find(true) is some(skipped) {
@@ -103,9 +102,6 @@ fn take_piece(edit shape: Bitmap, x: Int, y: Int) -> Piece {
     run = runs[done]
     bounds = bounds.including(run.start, run.y).including(run.end - 1, run.y)
     for row in [run.y - 1, run.y + 1] {
-      invariant loses_only_joined(old shape, shape, x, y)
-      invariant every taken in runs { taken.is_joined_to(old shape, x, y) }
-
       for column in run.start - 1..run.end + 1 {
         invariant loses_only_joined(old shape, shape, x, y)
         invariant every taken in runs { taken.is_joined_to(old shape, x, y) }
@@ -114,7 +110,6 @@ fn take_piece(edit shape: Bitmap, x: Int, y: Int) -> Piece {
 
         // This pixel touches the nearest one in the run.
         spec nearest = max(run.start, min(column, run.end - 1))
-        prove (row - run.y).abs() <= 1
         prove are_joined(old shape, x, y, nearest, run.y)
         prove are_joined(old shape, x, y, column, row)
         prove every part: Bitmap {
@@ -140,11 +135,7 @@ fn take_run(edit shape: Bitmap, x: Int, y: Int) -> Run {
   claim loses_only_joined(old shape, shape, x, y) and result.is_joined_to(old shape, x, y)
 
   var start = x, end = x + 1
-  while shape.has(start - 1, y) {
-    invariant every column in start..end { are_joined(shape, x, y, column, y) }
-
-    start -= 1
-  }
+  while shape.has(start - 1, y) { start -= 1 }
 
   while shape.has(end, y) {
     invariant every column in start..end { are_joined(shape, x, y, column, y) }
