@@ -31,6 +31,10 @@
 - A speck is a separate piece of ink whose width and height are both less than `dot`, in whole pixels. Pixels that touch at a corner are joined. A whole tiny solid, or a cropped piece, can be one.
 - Clogs and specks are only repaired with `repair yes`, and never if the gap is one pixel. What can't be repaired stays.
 - A clog that's more than ten gaps long is opened wherever the rules allow. Others may be filled or opened.
+- A clog's length is taken as half of its outline, so a curled one counts in full, and a slanted one for more.
+- Opening thins the lines beside a clog if it can. If not, it may remove a stretch of a line that isn't a contour, and any speck that this leaves.
+- A solid's ink is never added outside that solid, so a notch in its outline can be opened, but not filled.
+- A speck stays if removing it would leave a clog that can't be opened, unless a fill then joins it to other ink.
 - Apart from specks, a repair changes nothing more than two drawn lines and two drawn gaps from a clog, across or down.
 - An apple's or a pear's stalk has its lines along it, whatever `stripes` says. In deep shade it's crosshatched, like any other surface.
 - A pinch up to two gaps long that's open at both ends isn't a clog, however narrow it is.

@@ -10,8 +10,8 @@ your press can hold. It saves the engraving, and a proof that marks likely clogs
 
 Each file's name chooses SVG or PPM. An SVG has its printed size, and the same shapes as the PPM.
 The proof shows the engraving in gray, and each likely clog in red on a patch where the paper is
-yellow and the ink is amber. Clogs are marked, and not repaired. A pinch up to two gaps long that's
-open at both ends isn't a clog, however narrow it is.
+yellow and the ink is amber. A pinch up to two gaps long that's open at both ends isn't a clog,
+however narrow it is. It can also mark loose specks, and repair both (see below).
 
 The command prints the clogs' area. If the press's gap rounds up to just one pixel, none can be
 found, so it saves both pictures and prints the least dpi that would do. It exits with 1 for a
@@ -37,6 +37,8 @@ has to be stated. Lengths are in mm on the printed label, and angles are in degr
 |-|-|-|-|
 | `press` | `line`, `gap` | the thinnest that the press can hold | |
 | | `spacing` | between rings on a solid's surface that faces you. Near the least that's allowed, every other one is dropped | 2.2 times a drawn line and gap |
+| | `dot` | the smallest loose mark that the plate holds | none |
+| | `repair` | `yes` removes specks and repairs clogs | `no` |
 | `label` | `width`, `height`, `dpi` | the picture's size | 100, 100, 1200 |
 | `view` | `above` | how steeply you look down, from 1 to 90 | 20 |
 | | `base` | from the label's bottom edge up to the table's middle | a fifth of the height |
@@ -57,6 +59,30 @@ A stalk or a goblet's stem that's too thin for the press is widened to one drawn
 press's line in whole pixels and one more, so that it prints in one piece with its solid. A stalk
 that's shorter than the press's line, or a whole solid that's thinner than it, may be left out.
 
+## Specks and repair
+
+    press line 0.12 gap 0.12 dot 0.5 repair yes
+
+A speck is a separate piece of ink whose width and height are both less than `dot`. In the proof,
+it's amber on a patch like a clog's. With a `dot`, a second line is printed, which counts them.
+
+With `repair yes`, the engraving is saved with its specks removed and its clogs repaired. A clog
+that's more than ten gaps long is opened, by taking ink from beside it, wherever there's room between
+the contours. Others are filled or opened, usually whichever changes less. The rare one that can't
+be repaired stays, and the exit code is still 0. The proof shows added ink in amber and removed ink
+in blue, under the usual marks for whatever is left.
+
+The area and the count describe the engraving before repair. The last line is the first of these that
+applies:
+
+- `Nothing was repaired.` if the gap is one pixel
+- `Nothing needed repair.`
+- `All were repaired.`
+- `Some are left. See the proof.`
+
+Repairing an example takes up to half as long again, and two fifths more memory. The largest label
+then needs 10 GB.
+
 ## What's proved, and what's tested
 
 Proved, for any run that finishes:
@@ -70,7 +96,7 @@ Proved, for any run that finishes:
   pixels, and one pixel more. Finding a pixel's tone and its place among the stripes, which way the
   main lines run, and drawing lines at the chosen widths, are only tested.
 - **What's in front.** Each pixel belongs to the nearest solid that its line of sight meets, to within
-  0.00001 mm, or else to the table. In the finished engraving, an inked pixel is on a line of that
+  0.00001 mm, or else to the table. Before any repair, an inked pixel is on a line of that
   surface, or within two lines' width, across and down, of that solid's own edge, fold or crease. No
   ink lies side by side with another solid's, or the table's. Placing the solids, where a line of
   sight meets one, finding folds and creases, and that contours are drawn in full and aren't cut by a
@@ -81,8 +107,15 @@ Proved, for any run that finishes:
 - **Clogs.** A pixel is found to clog exactly if it's paper with no room for a circle as wide as the
   press's gap, and is more than a gap's walk over paper from any that has room, or from the label's
   edge. The proof is red exactly there, and gray or amber exactly where the engraving has ink. More
-  than two gaps from any clog, across or down, it has only gray and bare paper. That the patches are
-  drawn, the colors' values, and the area or advice that's printed, are only tested.
+  than two gaps from any clog or speck, across or down, it has only gray, bare paper and a repair's
+  changes. That the patches are drawn, the colors' values, and the area or advice that's printed, are
+  only tested.
+- **A clean verdict.** If the verdict is that all were repaired, or that nothing needed it, the saved
+  engraving has no likely clog and no speck. Printing the verdict, counting specks, and that nothing
+  else is taken for one, are only tested.
+- **What a repair changed.** In the proof, each added pixel is amber, and each removed one is blue,
+  unless it's red or yellow within two gaps of a fault that's left. Without `repair yes`, or with a gap
+  of one pixel, nothing is changed.
 - **Your files.** A run that succeeds saves two pictures: the scene's engraving, and then the proof
   of that engraving for the scene's gap. Nothing else is written. Before each save, the system has
   said that the file isn't the scene's, and before the second, that it isn't the engraving that was
@@ -90,6 +123,12 @@ Proved, for any run that finishes:
   Saving a file whole or not at all is left to Stet's library.
 - **A label's size.** No scene is accepted whose label has more than 500,000,000 pixels. That one of
   just that many is accepted, and the message, are only tested.
+
+Each repaired engraving is checked before it's saved, and the run stops if that fails. The check is
+proved to pass only if there's no thin mark, no added ink touches another solid's or the table's, even
+at a corner, and every change is on a speck that was found, or within two drawn lines and two drawn
+gaps of a clog. That a repair makes no new clog or speck, breaks no contour, stalk or stem, opens
+long clogs, and succeeds at all, are only tested.
 
 Turning mm into whole pixels, which several of those rely on, is only tested. So are the rest of
 reading scenes, lighting and shadows, that stalks and stems print in one piece, and spacing, adding
