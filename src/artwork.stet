@@ -71,5 +71,8 @@ fn judge(found: Faults, left: Faults) -> Verdict {
 }
 
 pub fn Artwork.proof(self, gap: Size) -> Picture {
+  // The claims in main rest on this.
+  claim result == Picture.proof(@ink, @left.clogs, @left.speck_pixels(), @changed, gap)
+
   Picture.proof(@ink, @left.clogs, @left.speck_pixels(), @changed, gap)
 }
