@@ -38,6 +38,7 @@ fn any_scene(seed: u32, solids: Int, is_on_table: Bool) -> Scene {
 }
 
 test "a repair of any scene does no harm, and is truly reported" (seed: u32) {
+  set_time_limit(120s)
   scene = any_scene(seed, 3, true)
   (drawn, art, stage, sizes) =
     (engraver.engrave(scene), prepare(scene), Stage(scene), scene.sizes())
