@@ -2,11 +2,12 @@
 
 ## Open questions
 
-- May a repair part two solids' ink away from any clog? Solids that pass through each other are now and then
-  drawn with two pixels touching at a corner, though never side by side. Rule 11 would part them, and rule 12
-  forbids it. They're parted where a clog is near and the other rules allow, and otherwise left unmarked.
-- May a repair thin a contour? I've taken it that thinning isn't breaking, so beside a clog a contour can be
-  shaved down to the press's line. As a last resort that's from its outside, as where two solids nearly touch.
+- May ink go from just outside the panel? Its edge can leave a sliver of a line, or a sharp corner, that's thinner
+  than the press's line. The ticket leaves all that's outside as it was, but rule 4 outranks it, so that's trimmed,
+  as at the label's edge. A panel that covers only part of a thin stalk's or stem's width can therefore part it.
+  I've taken the panel to be "something in front" in rule 9.
+- Should the message for an unknown subject list `panel`? It doesn't, since by rule 15 a scene without a panel
+  gives the same words as before.
 
 ## Rules that must always hold
 
@@ -20,9 +21,11 @@
 8. The proof shows every inked pixel of my engraving, as gray or amber, and no other pixel has those colors.
 9. A stalk or a stem that's drawn never comes apart from its solid, unless something in front hides the join or the label's edge crops it. A repair may remove either as a speck.
 10. When I'm told that all were repaired, or nothing needed it, my saved engraving has no likely clog and no speck.
-11. A repaired engraving has no mark thinner than my press's line, and no object's ink runs across or touches another's.
+11. A repaired engraving has no mark thinner than my press's line, and no object's ink runs across or touches another's. Ink that already touched only at a corner before the repair may stay so.
 12. Repair changes nothing away from the clogs and specks, and the proof shows every pixel that it changed, unless a mark for what's left covers it.
-13. A repair leaves no new clog or speck, and breaks no contour, stalk or stem, except by removing a speck.
+13. A repair leaves no new clog or speck, and breaks no contour, stalk or stem, except by removing a speck. It may thin a contour down to my press's line.
+14. My saved engraving never has ink in the panel.
+15. A scene without a panel gives the same pictures and words as it did before there were panels.
 
 ## Other rules
 
@@ -36,6 +39,8 @@
 - A solid's ink is never added outside that solid, so a notch in its outline can be opened, but not filled.
 - A speck stays if removing it would leave a clog that can't be opened, unless a fill then joins it to other ink.
 - Apart from specks, a repair changes nothing more than two drawn lines and two drawn gaps from a clog, across or down.
+- A panel that's narrower than the press's gap can clog, like any other paper. A repair may open that clog, but never fills the panel. The proof marks it in red, and a fault's yellow patch may reach into any panel.
+- A picture is rounded up to whole pixels, so a panel that starts at the label's right or bottom edge can still take the last column or row.
 - An apple's or a pear's stalk has its lines along it, whatever `stripes` says. In deep shade it's crosshatched, like any other surface.
 - A pinch up to two gaps long that's open at both ends isn't a clog, however narrow it is.
 - A likely clog is paper with no room for a circle as wide as the gap, unless it's within one gap of paper that has room. Ink spread isn't modeled.
