@@ -105,6 +105,8 @@ pub fn neighbors(x: Int, y: Int) -> [Pixel; 4] { [(x - 1, y), (x + 1, y), (x, y 
 // A rectangle that stops just before `right` and `bottom`.
 pub data Window { left: Int, top: Int, right: Int, bottom: Int }
 
+pub fn Window.empty() -> Window { Window { left: 0, top: 0, right: 0, bottom: 0 } }
+
 pub fn Window.of_pixel(x: Int, y: Int) -> Window {
   Window { left: x, top: y, right: x + 1, bottom: y + 1 }
 }

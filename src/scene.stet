@@ -1,5 +1,6 @@
 // What the designer asks for. Lengths are in millimeters on the printed label, and angles are in
 // degrees. On the table, x runs to the right, y away from the viewer and z up.
+import ./bitmap { Window }
 import ./shapes { Shape }
 
 pub data Scene {
@@ -9,6 +10,7 @@ pub data Scene {
   light: Light,
   tabletop: Tabletop?,
   solids: List<Solid>,
+  panel: Panel?,
 }
 
 pub data Label { width: F64, height: F64, dpi: F64 }
@@ -30,6 +32,9 @@ pub data Light { around: F64, above: F64, softness: F64 }
 
 // An oval of level lines that takes the solids' shadows, and fades out at its edge.
 pub data Tabletop { width: F64, depth: F64, tone: F64 }
+
+// A rectangle of bare paper for lettering. It's placed from the label's left and top edges.
+pub data Panel { left: F64, top: F64, width: F64, height: F64 }
 
 pub type Stripes = around | along
 
@@ -63,6 +68,19 @@ pub fn Label.pixels_to_hold(self, length: F64) -> Int { @pixels(length) + 1 }
 
 // No paper is narrower than a pixel, so a clog can only show if the gap is wider than that.
 pub fn Label.can_find_clogs(self, gap: F64) -> Bool { @pixels(gap) > 1 }
+
+// Returns every pixel that the panel covers, even partly. With no panel, the window is empty.
+pub fn Scene.panel_window(self) -> Window {
+  panel = @panel else return Window.empty()
+
+  // `pixels` rounds up, so the near edges are mirrored to round them down.
+  Window {
+    left: -@label.pixels(-panel.left),
+    top: -@label.pixels(-panel.top),
+    right: @label.pixels(panel.left + panel.width),
+    bottom: @label.pixels(panel.top + panel.height),
+  }
+}
 
 // What the press can hold, in whole pixels. With no `dot`, that's 0, and no mark is smaller.
 pub data Sizes { line: Size, gap: Size, dot: Size }

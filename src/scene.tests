@@ -1,3 +1,6 @@
+import ./scene_file
+
+type Position = Int where -10_000_000 <= it <= 10_000_000  // in microns
 type Microns = Int where 10 <= it <= 10_000_000
 type Dpi = Int where 10 <= it <= 10_000
 
@@ -15,5 +18,42 @@ test "a whole number of pixels gains none, and a micron more gains one" {
     microns = count * 25_400 / dpi
     expect label_at(dpi).pixels(F64(microns) / 1000.0) == count
     expect label_at(dpi).pixels(F64(microns + 1) / 1000.0) == count + 1
+  }
+}
+
+// The settings are in microns.
+fn panel_at(dpi: Dpi, left: Int, top: Int, width: Int, height: Int) -> Window {
+  panel = Panel {
+    left: F64(left) / 1000.0,
+    top: F64(top) / 1000.0,
+    width: F64(width) / 1000.0,
+    height: F64(height) / 1000.0,
+  }
+
+  Scene { ..scene_file.parse("press line 1 gap 1"), label: label_at(dpi), panel }.panel_window()
+}
+
+test "a panel takes every pixel that it covers, even partly" (
+  left: Position,
+  top: Position,
+  width: Microns,
+  height: Microns,
+  dpi: Dpi,
+) {
+  expect panel_at(dpi, left, top, width, height) == Window {
+    left: (left * dpi).floor_div(25_400),
+    top: (top * dpi).floor_div(25_400),
+    right: ((left + width) * dpi).ceil_div(25_400),
+    bottom: ((top + height) * dpi).ceil_div(25_400),
+  }
+}
+
+test "a panel takes no pixel that it only borders, and a micron more takes it" {
+  dpi = each(10, 100, 254, 635, 2540)
+  pixel = 25_400 / dpi
+  for at in -500..=500 {
+    expect panel_at(dpi, at * pixel, -at * pixel, pixel, pixel) == Window.of_pixel(at, -at)
+    expect panel_at(dpi, at * pixel - 1, -at * pixel - 1, pixel + 2, pixel + 2)
+      == Window.of_pixel(at, -at).grown(1)
   }
 }

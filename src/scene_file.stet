@@ -1,6 +1,6 @@
 // Reads a scene from text. Each line is a subject and then its settings, as in
 // `apple x 10 size 25`, and `#` starts a comment.
-import ./scene { Label, Light, Press, Scene, Solid, Stripes, Tabletop, View }
+import ./scene { Label, Light, Panel, Press, Scene, Solid, Stripes, Tabletop, View }
 import ./shapes { Shape }
 
 pub data Mistake { line_number: Int?, message: Text }
@@ -27,7 +27,8 @@ pub fn parse(text: Str) -> Scene {
     if Shape.from_name(statement.subject) is some(shape) {
       solids.push(read_solid(shape, edit statement))
       statement.finish()
-    } else if not subjects.has(statement.subject) {
+    } else if not subjects.has(statement.subject) and statement.subject != "panel" {
+      // The panel isn't listed, since a scene without one has to keep its words (NOTES.md).
       known = subjects.join(", ") + ", " + Shape.all.map(shape => shape.name).join(", ")
       fail statement.mistake("'{statement.subject}' isn't one of {known}")
     } else if general.has(statement.subject) {
@@ -68,6 +69,8 @@ fn parse_statement(line: Str, line_number: Int) -> Statement? {
 fn Statement.mistake(self, take message: Text) -> Mistake {
   Mistake { line_number: @line_number, message }
 }
+
+fn Statement.missing(self, name: Str) -> Mistake { @mistake("the {@subject} needs its '{name}'") }
 
 fn Statement.number(edit self, name: Str, low: F64, high: F64) -> F64? {
   claim if succeeds and result is some(given) { low <= given <= high }
@@ -122,6 +125,7 @@ fn read_scene(edit general: Map<Text, Statement>, take solids: List<Solid>) -> S
       none
     },
     solids,
+    panel: if edit general.get("panel") is some(line) { read_panel(edit line) } else { none },
   }
 
   // This catches a press that's stated in microns.
@@ -182,4 +186,13 @@ fn read_light(edit line: Statement) -> Light {
 fn read_table(edit line: Statement, label: Label) -> Tabletop {
   width = line.length("width") else label.width
   Tabletop { width, depth: line.length("depth") else width, tone: line.share("tone") else 0.15 }
+}
+
+fn read_panel(edit line: Statement) -> Panel {
+  Panel {
+    left: line.position("left") else fail line.missing("left"),
+    top: line.position("top") else fail line.missing("top"),
+    width: line.length("width") else fail line.missing("width"),
+    height: line.length("height") else fail line.missing("height"),
+  }
 }

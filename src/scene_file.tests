@@ -15,6 +15,7 @@ test "every setting is read" {
     light around 10 above 20 softness 0
     table width 50 depth 30 tone 0.4
     pear x -1 y 2 lift 3 size 4 stretch 5 tilt 6 turn 7 tone 0.8 gloss 0.9 stripes along
+    panel left -2 top 7 width 6 height 1.5
     """
   expect parse(text) == Scene {
     label: Label { width: 60.0, height: 40.0, dpi: 600.0 },
@@ -37,12 +38,13 @@ test "every setting is read" {
         stripes: :along,
       },
     ],
+    panel: Panel { left: -2.0, top: 7.0, width: 6.0, height: 1.5 },
   }
 }
 
 test "only the press has to be stated" {
   scene = parse("\u{feff}press line 0.1 gap 0.1\r\napple\r\napple\r\n")
-  expect scene.solids.size == 2 and scene.tabletop is none
+  expect scene.solids.size == 2 and scene.tabletop is none and scene.panel is none
   advice = "state the thinnest line and gap, as in 'press line 0.1 gap 0.1'"
   expect complaint("apple") == "0: {advice}"
   expect complaint("apple\npress line 0.1") == "2: {advice}"
@@ -104,4 +106,37 @@ test "a label of more than 500,000,000 pixels is refused, and one of just that m
     == "2: the label is 25000 by 20001 pixels, and the limit is 500,000,000 in all. Its size is in mm"
   expect complaint("label width 1200 height 1100\n" + press_line)
     .starts_with("1: the label is 56693 by 51969 pixels")
+}
+
+const panel_line = "panel left 1 top 1 width 1 height 1\n"
+
+test "a panel's missing setting is named" {
+  name = each("left", "top", "width", "height")
+  expect complaint(press_line + panel_line.replace(" {name} 1", ""))
+    == "2: the panel needs its '{name}'"
+}
+
+test "a panel is placed by two positions and two lengths, and has no other setting" {
+  (name, least, too_low) = each(
+    ("left", "-10000", "-10001"),
+    ("top", "-10000", "-10001"),
+    ("width", "0.01", "0"),
+    ("height", "0.01", "0"),
+  )
+  for value in [least, "10000"] {
+    expect complaint(press_line + panel_line.replace("{name} 1", "{name} {value}")) == "accepted"
+  }
+
+  for value in [too_low, "10001"] {
+    expect complaint(press_line + panel_line.replace("{name} 1", "{name} {value}"))
+      == "2: '{name}' has to be a number from {least} to 10000, and not '{value}'"
+  }
+
+  expect complaint(press_line + panel_line.replace("top", "tone 1 top"))
+    == "2: 'tone' isn't a setting of the panel"
+}
+
+test "an unknown subject is refused in the words that it had before there were panels" {
+  expect complaint("plum")
+    == "1: 'plum' isn't one of label, press, view, light, table, ball, apple, pear, lemon, bottle, bowl, goblet"
 }
