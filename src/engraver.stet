@@ -145,11 +145,18 @@ fn Engraver.draw(self, take spots: List<List<Spot>>) -> Bitmap {
   claim keeps_bodies_apart(result, old spots)
 
   outline.draw(edit spots, @stage.bodies, @limits)
-  Bitmap.filled_by(@stage.width, @stage.height, (x, y) => spots[y][x].is_ink)
+
+  // The panel comes after the contours, so that it has none, and no line stops short of it.
+  panel = @stage.scene.panel_window()
+  Bitmap.filled_by(
+    @stage.width,
+    @stage.height,
+    (x, y) => spots[y][x].is_ink and not panel.has(x, y),
+  )
 }
 
-// Where a line is cut short by an edge, or a stripe is dropped along its length, a sliver can be
-// left. The press wouldn't hold it, so it's trimmed off.
+// Where a line is cut by an edge or the panel, or a stripe is dropped along its length, a sliver
+// can be left. The press wouldn't hold it, so it's trimmed off.
 fn trimmed(ink: Bitmap, scene: Scene) -> Bitmap {
   Brush.round(scene.label.pixels(scene.press.line)).paint_within(ink)
 }

@@ -1,5 +1,6 @@
 import random
 import vectors { vec3 }
+import ./bitmap { Window }
 import ./clogs
 import ./scene_file
 import ./shapes { Shape }
@@ -242,4 +243,28 @@ test "a solid casts its shadow, wherever it comes in the scene" {
 test "a bowl's or a goblet's shadow is as dark as a ball's" {
   (light, solid) = each(("", "bowl size 14 x -34"), ("softness 0", "goblet size 40 x -72"))
   expect 0.73 <= ink_in_shadow(light, solid) <= 0.79
+}
+
+test "a panel is bare, and takes nothing else but what it leaves too thin to print" (seed: u32) {
+  var rng = random.new(Int(seed))
+  line = 1 + rng.below(6)
+  text = "label width 6 height 6 dpi 254\npress line {F64(line) / 10.0} gap 0.2\ntable tone 0.6\n"
+    + "{Shape.all[rng.below(Shape.all.size)].name} size 4 tilt {rng.below(360)}\n"
+  (left, top) = (rng.below(80) - 15, rng.below(80) - 15)
+  panel = Window { left, top, right: left + 1 + rng.below(60), bottom: top + 1 + rng.below(60) }
+  placed = "panel left {F64(left) / 10.0} top {F64(top) / 10.0}"
+    + " width {F64(panel.width()) / 10.0} height {F64(panel.height()) / 10.0}"
+
+  (whole, ink) = (engrave(scene_file.parse(text)), engrave(scene_file.parse(text + placed)))
+  rubbed_out = Bitmap.filled_by(60, 60, (x, y) => whole.has(x, y) and not panel.has(x, y))
+  expect ink == Brush.round(line).paint_within(rubbed_out)
+  expect ink.difference(whole).pixels().all(((x, y)) => panel.grown(line - 1).has(x, y))
+}
+
+test "a line that a panel covers along its length stays only while the press can hold it" {
+  (top, column) = each((1.5, ".#####.."), (1.2, ".###...."), (1.1, "........"))
+  text = "label width 10 height 10 dpi 254\npress line 0.3 gap 0.5 spacing 2.5\nview base 2.85\n"
+    + "table width 999 tone 0.25\npanel left 2 top {top} width 6 height 1"
+  rows = engrave(scene_file.parse(text)).rows[8..16]
+  expect rows.map(row => if row[50] { "#" } else { "." }).join("") == column
 }

@@ -339,3 +339,61 @@ test "a bowl of fruit is only repaired if that's asked for" with scenarios {
     expect_clean("{scene} dot 1")
   })
 }
+
+test "a panel hides one ball, and leaves the other as it was" with scenarios {
+  balls = "label width 50 height 30 dpi 600\npress line 0.1 gap 0.1\n"
+    + "ball x -12 size 20\nball x 14 size 14\n"
+  both = engraver.engrave(scene_file.parse(balls))
+  with_tool(() => {
+    expect run_scene(balls + "panel left 1 top 2 width 25 height 26\n")
+      == "Likely clogs cover 0.20 square mm.\n"
+    expect pixels_of("a.ppm", black)
+      == Bitmap.filled_by(1182, 709, (x, y) => both.has(x, y) and x >= 650)
+
+    // The panel has no mark in the proof, and nor do the clogs that it hides.
+    expect pixels_of("p.ppm", [255, 255, 255]).rows.all(row => not row[..650].has(false))
+  })
+}
+
+// The label is 200 by 100 pixels, with five level lines right across it.
+const five_lines = "label width 20 height 10 dpi 254\nview above 90 base 5\ntable width 400\n"
+  + "press line 0.2 gap 0.2 dot 0.8"
+
+test "lines run right up to a panel, and the stubs that it leaves can be specks" with scenarios {
+  (panel, kept, loose) = each(("left 0.8 width 18.4", 8, 0), ("left 0.79 width 18.42", 7, 10))
+  lines = engraver.engrave(scene_file.parse(five_lines))
+  with_tool(() => {
+    expect run_scene("{five_lines}\npanel {panel} top 0 height 10\n")
+      == "Likely clogs cover 0.00 square mm.\nLoose specks: {loose}.\n"
+    expect pixels_of("a.ppm", black)
+      == Bitmap.filled_by(200, 100, (x, y) => lines.has(x, y) and (x < kept or x >= 200 - kept))
+  })
+}
+
+const one_ball = "label width 30 height 30 dpi 600\nball size 20\npress line 0.1 gap 0.1"
+
+test "a panel that misses the label changes nothing" with scenarios {
+  with_tool(() => {
+    expect run_scene(one_ball) == "Likely clogs cover 0.43 square mm.\n"
+    without = (read_file_bytes("a.ppm"), read_file_bytes("p.ppm"))
+    expect run_scene("{one_ball}\npanel left 30 top 0 width 10 height 30\n")
+      == "Likely clogs cover 0.43 square mm.\n"
+    expect (read_file_bytes("a.ppm"), read_file_bytes("p.ppm")) == without
+  })
+}
+
+test "a panel with no height, or a second panel, is a mistake, and nothing is saved"
+    with scenarios {
+  (panels, message) = each(
+    ("panel left 5 top 5 width 20", "4: the panel needs its 'height'"),
+    (
+      "panel left 1 top 1 width 5 height 2\npanel left 24 top 1 width 5 height 2",
+      "5: there's already a line for the panel",
+    ),
+  )
+  with_tool(() => {
+    write_file("scene.txt", "{one_ball}\n{panels}\n")
+    expect run_command("scene.txt a.ppm p.ppm") == refusal(1, "scene.txt:{message}")
+    expect read_file_bytes("a.ppm") is none and read_file_bytes("p.ppm") is none
+  })
+}
