@@ -2,6 +2,7 @@ import random
 import ./bitmap { Pixel, Window, neighbors }
 import ./brush { Brush }
 import ./pieces
+import ./scene { Panel }
 import ./scene_file
 import ./shapes { Shape }
 import ./stage { Stage, front_hit }
@@ -39,12 +40,30 @@ fn any_scene(seed: u32, solids: Int, is_on_table: Bool) -> Scene {
 
 test "a repair of any scene does no harm, and is truly reported" (seed: u32) {
   set_time_limit(120s)
-  scene = any_scene(seed, 3, true)
+  expect_harmless_repair(any_scene(seed, 3, true))
+}
+
+test "a repair around any panel does no harm, and leaves it bare" (seed: u32) {
+  set_time_limit(120s)
+  expect_harmless_repair(with_any_panel(any_scene(seed, 3, true), seed))
+}
+
+// Each side of the panel is as often as not so short that it could clog.
+fn with_any_panel(scene: Scene, seed: u32) -> Scene {
+  var rng = random.new(Int(seed) + 1)
+  width = 0.01 + [0.3, 8.0][rng.below(2)] * rng.float()
+  height = 0.01 + [0.3, 8.0][rng.below(2)] * rng.float()
+  (x, y) = (3.0 + 6.0 * rng.float(), 4.0 + 6.0 * rng.float())
+  Scene { ..scene, panel: Panel { left: x - width / 2.0, top: y - height / 2.0, width, height } }
+}
+
+fn expect_harmless_repair(scene: Scene) {
   (drawn, art, stage, sizes) =
     (engraver.engrave(scene), prepare(scene), Stage(scene), scene.sizes())
   (before, after) = (faults.find(drawn, sizes), faults.find(art.ink, sizes))
   loose = specks.draw(before.specks, drawn)
   expect (art.verdict is some(:some_left)) == not after.is_clean()
+  expect art.ink.crop(scene.panel_window()).is_blank()
   expect Brush.round(sizes.line).paint_within(art.ink) == art.ink
   expect after.clogs.pixels().all(((x, y)) => before.clogs.has(x, y))
   expect specks.draw(after.specks, drawn).pixels().all(((x, y)) => loose.has(x, y))

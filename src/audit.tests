@@ -24,3 +24,18 @@ test "the audit passes a fair repair, and no other" {
   flips = Bitmap.filled_by(30, 12, (x, y) => Window { left: 0, top, right, bottom }.has(x, y))
   expect passes(drawn, drawn.difference(flips), rules) == is_fair
 }
+
+test "the audit passes no ink that's added in the panel" {
+  (top, is_fair) = each((7, true), (6, false))
+  rules = Rules(
+    Faults { clogs: Bitmap.filled_by(9, 9, (_, y) => y == 6), specks: [] },
+    layout.Layout {
+      owners: List.filled(9, List.filled(9, i32(0))),
+      contours: Bitmap.blank(9, 9),
+      panel: Window.of_pixel(4, top),
+    },
+    Sizes { line: 2, gap: 2, dot: 0 },
+  )
+  (drawn, ink) = (Bitmap.filled_by(9, 9, (_, y) => y < 6), Bitmap.filled_by(9, 9, (_, y) => y < 7))
+  expect passes(drawn, ink, rules) == is_fair
+}

@@ -1,15 +1,16 @@
 // What a repair has to know about the scene behind an engraving.
 import parallel
-import ./bitmap { Bitmap }
+import ./bitmap { Bitmap, Window }
 import ./body { Body }
 import ./outline { Spot }
 
 pub data Layout {
   owners: List<List<i32>>,  // the body that's seen at each pixel, or the background
   contours: Bitmap,         // a thread through each contour, a pixel to each side of a body's edge
+  panel: Window = Window.empty(),
 }
 
-pub fn Layout.of(spots: [List<Spot>], bodies: [Body], width: Size) -> Layout {
+pub fn Layout.of(spots: [List<Spot>], bodies: [Body], width: Size, panel: Window) -> Layout {
   claim result.has_owners_of(spots)
 
   var contours = Bitmap.blank(width, spots.size)
@@ -19,7 +20,7 @@ pub fn Layout.of(spots: [List<Spot>], bodies: [Body], width: Size) -> Layout {
     }
   }
 
-  Layout { owners: parallel.map(spots, row => row.map(spot => spot.owner)), contours }
+  Layout { owners: parallel.map(spots, row => row.map(spot => spot.owner)), contours, panel }
 }
 
 pub spec fn Layout.has_owners_of(self, spots: [List<Spot>]) -> Bool {

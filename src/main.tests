@@ -397,3 +397,37 @@ test "a panel with no height, or a second panel, is a mistake, and nothing is sa
     expect read_file_bytes("a.ppm") is none and read_file_bytes("p.ppm") is none
   })
 }
+
+test "a repair removes the stubs that a panel leaves, and only they are blue" with scenarios {
+  lines = engraver.engrave(scene_file.parse(five_lines))
+  with_tool(() => {
+    expect run_scene("{five_lines} repair yes\npanel left 0.7 top -1 width 10 height 12\n")
+      == "Likely clogs cover 0.00 square mm.\nLoose specks: 5.\nAll were repaired.\n"
+    expect pixels_of("a.ppm", black)
+      == Bitmap.filled_by(200, 100, (x, y) => lines.has(x, y) and x >= 107)
+    expect pixels_of("p.ppm", blue)
+      == Bitmap.filled_by(200, 100, (x, y) => lines.has(x, y) and x < 7)
+  })
+}
+
+test "a panel over the whole label leaves nothing to repair" with scenarios {
+  with_tool(() => {
+    expect run_scene("{one_ball} dot 0.5 repair yes\npanel left -5 top -5 width 40 height 40\n")
+      == "Likely clogs cover 0.00 square mm.\nLoose specks: 0.\nNothing needed repair.\n"
+    for name in ["a.ppm", "p.ppm"] { expect pixels_of(name, [255, 255, 255]).count() == 709 * 709 }
+  })
+}
+
+test "a panel that's narrower than the gap clogs, and a repair doesn't fill it" with scenarios {
+  scene = "label width 10 height 10 dpi 254\ntable width 999 tone 0.8\n"
+    + "panel left 5 top 0 width 0.1 height 10\npress line 0.2 gap 0.3 spacing 2.5"
+  with_tool(() => {
+    expect run_scene(scene) != "Likely clogs cover 0.00 square mm.\n"
+    red = pixels_of("p.ppm", [220, 0, 0]).pixels()
+    expect red.any(((x, _)) => x == 50)
+
+    expect run_scene("{scene} repair yes").ends_with("All were repaired.\n")
+    expect pixels_of("a.ppm", black).rows.all(row => not row[50])
+    expect_clean(scene)
+  })
+}

@@ -90,3 +90,16 @@ test "removing a speck from a tight spot leaves no new clog" {
 
   expect repaired(ringed, faults.find(ringed, fine), layout, fine) == ringed
 }
+
+test "a clog in the panel is opened, though it would otherwise be filled" {
+  panel = Window { left: 20, top: 30, right: 20 + each(1, 5, 30), bottom: 31 }
+  ink = after_repair(engraving((x, y) => not panel.has(x, y)), Layout { ..one_body(), panel })
+  expect ink.crop(panel).is_blank() and faults.find(ink, sizes).is_clean()
+}
+
+test "a clog in the panel stays if it can't be opened" {
+  drawn = engraving((_, y) => y is 22..=25 | 27..=30)
+  (contours, panel) =
+    (picture((_, y) => y is 22 | 30), Window { left: 0, top: 26, right: 100, bottom: 27 })
+  expect after_repair(drawn, Layout { ..one_body(), contours, panel }) == drawn
+}

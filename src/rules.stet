@@ -34,7 +34,7 @@ pub fn Rules.may_have_changed(self, ink: Bitmap, x: Int, y: Int) -> Bool {
 }
 
 pub fn Rules.may_ink(self, ink: Bitmap, x: Int, y: Int) -> Bool {
-  @near_clogs.has(x, y) and not @layout.touches_other(ink, x, y)
+  @near_clogs.has(x, y) and not @layout.panel.has(x, y) and not @layout.touches_other(ink, x, y)
 }
 
 pub fn Rules.may_clear(self, x: Int, y: Int) -> Bool { @specks.has(x, y) or @near_clogs.has(x, y) }
