@@ -130,3 +130,19 @@ test "a repair breaks no solid's outline, stalk or stem" (seed: u32) {
   // No paper that the outline enclosed has been let out.
   expect before.pixels().all(((x, y)) => after.has(x, y) or kept.has(x - 1, y - 1))
 }
+
+test "a repair doesn't break a contour whose outer side is under the panel" {
+  (press, above, around, solid, row) = each(
+    ("line 0.2 gap 0.6", 68, 309, "goblet size 19 stretch 2", 6),
+    ("line 0.1 gap 0.3", 24, 242, "bowl size 11", 7),
+  )
+
+  // All that's seen is the back of the rim, which has a long clog just inside its contour.
+  scene = scene_file.parse(
+    "label width 20 height 4 dpi 254\npress {press} repair yes\nview above {above} base -13\n"
+      + "light around {around} above 30\n{solid} tone 0\n"
+      + "panel left 0 top 0 width 20 height {F64(row) / 10.0}"
+  )
+  art = prepare(scene)
+  expect art.found.clogged_pixels > 0 and not art.ink.rows[row][75..125].has(false)
+}

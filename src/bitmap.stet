@@ -148,5 +148,10 @@ pub fn Window.within(self, other: Window) -> Window {
 
 pub fn Window.has(self, x: Int, y: Int) -> Bool { @left <= x < @right and @top <= y < @bottom }
 
+// Returns the first pixel outside the window in each direction, from one that's inside it.
+pub fn Window.exits(self, x: Int, y: Int) -> [Pixel; 4] {
+  [(@left - 1, y), (@right, y), (x, @top - 1), (x, @bottom)]
+}
+
 pub fn Window.width(self) -> Size { @right - @left }
 pub fn Window.height(self) -> Size { @bottom - @top }

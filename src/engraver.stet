@@ -181,6 +181,6 @@ pub fn engrave_with_layout(scene: Scene) -> (Bitmap, Layout) {
 
   engraver = Engraver(scene)
   spots = engraver.spots()
-  layout = Layout.of(spots, engraver.stage.bodies, engraver.stage.width, scene.panel_window())
+  layout = Layout.of(spots, engraver.stage)
   (trimmed(engraver.draw(spots), scene), layout)
 }

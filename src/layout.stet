@@ -1,8 +1,8 @@
 // What a repair has to know about the scene behind an engraving.
 import parallel
 import ./bitmap { Bitmap, Window }
-import ./body { Body }
 import ./outline { Spot }
+import ./stage { Stage }
 
 pub data Layout {
   owners: List<List<i32>>,  // the body that's seen at each pixel, or the background
@@ -10,13 +10,24 @@ pub data Layout {
   panel: Window = Window.empty(),
 }
 
-pub fn Layout.of(spots: [List<Spot>], bodies: [Body], width: Size, panel: Window) -> Layout {
+pub fn Layout.of(spots: [List<Spot>], stage: Stage) -> Layout {
   claim result.has_owners_of(spots)
 
-  var contours = Bitmap.blank(width, spots.size)
-  for (x, y) in outline.edge_pixels(spots, bodies) {
+  panel = stage.scene.panel_window()
+  widest_contour = 2 * stage.scene.label.pixels_to_hold(stage.scene.press.line)
+  var contours = Bitmap.blank(stage.width, spots.size)
+  for (x, y) in outline.edge_pixels(spots, stage.bodies) {
     for (column, row) in [(x, y), (x - 1, y), (x + 1, y), (x, y - 1), (x, y + 1)] {
       if contours.window().has(column, row) { contours.set(column, row, true) }
+    }
+
+    // A panel can hide an edge but not all of its contour. The thread then runs along the panel.
+    if not panel.has(x, y) { continue }
+    for (column, row) in panel.exits(x, y) {
+      if max((column - x).abs(), (row - y).abs()) < widest_contour
+          and spots.get(row)?.get(column)?.owner == spots[y][x].owner {
+        contours.set(column, row, true)
+      }
     }
   }
 

@@ -21,3 +21,16 @@ test "ink touches another owner's at a side or a corner" {
   expect layout.touches_other(ink, 1, 1) and layout.touches_other(ink, 2, 1)
   expect not layout.touches_other(ink, 3, 3) and not layout.touches_other(ink, 0, 2)
 }
+
+test "the thread runs along a panel that hides the edge, unless it hides the whole contour" {
+  (inset, has_thread) = each((12, true), (20, false))
+  (near, far) = (F64(inset) / 10.0, F64(80 - inset) / 10.0)
+  (panel, x, y) = each(
+    ("left 0 top 0 width {near} height 8", inset, 40),
+    ("left {far} top 0 width 8 height 8", 79 - inset, 40),
+    ("left 0 top 0 width 8 height {near}", 40, inset),
+    ("left 0 top {far} width 8 height 8", 40, 79 - inset),
+  )
+  (_, layout) = engraver.engrave_with_layout(scene_file.parse("{ball}\npanel {panel}"))
+  expect layout.contours.has(x, y) == has_thread
+}
