@@ -37,6 +37,7 @@ pub fn prepare(scene: Scene) -> Artwork {
       and every x: Int, y: Int { not clogs.find(result.ink, press.gap).is_set(x, y) }
   }
 
+  claim result.ink.is_blank_in(scene.panel_window())
   claim audit.has_no_thin_mark(result.ink, press.line)
   claim if engraver.engrave_with_layout(scene) returns (_, seen) {
     audit.joins_no_bodies(engraved, result.ink, seen.owners)

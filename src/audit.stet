@@ -47,6 +47,7 @@ pub fn passes(drawn: Bitmap, ink: Bitmap, rules: Rules) -> Bool {
 
   claim if result { has_no_thin_mark(ink, rules.sizes.line) }
   claim if result { joins_no_bodies(drawn, ink, rules.layout.owners) }
+  claim if result and drawn.is_blank_in(rules.layout.panel) { ink.is_blank_in(rules.layout.panel) }
   claim every x: Int, y: Int {
     if result and ink.is_set(x, y) != drawn.is_set(x, y) { rules.is_by_fault(x, y) }
   }

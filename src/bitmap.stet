@@ -54,6 +54,11 @@ pub spec fn Bitmap.is_near(self, x: Int, y: Int, reach: Int) -> Bool {
   }
 }
 
+// No pixel of the window is set.
+pub spec fn Bitmap.is_blank_in(self, window: Window) -> Bool {
+  every y in window.top..window.bottom, x in window.left..window.right { not @is_set(x, y) }
+}
+
 // This is set wherever `other` is clear, and in a margin all around it.
 pub spec fn Bitmap.is_negative_of(self, other: Bitmap, margin: Int) -> Bool {
   @width == other.width + 2 * margin

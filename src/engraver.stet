@@ -143,6 +143,7 @@ fn Engraver.draw(self, take spots: List<List<Spot>>) -> Bitmap {
   proved require spots.size == @stage.height and every row in spots { row.size == @stage.width }
   claim @has_only_own_ink(result, old spots)
   claim keeps_bodies_apart(result, old spots)
+  claim result.is_blank_in(@stage.scene.panel_window())
 
   outline.draw(edit spots, @stage.bodies, @limits)
 
@@ -164,6 +165,7 @@ fn trimmed(ink: Bitmap, scene: Scene) -> Bitmap {
 pub fn engrave(scene: Scene) -> Bitmap {
   claim Engraver(scene).has_only_own_ink(result, Engraver(scene).spots())
   claim keeps_bodies_apart(result, Engraver(scene).spots())
+  claim result.is_blank_in(scene.panel_window())
   claim every y in 0..result.rows.size, x in 0..result.width {
     if result.rows[y][x] {
       Brush.round(scene.label.pixels(scene.press.line)).can_paint(result, x, y)
@@ -177,7 +179,7 @@ pub fn engrave(scene: Scene) -> Bitmap {
 // A layout takes five more bytes a pixel, so it's only made for a repair.
 pub fn engrave_with_layout(scene: Scene) -> (Bitmap, Layout) {
   claim result.0 == engrave(scene)
-  claim result.1.has_owners_of(Engraver(scene).spots())
+  claim result.1.has_owners_of(Engraver(scene).spots()) and result.1.panel == scene.panel_window()
 
   engraver = Engraver(scene)
   spots = engraver.spots()

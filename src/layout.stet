@@ -11,7 +11,7 @@ pub data Layout {
 }
 
 pub fn Layout.of(spots: [List<Spot>], stage: Stage) -> Layout {
-  claim result.has_owners_of(spots)
+  claim result.has_owners_of(spots) and result.panel == stage.scene.panel_window()
 
   panel = stage.scene.panel_window()
   widest_contour = 2 * stage.scene.label.pixels_to_hold(stage.scene.press.line)

@@ -126,6 +126,13 @@ pub proof fn proof_shows_all_ink(scene: Scene, gap: Size, x: Int, y: Int) {
   }
 }
 
+// The engraving that `run` saves is bare paper all over the panel.
+pub proof fn panel_is_bare(scene: Scene, x: Int, y: Int) {
+  claim if artwork.prepare(scene) returns art and Picture.engraving(art.ink) returns picture {
+    if scene.panel_window().has(x, y) { picture.color_at(x, y) is :paper }
+  }
+}
+
 fn report_error(exit_code: u8, message: Str) -> u8 {
   io.report(exit_code, "engrave: {system.unquoted_line(message)}")
 }

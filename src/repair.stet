@@ -18,6 +18,7 @@ pub fn repaired(drawn: Bitmap, found: Faults, take layout: Layout, sizes: Sizes)
   claim audit.has_no_thin_mark(result, sizes.line)
   claim audit.joins_no_bodies(drawn, result, (old layout).owners)
   claim audit.changes_only_faults(drawn, result, found.clogs, found.speck_pixels(), sizes)
+  claim if drawn.is_blank_in((old layout).panel) { result.is_blank_in((old layout).panel) }
 
   rules = Rules(found, layout, sizes)
   ink = retouched(drawn, found, rules)
