@@ -1,6 +1,7 @@
 #!/bin/sh
 # Runs the built program, $PROGRAM, on a label with as many pixels as are allowed, and then with a
-# repair. That takes five minutes and 10 GB, so the gate leaves it out. Start it in an empty folder.
+# panel and a repair. That takes five minutes and 10 GB, so the gate leaves it out. Start it in an
+# empty folder.
 set -eu
 
 cat > scene.txt <<'END'
@@ -16,6 +17,7 @@ grep -q "viewBox='0 0 25000 20000'" label.svg
 grep -q '</svg>' proof.svg
 
 sed 's/^press .*/& dot 0.1 repair yes/' scene.txt > repair.txt
+echo 'panel left 30 top 70 width 70 height 8' >> repair.txt
 "$PROGRAM" repair.txt label.svg proof.svg > report.txt
 cat report.txt
 grep -q "<path fill='#006ee6' d='M" proof.svg
