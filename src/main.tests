@@ -1,5 +1,6 @@
 // These tests run the real main on a simulated machine.
 import codec
+import sha256
 import server/scenarios { CommandResult, read_file, read_file_bytes, run_command, write_file }
 import ./bitmap { Bitmap }
 import ./brush { Brush }
@@ -429,5 +430,20 @@ test "a panel that's narrower than the gap clogs, and a repair doesn't fill it" 
     expect run_scene("{scene} repair yes").ends_with("All were repaired.\n")
     expect pixels_of("a.ppm", black).rows.all(row => not row[50])
     expect_clean(scene)
+  })
+}
+
+fn fingerprint(name: Str) -> Text {
+  codec.hex(sha256.sha256(read_file_bytes(name) else panic("it's saved"))[..8])
+}
+
+test "a scene with no panel has the pictures that it had before there were panels" with scenarios {
+  (settings, engraving, marked) = each(
+    ("repair no", "803adc1bcf43742c", "44079f914fbac4a7"),
+    ("dot 1.2 repair yes", "539218c71834f4df", "fd02a2e0f145bda8"),
+  )
+  with_tool(() => {
+    _ = run_scene(apple.replace("gap 0.2", "gap 0.2 {settings}"))
+    expect fingerprint("a.ppm") == engraving and fingerprint("p.ppm") == marked
   })
 }
