@@ -47,6 +47,8 @@ has to be stated. Lengths are in mm on the printed label, and angles are in degr
 | | `softness` | of the shadows' edges, from 0 to 1 | 0.3 |
 | `table` | `width`, `depth` | an oval of lines that takes shadows. With no `table`, the ground is bare | the label's width, the table's width |
 | | `tone` | from 0 for white to 1 for black | 0.15 |
+| `panel` | `left`, `top` | from the label's left and top edges to a rectangle of bare paper | |
+| | `width`, `height` | its size | |
 | `apple`, `pear`, `lemon`, `ball`, `bottle`, `bowl`, `goblet` | `x`, `y` | right of the table's middle, and back from it | 0 |
 | | `lift` | from the table to its lowest point, as for fruit in a bowl | 0 |
 | | `size` | its height when upright, without a stem | by shape |
@@ -58,6 +60,18 @@ has to be stated. Lengths are in mm on the printed label, and angles are in degr
 A stalk or a goblet's stem that's too thin for the press is widened to one drawn line, which is the
 press's line in whole pixels and one more, so that it prints in one piece with its solid. A stalk
 that's shorter than the press's line, or a whole solid that's thinner than it, may be left out.
+
+## A panel for lettering
+
+    panel left 20 top 70 width 60 height 12
+
+A scene can have one panel, which needs all four settings. It's bare paper that hides whatever is
+behind it, and takes every pixel that it covers, even partly. It may hang over the label's edge, or
+miss the label. It has no border, no shadow and no mark in the proof.
+
+Lines run right up to it. Where its edge leaves a sliver or a corner that's thinner than the press's
+line, that's trimmed off, even from a contour, a stalk or a stem. The proof, what's printed and any
+repair all go by the engraving with its panel, so a stub that it leaves can be a speck.
 
 ## Specks and repair
 
@@ -116,6 +130,9 @@ Proved, for any run that finishes:
 - **What a repair changed.** In the proof, each added pixel is amber, and each removed one is blue,
   unless it's red or yellow within two gaps of a fault that's left. Without `repair yes`, or with a gap
   of one pixel, nothing is changed.
+- **A bare panel.** The engraving is drawn with no ink in the panel's pixels, and each repair is checked
+  for that before it's saved. Which pixels the panel takes, that the rest is drawn as it would be
+  without it, and that a scene with no panel is unchanged, are only tested.
 - **Your files.** A run that succeeds saves two pictures: the scene's engraving, and then the proof
   of that engraving for the scene's gap. Nothing else is written. Before each save, the system has
   said that the file isn't the scene's, and before the second, that it isn't the engraving that was
@@ -125,10 +142,10 @@ Proved, for any run that finishes:
   just that many is accepted, and the message, are only tested.
 
 Each repaired engraving is checked before it's saved, and the run stops if that fails. The check is
-proved to pass only if there's no thin mark, no added ink touches another solid's or the table's, even
-at a corner, and every change is on a speck that was found, or within two drawn lines and two drawn
-gaps of a clog. That a repair makes no new clog or speck, breaks no contour, stalk or stem, opens
-long clogs, and succeeds at all, are only tested.
+proved to pass only if there's no thin mark, no added ink is in the panel or touches another solid's
+or the table's, even at a corner, and every change is on a speck that was found, or within two drawn
+lines and two drawn gaps of a clog. That a repair makes no new clog or speck, breaks no contour, stalk
+or stem, opens long clogs, and succeeds at all, are only tested.
 
 Turning mm into whole pixels, which several of those rely on, is only tested. So are the rest of
 reading scenes, lighting and shadows, that stalks and stems print in one piece, and spacing, adding
