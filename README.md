@@ -99,56 +99,56 @@ then needs 10 GB.
 
 ## What's proved, and what's tested
 
-Proved, for any run that finishes:
+These are proved for any run that finishes. A drawn line or gap is your press's, rounded up to whole
+pixels, and one pixel more. Distances from an edge, a clog or a speck are taken across and down.
 
-- **Pure ink or paper.** Each pixel in a PPM engraving's rows is pure black or pure white. The SVG,
-  and putting the rows in a file, are only tested.
-- **Crosshatching.** A surface's main lines come first. A second set is cut only if the first has
-  swollen until its gaps are as thin as they may be, and is still too light. Until then, if there's
-  room for a line, the first set follows the tone to within half a thinnest line. The widths that are
-  chosen never make a line or a gap too thin. The thinnest line and gap are your press's, in whole
-  pixels, and one pixel more. Finding a pixel's tone and its place among the stripes, which way the
-  main lines run, and drawing lines at the chosen widths, are only tested.
-- **What's in front.** Each pixel belongs to the nearest solid that its line of sight meets, to within
-  0.00001 mm, or else to the table. Before any repair, an inked pixel is on a line of that
-  surface, or within two lines' width, across and down, of that solid's own edge, fold or crease. No
-  ink lies side by side with another solid's, or the table's. Placing the solids, where a line of
-  sight meets one, finding folds and creases, and that contours are drawn in full and aren't cut by a
-  solid behind them, are only tested. Tests of whole pictures have fruit in a bowl, a goblet's stem, a
-  stalk, and solids that touch, coincide or pass through each other.
-- **No thin marks.** Every inked pixel is under a round brush as wide as the press's line that lies
-  wholly on ink. The brush is made of pixels, so on a slant it can be a fraction of one narrower.
-- **Clogs.** A pixel is found to clog exactly if it's paper with no room for a circle as wide as the
-  press's gap, and is more than a gap's walk over paper from any that has room, or from the label's
-  edge. The proof is red exactly there, and gray or amber exactly where the engraving has ink. More
-  than two gaps from any clog or speck, across or down, it has only gray, bare paper and a repair's
-  changes. That the patches are drawn, the colors' values, and the area or advice that's printed, are
-  only tested.
-- **A clean verdict.** If the verdict is that all were repaired, or that nothing needed it, the saved
-  engraving has no likely clog and no speck. Printing the verdict, counting specks, and that nothing
-  else is taken for one, are only tested.
-- **What a repair changed.** In the proof, each added pixel is amber, and each removed one is blue,
-  unless it's red or yellow within two gaps of a fault that's left. Without `repair yes`, or with a gap
-  of one pixel, nothing is changed.
-- **A bare panel.** The engraving is drawn with no ink in the panel's pixels, and each repair is checked
-  for that before it's saved. Which pixels the panel takes, that the rest is drawn as it would be
-  without it, and that a scene with no panel is unchanged, are only tested.
-- **Your files.** A run that succeeds saves two pictures: the scene's engraving, and then the proof
-  of that engraving for the scene's gap. Nothing else is written. Before each save, the system has
-  said that the file isn't the scene's, and before the second, that it isn't the engraving that was
-  just saved. That this catches links, and writing each picture in its format, are only tested.
+- **Pure ink or paper.** Each pixel in a PPM engraving's rows is pure black or pure white.
+- **Crosshatching.** A second set of lines is cut only where the first has swollen until its gaps
+  are down to one drawn gap, and is still too light. Until then, wherever there's room for a line,
+  the first set follows the tone to within half a drawn line. No line or gap is given a width less
+  than a drawn one. Finding a pixel's tone and its place among the stripes, which way the lines run,
+  and drawing them at those widths, are only tested.
+- **What's in front.** Each pixel belongs to the nearest solid that's seen there, or else to the
+  table. Before any repair, it's inked only by that surface's own lines, or within two drawn lines of
+  that solid's own edge, fold or crease. One solid's ink never lies side by side with another's, or
+  the table's. Placing the solids, working out where each is seen, finding folds and creases, and that
+  contours are drawn in full, are only tested.
+- **No thin marks.** All of the ink could be painted with a round brush as wide as the press's line.
+  The brush is made of pixels, so on a slant it can be a fraction of one narrower. This doesn't cover
+  the neck where two marks just touch, which can be much thinner than the line.
+- **Clogs.** A clog is paper with no room for a circle as wide as the press's gap. Paper is let off if
+  it's within one gap, over paper, of a place that has room, or of the label's edge. The proof is red
+  exactly on the saved engraving's clogs, and gray or amber exactly on its ink. More than two gaps
+  from any clog or speck, it has only gray, bare paper and a repair's changes. That the yellow patches
+  are drawn is only tested.
+- **A clean result.** `All were repaired.` or `Nothing needed repair.` is chosen only if the saved
+  engraving has no likely clog and no speck. Counting specks, and that nothing else is taken for one,
+  are only tested.
+- **What a repair changed.** In the proof, each added pixel is amber. Each removed one is blue, unless
+  the mark for a clog or a speck that's left covers it. Without `repair yes`, or with a gap of one
+  pixel, nothing is changed.
+- **A bare panel.** Before any repair, the engraving has no ink in the panel's pixels. Which pixels
+  those are, that the rest is drawn as it would be without the panel, and that a scene with no panel
+  is unchanged, are only tested.
+- **Your files.** A run that succeeds saves the scene's engraving, and then the proof of that
+  engraving, and nothing else. Before each save, the system has said that the file isn't your scene,
+  and before the second, that it isn't the engraving. That this catches links is only tested.
   Saving a file whole or not at all is left to Stet's library.
-- **A label's size.** No scene is accepted whose label has more than 500,000,000 pixels. That one of
-  just that many is accepted, and the message, are only tested.
+- **A label's size.** No label of more than 500,000,000 pixels is accepted. That one of just that many
+  is accepted is only tested.
 
-Each repaired engraving is checked before it's saved, and the run stops if that fails. The check is
-proved to pass only if there's no thin mark, no added ink is in the panel or touches another solid's
-or the table's, even at a corner, and every change is on a speck that was found, or within two drawn
-lines and two drawn gaps of a clog. That a repair makes no new clog or speck, breaks no contour, stalk
-or stem, opens long clogs, and succeeds at all, are only tested.
+Every repair is checked before it's saved, and the run stops if the check fails. The check is proved
+to pass only if:
 
-Turning mm into whole pixels, which several of those rely on, is only tested. So are the rest of
-reading scenes, lighting and shadows, that stalks and stems print in one piece, and spacing, adding
-and dropping stripes. The proofs about a finished engraving only limit where its ink may be, so that
-its lines are there at all is tested too. Array bounds and arithmetic that aren't proved are checked
-as it runs.
+- there's no thin mark, in the sense above
+- no added ink is in the panel, or touches another solid's ink or the table's, even at a corner
+- every change is on a speck that was found, or within two drawn lines and two drawn gaps of a clog
+
+That a repair succeeds at all, opens long clogs, makes no new clog or speck, and breaks no contour,
+stalk or stem, is only tested.
+
+Several of those rules rely on steps that are only tested: reading the scene, turning mm into whole
+pixels, writing the SVG and PPM files, the proof's exact colors, and printing the words and numbers.
+The proofs limit where ink may be, so that the lines are there at all is only tested too. So are
+lighting and shadows, spacing, adding and dropping stripes, and that stalks and stems print in one
+piece. Array bounds and arithmetic that aren't proved are checked as it runs.
