@@ -53,6 +53,25 @@ test "a label with too many pixels is refused before anything is saved" with sce
   })
 }
 
+test "a press that's typed in microns is refused before anything is saved" with scenarios {
+  (scene, place, name, value) = each(
+    ("press line 0.1 gap 0.1 dot 150 repair yes\nlabel dpi 50\ntable\napple", 1, "dot", "150"),
+    ("press line 40 gap 40\nlabel dpi 50\ntable\napple", 1, "line", "40"),
+    (
+      "label width 30 height 30 dpi 600\npress line 0.1 gap 0.1 dot 10.01 repair yes\nball size 20",
+      2,
+      "dot",
+      "10.01",
+    ),
+  )
+  with_tool(() => {
+    write_file("scene.txt", scene)
+    range = "has to be a number from 0.01 to 10, and not '{value}'. It's in mm"
+    expect run_command("scene.txt a.ppm p.ppm") == refusal(1, "scene.txt:{place}: '{name}' {range}")
+    expect read_file_bytes("a.ppm") is none and read_file_bytes("p.ppm") is none
+  })
+}
+
 test "the scene is never written over" with scenarios {
   with_tool(() => {
     expect run_command("apple.txt ./apple.txt p.ppm")
@@ -242,6 +261,14 @@ test "an engraving with no faults needs no repair" with scenarios {
     expect run_scene("{scene} dot 0.1 repair yes")
       == "Likely clogs cover 0.00 square mm.\nLoose specks: 0.\nNothing needed repair.\n"
     expect pixels_of("a.ppm", black) == engraver.engrave(scene_file.parse(scene))
+  })
+}
+
+test "a dot of just 10 mm is accepted" with scenarios {
+  scene = "label width 20 height 10 dpi 254\npress line 0.2 gap 0.2 dot 10\n"
+    + "view above 90 base 5\ntable width 400\n"
+  with_tool(() => {
+    expect run_scene(scene) == "Likely clogs cover 0.00 square mm.\nLoose specks: 0.\n"
   })
 }
 
