@@ -21,6 +21,12 @@ pub fn parse(text: Str) -> Scene {
     label.pixels(label.width) * label.pixels(label.height) <= 500_000_000
   }
 
+  // A press that's typed in microns never gets through.
+  claim if succeeds {
+    press = result.press
+    press.line <= 10.0 and press.gap <= 10.0 and (press.dot else 0.0) <= 10.0
+  }
+
   var general = Map<Text, Statement>(), solids = List<Solid>()
   for index, line in text.trim_prefix("\u{feff}").lines() {
     var statement = parse_statement(line, index + 1) else continue

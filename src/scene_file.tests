@@ -100,6 +100,23 @@ test "a press that's coarser than the whole label is refused" {
     == "1: a line and a gap don't fit on the label. They're in mm"
 }
 
+type Hundredths = Int where 1 <= it <= 2_000_000
+
+test "a line, a gap or a dot is accepted up to 10 mm, and past that the mistake is named" (
+  drawn: Hundredths,
+) {
+  (name, hundredths) = (each("line", "gap", "dot"), each(drawn, 1000, 1001, 9900, 9901))
+  size = "{F64(hundredths) / 100.0}"
+  expect complaint("press line 1 gap 1 dot 1".replace("{name} 1", "{name} {size}"))
+    == if hundredths <= 1000 {
+      "accepted"
+    } else if name != "dot" and hundredths > 9900 {
+      "1: a line and a gap don't fit on the label. They're in mm"
+    } else {
+      "1: '{name}' has to be a number from 0.01 to 10, and not '{size}'. It's in mm"
+    }
+}
+
 test "a label of more than 500,000,000 pixels is refused, and one of just that many isn't" {
   expect complaint(press_line + "label width 2500 height 2000 dpi 254") == "accepted"
   expect complaint(press_line + "label width 2500 height 2000.01 dpi 254")
