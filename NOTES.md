@@ -55,8 +55,8 @@
 - In the proof, a clog's yellow patch reaches two gaps around it.
 - There's no perspective: moving a solid back raises it on the label, and doesn't shrink it.
 - Solids may pass through each other, and the label's edge crops them, without a warning.
-- A `spacing` with no room for a line and a gap is refused, and so are a line and a gap that don't fit on the label.
+- A `spacing` with no room for a line and a gap is refused, and so are a line and a gap that don't fit on the label, which is said even if one of them is also more than 10 mm.
 - A scene is UTF-8, and its lines end in LF or CR LF. A CR alone doesn't end a line or a comment.
-- Lengths run from 0.01 to 10,000 mm, dpi from 10 to 10,000, and stretch from 0.1 to 10.
+- Lengths run from 0.01 to 10,000 mm, or to 10 for a `line`, `gap` or `dot`, dpi from 10 to 10,000, and stretch from 0.1 to 10.
 - An SVG engraving is one black path on a white rectangle. A viewer may smooth its edges on a screen.
 - Each picture is saved whole or not at all, the engraving first. If the proof can't be saved, the new engraving stays.

@@ -35,9 +35,9 @@ has to be stated. Lengths are in mm on the printed label, and angles are in degr
 
 | Subject | Setting | Meaning | Default |
 |-|-|-|-|
-| `press` | `line`, `gap` | the thinnest that the press can hold | |
+| `press` | `line`, `gap` | the thinnest that the press can hold, up to 10 | |
 | | `spacing` | between rings on a solid's surface that faces you. Near the least that's allowed, every other one is dropped | 2.2 times a drawn line and gap |
-| | `dot` | the smallest loose mark that the plate holds | none |
+| | `dot` | the smallest loose mark that the plate holds, up to 10 | none |
 | | `repair` | `yes` removes specks and repairs clogs | `no` |
 | `label` | `width`, `height`, `dpi` | the picture's size | 100, 100, 1200 |
 | `view` | `above` | how steeply you look down, from 1 to 90 | 20 |
@@ -136,6 +136,8 @@ pixels, and one pixel more. Distances from an edge, a clog or a speck are taken 
   Saving a file whole or not at all is left to Stet's library.
 - **A label's size.** No label of more than 500,000,000 pixels is accepted. That one of just that many
   is accepted is only tested.
+- **No microns.** No `line`, `gap` or `dot` of more than 10 mm is accepted. That one of just 10 is
+  accepted, and the message's words, are only tested.
 
 Every repair is checked before it's saved, and the run stops if the check fails. The check is proved
 to pass only if:

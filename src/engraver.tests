@@ -213,7 +213,7 @@ test "settings at the ends of their ranges are engraved without a panic" {
     + " tilt 0|90|180|-360|33 turn 0|90|-45 tone 0|1 gloss 0|1 stripes around|along \n"
   setup = [
     "label width 0.1 height 0.1 dpi 10|10000 \n press line 0.01 gap 0.01",
-    "label width 31 height 31 dpi 25.4 \n press line 0.01|15 gap 0.01|15",
+    "label width 31 height 31 dpi 25.4 \n press line 0.01|10 gap 0.01|10",
     "label width 200 height 200 dpi 10 \n press line 1 gap 1 spacing 11|10000",
   ][rng.below(3)]
   text = pick_settings(

@@ -12,6 +12,9 @@ type Statement { line_number: Int?, subject: Text, settings: Map<Text, Text> }
 const shortest = 0.01
 const longest = 10_000.0
 
+// A press's line, gap or dot that's larger than this was probably stated in microns.
+const coarsest = 10.0
+
 // Each takes about 15 bytes while it's drawn.
 const most_pixels = 500_000_000
 
@@ -91,6 +94,10 @@ fn Statement.position(edit self, name: Str) -> F64? { @number(name, -longest, lo
 fn Statement.angle(edit self, name: Str) -> F64? { @number(name, -360.0, 360.0) }
 fn Statement.share(edit self, name: Str) -> F64? { @number(name, 0.0, 1.0) }
 
+fn Statement.press_size(edit self, name: Str) -> F64? {
+  @number(name, shortest, coarsest) catch e { fail @mistake("{e.message}. It's in mm") }
+}
+
 fn Statement.finish(self) {
   for name, _ in @settings { fail @mistake("'{name}' isn't a setting of the {@subject}") }
 }
@@ -122,7 +129,7 @@ fn read_scene(edit general: Map<Text, Statement>, take solids: List<Solid>) -> S
   label = read_label(edit line_for(edit general, "label"))
   scene = Scene {
     label,
-    press: read_press(edit line_for(edit general, "press")),
+    press: read_press(edit line_for(edit general, "press"), label),
     view: read_view(edit line_for(edit general, "view"), label),
     light: read_light(edit line_for(edit general, "light")),
     tabletop: if edit general.get("table") is some(line) {
@@ -132,11 +139,6 @@ fn read_scene(edit general: Map<Text, Statement>, take solids: List<Solid>) -> S
     },
     solids,
     panel: if edit general.get("panel") is some(line) { read_panel(edit line) } else { none },
-  }
-
-  // This catches a press that's stated in microns.
-  if scene.press.line + scene.press.gap > min(label.width, label.height) {
-    fail general["press"].mistake("a line and a gap don't fit on the label. They're in mm")
   }
 
   if scene.spacing() < scene.tightest_spacing() {
@@ -156,8 +158,14 @@ fn read_label(edit line: Statement) -> Label {
 }
 
 // These have no defaults, since a guess about someone's press could spoil a print run.
-fn read_press(edit line: Statement) -> Press {
-  (some(thinnest), some(gap)) = (line.length("line"), line.length("gap"))
+fn read_press(edit line: Statement, label: Label) -> Press {
+  // This mistake comes first, though either of the two may also be out of its range.
+  if ["line", "gap"].filter_map(name => line.settings.get(name)?.to_float()) is [first, second]
+      and first + second > min(label.width, label.height) {
+    fail line.mistake("a line and a gap don't fit on the label. They're in mm")
+  }
+
+  (some(thinnest), some(gap)) = (line.press_size("line"), line.press_size("gap"))
     else fail line.mistake("state the thinnest line and gap, as in 'press line 0.1 gap 0.1'")
 
   repair = line.settings.swap_remove("repair") else "no"
@@ -169,7 +177,7 @@ fn read_press(edit line: Statement) -> Press {
     line: thinnest,
     gap,
     spacing: line.length("spacing"),
-    dot: line.length("dot"),
+    dot: line.press_size("dot"),
     repair: repair == "yes",
   }
 }
