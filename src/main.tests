@@ -264,6 +264,14 @@ test "an engraving with no faults needs no repair" with scenarios {
   })
 }
 
+test "a clog of a few pixels isn't printed as none" with scenarios {
+  with_tool(() => {
+    expect run_scene("label width 20 height 20\npress line 0.1 gap 0.1\nball size 2\n")
+      == "Likely clogs cover less than 0.01 square mm.\n"
+    expect pixels_of("p.ppm", [220, 0, 0]).count() == 9
+  })
+}
+
 test "a dot of just 10 mm is accepted" with scenarios {
   scene = "label width 20 height 10 dpi 254\npress line 0.2 gap 0.2 dot 10\n"
     + "view above 90 base 5\ntable width 400\n"
