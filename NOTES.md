@@ -17,7 +17,7 @@
 4. No mark is thinner than the thinnest line that my press can hold.
 5. Lines are spaced to leave a gap that my press can hold, and where paper is still pinched, the proof marks it.
 6. A run never writes over my scene, and the proof never replaces the engraving.
-7. I'm never given an area of clogs at a dpi where none could be found.
+7. I'm never given an area of clogs at a dpi where none could be found, and I'm told `0.00` only when there's no likely clog.
 8. The proof shows every inked pixel of my engraving, as gray or amber, and no other pixel has those colors.
 9. A stalk or a stem that's drawn never comes apart from its solid, unless something in front hides the join or the label's edge crops it. A repair may remove either as a speck.
 10. When I'm told that all were repaired, or nothing needed it, my saved engraving has no likely clog and no speck.

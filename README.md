@@ -13,10 +13,10 @@ The proof shows the engraving in gray, and each likely clog in red on a patch wh
 yellow and the ink is amber. A pinch up to two gaps long that's open at both ends isn't a clog,
 however narrow it is. It can also mark loose specks, and repair both (see below).
 
-The command prints the clogs' area. If the press's gap rounds up to just one pixel, none can be
-found, so it saves both pictures and prints the least dpi that would do. It exits with 1 for a
-mistake in the scene, 2 for a wrong argument or a scene that can't be read, and 3 if a picture can't
-be saved.
+The command prints the clogs' area. That's `0.00` only if there are none, and a smaller one than it
+can show is `less than 0.01`. If the press's gap rounds up to just one pixel, none can be found, so
+it saves both pictures and prints the least dpi that would do. It exits with 1 for a mistake in the
+scene, 2 for a wrong argument or a scene that can't be read, and 3 if a picture can't be saved.
 
 The first example has 29 million pixels, and takes about 6 seconds on four cores and 430 MB. Both
 grow with the number of pixels. A label of more than 500,000,000 is refused as a mistake in the scene,

@@ -61,8 +61,9 @@ fn save(file: cli.File, format: Format, picture: Picture, label: Label) {
 
 fn clog_report(scene: Scene, clogged_pixels: Int) -> Text {
   if scene.label.can_find_clogs(scene.press.gap) {
-    area = F64(clogged_pixels) * scene.label.pixel_size().powi(2)
-    return "Likely clogs cover {area.to_fixed(2)} square mm."
+    rounded = (F64(clogged_pixels) * scene.label.pixel_size().powi(2)).to_fixed(2)
+    area = if clogged_pixels > 0 and rounded == "0.00" { "less than 0.01" } else { rounded }
+    return "Likely clogs cover {area} square mm."
   }
 
   var dpi = scene.label.dpi.ceil()
