@@ -2,12 +2,7 @@
 
 ## Open questions
 
-- May ink go from just outside the panel? Its edge can leave a sliver of a line, or a sharp corner, that's thinner
-  than the press's line. The ticket leaves all that's outside as it was, but rule 4 outranks it, so that's trimmed,
-  as at the label's edge. A panel that covers only part of a thin stalk's or stem's width can therefore part it.
-  I've taken the panel to be "something in front" in rule 9.
-- Should the message for an unknown subject list `panel`? It doesn't, since by rule 15 a scene without a panel
-  gives the same words as before.
+None.
 
 ## Rules that must always hold
 
@@ -19,13 +14,13 @@
 6. A run never writes over my scene, and the proof never replaces the engraving.
 7. I'm never given an area of clogs at a dpi where none could be found, and I'm told `0.00` only when there's no likely clog.
 8. The proof shows every inked pixel of my engraving, as gray or amber, and no other pixel has those colors.
-9. A stalk or a stem that's drawn never comes apart from its solid, unless something in front hides the join or the label's edge crops it. A repair may remove either as a speck.
+9. A stalk or a stem that's drawn never comes apart from its solid, unless something in front hides the join, or the label's edge or the panel crops it. A repair may remove either as a speck.
 10. When I'm told that all were repaired, or nothing needed it, my saved engraving has no likely clog and no speck.
 11. A repaired engraving has no mark thinner than my press's line, and no object's ink runs across or touches another's. Ink that already touched only at a corner before the repair may stay so.
 12. Repair changes nothing away from the clogs and specks, and the proof shows every pixel that it changed, unless a mark for what's left covers it.
 13. A repair leaves no new clog or speck, and breaks no contour, stalk or stem, except by removing a speck. It may thin a contour down to my press's line.
 14. My saved engraving never has ink in the panel.
-15. A scene without a panel gives the same pictures and words as it did before there were panels.
+15. Having panels changes nothing in the pictures or the report of a scene without one.
 
 ## Other rules
 

@@ -36,8 +36,7 @@ pub fn parse(text: Str) -> Scene {
     if Shape.from_name(statement.subject) is some(shape) {
       solids.push(read_solid(shape, edit statement))
       statement.finish()
-    } else if not subjects.has(statement.subject) and statement.subject != "panel" {
-      // The panel isn't listed, since a scene without one has to keep its words (NOTES.md).
+    } else if not subjects.has(statement.subject) {
       known = subjects.join(", ") + ", " + Shape.all.map(shape => shape.name).join(", ")
       fail statement.mistake("'{statement.subject}' isn't one of {known}")
     } else if general.has(statement.subject) {
@@ -60,7 +59,7 @@ pub fn parse(text: Str) -> Scene {
   scene
 }
 
-const subjects: List<Text> = ["label", "press", "view", "light", "table"]
+const subjects: List<Text> = ["label", "press", "view", "light", "table", "panel"]
 
 fn parse_statement(line: Str, line_number: Int) -> Statement? {
   words = line.cut('#').0.words().list()

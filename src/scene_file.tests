@@ -153,7 +153,7 @@ test "a panel is placed by two positions and two lengths, and has no other setti
     == "2: 'tone' isn't a setting of the panel"
 }
 
-test "an unknown subject is refused in the words that it had before there were panels" {
-  expect complaint("plum")
-    == "1: 'plum' isn't one of label, press, view, light, table, ball, apple, pear, lemon, bottle, bowl, goblet"
+test "an unknown subject is refused with a list of every subject" {
+  expect complaint(press_line + "pannel left 1")
+    == "2: 'pannel' isn't one of label, press, view, light, table, panel, ball, apple, pear, lemon, bottle, bowl, goblet"
 }
