@@ -56,6 +56,12 @@ test "a small pear and a slender goblet each print in one piece" {
   expect count_pieces(engrave(scene)) == 1
 }
 
+test "a slim bottle prints in one piece" {
+  gap = each(0.3, 0.02)
+  setup = "label width 30 height 25\npress line 0.3 gap {gap}\nview base 4\n"
+  expect count_pieces(engrave(scene_file.parse("{setup}bottle size 20 stretch 0.15"))) == 1
+}
+
 test "a thin stem or stalk is one unbroken line, at most two drawn lines wide" {
   lines = each(
     "label width 6 height 4 dpi 600\nview base -3\ngoblet size 20 stretch 0.15",
