@@ -1,4 +1,4 @@
-// Tests of whole pictures in which a stalk or a goblet's stem is about as thin as the press's line.
+// Tests of whole pictures in which a stalk, a stem or a neck is about as thin as the press's line.
 import random
 import vectors { vec3 }
 import ./bitmap { Bitmap }
@@ -113,10 +113,11 @@ fn expect_covered(ink: Bitmap, stage: Stage, points: [Vector], reach: F64) {
   }
 }
 
-test "any stalk or stem prints whole, and is widened to no more than two drawn lines" (seed: u32) {
+test "any stalk, stem or neck prints whole, and is widened to at most two drawn lines" (seed: u32) {
   // A pixel is 0.1 mm. The height includes any stalk, and both it and the width are for size 1.
   var rng = random.new(Int(seed))
-  (shape, height, width) = each(("apple", 1.17, 1.12), ("pear", 1.17, 0.73), ("goblet", 1.0, 0.54))
+  (shape, height, width) =
+    each(("apple", 1.17, 1.12), ("pear", 1.17, 0.73), ("goblet", 1.0, 0.54), ("bottle", 1.0, 0.3))
   (line, size) = (between(edit rng, 0.05, 0.9), between(edit rng, 0.3, 8.0))
   stretch = between(edit rng, 0.1, min(8.0 / size, 10.0))
   solid = "{shape} size {size} stretch {stretch} tilt {rng.below(360)} turn {rng.below(360)}"
@@ -174,9 +175,9 @@ test "a stalk stays whole where it rests on a solid that's listed first" {
     == alone.rows.map(row => row.find_last_where(pixel => pixel))
 }
 
-test "a solid behind a stalk or a stem takes nothing from it, however close it is" (seed: u32) {
+test "a solid behind a stalk, stem or neck takes nothing from it, however close it is" (seed: u32) {
   var rng = random.new(Int(seed))
-  (shape, height) = each(("apple", 1.17), ("pear", 1.17), ("goblet", 1.0))
+  (shape, height) = each(("apple", 1.17), ("pear", 1.17), ("goblet", 1.0), ("bottle", 1.0))
   (line, gap) = (between(edit rng, 0.05, 0.5), between(edit rng, 0.05, 0.5))
   (size, stretch) = (between(edit rng, 3.0, 10.0), between(edit rng, 0.3, 1.0))
   lean = "tilt {60 + rng.below(75)} turn {rng.below(360)} lift {100.0 + rng.float() / 2.0}"
@@ -184,7 +185,7 @@ test "a solid behind a stalk or a stem takes nothing from it, however close it i
   scene = scene_file.parse("{setup}{shape} size {size} stretch {stretch} {lean}")
   (stage, ink) = (Stage(scene), ink_of_last(scene))
 
-  // This stretch has the stalk or the stem, and its joins.
+  // This stretch has the stalk, stem or neck, and its joins.
   spine = spine_of(stage.bodies[1], height * size)
   stem = if shape == "goblet" { spine[5..50] } else { spine[70..] }
   drawn_line = 0.1 * F64(scene.label.pixels(line) + 1)
