@@ -14,11 +14,11 @@ None.
 6. A run never writes over my scene, and the proof never replaces the engraving.
 7. I'm never given an area of clogs at a dpi where none could be found, and I'm told `0.00` only when there's no likely clog.
 8. The proof shows every inked pixel of my engraving, as gray or amber, and no other pixel has those colors.
-9. A stalk or a stem that's drawn never comes apart from its solid, unless something in front hides the join, or the label's edge or the panel crops it. A repair may remove either as a speck.
+9. A stalk, stem or neck that's drawn never comes apart from its solid, unless something in front hides the join, or the label's edge or the panel crops it. A repair may remove one as a speck.
 10. When I'm told that all were repaired, or nothing needed it, my saved engraving has no likely clog and no speck.
 11. A repaired engraving has no mark thinner than my press's line, and no object's ink runs across or touches another's. Ink that already touched only at a corner before the repair may stay so.
 12. Repair changes nothing away from the clogs and specks, and the proof shows every pixel that it changed, unless a mark for what's left covers it.
-13. A repair leaves no new clog or speck, and breaks no contour, stalk or stem, except by removing a speck. It may thin a contour down to my press's line.
+13. A repair leaves no new clog or speck, and breaks no contour, stalk, stem or neck, except by removing a speck. It may thin a contour down to my press's line.
 14. My saved engraving never has ink in the panel.
 15. Having panels changes nothing in the pictures or the report of a scene without one.
 
@@ -41,12 +41,12 @@ None.
 - A likely clog is paper with no room for a circle as wide as the gap, unless it's within one gap of paper that has room. Ink spread isn't modeled.
 - A tone too light for half of the thinnest line is bare paper. Shading stops at 88% ink, so no shadow is a blot.
 - Each solid has a contour, and the lines behind it stop a gap short. That gap never cuts a surface that passes in front.
-- An apple, a pear or a goblet is widened to one drawn line wherever it's thinner, even below its stalk or above its stem, unless all of it is too small or too thin to print. It casts its shadow, and rests on the table, as widened.
+- An apple, a pear, a goblet or a bottle is widened to one drawn line wherever it's thinner, even away from its stalk, stem or neck, unless all of it is too small or too thin to print. It casts its shadow, and rests on the table, as widened.
 - Anything else that's thinner than the press's line isn't drawn, but the lines behind it still stop short. A thin rim isn't widened, so it can leave a loose crumb.
 - Every solid casts a shadow. Wherever one hides the whole light, that's as dark as a ball's, however thin its wall. Its edges are soft.
 - A bottle's or a goblet's highlight is a streak along its axis, however it leans.
 - The table's lines are 0.8 of `spacing` apart. Stripes within a quarter of the least spacing start to be dropped, so asking for the very least gives about twice that.
-- Where two solids are within 8 pixels of each other in depth, the one that's listed first gets the contour, unless the other is in front with a thin stalk or stem, or its join. Where they coincide, only that one is drawn.
+- Where two solids are within 8 pixels of each other in depth, the one that's listed first gets the contour, unless the other is in front with a thin stalk, stem or neck, or its join. Where they coincide, only that one is drawn.
 - In the proof, a clog's yellow patch reaches two gaps around it.
 - There's no perspective: moving a solid back raises it on the label, and doesn't shrink it.
 - Solids may pass through each other, and the label's edge crops them, without a warning.

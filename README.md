@@ -57,9 +57,10 @@ has to be stated. Lengths are in mm on the printed label, and angles are in degr
 | | `tone`, `gloss` | its own darkness, and its highlight, from 0 to 1 | by shape |
 | | `stripes` | `around` its axis, or `along` it. A stalk's always run along it | `around` |
 
-A stalk or a goblet's stem that's too thin for the press is widened to one drawn line, which is the
-press's line in whole pixels and one more, so that it prints in one piece with its solid. A stalk
-that's shorter than the press's line, or a whole solid that's thinner than it, may be left out.
+A stalk, a goblet's stem or a bottle's neck that's too thin for the press is widened to one drawn
+line, which is the press's line in whole pixels and one more, so that it prints in one piece with
+its solid. A stalk that's shorter than the press's line, or a whole solid that's thinner than it, may
+be left out.
 
 ## A panel for lettering
 

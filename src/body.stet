@@ -29,7 +29,8 @@ pub data Surface { point: Vector, normal: Vector, main: Field, cross: Field }
 
 pub fn Body.new(solid: Solid, gauge: Gauge) -> Body {
   pieces = cut_into_pieces(solid.shape.parts(), vec2(solid.stretch, 1.0) * solid.size)
-  form = Form(if solid.shape.has_stem() { pieces + rod_for(pieces, gauge) } else { pieces })
+  rod = if solid.shape.has_stem() { rod_for(pieces, gauge, solid.shape is :bottle) } else { [] }
+  form = Form(pieces + rod)
   (tilt, turn) = (solid.tilt.to_radians(), solid.turn.to_radians())
   axis = vec3(tilt.sin() * turn.cos(), -tilt.sin() * turn.sin(), tilt.cos())
   back = vec3(turn.sin(), turn.cos(), 0.0)

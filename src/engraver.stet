@@ -66,7 +66,7 @@ fn Engraver.is_table_ink(self, ray: Ray) -> Bool {
   @is_on_line(surface, @lamp.table_tone(@stage, tabletop, surface))
 }
 
-// This takes in a stalk or a stem, and as much of its solid as a margin on each side could cut
+// This takes in a stalk, stem or neck, and as much of its solid as a margin on each side could cut
 // through.
 fn Engraver.is_slender(self, body: Body, point: Vector) -> Bool {
   reach = F64(outline.touching) + F64(@limits.line + @limits.gap) / F64(span_per_pixel)

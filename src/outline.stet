@@ -8,11 +8,11 @@ import ./hatching { Limits, Span, span_per_pixel }
 // What's seen at one pixel. It's kept small, since a label has millions.
 pub data Spot {
   owner: i32,  // a body's index, or `background`
-  piece: u8,
+  piece: u8,   // a widened bottle has the most pieces, with 252
   depth: F32,  // in pixels
   shade: u8,   // 255 is black
   is_ink: Bool,
-  is_slender: Bool = false,  // on a thin stalk or stem, or by its join
+  is_slender: Bool = false,  // on a thin stalk, stem or neck, or by its join
 }
 
 pub const background = -1

@@ -1,4 +1,4 @@
-// A stalk or a stem that's thinner than the press's line would be trimmed away in places. So it
+// A stalk, stem or neck that's thinner than the press's line would be trimmed away in places. So it
 // gets a rod along its axis, one drawn line thick, which only shows where the solid is thinner than
 // that.
 import vectors { vec2 }
@@ -11,7 +11,7 @@ pub data Gauge {
 }
 
 // Returns the rod's pieces, or none of them if the profile doesn't need one.
-pub fn rod_for(pieces: [Piece], gauge: Gauge) -> List<Piece> {
+pub fn rod_for(pieces: [Piece], gauge: Gauge, has_level_top: Bool) -> List<Piece> {
   knots = pieces.flat_map(piece => [piece.start.point, piece.end.point])
   heights = knots.map(point => point.y).sorted_by(y => y)
   (bottom, top, radius) = (heights[0], heights[heights.size - 1], gauge.drawn_line / 2.0)
@@ -27,16 +27,19 @@ pub fn rod_for(pieces: [Piece], gauge: Gauge) -> List<Piece> {
     (is_thin.find(true), is_thin.find_last_where(thin => thin)) else return []
 
   // The rod starts well inside the solid. It ends flat where that's thick again, so that it can't
-  // poke up into a cup, or else in a dome at the tip.
+  // poke up into a cup, or else in a dome at the tip. A level top stays level.
   start = (bottom + heights[max(first - 1, 0)]) / 2.0
   end = heights.get(last + 1) else top
-  shoulder = min(end, top - radius)
+  shoulder = if has_level_top { end } else { min(end, top - radius) }
+  var cap: List<(F64, F64)> = [(radius, shoulder), (0.0, end)]
+  if not has_level_top {
+    cap.insert(1, (0.7 * radius, shoulder + 0.7 * (end - shoulder)))
+  }
+
   parts = [
     Part { points: [(0.0, start), (radius, start)] },
     Part { points: [(radius, start), (radius, shoulder)] },
-    Part {
-      points: [(radius, shoulder), (0.7 * radius, shoulder + 0.7 * (end - shoulder)), (0.0, end)],
-    },
+    Part { points: cap },
   ]
 
   part = pieces[pieces.size - 1].part + 1

@@ -17,7 +17,8 @@ pub table Shape | size: F64 | tone: F64 | gloss: F64 {
 // These have tall, smooth sides, down which a highlight runs as a streak.
 pub fn Shape.is_tall_vessel(self) -> Bool { self is :bottle | :goblet }
 
-pub fn Shape.has_stem(self) -> Bool { self is :apple | :pear | :goblet }
+// A fruit's stalk and a bottle's neck count as stems.
+pub fn Shape.has_stem(self) -> Bool { self is :apple | :pear | :goblet | :bottle }
 
 pub fn Shape.has_stalk(self) -> Bool { self is :apple | :pear }
 
