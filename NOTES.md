@@ -46,7 +46,7 @@ None.
 - Every solid casts a shadow. Wherever one hides the whole light, that's as dark as a ball's, however thin its wall. Its edges are soft.
 - A bottle's or a goblet's highlight is a streak along its axis, however it leans.
 - The table's lines are 0.8 of `spacing` apart. Stripes within a quarter of the least spacing start to be dropped, so asking for the very least gives about twice that.
-- Where two solids are within 8 pixels of each other in depth, the one that's listed first gets the contour, unless the other is in front with a thin stalk, stem or neck, or its join. Where they coincide, only that one is drawn.
+- Where two solids are within 8 pixels of each other in depth, the one that's listed first gets the contour, unless the other is in front with a thin stalk, stem or neck, its join, or the line of a rim. Where they coincide, only that one is drawn.
 - In the proof, a clog's yellow patch reaches two gaps around it.
 - There's no perspective: moving a solid back raises it on the label, and doesn't shrink it.
 - Solids may pass through each other, and the label's edge crops them, without a warning.

@@ -61,6 +61,12 @@ pub fn Body.piece(self, index: Int) -> Piece { @form.pieces[index] }
 
 pub fn Body.distance_from_axis(self, point: Vector) -> F64 { to_profile(@to_local(point)).x }
 
+pub fn Body.height_of(self, point: Vector) -> F64 { @to_local(point).z }
+
+pub fn Body.is_by_rim(self, point: Vector, reach: F64) -> Bool {
+  @solid.shape.rim_height() is some(rim) and @height_of(point) >= rim * @solid.size - reach
+}
+
 // Returns about how far a point is from the body, which is negative inside it.
 pub fn Body.distance_to(self, point: Vector) -> F64 { @clearance.at(to_profile(@to_local(point))) }
 

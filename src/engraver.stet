@@ -1,6 +1,6 @@
 // Turns a scene into ink.
 import parallel
-import ./bitmap { Bitmap }
+import ./bitmap { Bitmap, neighbors }
 import ./body { Body, Field, Surface }
 import ./brush { Brush }
 import ./hatching { Limits, Place, Tone, black, span_per_pixel }
@@ -9,7 +9,7 @@ import ./layout { Layout }
 import ./lighting { Lamp }
 import ./outline { Spot, background }
 import ./scene { Scene }
-import ./stage { Stage, front_hit }
+import ./stage { Hit, Stage, front_hit }
 import ./stripes
 
 type Engraver {
@@ -74,6 +74,17 @@ fn Engraver.is_slender(self, body: Body, point: Vector) -> Bool {
     and body.distance_from_axis(point) < reach * @stage.scene.label.pixel_size()
 }
 
+// Returns whether a vessel's rim would have a line at this pixel, if it stood alone.
+fn Engraver.is_on_brink(self, hit: Hit, x: Int, y: Int) -> Bool {
+  (body, pixel) = (@stage.bodies[hit.body], @stage.scene.label.pixel_size())
+  @stage.is_by_rim(hit.body, @stage.sight(x, y).at(hit.depth))
+    and neighbors(x, y).any(((column, row)) => {
+      beside = body.first_contact(@stage.sight(column, row)) else return true
+      body.piece(beside.piece).part != body.piece(hit.piece).part
+        or beside.depth - hit.depth >= F64(outline.touching) * pixel
+    })
+}
+
 fn Engraver.spot(self, x: Int, y: Int) -> Spot {
   // A pixel belongs to the body in front. No body goes below the table, so that's always behind.
   claim result.owner == (front_hit(@stage.bodies, @stage.sight(x, y))?.body else background)
@@ -105,7 +116,7 @@ fn Engraver.spot(self, x: Int, y: Int) -> Spot {
     depth: F32(hit.depth / @stage.scene.label.pixel_size()),
     shade: u8((255.0 * tone).to_int_clamped(0, 255)),
     is_ink: @is_on_line(surface, tone),
-    is_slender: @is_slender(@stage.bodies[hit.body], surface.point),
+    is_fragile: @is_slender(@stage.bodies[hit.body], surface.point) or @is_on_brink(hit, x, y),
   }
 }
 

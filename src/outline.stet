@@ -12,7 +12,7 @@ pub data Spot {
   depth: F32,  // in pixels
   shade: u8,   // 255 is black
   is_ink: Bool,
-  is_slender: Bool = false,  // on a thin stalk, stem or neck, or by its join
+  is_fragile: Bool = false,  // on a thin stalk, stem or neck, by its join, or on a rim's line
 }
 
 pub const background = -1
@@ -29,10 +29,10 @@ const sides = [(-1, 0), (1, 0), (0, -1), (0, 1)]
 // Neighbors whose depths differ by less than this many pixels are touching.
 pub const touching: F32 = 8.0
 
-// All of a slender stalk may be touching what it rests on, whose margin would wipe it out. So it
-// only has to be nearer at all.
+// All of a slender stalk may be touching what it rests on, and a rim the fruit that leans on it.
+// Their margin would wipe out its line, so it only has to be nearer at all.
 fn Spot.is_clearly_nearer(self, depth: F32) -> Bool {
-  @owner != background and (depth - @depth >= touching or (@is_slender and @depth < depth))
+  @owner != background and (depth - @depth >= touching or (@is_fragile and @depth < depth))
 }
 
 // Returns whether `spot` carries the contour between itself and its neighbor.
@@ -279,7 +279,7 @@ spec fn leaves_others(before: [List<Spot>], after: [List<Spot>], owner: i32) -> 
     after[y].size == before[y].size and every x in 0..before[y].size {
       after[y][x].owner == before[y][x].owner
         and identical(after[y][x].depth, before[y][x].depth)
-        and after[y][x].is_slender == before[y][x].is_slender
+        and after[y][x].is_fragile == before[y][x].is_fragile
         and (before[y][x].owner == owner or after[y][x].is_ink == before[y][x].is_ink)
     }
   }

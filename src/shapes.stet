@@ -22,6 +22,15 @@ pub fn Shape.has_stem(self) -> Bool { self is :apple | :pear | :goblet | :bottle
 
 pub fn Shape.has_stalk(self) -> Bool { self is :apple | :pear }
 
+// Returns the height at which an open vessel's rim starts.
+pub fn Shape.rim_height(self) -> F64? {
+  match self {
+    :bowl => 0.95
+    :goblet => 1.0
+    else => none
+  }
+}
+
 pub fn Shape.parts(self) -> List<Part> {
   match self {
     :ball => [Part { points: half_circle() }]

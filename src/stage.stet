@@ -13,6 +13,7 @@ pub type Stage {
   pub readonly width: Size,
   pub readonly height: Size,
   pub readonly forward: Vector,
+  gauge: Gauge,
   // The steps from one pixel to the next, and the middle of the top left one.
   right: Vector,
   down: Vector,
@@ -27,12 +28,14 @@ pub fn Stage.new(scene: Scene) -> Stage {
   above = scene.view.above.to_radians()
   right = vec3(pixel, 0.0, 0.0)
   down = vec3(0.0, -above.sin(), -above.cos()) * pixel
+  gauge = gauge_of(scene)
   Stage {
     scene,
-    bodies: place_solids(scene.solids, gauge_of(scene)),
+    bodies: place_solids(scene.solids, gauge),
     width,
     height,
     forward: vec3(0.0, above.cos(), -above.sin()),
+    gauge,
     right,
     down,
     corner: right * (0.5 - F64(width) / 2.0) + down * (0.5 - F64(height) + scene.view.base / pixel),
@@ -66,6 +69,11 @@ fn are_same_ball(a: Solid, b: Solid) -> Bool {
 
 pub fn Stage.sight(self, x: Int, y: Int) -> Ray {
   Ray { origin: @corner + @right * F64(x) + @down * F64(y), direction: @forward }
+}
+
+// A rim may be seen edge on, so this takes in a drawn line's width of the wall below it.
+pub fn Stage.is_by_rim(self, body: Int, point: Vector) -> Bool {
+  @bodies[body].is_by_rim(point, @gauge.drawn_line)
 }
 
 // Where two surfaces coincide, rounding leaves their depths less than this far apart, in mm.
