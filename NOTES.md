@@ -2,7 +2,9 @@
 
 ## Open questions
 
-None.
+- May a rim's line be drawn over the fruit behind it? With a press's line of more than about a tenth of a bowl's
+  `size`, all that shows of the bowl beside the fruit can be thinner than that line. The ticket wants the rim whole, but
+  its ink would then be too thin (rule 4), or lie on a fruit that hides the bowl's wall (rule 3). So it's left out there.
 
 ## Rules that must always hold
 
@@ -21,6 +23,7 @@ None.
 13. A repair leaves no new clog or speck, and breaks no contour, stalk, stem or neck, except by removing a speck. It may thin a contour down to my press's line.
 14. My saved engraving never has ink in the panel.
 15. Having panels changes nothing in the pictures or the report of a scene without one.
+16. Fruit behind a bowl's rim never breaks the rim's line, with or without a repair, except as the first question says.
 
 ## Other rules
 
@@ -41,6 +44,7 @@ None.
 - A likely clog is paper with no room for a circle as wide as the gap, unless it's within one gap of paper that has room. Ink spread isn't modeled.
 - A tone too light for half of the thinnest line is bare paper. Shading stops at 88% ink, so no shadow is a blot.
 - Each solid has a contour, and the lines behind it stop a gap short. That gap never cuts a surface that passes in front.
+- Where that gap would break the line of a rim or a fold that's in front, the line is drawn in again toward its near side. The paper may narrow to one pixel. A rim is in front wherever it's nearer than the fruit's outline.
 - An apple, a pear, a goblet or a bottle is widened to one drawn line wherever it's thinner, even away from its stalk, stem or neck, unless all of it is too small or too thin to print. It casts its shadow, and rests on the table, as widened.
 - Anything else that's thinner than the press's line isn't drawn, but the lines behind it still stop short. A thin rim isn't widened, so it can leave a loose crumb.
 - Every solid casts a shadow. Wherever one hides the whole light, that's as dark as a ball's, however thin its wall. Its edges are soft.

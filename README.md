@@ -62,6 +62,10 @@ line, which is the press's line in whole pixels and one more, so that it prints 
 its solid. A stalk that's shorter than the press's line, or a whole solid that's thinner than it, may
 be left out.
 
+The lines behind a solid stop a gap short of it, but that doesn't break the line of a rim that's in
+front of it. The paper between the two narrows instead, and can then be a clog like any other. The
+line is only left out where all that shows of the bowl is thinner than the press's line.
+
 ## A panel for lettering
 
     panel left 20 top 70 width 60 height 12
@@ -111,9 +115,11 @@ pixels, and one pixel more. Distances from an edge, a clog or a speck are taken 
   and drawing them at those widths, are only tested.
 - **What's in front.** Each pixel belongs to the nearest solid that's seen there, or else to the
   table. Before any repair, it's inked only by that surface's own lines, or within two drawn lines of
-  that solid's own edge, fold or crease. One solid's ink never lies side by side with another's, or
-  the table's. Placing the solids, working out where each is seen, finding folds and creases, and that
-  contours are drawn in full, are only tested.
+  that solid's own edge, fold or crease, or, on a solid, within two drawn lines and two drawn gaps of
+  another, where a line may be kept whole. One solid's ink never lies side by side with another's, or
+  the table's. For ink that keeps a line whole, both rules are checked on every pixel, and the run
+  stops if the check fails. Placing the solids, working out where each is seen, finding folds and
+  creases, that contours are drawn in full, and that only such lines get that ink, are only tested.
 - **No thin marks.** All of the ink could be painted with a round brush as wide as the press's line.
   The brush is made of pixels, so on a slant it can be a fraction of one narrower. This doesn't cover
   the neck where two marks just touch, which can be much thinner than the line.

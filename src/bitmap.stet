@@ -160,3 +160,10 @@ pub fn Window.exits(self, x: Int, y: Int) -> [Pixel; 4] {
 
 pub fn Window.width(self) -> Size { @right - @left }
 pub fn Window.height(self) -> Size { @bottom - @top }
+
+pub fn Window.pixels(self) -> List<Pixel> {
+  List.filled_by(@width() * @height(), at => (@left + at % @width(), @top + at / @width()))
+}
+
+// Returns where a pixel is in a crop of this window.
+pub fn Window.to_crop(self, x: Int, y: Int) -> Pixel { (x - @left, y - @top) }

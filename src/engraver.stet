@@ -7,7 +7,9 @@ import ./hatching { Limits, Place, Tone, black, span_per_pixel }
 import ./lathe { Ray, Vector }
 import ./layout { Layout }
 import ./lighting { Lamp }
+import ./mending
 import ./outline { Spot, background }
+import ./patch { Mend }
 import ./scene { Scene }
 import ./stage { Hit, Stage, front_hit }
 import ./stripes
@@ -130,13 +132,15 @@ fn Engraver.spots(self) -> List<List<Spot>> {
   parallel.filled_by(@stage.height, y => List.filled_by(@stage.width, x => @spot(x, y)))
 }
 
-// Each inked pixel is on a line of the surface that's seen there, or by that body's own edge.
+// Each inked pixel is on a line of the surface that's seen there, or by that body's own edge, or
+// where one of its lines may have been mended.
 spec fn Engraver.has_only_own_ink(self, ink: Bitmap, seen: [List<Spot>]) -> Bool {
   ink.rows.size == seen.size and every y in 0..seen.size {
     ink.width == seen[y].size and every x in 0..ink.width {
       not ink.rows[y][x]
         or seen[y][x].is_ink
         or outline.is_by_own_edge(seen, @stage.bodies, @limits, x, y)
+        or mending.is_by_other_body(seen, @stage.scene.sizes().reach(), x, y)
     }
   }
 }
@@ -150,21 +154,24 @@ spec fn keeps_bodies_apart(ink: Bitmap, seen: [List<Spot>]) -> Bool {
   }
 }
 
-fn Engraver.draw(self, take spots: List<List<Spot>>) -> Bitmap {
+fn Engraver.draw(self, take spots: List<List<Spot>>) -> (Bitmap, List<Mend>) {
   proved require spots.size == @stage.height and every row in spots { row.size == @stage.width }
-  claim @has_only_own_ink(result, old spots)
-  claim keeps_bodies_apart(result, old spots)
-  claim result.is_blank_in(@stage.scene.panel_window())
+  claim @has_only_own_ink(result.0, old spots)
+  claim keeps_bodies_apart(result.0, old spots)
+  claim result.0.is_blank_in(@stage.scene.panel_window())
 
-  outline.draw(edit spots, @stage.bodies, @limits)
+  edges = outline.draw(edit spots, @stage.bodies, @limits)
+  mends = mending.mend(edit spots, edges, @stage)
 
   // The panel comes after the contours, so that it has none, and no line stops short of it.
   panel = @stage.scene.panel_window()
-  Bitmap.filled_by(
+  ink = Bitmap.filled_by(
     @stage.width,
     @stage.height,
     (x, y) => spots[y][x].is_ink and not panel.has(x, y),
   )
+
+  (ink, mends)
 }
 
 // Where a line is cut by an edge or the panel, or a stripe is dropped along its length, a sliver
@@ -184,7 +191,7 @@ pub fn engrave(scene: Scene) -> Bitmap {
   }
 
   engraver = Engraver(scene)
-  trimmed(engraver.draw(engraver.spots()), scene)
+  trimmed(engraver.draw(engraver.spots()).0, scene)
 }
 
 // A layout takes five more bytes a pixel, so it's only made for a repair.
@@ -194,6 +201,8 @@ pub fn engrave_with_layout(scene: Scene) -> (Bitmap, Layout) {
 
   engraver = Engraver(scene)
   spots = engraver.spots()
-  layout = Layout.of(spots, engraver.stage)
-  (trimmed(engraver.draw(spots), scene), layout)
+  var layout = Layout.of(spots, engraver.stage)
+  (ink, mends) = engraver.draw(spots)
+  layout.keep(mends)
+  (trimmed(ink, scene), layout)
 }

@@ -2,12 +2,14 @@
 import parallel
 import ./bitmap { Bitmap, Window }
 import ./outline { Spot }
+import ./patch { Mend }
 import ./stage { Stage }
 
 pub data Layout {
   owners: List<List<i32>>,  // the body that's seen at each pixel, or the background
   contours: Bitmap,         // a thread through each contour, a pixel to each side of a body's edge
   panel: Window = Window.empty(),
+  // a thread's ends, without which a stalk could be shaved away
 }
 
 pub fn Layout.of(spots: [List<Spot>], stage: Stage) -> Layout {
@@ -32,6 +34,13 @@ pub fn Layout.of(spots: [List<Spot>], stage: Stage) -> Layout {
   }
 
   Layout { owners: parallel.map(spots, row => row.map(spot => spot.owner)), contours, panel }
+}
+
+// A line that has been mended is kept like a contour.
+pub fn Layout.keep(edit self, mends: [Mend]) {
+  claim @owners == old @owners and @panel == old @panel
+
+  for mend in mends { @contours.set_all(mend.thread, true) }
 }
 
 pub spec fn Layout.has_owners_of(self, spots: [List<Spot>]) -> Bool {

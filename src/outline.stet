@@ -18,9 +18,9 @@ pub data Spot {
 pub const background = -1
 
 // A pixel at which a body ends, or folds over itself.
-data Edge { x: Int, y: Int, owner: i32, behind: i32, depth: F32, shade: u8 }
+pub data Edge { x: Int, y: Int, owner: i32, behind: i32, depth: F32, shade: u8 }
 
-spec fn Edge.is_near(self, x: Int, y: Int, reach: Int) -> Bool {
+pub fn Edge.is_near(self, x: Int, y: Int, reach: Int) -> Bool {
   (@x - x).abs() <= reach and (@y - y).abs() <= reach
 }
 
@@ -69,7 +69,7 @@ spec fn are_neighbors(x: Int, y: Int, column: Int, row: Int) -> Bool {
   (column - x).abs() + (row - y).abs() == 1
 }
 
-spec fn is_within(spots: [List<Spot>], x: Int, y: Int) -> Bool {
+pub spec fn is_within(spots: [List<Spot>], x: Int, y: Int) -> Bool {
   0 <= y < spots.size and 0 <= x < spots[y].size
 }
 
@@ -191,7 +191,7 @@ fn join_rows(rows: [List<Edge>]) -> List<Edge> {
 
 // Returns whether a pixel is on a surface that passes in front of the edge, as a bowl's near rim
 // passes the fruit in it. One that only slopes toward the viewer has no leap on the way there.
-fn passes_in_front(spots: [List<Spot>], edge: Edge, x: Int, y: Int) -> Bool {
+pub fn passes_in_front(spots: [List<Spot>], edge: Edge, x: Int, y: Int) -> Bool {
   claim if result { spots[y][x].is_clearly_nearer(edge.depth) }
 
   if not spots[y][x].is_clearly_nearer(edge.depth) { return false }
@@ -331,7 +331,8 @@ pub spec fn is_border(spots: [List<Spot>], x: Int, y: Int, column: Int, row: Int
     and spots[y][x].owner != spots[row][column].owner
 }
 
-pub fn draw(edit spots: List<List<Spot>>, bodies: [Body], limits: Limits) {
+// Returns the edges that it has drawn.
+pub fn draw(edit spots: List<List<Spot>>, bodies: [Body], limits: Limits) -> List<Edge> {
   claim adds_only_own_contours(old spots, spots, bodies, limits)
 
   // The harm would be a line that seems to run on, from one body to another.
@@ -364,4 +365,6 @@ pub fn draw(edit spots: List<List<Spot>>, bodies: [Body], limits: Limits) {
 
     if edge.behind != edge.owner { dab(edit spots, edge, margin, edge.behind, false) }
   }
+
+  edges
 }

@@ -24,7 +24,7 @@ fn plate_of(patches: [Patch]) -> List<List<Spot>> {
 
 test "a body only loses ink beside another that isn't behind it" (patches: List<Patch>) {
   var spots = plate_of(patches)
-  draw(edit spots, [], limits)
+  _ = draw(edit spots, [], limits)
   for y, row in spots {
     for x, spot in row {
       if spot.is_ink or spot.owner == background { continue }
@@ -44,7 +44,7 @@ test "a surface stops a gap short of a contour, even if it slopes toward the vie
     if x < 12 { inked(0, 100) } else { inked(1, 100 + drop - slope * (x - 12)) }
   }))
 
-  draw(edit spots, [], limits)
+  _ = draw(edit spots, [], limits)
   for row in spots {
     for x, spot in row { expect spot.is_ink == not (12 <= x < 15) }
   }

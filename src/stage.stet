@@ -71,6 +71,11 @@ pub fn Stage.sight(self, x: Int, y: Int) -> Ray {
   Ray { origin: @corner + @right * F64(x) + @down * F64(y), direction: @forward }
 }
 
+// Returns the point that's this many pixels deep along a line of sight.
+pub fn Stage.point_at(self, x: Int, y: Int, depth: F32) -> Vector {
+  @sight(x, y).at(F64(depth) * @scene.label.pixel_size())
+}
+
 // A rim may be seen edge on, so this takes in a drawn line's width of the wall below it.
 pub fn Stage.is_by_rim(self, body: Int, point: Vector) -> Bool {
   @bodies[body].is_by_rim(point, @gauge.drawn_line)

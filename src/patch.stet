@@ -1,0 +1,66 @@
+// One body's part of a window, in which a line is to be put back.
+import ./bitmap { Bitmap, Pixel, Window, neighbors }
+import ./distances { distances_from, side_step }
+import ./outline { Edge, Spot }
+import ./scene { Sizes }
+
+// Its pixels are counted from the window's corner.
+pub type Patch {
+  pub readonly window: Window,
+  pub readonly sizes: Sizes,
+  pub readonly ink: Bitmap,
+  pub readonly other_ink: Bitmap,
+  pub readonly free: Bitmap,    // the ink, and wherever more may go
+  clearances: List<List<Int>>,  // from the nearest cutter
+}
+
+pub fn Patch.new(
+  spots: [List<Spot>],
+  owner: i32,
+  window: Window,
+  cutters: [Edge],
+  sizes: Sizes,
+) -> Patch {
+  own = crop(spots, window, spot => spot.owner == owner)
+  ink = crop(spots, window, spot => spot.is_ink and spot.owner == owner)
+  other_ink = crop(spots, window, spot => spot.is_ink and spot.owner != owner)
+  within = cutters.filter(cutter => window.has(cutter.x, cutter.y))
+  clearances = distances_from(within.map(cutter => window.to_crop(cutter.x, cutter.y)), window)
+
+  // What's beside the window's outermost pixels isn't known.
+  inner = ink.window().grown(-1)
+  free = Bitmap.filled_by(ink.width, ink.height(), (x, y) => {
+    ink.has(x, y)
+      or (own.has(x, y)
+        and inner.has(x, y)
+        and clearances[y][x] <= side_step * sizes.reach()
+        and not neighbors(x, y).any(((column, row)) => other_ink.has(column, row)))
+  })
+
+  Patch { window, sizes, ink, other_ink, free, clearances }
+}
+
+fn crop(spots: [List<Spot>], window: Window, is_chosen: pure fn(Spot) -> Bool) -> Bitmap {
+  Bitmap.filled_by(window.width(), window.height(), (x, y) => {
+    spots.get(window.top + y)?.get(window.left + x) is some(spot) and is_chosen(spot)
+  })
+}
+
+// New ink costs more, the nearer it comes to a cutter.
+pub fn Patch.price(self, x: Int, y: Int) -> Int {
+  1 + max(side_step * (@sizes.gap + 2 + @sizes.line) - @clearances[y][x], 0)
+}
+
+pub data Mend {
+  ink: List<Pixel>,
+  thread: List<Pixel>,  // through the line that's kept whole
+}
+
+// Returns a mend of these pixels, in the whole picture.
+pub fn Patch.mend(self, ink: [Pixel], thread: [Pixel]) -> Mend {
+  Mend { ink: @uncropped(ink), thread: @uncropped(thread) }
+}
+
+fn Patch.uncropped(self, pixels: [Pixel]) -> List<Pixel> {
+  pixels.map(((x, y)) => (@window.left + x, @window.top + y))
+}

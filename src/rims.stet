@@ -1,0 +1,69 @@
+// The line at a rim or a fold lies half on the surface behind it, where the margin of a fruit can
+// take that half, and leave the rest too thin to print. This proposes to draw it in again.
+import ./bitmap { Pixel, Window, neighbors }
+import ./brush { Brush }
+import ./cutters { Cutters }
+import ./dabs
+import ./outline { Edge, Spot }
+import ./patch { Mend, Patch }
+import ./stage { Stage }
+
+// Returns the near side of each of these edges that's in front of one of its cutters.
+pub fn in_front(spots: [List<Spot>], edges: [Edge], cutters: Cutters, stage: Stage) -> List<Pixel> {
+  edges.filter_map(edge => {
+    near = cutters.near(edge)
+    if near.is_empty() { return none }
+
+    (x, y) = try own_sides(spots, edge.x, edge.y).min_by(((x, y)) => spots[y][x].depth)
+    depth = spots[y][x].depth
+    leaps = own_sides(spots, x, y).map(((column, row)) => spots[row][column].depth - depth)
+    is_fold = leaps.any(leap => leap >= outline.touching)
+
+    // Seen from high above, a rim hides nothing, so it has no leap in depth to pass.
+    is_in_front = if stage.is_by_rim(Int(edge.owner), stage.point_at(x, y, depth)) {
+      near.any(cutter => depth < cutter.depth)
+    } else {
+      is_fold and near.any(cutter => outline.passes_in_front(spots, cutter, x, y))
+    }
+
+    if is_in_front { (x, y) } else { none }
+  })
+}
+
+// Returns a pixel, and those beside it that have the same owner.
+fn own_sides(spots: [List<Spot>], x: Int, y: Int) -> List<Pixel> {
+  var sides = neighbors(x, y)
+    .filter(((column, row)) => spots.get(row)?.get(column)?.owner == spots[y][x].owner)
+  sides.insert(0, (x, y))
+  sides
+}
+
+pub fn propose(patch: Patch, rim: [Pixel]) -> Mend {
+  // Where the line can't lie on the very edge, it runs just beside it.
+  thread = rim.flat_map(pixel => {
+    (x, y) = patch.window.to_crop(pixel.0, pixel.1)
+    if price(patch, x, y) is not none { return [(x, y)] }
+    beside = Window.of_pixel(x, y).grown(2).pixels()
+    beside.filter(((column, row)) => price(patch, column, row) is not none)
+  })
+
+  // It's a drawn line wide if there's room, but only a dab of the press's line is sure to print.
+  line = patch.sizes.line
+  held = Brush.round(line).paint_within(patch.ink)
+  bare = thread.filter(((x, y)) => not held.has(x, y))
+  drawn = Set.of(dabs.cover(Brush.round(line + 1), bare, (x, y) => price(patch, x, y)))
+  sure = dabs.cover(Brush.round(line), bare, (x, y) => {
+    if drawn.has((x, y)) { 0 } else { price(patch, x, y) }
+  })
+
+  patch.mend(drawn.keys() + sure, thread)
+}
+
+// There's room on the rim's other side, so its new ink needn't touch a fruit's even at a corner.
+fn price(patch: Patch, x: Int, y: Int) -> Int? {
+  if patch.ink.has(x, y) { return 0 }
+
+  corners = [(x - 1, y - 1), (x + 1, y - 1), (x - 1, y + 1), (x + 1, y + 1)]
+  touches = corners.any(((column, row)) => patch.other_ink.has(column, row))
+  if patch.free.has(x, y) and not touches { patch.price(x, y) } else { none }
+}
