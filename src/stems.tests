@@ -4,11 +4,14 @@ import vectors { vec3 }
 import ./bitmap { Bitmap }
 import ./body { Body }
 import ./clogs
+import ./faults
+import ./pieces
 import ./engraver { engrave }
 import ./lathe { Ray, Vector }
 import ./scene { Scene }
 import ./scene_file
 import ./stage { Stage, front_hit }
+import ./views { both, inks_of_body, is_joined, pixel_of, pixels_of_body }
 
 // Takes the pixels that are joined side by side to this one out of `rows`.
 fn remove_region(edit rows: List<List<Bool>>, start_x: Int, start_y: Int) {
@@ -220,4 +223,28 @@ test "the rest of a fruit, and a goblet's stem, are striped as asked" {
   setup = "label width 4 height 4 dpi 254\npress line 0.1 gap 0.1\nview above 1 base -16\n"
     + "{each("apple", "pear", "goblet")} size 100"
   expect engrave(scene_file.parse(setup)) != engrave(scene_file.parse("{setup} stripes along"))
+}
+
+test "a stalk or a stem that a ball grazes stays in one piece with its solid" {
+  (solids, height) = each(
+    ("pear size 14\nball size 3 x 1.75 y -6 lift 15.7", 1.17 * 14.0),
+    ("goblet size 15\nball size 4 x 2 y -6 lift 4.7", 15.0),
+  )
+  setup = "label width 12 height 19 dpi 600\nview base 2\npress line 0.3 gap 0.3 dot 0.5 repair yes"
+  stage = Stage(scene_file.parse("{setup}\n{solids}"))
+  spine = spine_of(stage.bodies[0], height)
+  ends = [spine[0], spine[100]].map(point => pixel_of(stage, point))
+  for ink in inks_of_body(stage, 0) { expect is_joined(ink, ends, 32) }
+}
+
+test "a grazed stalk runs right to the label's edge" {
+  stage = Stage(
+    scene_file.parse(
+      "label width 30 height 11.6 dpi 600\npress line 0.3 gap 0.3 dot 1\nview base -13.4\n"
+        + "pear size 14\nball size 3 x 1.75 y -6 lift 15.7\npanel left 15.2 top 0 width 15 height 12"
+    )
+  )
+  ink = engrave(stage.scene)
+  expect pieces.split(ink) is [stalk] and stalk.bounds.top == 227 and stalk.bounds.bottom == 275
+  expect faults.find(ink, stage.scene.sizes()).is_clean()
 }
