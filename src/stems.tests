@@ -3,6 +3,7 @@ import random
 import vectors { vec3 }
 import ./bitmap { Bitmap }
 import ./body { Body }
+import ./brush { Brush }
 import ./clogs
 import ./faults
 import ./pieces
@@ -247,4 +248,84 @@ test "a grazed stalk runs right to the label's edge" {
   ink = engrave(stage.scene)
   expect pieces.split(ink) is [stalk] and stalk.bounds.top == 227 and stalk.bounds.bottom == 275
   expect faults.find(ink, stage.scene.sizes()).is_clean()
+}
+
+// Returns the widest stretch of a body that's in view along a line across it, in mm. That's endless
+// if none of it is hidden there.
+fn width_in_view(stage: Stage, body: Int, middle: Vector, across: Vector) -> F64 {
+  seen = List.filled_by(241, step => {
+    ray = Ray { origin: middle + across * (0.025 * F64(step - 120)), direction: stage.forward }
+    stage.bodies[body].first_contact(ray).map(_ => front_hit(stage.bodies, ray)?.body == body)
+  })
+
+  if not seen.has(false) { return F64.infinity() }
+  0.025 * F64(seen.split_where(is_own => is_own != true).map(run => run.size).max() else 0)
+}
+
+test "a stalk, stem or neck stays whole wherever a drawn line and a pixel are in view" (seed: u32) {
+  set_time_limit(120s)
+
+  // For size 1, these are the whole height, and the narrow part's ends and radius.
+  var rng = random.new(Int(seed))
+  (shape, height, low, high, radius) = each(
+    ("apple", 1.17, 1.0, 1.17, 0.03),
+    ("pear", 1.17, 1.0, 1.17, 0.022),
+    ("goblet", 1.0, 0.1, 0.4, 0.04),
+    ("bottle", 1.0, 0.72, 1.0, 0.048),
+  )
+
+  // A pixel is 0.1 mm. The solid is centered on the label, and the balls are well in front of it.
+  (line, gap, size, above) = (1 + rng.below(4), 1 + rng.below(7), 9.0, 1 + rng.below(25))
+  drawn_line = 0.1 * F64(line + 1)
+  stretch = (drawn_line * between(edit rng, 0.8, 4.0) / (2.0 * radius * size)).clamp(0.1, 1.2)
+  solid = "{shape} size {size} stretch {stretch} tilt {rng.below(2) * rng.below(360)}"
+    + " turn {rng.below(30) - 15} x {rng.float() / 10.0} lift 30\n"
+  press = "label width 15 height 15 dpi 254\n"
+    + "press line {F64(line) / 10.0} gap {F64(gap) / 10.0} dot 0.3 repair yes\n"
+  rise = Stage(scene_file.parse(press + solid)).bodies[0].center.z * F64(above).to_radians().cos()
+  setup = "{press}view above {above} base {7.5 - rise}\nlight around {rng.below(360)}\n"
+  alone = Stage(scene_file.parse(setup + solid))
+  spine = spine_of(alone.bodies[0], height * size)
+  along = (spine[100] - spine[0]) * (1.0 / height)
+  across = along.cross(alone.forward).normalize_or_zero() * F64(2 * rng.below(2) - 1)
+
+  // A second ball goes on the other side. Two could hide all of an apple's outline by its stalk.
+  (count, half_width) = (
+    if shape == "apple" { 1 } else { 1 + rng.below(2) },
+    max(radius * size * stretch, drawn_line / 2.0),
+  )
+  var balls = ""
+  for side in [1.0, -1.0][..count] {
+    ball = between(edit rng, 1.0, 6.0)
+    hidden = (2.0 * half_width - drawn_line + 0.3) / F64(count) * rng.float() - 0.2
+    at = spine[0]
+      + along * (low + (high - low) * rng.float())
+      - alone.forward * 20.0
+      + across * (side * (half_width + ball / 2.0 - hidden))
+    balls.add("ball size {ball} x {at.x} y {at.y} lift {at.z - ball / 2.0}\n")
+  }
+
+  place = count * rng.below(2)
+  stage = Stage(scene_file.parse(setup + if place == 0 { solid + balls } else { balls + solid }))
+
+  // Each ball takes a pixel of paper.
+  needed = drawn_line + 0.1 * F64(count)
+  if spine.any(point => width_in_view(stage, place, point, across) < needed) { return }
+
+  // The ink at its tip is joined to the ink at its foot. A goblet's are far from its axis.
+  (foot, tip) = (pixel_of(stage, spine[0]), pixel_of(stage, spine[100]))
+  reach = if shape == "goblet" { 15 } else { 2 * line + 6 }
+  if not is_joined(engrave(alone.scene), [foot, tip], reach - 3) { return }
+  for ink in inks_of_body(stage, place) { expect is_joined(ink, [foot, tip], reach) }
+}
+
+test "a stalk, stem or neck that's hidden right across still stops a gap short" {
+  (solid, lift) = each(("pear size 40", 42.7), ("goblet size 40", 5.3), ("bottle size 40", 31.0))
+  setup = "label width 8 height 8 dpi 254\npress line 0.2 gap 0.4\nview above 1 base {2.0 - lift}\n"
+  stage =
+    Stage(scene_file.parse("{setup}{solid}\nlemon size 12 stretch 0.2 tilt 90 y -20 lift {lift}"))
+  ink = both(engrave(stage.scene), pixels_of_body(stage, 0))
+  margin = Brush.round(9)
+    .paint_around(both(pixels_of_body(stage, 1), brush.spread(pixels_of_body(stage, 0), 1)))
+  expect ink.count() > 100 and both(ink, margin).is_blank()
 }
