@@ -5,6 +5,8 @@
 - May a rim's line be drawn over the fruit behind it? With a press's line of more than about a tenth of a bowl's
   `size`, all that shows of the bowl beside the fruit can be thinner than that line. The ticket wants the rim whole, but
   its ink would then be too thin (rule 4), or lie on a fruit that hides the bowl's wall (rule 3). So it's left out there.
+- Is the ticket's limit for a stalk meant to hold between two solids? Each side needs a pixel of paper, and on a slant
+  what's left can be thinner than the press's line (rule 4). There it's only sure to be whole with one pixel more.
 
 ## Rules that must always hold
 
@@ -16,7 +18,7 @@
 6. A run never writes over my scene, and the proof never replaces the engraving.
 7. I'm never given an area of clogs at a dpi where none could be found, and I'm told `0.00` only when there's no likely clog.
 8. The proof shows every inked pixel of my engraving, as gray or amber, and no other pixel has those colors.
-9. A stalk, stem or neck that's drawn never comes apart from its solid, unless something in front hides the join, or the label's edge or the panel crops it. A repair may remove one as a speck.
+9. A stalk, stem or neck that's in view never comes apart, or away from its solid, with or without a repair, unless something in front hides the join, or the label's edge or the panel crops it. It's in view where one drawn line and one more pixel of its width show. A repair may remove one as a speck.
 10. When I'm told that all were repaired, or nothing needed it, my saved engraving has no likely clog and no speck.
 11. A repaired engraving has no mark thinner than my press's line, and no object's ink runs across or touches another's. Ink that already touched only at a corner before the repair may stay so.
 12. Repair changes nothing away from the clogs and specks, and the proof shows every pixel that it changed, unless a mark for what's left covers it.
@@ -45,6 +47,8 @@
 - A tone too light for half of the thinnest line is bare paper. Shading stops at 88% ink, so no shadow is a blot.
 - Each solid has a contour, and the lines behind it stop a gap short. That gap never cuts a surface that passes in front.
 - Where that gap would break the line of a rim or a fold that's in front, the line is drawn in again toward its near side. The paper may narrow to one pixel. A rim is in front wherever it's nearer than the fruit's outline.
+- Where that gap would part a stalk, stem or neck, or take its tip, it's kept whole by a line of just the press's width, as far from the other solid as it can be. Where it's hidden right across, it still stops a gap short. The two inks may meet at a corner if there's no other way.
+- If two solids hide both contours of a stalk, stem or neck, or of its solid beside it, that line is drawn between them, and on around one of them to the solid's outline. A stalk that's seen wholly against its own fruit isn't joined to the outline.
 - An apple, a pear, a goblet or a bottle is widened to one drawn line wherever it's thinner, even away from its stalk, stem or neck, unless all of it is too small or too thin to print. It casts its shadow, and rests on the table, as widened.
 - Anything else that's thinner than the press's line isn't drawn, but the lines behind it still stop short. A thin rim isn't widened, so it can leave a loose crumb.
 - Every solid casts a shadow. Wherever one hides the whole light, that's as dark as a ball's, however thin its wall. Its edges are soft.

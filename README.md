@@ -62,9 +62,14 @@ line, which is the press's line in whole pixels and one more, so that it prints 
 its solid. A stalk that's shorter than the press's line, or a whole solid that's thinner than it, may
 be left out.
 
-The lines behind a solid stop a gap short of it, but that doesn't break the line of a rim that's in
-front of it. The paper between the two narrows instead, and can then be a clog like any other. The
-line is only left out where all that shows of the bowl is thinner than the press's line.
+The lines behind a solid stop a gap short of it, with two exceptions. There the paper between the
+two solids narrows instead, and can then be a clog like any other.
+
+- A rim's line stays whole wherever the rim is in front. It's only left out where all that shows of
+  the bowl or goblet is thinner than the press's line.
+- A stalk, stem or neck stays whole wherever one drawn line and one more pixel of its width are in
+  view. Where less shows, it counts as hidden, and may be parted. With a solid on each side, allow a
+  second pixel. One that's been widened has no pixel to spare, so a solid that touches it may part it.
 
 ## A panel for lettering
 
@@ -75,7 +80,7 @@ behind it, and takes every pixel that it covers, even partly. It may hang over t
 miss the label. It has no border, no shadow and no mark in the proof.
 
 Lines run right up to it. Where its edge leaves a sliver or a corner that's thinner than the press's
-line, that's trimmed off, even from a contour, a stalk or a stem. The proof, what's printed and any
+line, that's trimmed off, even where it parts a contour, a stalk, a stem or a neck. The proof, what's printed and any
 repair all go by the engraving with its panel, so a stub that it leaves can be a speck.
 
 ## Specks and repair
@@ -154,10 +159,10 @@ to pass only if:
 - every change is on a speck that was found, or within two drawn lines and two drawn gaps of a clog
 
 That a repair succeeds at all, opens long clogs, makes no new clog or speck, and breaks no contour,
-stalk or stem, is only tested.
+rim, stalk, stem or neck, is only tested.
 
 Several of those rules rely on steps that are only tested: reading the scene, turning mm into whole
 pixels, writing the SVG and PPM files, the proof's exact colors, and printing the words and numbers.
 The proofs limit where ink may be, so that the lines are there at all is only tested too. So are
-lighting and shadows, spacing, adding and dropping stripes, and that stalks and stems print in one
-piece. Array bounds and arithmetic that aren't proved are checked as it runs.
+lighting and shadows, spacing, adding and dropping stripes, and that rims, stalks, stems and necks
+print whole. Array bounds and arithmetic that aren't proved are checked as it runs.

@@ -63,8 +63,23 @@ pub fn Body.distance_from_axis(self, point: Vector) -> F64 { to_profile(@to_loca
 
 pub fn Body.height_of(self, point: Vector) -> F64 { @to_local(point).z }
 
+// Returns the height of its top or its tip, along its axis.
+pub fn Body.height(self) -> F64 { @form.bounds().high.y }
+
 pub fn Body.is_by_rim(self, point: Vector, reach: F64) -> Bool {
   @solid.shape.rim_height() is some(rim) and @height_of(point) >= rim * @solid.size - reach
+}
+
+// Returns whether a piece is on a stalk, a stem or a neck, or on the rod that widens one.
+pub fn Body.is_on_stem(self, piece: Int) -> Bool {
+  Piece { start, finish, .. } = @form.pieces[piece]
+  finish is :stem
+    or (@solid.shape.stem_heights() is some((low, high))
+      and low * @solid.size <= start.point.y <= high * @solid.size)
+}
+
+pub fn Body.is_above_stem(self, point: Vector) -> Bool {
+  @solid.shape.stem_heights() is some((_, high)) and @height_of(point) > high * @solid.size
 }
 
 // Returns about how far a point is from the body, which is negative inside it.

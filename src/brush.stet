@@ -103,7 +103,7 @@ fn Finder.finds(self, start: Int, end: Int, y: Int) -> Bool {
 }
 
 // Returns the positions at which the whole brush is on the shape.
-fn Brush.positions_in(self, shape: Bitmap) -> Bitmap {
+pub fn Brush.positions_in(self, shape: Bitmap) -> Bitmap {
   claim result.width == shape.width and result.rows.size == shape.rows.size
   claim every y in 0..shape.rows.size, x in 0..shape.width {
     result.rows[y][x] == @fits(shape, x, y)

@@ -2,6 +2,7 @@
 // puts back those that have to stay whole, at the cost of narrower paper.
 import ./bitmap { Pixel, Window, neighbors }
 import ./cutters { Cutters }
+import ./grazes
 import ./outline { Edge, Spot, background, is_border }
 import ./patch { Mend, Patch }
 import ./rims
@@ -61,6 +62,11 @@ pub fn mend(edit spots: List<List<Spot>>, edges: [Edge], stage: Stage) -> List<M
       whole_rim = rims.propose(Patch(spots, owner, window, cutting, sizes), rim)
       add_ink(edit spots, whole_rim.ink, cutting, reach)
       mends.push(whole_rim)
+    }
+
+    if grazes.propose(spots, owner, own, cutters, stage) is some(whole_stem) {
+      add_ink(edit spots, whole_stem.ink, cutting, reach)
+      mends.push(whole_stem)
     }
   }
 

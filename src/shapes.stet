@@ -22,6 +22,15 @@ pub fn Shape.has_stem(self) -> Bool { self is :apple | :pear | :goblet | :bottle
 
 pub fn Shape.has_stalk(self) -> Bool { self is :apple | :pear }
 
+// Returns the heights between which a vessel is narrow. A stalk is a part of its own.
+pub fn Shape.stem_heights(self) -> (F64, F64)? {
+  match self {
+    :goblet => (0.07, 0.43)
+    :bottle => (0.7, F64.infinity())
+    else => none
+  }
+}
+
 // Returns the height at which an open vessel's rim starts.
 pub fn Shape.rim_height(self) -> F64? {
   match self {

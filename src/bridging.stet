@@ -1,0 +1,110 @@
+// Proposes to keep a stem whole, by sliding a brush along it that's as wide as the press's line.
+// The brush follows the ink that's there if it can, and then adds none.
+import ./bitmap { Bitmap, Pixel, Window }
+import ./brush { Brush }
+import ./distances { diagonal_step, side_step }
+import ./patch { Mend, Patch }
+import ./pieces
+
+// A place on a contour, and how far up the stem that is, in pixels.
+pub data Post { pixel: Pixel, height: F64, is_on_stem: Bool }
+
+// A position is the top left corner of the brush's square.
+type Track { patch: read Patch, brush: Brush, room: Bitmap, inked: Bitmap }
+
+pub fn propose(patch: Patch, posts: [Post], tip: F64) -> Mend {
+  brush = Brush.round(patch.sizes.line)
+  track = Track {
+    patch,
+    room: brush.positions_in(patch.free),
+    inked: brush.positions_in(patch.ink),
+    brush,
+  }
+
+  stops = posts.filter_map(post => track.stop_at(post)).group_by(stop => stop.pixel)
+
+  // Where a stem is hidden, the stretches on each side of that are separate.
+  var added = Bitmap.blank(patch.ink.width, patch.ink.height())
+  var thread = List<Pixel>()
+  for stretch in pieces.split(track.room) {
+    way = track.way_along(stretch.pixels().filter_map(pixel => copy stops.get(pixel)).join([]), tip)
+    if way.is_empty() { continue }
+
+    added.set_all(way.filter(position => not track.is_inked(position)), true)
+    thread.append(way.map(position => track.middle(position)))
+  }
+
+  patch.mend(track.brush.paint_at(added).pixels(), thread)
+}
+
+fn Track.is_inked(self, position: Pixel) -> Bool { @inked.has(position.0, position.1) }
+
+fn Track.middle(self, position: Pixel) -> Pixel {
+  (position.0 + @brush.size() / 2, position.1 + @brush.size() / 2)
+}
+
+// Moves a post to a position whose square has it, which is an inked one if possible. Off the stem,
+// it has to be.
+fn Track.stop_at(self, post: Post) -> Post? {
+  ((x, y), size) = (@patch.window.to_crop(post.pixel.0, post.pixel.1), @brush.size())
+  positions = Window { left: x + 1 - size, top: y + 1 - size, right: x + 1, bottom: y + 1 }
+  pixel = try positions.pixels()
+    .filter(at => if post.is_on_stem { @room.has(at.0, at.1) } else { @is_inked(at) })
+    .min_by(at => (not @is_inked(at), (@middle(at).0 - x).pow(2) + (@middle(at).1 - y).pow(2)))
+  Post { ..post, pixel }
+}
+
+fn Track.way_along(self, stops: [Post], tip: F64) -> List<Pixel> {
+  if not stops.any(stop => stop.is_on_stem) { return [] }
+
+  upside_down = stops.map(stop => Post { ..stop, height: -stop.height })
+  way = @cheapest_way(@top_end(upside_down, F64.infinity()), @top_end(stops, tip))
+
+  // A mere glimpse of a stem isn't worth a new speck.
+  if way.size <= @brush.size() and not way.any(at => @is_inked(at)) { [] } else { way }
+}
+
+// The line has to reach the last ink, and the tip. Before a hidden place, it stops a gap short.
+fn Track.top_end(self, stops: [Post], tip: F64) -> Set<Pixel> {
+  (line, gap) = (F64(@patch.sizes.line), F64(@patch.sizes.gap))
+  var least = -F64.infinity()
+  for Post { pixel, height, .. } in stops {
+    is_needed = @is_inked(pixel) or height >= tip - line
+    least = max(least, height - if is_needed { line } else { line + gap + 2.0 })
+  }
+
+  Set.of(stops.filter(stop => stop.height >= least).map(stop => stop.pixel))
+}
+
+// Any way over ink is cheaper than one new dab, so the ink that's added counts first.
+data Step { added: Int, length: Int, to: Pixel, from: Pixel? }
+
+fn is_cheaper(a: Step, b: Step) -> Bool { (a.added, a.length) < (b.added, b.length) }
+
+fn Track.price(self, position: Pixel) -> Int {
+  (x, y) = @middle(position)
+  if @is_inked(position) { 0 } else { @patch.price(x, y) }
+}
+
+fn Track.cheapest_way(self, starts: Set<Pixel>, ends: Set<Pixel>) -> List<Pixel> {
+  var waiting =
+    Heap.of(starts.map(to => Step { added: @price(to), length: 0, to, from: none }), is_cheaper)
+  var came_from = Map<Pixel, Pixel?>()
+  loop {
+    step = waiting.pop(is_cheaper) else panic("a stretch is all one piece")
+    if came_from.has(step.to) { continue }
+    came_from[step.to] = step.from
+    if ends.has(step.to) {
+      var way: List<Pixel> = [step.to]
+      while came_from[way[way.size - 1]] is some(before) { way.push(before) }
+      return way
+    }
+
+    for to in Window.of_pixel(step.to.0, step.to.1).grown(1).pixels() {
+      if not @room.has(to.0, to.1) or came_from.has(to) { continue }
+      stride = if to.0 == step.to.0 or to.1 == step.to.1 { side_step } else { diagonal_step }
+      (added, length) = (step.added + stride * @price(to), step.length + stride)
+      waiting.push(Step { added, length, to, from: step.to }, is_cheaper)
+    }
+  }
+}
