@@ -36,6 +36,7 @@
 - A clog that's more than ten gaps long is opened wherever the rules allow. Others may be filled or opened.
 - A clog's length is taken as half of its outline, so a curled one counts in full, and a slanted one for more.
 - Opening thins the lines beside a clog if it can. If not, it may remove a stretch of a line that isn't a contour, and any speck that this leaves.
+- A repair doesn't shorten a stalk, stem or neck that another solid grazes, even if a clog then has to stay.
 - A solid's ink is never added outside that solid, so a notch in its outline can be opened, but not filled.
 - A speck stays if removing it would leave a clog that can't be opened, unless a fill then joins it to other ink.
 - Apart from specks, a repair changes nothing more than two drawn lines and two drawn gaps from a clog, across or down.

@@ -25,16 +25,17 @@ pub fn propose(patch: Patch, posts: [Post], tip: F64) -> Mend {
 
   // Where a stem is hidden, the stretches on each side of that are separate.
   var added = Bitmap.blank(patch.ink.width, patch.ink.height())
-  var thread = List<Pixel>()
+  var thread = List<Pixel>(), ends = List<Pixel>()
   for stretch in pieces.split(track.room) {
     way = track.way_along(stretch.pixels().filter_map(pixel => copy stops.get(pixel)).join([]), tip)
     if way.is_empty() { continue }
 
     added.set_all(way.filter(position => not track.is_inked(position)), true)
     thread.append(way.map(position => track.middle(position)))
+    ends.extend([track.middle(way[0]), track.middle(way[way.size - 1])])
   }
 
-  patch.mend(track.brush.paint_at(added).pixels(), thread)
+  patch.mend(track.brush.paint_at(added).pixels(), thread, ends)
 }
 
 fn Track.is_inked(self, position: Pixel) -> Bool { @inked.has(position.0, position.1) }

@@ -1,6 +1,6 @@
 // What a repair has to know about the scene behind an engraving.
 import parallel
-import ./bitmap { Bitmap, Window }
+import ./bitmap { Bitmap, Pixel, Window }
 import ./outline { Spot }
 import ./patch { Mend }
 import ./stage { Stage }
@@ -10,6 +10,7 @@ pub data Layout {
   contours: Bitmap,         // a thread through each contour, a pixel to each side of a body's edge
   panel: Window = Window.empty(),
   // a thread's ends, without which a stalk could be shaved away
+  pins: Set<Pixel> = Set(),
 }
 
 pub fn Layout.of(spots: [List<Spot>], stage: Stage) -> Layout {
@@ -40,7 +41,10 @@ pub fn Layout.of(spots: [List<Spot>], stage: Stage) -> Layout {
 pub fn Layout.keep(edit self, mends: [Mend]) {
   claim @owners == old @owners and @panel == old @panel
 
-  for mend in mends { @contours.set_all(mend.thread, true) }
+  for mend in mends {
+    @contours.set_all(mend.thread, true)
+    @pins.extend(mend.ends)
+  }
 }
 
 pub spec fn Layout.has_owners_of(self, spots: [List<Spot>]) -> Bool {

@@ -54,11 +54,12 @@ pub fn Patch.price(self, x: Int, y: Int) -> Int {
 pub data Mend {
   ink: List<Pixel>,
   thread: List<Pixel>,  // through the line that's kept whole
+  ends: List<Pixel>,    // of that thread, where nothing else holds it
 }
 
 // Returns a mend of these pixels, in the whole picture.
-pub fn Patch.mend(self, ink: [Pixel], thread: [Pixel]) -> Mend {
-  Mend { ink: @uncropped(ink), thread: @uncropped(thread) }
+pub fn Patch.mend(self, ink: [Pixel], thread: [Pixel], ends: [Pixel] = []) -> Mend {
+  Mend { ink: @uncropped(ink), thread: @uncropped(thread), ends: @uncropped(ends) }
 }
 
 fn Patch.uncropped(self, pixels: [Pixel]) -> List<Pixel> {

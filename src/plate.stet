@@ -35,6 +35,11 @@ pub fn Plate.retouch(edit self, flips: Set<Pixel>, must_help: Bool = false) -> R
   moves_contour = removed.any(((x, y)) => @contours.has(x, y))
   if moves_contour and not @can_shave(removed, area.grown(1)) { return :cuts_contour }
 
+  // A pin on a speck holds nothing, since that has no contour to keep.
+  if removed.any(((x, y)) => @contours.has(x, y) and @rules.layout.pins.has((x, y))) {
+    return :cuts_contour
+  }
+
   // A pixel can decide whether paper clogs up to two gaps away.
   reach = 2 * @rules.sizes.gap
   affected = area.grown(reach).within(@ink.window())

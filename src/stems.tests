@@ -329,3 +329,18 @@ test "a stalk, stem or neck that's hidden right across still stops a gap short" 
     .paint_around(both(pixels_of_body(stage, 1), brush.spread(pixels_of_body(stage, 0), 1)))
   expect ink.count() > 100 and both(ink, margin).is_blank()
 }
+
+test "a repair doesn't shave a grazed neck away from its tip" {
+  text = """
+    label width 16 height 10 dpi 254
+    press line 0.1 gap 0.75 dot 0.3 repair yes
+    light around 66
+    view above 9.637 base -39.628
+    bottle size 16.61 stretch 0.11 tilt 12 turn -13 x 0.06 lift 30
+    ball size 5.56 x 4.575 y -29.3 lift 47.74
+    ball size 2.88 x -0.06 y -29.15 lift 49.78
+    """
+  for ink in inks_of_body(Stage(scene_file.parse(text)), 0) {
+    expect is_joined(ink, [(97, 41), (87, 89)], 2)
+  }
+}
