@@ -504,3 +504,30 @@ test "a scene with no panel has the pictures that it had before there were panel
     expect fingerprint("a.ppm") == engraving and fingerprint("p.ppm") == marked
   })
 }
+
+test "one solid that needs no widening has the pictures that it had before lines were mended"
+    with scenarios {
+  (solid, engraving, marked) = each(
+    ("ball size 11", "6694b11cc1ea6ac4", "ba304af59c4cff45"),
+    ("apple size 11", "e38ee97d424a9b54", "10711b796d3cfac8"),
+    ("pear size 11", "a985e7a47ef7dcce", "ae2210060704d746"),
+    ("lemon size 11", "0763802ca02a66ea", "0d1aebe51ddf991b"),
+    ("bottle size 11 stretch 0.4", "dd5eb0c9c4e971a5", "4ef192e8ff8ab792"),
+    ("bowl size 5", "53300e6a0d2617ba", "39d45315769c31ad"),
+    ("goblet size 11", "0e8b630c7c43f085", "4bc7620c7e9a6482"),
+  )
+  setup = "label width 16 height 16 dpi 254\npress line 0.2 gap 0.2 dot 0.5 repair yes\n"
+  with_tool(() => {
+    _ = run_scene("{setup}view above 30 base 3\ntable\n{solid} tilt 15")
+    expect fingerprint("a.ppm") == engraving and fingerprint("p.ppm") == marked
+  })
+}
+
+test "a slim bottle's top isn't a speck" with scenarios {
+  scene = "label width 30 height 25\npress line 0.3 gap 0.02 dot 1\nview base 4\n"
+    + "bottle size 20 stretch 0.15\n"
+  with_tool(() => {
+    expect run_scene(scene)
+      == "Clogs can't be found at this dpi. Use 1271 or more.\nLoose specks: 0.\n"
+  })
+}
