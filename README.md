@@ -21,7 +21,8 @@ scene, 2 for a wrong argument or a scene that can't be read, and 3 if a picture 
 The first example has 29 million pixels, and takes about 6 seconds on four cores and 430 MB. Both
 grow with the number of pixels. A label of more than 500,000,000 is refused as a mistake in the scene,
 and one of that many takes about 100 seconds and 7 GB. A coarser press is slower too: with a line and
-a gap of 1 mm, it takes two to three times as long.
+a gap of 1 mm, it takes two to three times as long. A close-up of a stalk, stem or neck that another
+solid partly hides can take two thirds more memory.
 
 ## Scenes
 
@@ -80,8 +81,8 @@ behind it, and takes every pixel that it covers, even partly. It may hang over t
 miss the label. It has no border, no shadow and no mark in the proof.
 
 Lines run right up to it. Where its edge leaves a sliver or a corner that's thinner than the press's
-line, that's trimmed off, even where it parts a contour, a stalk, a stem or a neck. The proof, what's printed and any
-repair all go by the engraving with its panel, so a stub that it leaves can be a speck.
+line, that's trimmed off, even where it parts a contour, a stalk, a stem or a neck. The proof, what's
+printed and any repair all go by the engraving with its panel, so a stub that it leaves can be a speck.
 
 ## Specks and repair
 
