@@ -7,6 +7,7 @@
   its ink would then be too thin (rule 4), or lie on a fruit that hides the bowl's wall (rule 3). So it's left out there.
 - Is the ticket's limit for a stalk meant to hold between two solids? Each side needs a pixel of paper, and on a slant
   what's left can be thinner than the press's line (rule 4). There it's only sure to be whole with one pixel more.
+  And if the two hide an apple's outline on both sides of its stalk, the stalk isn't always joined to that outline.
 
 ## Rules that must always hold
 
