@@ -531,3 +531,54 @@ test "a slim bottle's top isn't a speck" with scenarios {
       == "Clogs can't be found at this dpi. Use 1271 or more.\nLoose specks: 0.\n"
   })
 }
+
+test "a goblet behind two fruits has the pictures that it had before stems were kept whole"
+    with scenarios {
+  set_time_limit(120s)
+  label = "label width 50 height 52 dpi 600\nview above 16 base 8\npress line 0.2 gap 0.2"
+  solids = "goblet y 14 size 36\nball x -11 y -9 size 18\nlemon x 9 y -3 size 23\n"
+  (scene, report, engraving, marked) = each(
+    ("{label}\n{solids}", "3.22 square mm.\n", "cb490080cbeb4391", "363672ad35c4f5b4"),
+    (
+      "{label} dot 0.5 repair yes\n{solids}",
+      "3.22 square mm.\nLoose specks: 0.\nAll were repaired.\n",
+      "c62ab13a4b0d8016",
+      "e8ca787ec6189e68",
+    ),
+    (
+      "label width 30 height 24\npress line 0.1 gap 0.1 dot 5\nview above 20 base 4\ntable\n"
+        + "goblet y 14 size 36\nball x -11 y -9 size 19\nball x 13 y -3 size 24\n",
+      "0.88 square mm.\nLoose specks: 33.\n",
+      "2d4c6c6d65032ed7",
+      "de47bd7fbb46c544",
+    ),
+  )
+  with_tool(() => {
+    expect run_scene(scene) == "Likely clogs cover {report}"
+    expect fingerprint("a.ppm") == engraving and fingerprint("p.ppm") == marked
+  })
+}
+
+test "a grazed stem and a grazed neck keep their pictures, each in one piece" with scenarios {
+  (dot, solids, report, engraving, marked) = each(
+    (
+      8.0,
+      "goblet size 15\nball size 4 x 2 y -6 lift 4.7",
+      "0.77 square mm.\nLoose specks: 1.\n",
+      "a89366c0278bc38a",
+      "8a5334b0b4776ce4",
+    ),
+    (
+      2.5,
+      "bottle size 20 stretch 0.3\nball size 3 x 1.7 y -6 lift 17.5",
+      "0.74 square mm.\nLoose specks: 0.\n",
+      "a06b491ba8ad52e1",
+      "f714523c9e06e1d5",
+    ),
+  )
+  setup = "label width 30 height 30 dpi 600\npress line 0.3 gap 0.3 dot {dot}\nview base 5\n"
+  with_tool(() => {
+    expect run_scene(setup + solids) == "Likely clogs cover {report}"
+    expect fingerprint("a.ppm") == engraving and fingerprint("p.ppm") == marked
+  })
+}
