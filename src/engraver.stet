@@ -132,15 +132,13 @@ fn Engraver.spots(self) -> List<List<Spot>> {
   parallel.filled_by(@stage.height, y => List.filled_by(@stage.width, x => @spot(x, y)))
 }
 
-// Each inked pixel is on a line of the surface that's seen there, or by that body's own edge, or
-// where one of its lines may have been mended.
+// Each inked pixel is on a line of the surface that's seen there, or by that body's own edge.
 spec fn Engraver.has_only_own_ink(self, ink: Bitmap, seen: [List<Spot>]) -> Bool {
   ink.rows.size == seen.size and every y in 0..seen.size {
     ink.width == seen[y].size and every x in 0..ink.width {
       not ink.rows[y][x]
         or seen[y][x].is_ink
         or outline.is_by_own_edge(seen, @stage.bodies, @limits, x, y)
-        or mending.is_by_other_body(seen, @stage.scene.sizes().reach(), x, y)
     }
   }
 }

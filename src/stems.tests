@@ -1,7 +1,7 @@
 // Tests of whole pictures in which a stalk, a stem or a neck is about as thin as the press's line.
 import random
 import vectors { vec3 }
-import ./bitmap { Bitmap }
+import ./bitmap { Bitmap, neighbors }
 import ./body { Body }
 import ./brush { Brush }
 import ./clogs
@@ -262,47 +262,68 @@ fn width_in_view(stage: Stage, body: Int, middle: Vector, across: Vector) -> F64
   0.025 * F64(seen.split_where(is_own => is_own != true).map(run => run.size).max() else 0)
 }
 
-test "a stalk, stem or neck stays whole wherever a drawn line and a pixel are in view" (seed: u32) {
-  set_time_limit(120s)
+// For size 1, these are the whole height, and the narrow part's ends and radius.
+table Narrow | height: F64 | low: F64 | high: F64 | radius: F64 {
+  apple      | 1.17        | 1.0      | 1.17      | 0.03
+  pear       | 1.17        | 1.0      | 1.17      | 0.022
+  goblet     | 1.0         | 0.1      | 0.4       | 0.04
+  bottle     | 1.0         | 0.72     | 1.0       | 0.048
+}
 
-  // For size 1, these are the whole height, and the narrow part's ends and radius.
-  var rng = random.new(Int(seed))
-  (shape, height, low, high, radius) = each(
-    ("apple", 1.17, 1.0, 1.17, 0.03),
-    ("pear", 1.17, 1.0, 1.17, 0.022),
-    ("goblet", 1.0, 0.1, 0.4, 0.04),
-    ("bottle", 1.0, 0.72, 1.0, 0.048),
-  )
+// A solid that's centered on a label whose pixels are 0.1 mm.
+data Sitter {
+  narrow: Narrow,
+  setup: Text,
+  solid: Text,
+  alone: Stage,
+  spine: List<Vector>,
+  across: Vector,
+  width: F64,  // of its narrow part
+  drawn_line: F64,
+}
 
-  // A pixel is 0.1 mm. The solid is centered on the label, and the balls are well in front of it.
-  (line, gap, size, above) = (1 + rng.below(4), 1 + rng.below(7), 9.0, 1 + rng.below(25))
-  drawn_line = 0.1 * F64(line + 1)
-  stretch = (drawn_line * between(edit rng, 0.8, 4.0) / (2.0 * radius * size)).clamp(0.1, 1.2)
-  solid = "{shape} size {size} stretch {stretch} tilt {rng.below(2) * rng.below(360)}"
+fn any_sitter(edit rng: random.Rng, narrow: Narrow, size: F64) -> Sitter {
+  (line, gap, above) = (1 + rng.below(4), 1 + rng.below(7), 1 + rng.below(25))
+  (drawn_line, plain_width) = (0.1 * F64(line + 1), 2.0 * narrow.radius * size)
+  stretch = (drawn_line * between(edit rng, 0.8, size / 2.25) / plain_width).clamp(0.1, 1.2)
+  solid = "{narrow.name} size {size} stretch {stretch} tilt {rng.below(2) * rng.below(360)}"
     + " turn {rng.below(30) - 15} x {rng.float() / 10.0} lift 30\n"
-  press = "label width 15 height 15 dpi 254\n"
+  side = size * 15.0 / 9.0
+  press = "label width {side} height {side} dpi 254\n"
     + "press line {F64(line) / 10.0} gap {F64(gap) / 10.0} dot 0.3 repair yes\n"
   rise = Stage(scene_file.parse(press + solid)).bodies[0].center.z * F64(above).to_radians().cos()
-  setup = "{press}view above {above} base {7.5 - rise}\nlight around {rng.below(360)}\n"
+  setup = "{press}view above {above} base {side / 2.0 - rise}\nlight around {rng.below(360)}\n"
   alone = Stage(scene_file.parse(setup + solid))
-  spine = spine_of(alone.bodies[0], height * size)
-  along = (spine[100] - spine[0]) * (1.0 / height)
-  across = along.cross(alone.forward).normalize_or_zero() * F64(2 * rng.below(2) - 1)
+  spine = spine_of(alone.bodies[0], narrow.height * size)
+  across =
+    (spine[100] - spine[0]).cross(alone.forward).normalize_or_zero() * F64(2 * rng.below(2) - 1)
+  width = max(plain_width * stretch, drawn_line)
+  Sitter { narrow, setup, solid, alone, spine, across, width, drawn_line }
+}
+
+// Returns a ball that's `distance` in front of the narrow part, and hides so much of one side.
+fn Sitter.any_ball(self, edit rng: random.Rng, side: F64, hidden: F64, distance: F64) -> Text {
+  size = between(edit rng, 1.0, @alone.bodies[0].solid.size / 1.5)
+  height = @narrow.low + (@narrow.high - @narrow.low) * rng.float()
+  at = @spine[0]
+    + (@spine[100] - @spine[0]) * (height / @narrow.height)
+    - @alone.forward * distance
+    + @across * (side * (@width / 2.0 + size / 2.0 - hidden))
+  "ball size {size} x {at.x} y {at.y} lift {at.z - size / 2.0}\n"
+}
+
+test "a stalk, stem or neck stays whole wherever a drawn line and a pixel are in view" (seed: u32) {
+  set_time_limit(120s)
+  var rng = random.new(Int(seed))
+  sitter = any_sitter(edit rng, each(Narrow.all), 9.0)
+  Sitter { narrow, setup, solid, alone, spine, across, width, drawn_line } = sitter
 
   // A second ball goes on the other side. Two could hide all of an apple's outline by its stalk.
-  (count, half_width) = (
-    if shape == "apple" { 1 } else { 1 + rng.below(2) },
-    max(radius * size * stretch, drawn_line / 2.0),
-  )
+  count = if narrow is :apple { 1 } else { 1 + rng.below(2) }
   var balls = ""
   for side in [1.0, -1.0][..count] {
-    ball = between(edit rng, 1.0, 6.0)
-    hidden = (2.0 * half_width - drawn_line + 0.3) / F64(count) * rng.float() - 0.2
-    at = spine[0]
-      + along * (low + (high - low) * rng.float())
-      - alone.forward * 20.0
-      + across * (side * (half_width + ball / 2.0 - hidden))
-    balls.add("ball size {ball} x {at.x} y {at.y} lift {at.z - ball / 2.0}\n")
+    hidden = (width - drawn_line + 0.3) / F64(count) * rng.float() - 0.2
+    balls.add(sitter.any_ball(edit rng, side, hidden, 20.0))
   }
 
   place = count * rng.below(2)
@@ -314,9 +335,52 @@ test "a stalk, stem or neck stays whole wherever a drawn line and a pixel are in
 
   // The ink at its tip is joined to the ink at its foot. A goblet's are far from its axis.
   (foot, tip) = (pixel_of(stage, spine[0]), pixel_of(stage, spine[100]))
-  reach = if shape == "goblet" { 15 } else { 2 * line + 6 }
+  reach = if narrow is :goblet { 15 } else { 2 * stage.scene.sizes().line + 6 }
   if not is_joined(engrave(alone.scene), [foot, tip], reach - 3) { return }
   for ink in inks_of_body(stage, place) { expect is_joined(ink, [foot, tip], reach) }
+}
+
+// Returns the pixels of a shape that have a side on its border.
+fn border_of(shape: Bitmap) -> Bitmap {
+  Bitmap.filled_by(shape.width, shape.height(), (x, y) => {
+    shape.has(x, y) and neighbors(x, y).any(((column, row)) => not shape.has(column, row))
+  })
+}
+
+// Returns the border of the first solid, and that of its narrow part, wherever they're in view.
+fn outline_in_view(stage: Stage) -> Bitmap {
+  body = stage.bodies[0]
+  [whole, narrow] = [false, true].map(is_narrow => {
+    border_of(Bitmap.filled_by(stage.width, stage.height, (x, y) => {
+      body.first_contact(stage.sight(x, y)) is some(contact)
+        and (not is_narrow or body.is_on_stem(contact.piece))
+    }))
+  }) else panic("there are two")
+
+  seen = pixels_of_body(stage, 0)
+  Bitmap.filled_by(
+    seen.width,
+    seen.height(),
+    (x, y) => seen.has(x, y) and (whole.has(x, y) or narrow.has(x, y)),
+  )
+}
+
+test "a solid gains no ink from others in front of it, except along its outline" (seed: u32) {
+  set_time_limit(120s)
+  var rng = random.new(Int(seed))
+  sitter = any_sitter(edit rng, each(Narrow.all), 18.0)
+
+  // From this far in front, the balls cast no shadow on it.
+  var balls = ""
+  for side in [1.0, -1.0, 1.0][..1 + rng.below(3)] {
+    balls.add(sitter.any_ball(edit rng, side, 0.6 * sitter.width * rng.float(), 300.0))
+  }
+
+  stage = Stage(scene_file.parse(sitter.setup + sitter.solid + balls))
+  ink = both(engrave(stage.scene), pixels_of_body(stage, 0))
+  gained = both(ink, ink.difference(engrave(sitter.alone.scene)))
+  along = brush.spread(outline_in_view(stage), stage.scene.sizes().line + 1)
+  expect both(gained, along) == gained
 }
 
 test "a stalk, stem or neck that's hidden right across still stops a gap short" {
