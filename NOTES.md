@@ -1,14 +1,5 @@
 # Notes
 
-## Open questions
-
-- May a rim's line be drawn over the fruit behind it? With a press's line of more than about a tenth of a bowl's
-  `size`, all that shows of the bowl beside the fruit can be thinner than that line. The ticket wants the rim whole, but
-  its ink would then be too thin (rule 4), or lie on a fruit that hides the bowl's wall (rule 3). So it's left out there.
-- Is the ticket's limit for a stalk meant to hold between two solids? Each side needs a pixel of paper, and on a slant
-  what's left can be thinner than the press's line (rule 4). There it's only sure to be whole with one pixel more.
-  And if the two hide an apple's outline on both sides of its stalk, the stalk isn't always joined to that outline.
-
 ## Rules that must always hold
 
 1. Every pixel of my engraving is pure ink or pure paper.
@@ -19,14 +10,16 @@
 6. A run never writes over my scene, and the proof never replaces the engraving.
 7. I'm never given an area of clogs at a dpi where none could be found, and I'm told `0.00` only when there's no likely clog.
 8. The proof shows every inked pixel of my engraving, as gray or amber, and no other pixel has those colors.
-9. A stalk, stem or neck that's in view never comes apart, or away from its solid, with or without a repair, unless something in front hides the join, or the label's edge or the panel crops it. It's in view where one drawn line and one more pixel of its width show. A repair may remove one as a speck.
+9. A stalk, stem or neck that's in view never comes apart, or away from its solid, with or without a repair, unless something in front hides the join, or the label's edge or the panel crops it. It's in view where it's grazed on one side only, and one drawn line and one more pixel of its width show. Where other solids hide the outline on both sides, at the same height or at different ones, it may be parted, on an apple too. A repair may remove one as a speck.
 10. When I'm told that all were repaired, or nothing needed it, my saved engraving has no likely clog and no speck.
 11. A repaired engraving has no mark thinner than my press's line, and no object's ink runs across or touches another's. Ink that already touched only at a corner before the repair may stay so.
 12. Repair changes nothing away from the clogs and specks, and the proof shows every pixel that it changed, unless a mark for what's left covers it.
 13. A repair leaves no new clog or speck, and breaks no contour, stalk, stem or neck, except by removing a speck. It may thin a contour down to my press's line.
 14. My saved engraving never has ink in the panel.
 15. Having panels changes nothing in the pictures or the report of a scene without one.
-16. Fruit behind a bowl's rim never breaks the rim's line, with or without a repair, except as the first question says.
+16. Fruit behind a bowl's rim never breaks the rim's line, with or without a repair, except that the line may be left out where all that shows of the bowl is thinner than my press's line.
+17. Before any repair, a solid is inked only by its own lines, or within two drawn lines of its own edge, fold or crease.
+18. Ink that's added to keep a stalk, stem or neck whole runs only along that solid's own outline, where that's in view. It never cuts across the shading, or goes on around another solid.
 
 ## Other rules
 
@@ -49,8 +42,8 @@
 - A tone too light for half of the thinnest line is bare paper. Shading stops at 88% ink, so no shadow is a blot.
 - Each solid has a contour, and the lines behind it stop a gap short. That gap never cuts a surface that passes in front.
 - Where that gap would break the line of a rim or a fold that's in front, the line is drawn in again toward its near side. The paper may narrow to one pixel. A rim is in front wherever it's nearer than the fruit's outline.
-- Where that gap would part a stalk, stem or neck, or take its tip, it's kept whole by a line of just the press's width, as far from the other solid as it can be. Where it's hidden right across, it still stops a gap short. The two inks may meet at a corner if there's no other way.
-- If two solids hide both contours of a stalk, stem or neck, or of its solid beside it, that line is drawn between them, and on around one of them to the solid's outline. A stalk that's seen wholly against its own fruit isn't joined to the outline.
+- Where that gap would part a stalk, stem or neck, or take its tip, it's kept whole by a line of just the press's width, along the outline. Where it's hidden right across, it still stops a gap short. The two inks may meet at a corner if there's no other way.
+- The sides of a stalk or stem count as outline even where they're seen against its own solid. A stalk that's seen wholly against its own fruit isn't joined to the fruit's outline.
 - An apple, a pear, a goblet or a bottle is widened to one drawn line wherever it's thinner, even away from its stalk, stem or neck, unless all of it is too small or too thin to print. It casts its shadow, and rests on the table, as widened.
 - Anything else that's thinner than the press's line isn't drawn, but the lines behind it still stop short. A thin rim isn't widened, so it can leave a loose crumb.
 - Every solid casts a shadow. Wherever one hides the whole light, that's as dark as a ball's, however thin its wall. Its edges are soft.

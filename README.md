@@ -68,9 +68,13 @@ two solids narrows instead, and can then be a clog like any other.
 
 - A rim's line stays whole wherever the rim is in front. It's only left out where all that shows of
   the bowl or goblet is thinner than the press's line.
-- A stalk, stem or neck stays whole wherever one drawn line and one more pixel of its width are in
-  view. Where less shows, it counts as hidden, and may be parted. With a solid on each side, allow a
-  second pixel. One that's been widened has no pixel to spare, so a solid that touches it may part it.
+- A stalk, stem or neck that's grazed on one side only stays whole wherever one drawn line and one
+  more pixel of its width are in view. The ink that's added runs along its solid's own outline, where
+  that's in view. Where less shows, it counts as hidden, and may be parted. One that's been widened
+  has no pixel to spare, so a solid that touches it may part it.
+
+Where other solids hide the outline on both sides, at the same height or at different ones, the solid
+has only its own lines. They stop a gap short, and it may be parted there.
 
 ## A panel for lettering
 
@@ -121,11 +125,11 @@ pixels, and one pixel more. Distances from an edge, a clog or a speck are taken 
   and drawing them at those widths, are only tested.
 - **What's in front.** Each pixel belongs to the nearest solid that's seen there, or else to the
   table. Before any repair, it's inked only by that surface's own lines, or within two drawn lines of
-  that solid's own edge, fold or crease, or, on a solid, within two drawn lines and two drawn gaps of
-  another, where a line may be kept whole. One solid's ink never lies side by side with another's, or
-  the table's. For ink that keeps a line whole, both rules are checked on every pixel, and the run
+  that solid's own edge, fold or crease. One solid's ink never lies side by side with another's, or
+  the table's. For ink that keeps a line whole, that last rule is checked on every pixel, and the run
   stops if the check fails. Placing the solids, working out where each is seen, finding folds and
-  creases, that contours are drawn in full, and that only such lines get that ink, are only tested.
+  creases, that contours are drawn in full, and that a stem's added ink follows the outline and not a
+  crease, are only tested.
 - **No thin marks.** All of the ink could be painted with a round brush as wide as the press's line.
   The brush is made of pixels, so on a slant it can be a fraction of one narrower. This doesn't cover
   the neck where two marks just touch, which can be much thinner than the line.

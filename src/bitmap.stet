@@ -28,6 +28,10 @@ pub fn Bitmap.set(edit self, x: Int, y: Int, value: Bool) {
 }
 
 pub fn Bitmap.set_all(edit self, pixels: [Pixel], value: Bool) {
+  claim every x: Int, y: Int {
+    @is_set(x, y) == (old self).is_set(x, y) or pixels.has((x, y))
+  }
+
   for (x, y) in pixels { @set(x, y, value) }
 }
 
@@ -82,6 +86,8 @@ pub fn Bitmap.pixels(self) -> List<Pixel> { @pixels_from(@window()) }
 
 // Returns where the set pixels of a crop are, in the picture that it came from.
 pub fn Bitmap.pixels_from(self, window: Window) -> List<Pixel> {
+  claim every (x, y) in result { @is_set(x - window.left, y - window.top) }
+
   var pixels = List<Pixel>()
   for y, row in @rows {
     for x, is_set in row {
@@ -104,6 +110,18 @@ pub fn Bitmap.count(self) -> Int { @rows.sum(row => row.count(pixel => pixel)) }
 
 // A pixel's column and row.
 pub type Pixel = (Int, Int)
+
+// The two are at most `reach` apart, both across and down.
+pub spec fn is_near(a: Pixel, b: Pixel, reach: Int) -> Bool {
+  (a.0 - b.0).abs() <= reach and (a.1 - b.1).abs() <= reach
+}
+
+// Each of the pixels is at most `reach` from one of the others.
+pub spec fn are_near(pixels: [Pixel], others: [Pixel], reach: Int) -> Bool {
+  every pixel in pixels {
+    any other in others { is_near(other, pixel, reach) }
+  }
+}
 
 pub fn neighbors(x: Int, y: Int) -> [Pixel; 4] { [(x - 1, y), (x + 1, y), (x, y - 1), (x, y + 1)] }
 

@@ -61,6 +61,11 @@ pub fn Body.piece(self, index: Int) -> Piece { @form.pieces[index] }
 
 pub fn Body.distance_from_axis(self, point: Vector) -> F64 { to_profile(@to_local(point)).x }
 
+// Returns how far to one side of the axis a point is seen, looking in this direction.
+pub fn Body.offset_of(self, point: Vector, direction: Vector) -> F64 {
+  (point - @origin).dot(@axis.cross(direction).normalize_or_zero())
+}
+
 pub fn Body.height_of(self, point: Vector) -> F64 { @to_local(point).z }
 
 // Returns the height of its top or its tip, along its axis.

@@ -1,8 +1,10 @@
 // Proposes to keep a stem whole, by sliding a brush along it that's as wide as the press's line.
-// The brush follows the ink that's there if it can, and then adds none.
+// The brush follows the ink that's there if it can, and then adds none. Elsewhere it has to touch a
+// guide, which is a part of the body's outline.
 import ./bitmap { Bitmap, Pixel, Window }
 import ./brush { Brush }
 import ./distances { diagonal_step, side_step }
+import ./outline { Edge }
 import ./patch { Mend, Patch }
 import ./pieces
 
@@ -12,14 +14,14 @@ pub data Post { pixel: Pixel, height: F64, is_on_stem: Bool }
 // A position is the top left corner of the brush's square.
 type Track { patch: read Patch, brush: Brush, room: Bitmap, inked: Bitmap }
 
-pub fn propose(patch: Patch, posts: [Post], tip: F64) -> Mend {
+pub fn propose(patch: Patch, guides: [Edge], posts: [Post], tip: F64) -> Mend {
+  claim outline.are_along(result.ink, guides, patch.sizes.line + 1)
+
   brush = Brush.round(patch.sizes.line)
-  track = Track {
-    patch,
-    room: brush.positions_in(patch.free),
-    inked: brush.positions_in(patch.ink),
-    brush,
-  }
+  (guided, inked) = (positions_along(guides, patch, brush), brush.positions_in(patch.ink))
+  room =
+    Bitmap.filled_by(inked.width, inked.height(), (x, y) => inked.has(x, y) or guided.has(x, y))
+  track = Track { patch, brush, room, inked }
 
   stops = posts.filter_map(post => track.stop_at(post)).group_by(stop => stop.pixel)
 
@@ -27,15 +29,49 @@ pub fn propose(patch: Patch, posts: [Post], tip: F64) -> Mend {
   var added = Bitmap.blank(patch.ink.width, patch.ink.height())
   var thread = List<Pixel>(), ends = List<Pixel>()
   for stretch in pieces.split(track.room) {
+    invariant every x: Int, y: Int {
+      if added.is_set(x, y) { guided.is_set(x, y) }
+    }
+
     way = track.way_along(stretch.pixels().filter_map(pixel => copy stops.get(pixel)).join([]), tip)
     if way.is_empty() { continue }
 
-    added.set_all(way.filter(position => not track.is_inked(position)), true)
+    added.set_all(way.filter(((x, y)) => guided.has(x, y) and not track.inked.has(x, y)), true)
     thread.append(way.map(position => track.middle(position)))
     ends.extend([track.middle(way[0]), track.middle(way[way.size - 1])])
   }
 
   patch.mend(track.brush.paint_at(added).pixels(), thread, ends)
+}
+
+// Returns the free positions at which the brush is on a guide, or a pixel from one.
+fn positions_along(guides: [Edge], patch: Patch, brush: Brush) -> Bitmap {
+  claim every x: Int, y: Int {
+    if result.is_set(x, y) {
+      any guide in guides {
+        -2 <= guide.x - patch.window.left - x <= brush.size() + 1
+          and -2 <= guide.y - patch.window.top - y <= brush.size() + 1
+      }
+    }
+  }
+
+  var marks = Bitmap.blank(patch.ink.width, patch.ink.height())
+  marks.set_all(guides.map(guide => patch.window.to_crop(guide.x, guide.y)), true)
+  prove every x: Int, y: Int {
+    if marks.is_set(x, y) {
+      any guide in guides {
+        guide.x == patch.window.left + x and guide.y == patch.window.top + y
+      }
+    }
+  }
+
+  (middles, half) = (Brush.round(brush.size() + 2).paint_around(marks), (brush.size() - 1) / 2)
+  free = brush.positions_in(patch.free)
+  Bitmap.filled_by(
+    free.width,
+    free.height(),
+    (x, y) => free.has(x, y) and middles.has(x + half, y + half),
+  )
 }
 
 fn Track.is_inked(self, position: Pixel) -> Bool { @inked.has(position.0, position.1) }

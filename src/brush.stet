@@ -149,6 +149,12 @@ pub fn Brush.paint_around(self, shape: Bitmap) -> Bitmap {
 
 // Returns what's painted by putting the brush at each of these positions.
 pub fn Brush.paint_at(self, positions: Bitmap) -> Bitmap {
+  claim every x: Int, y: Int {
+    if result.is_set(x, y) {
+      any left: Int, top: Int { positions.is_set(left, top) and @covers(x - left, y - top) }
+    }
+  }
+
   finder = Finder(positions, true)
   Bitmap.filled_by(positions.width, positions.height(), (x, y) => @reaches(finder, x, y))
 }

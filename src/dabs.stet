@@ -6,12 +6,20 @@ import ./brush { Brush }
 // Returns what's painted by giving each target the cheapest dab that covers it. A pixel with no
 // price mustn't be covered, and a target is skipped if that leaves it no dab.
 pub fn cover(brush: Brush, targets: [Pixel], price: fn(Int, Int) -> Int?) -> List<Pixel> {
+  claim bitmap.are_near(result, targets, brush.size() - 1)
+
   window = Window.around(targets)?.grown(brush.size() - 1) else return []
   costs = costs_in(window, brush, price)
   choices =
     parallel.map(targets, ((x, y)) => cheapest(brush, costs, x - window.left, y - window.top))
   var positions = Bitmap.blank(window.width(), window.height())
   for choice in choices {
+    invariant every left: Int, top: Int {
+      if positions.is_set(left, top) {
+        any (x, y) in targets { brush.covers(x - window.left - left, y - window.top - top) }
+      }
+    }
+
     if choice is some((left, top)) { positions.set(left, top, true) }
   }
 
@@ -53,6 +61,8 @@ fn cost_at(running: [List<Cost>], brush: Brush, left: Int, top: Int) -> Cost {
 }
 
 fn cheapest(brush: Brush, costs: [List<Cost>], x: Int, y: Int) -> Pixel? {
+  claim if result is some((left, top)) { brush.covers(x - left, y - top) }
+
   size = brush.size()
   var best: Pixel? = none, least = Int.max_value()
   for down, inset in brush.insets {

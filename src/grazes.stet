@@ -2,6 +2,7 @@
 import ./bitmap { Window }
 import ./bridging { Post }
 import ./cutters { Cutters }
+import ./guides
 import ./outline { Edge, Spot }
 import ./patch { Mend, Patch }
 import ./stage { Stage }
@@ -14,6 +15,10 @@ pub fn propose(
   cutters: Cutters,
   stage: Stage,
 ) -> Mend? {
+  claim if result is some(mend) {
+    outline.are_along(mend.ink, edges, stage.scene.sizes().line + 1)
+  }
+
   body = stage.bodies[Int(owner)]
   stem = edges.filter(edge => body.is_on_stem(Int(spots[edge.y][edge.x].piece)))
   var grazing = Set<i32>()
@@ -23,7 +28,7 @@ pub fn propose(
 
   if grazing.is_empty() { return none }
 
-  // The way may lead around those bodies, to where the outline comes out from behind them.
+  // The way may have to follow the outline for as far as those bodies' margins go.
   (cutting, sizes) = (cutters.on(owner), stage.scene.sizes())
   around = stem + cutting.filter(cutter => grazing.has(cutter.owner))
   window = try Window.around(around.map(edge => (edge.x, edge.y)))?.grown(2 * sizes.reach())
@@ -41,7 +46,8 @@ pub fn propose(
   }
 
   tip = body.height() / stage.scene.label.pixel_size()
-  bridging.propose(Patch(spots, owner, window, cutting, sizes), posts, tip)
+  patch = Patch(spots, owner, window, cutting, sizes)
+  bridging.propose(patch, guides.find(spots, edges, patch, stage), posts, tip)
 }
 
 // Returns how far up its body's axis an edge is, in pixels.

@@ -1,23 +1,12 @@
 // The margin around a body can cut a line that's in plain view, or leave it too thin to print. This
 // puts back those that have to stay whole, at the cost of narrower paper.
-import ./bitmap { Pixel, Window, neighbors }
+import ./bitmap { Pixel, Window, is_near, neighbors }
 import ./cutters { Cutters }
 import ./grazes
-import ./outline { Edge, Spot, background, is_border }
+import ./outline { Edge, Spot, is_border }
 import ./patch { Mend, Patch }
 import ./rims
 import ./stage { Stage }
-
-// This pixel is on one body, and another is seen at most `reach` away, both across and down.
-pub spec fn is_by_other_body(spots: [List<Spot>], reach: Int, x: Int, y: Int) -> Bool {
-  outline.is_within(spots, x, y) and spots[y][x].owner != background and any column: Int, row: Int {
-    outline.is_within(spots, column, row)
-      and spots[row][column].owner != background
-      and spots[row][column].owner != spots[y][x].owner
-      and (column - x).abs() <= reach
-      and (row - y).abs() <= reach
-  }
-}
 
 // No body's ink lies side by side with another's, or the table's.
 pub spec fn are_apart(spots: [List<Spot>]) -> Bool {
@@ -28,27 +17,41 @@ pub spec fn are_apart(spots: [List<Spot>]) -> Bool {
   }
 }
 
-// No pixel has changed its owner, and any new ink is near another body, but not against its ink.
-pub spec fn adds_only_mends(before: [List<Spot>], after: [List<Spot>], reach: Int) -> Bool {
+// No pixel has changed its owner, and any new ink is near one of these edges that's its own
+// body's, but not against another's ink.
+pub spec fn adds_only_mends(
+  before: [List<Spot>],
+  after: [List<Spot>],
+  edges: [Edge],
+  reach: Int,
+) -> Bool {
   (are_apart(after) or not are_apart(before))
     and after.size == before.size
     and every y in 0..before.size {
       after[y].size == before[y].size and every x in 0..before[y].size {
         after[y][x].owner == before[y][x].owner
           and (after[y][x].is_ink == before[y][x].is_ink
-            or (after[y][x].is_ink and is_by_other_body(before, reach, x, y)))
+            or (after[y][x].is_ink and any edge in edges {
+              edge.owner == before[y][x].owner and is_near((edge.x, edge.y), (x, y), reach)
+            }))
       }
     }
 }
 
 pub fn mend(edit spots: List<List<Spot>>, edges: [Edge], stage: Stage) -> List<Mend> {
-  claim adds_only_mends(old spots, spots, stage.scene.sizes().reach())
+  require stage.scene.sizes().line >= 1
+  spec two_lines = 2 * (stage.scene.label.pixels(stage.scene.press.line) + 1)
+  claim adds_only_mends(old spots, spots, edges, two_lines)
 
   sizes = stage.scene.sizes()
   (cutters, reach) = (Cutters(edges, sizes), sizes.reach())
   var mends = List<Mend>()
   for owner, own in edges.group_by(edge => edge.owner) {
-    invariant adds_only_mends(old spots, spots, reach)
+    invariant adds_only_mends(old spots, spots, edges, two_lines)
+
+    prove every edge in own {
+      edge.owner == owner and any same in edges { identical(same, edge) }
+    }
 
     cutting = cutters.on(owner)
     if cutting.is_empty() { continue }
@@ -56,14 +59,18 @@ pub fn mend(edit spots: List<List<Spot>>, edges: [Edge], stage: Stage) -> List<M
     // A long rim is taken a square at a time, since the work grows with the area around it.
     (in_front, side) = (rims.in_front(spots, own, cutters, stage), 16 * reach)
     for _, rim in in_front.group_by(((x, y)) => (x / side, y / side)) {
+      invariant adds_only_mends(old spots, spots, edges, two_lines)
+
       window = Window.around(rim)?.grown(reach) else panic("a group isn't empty")
       whole_rim = rims.propose(Patch(spots, owner, window, cutting, sizes), rim)
-      add_ink(edit spots, whole_rim.ink, cutting, reach)
+      prove outline.are_along(rim, own, 1)
+      prove outline.are_along(whole_rim.ink, own, two_lines)
+      add_ink(edit spots, whole_rim.ink, owner)
       mends.push(whole_rim)
     }
 
     if grazes.propose(spots, owner, own, cutters, stage) is some(whole_stem) {
-      add_ink(edit spots, whole_stem.ink, cutting, reach)
+      add_ink(edit spots, whole_stem.ink, owner)
       mends.push(whole_stem)
     }
   }
@@ -71,20 +78,29 @@ pub fn mend(edit spots: List<List<Spot>>, edges: [Edge], stage: Stage) -> List<M
   mends
 }
 
-// Each pixel is checked here, so the claims don't rest on the code that proposes it.
-fn add_ink(edit spots: List<List<Spot>>, pixels: [Pixel], cutters: [Edge], reach: Int) {
-  claim adds_only_mends(old spots, spots, reach)
+// Inks these pixels, but only where `owner` is what's seen.
+fn add_ink(edit spots: List<List<Spot>>, pixels: [Pixel], owner: i32) {
+  claim inks_only(old spots, spots, pixels, owner)
 
   for (x, y) in pixels {
-    invariant adds_only_mends(old spots, spots, reach)
+    invariant inks_only(old spots, spots, pixels, owner)
 
-    if spots[y][x].is_ink { continue }
-    if is_against_other_ink(spots, x, y) or not is_by_cutter(spots, cutters, reach, x, y) {
-      panic("a mend breaks a rule")
-    }
-
+    if spots[y][x].owner != owner or spots[y][x].is_ink { continue }
+    if is_against_other_ink(spots, x, y) { panic("a mend touches another body's ink") }
     spots[y][x].is_ink = true
   }
+}
+
+spec fn inks_only(before: [List<Spot>], after: [List<Spot>], pixels: [Pixel], owner: i32) -> Bool {
+  (are_apart(after) or not are_apart(before))
+    and after.size == before.size
+    and every y in 0..before.size {
+      after[y].size == before[y].size and every x in 0..before[y].size {
+        after[y][x].owner == before[y][x].owner
+          and (after[y][x].is_ink == before[y][x].is_ink
+            or (after[y][x].is_ink and before[y][x].owner == owner and pixels.has((x, y))))
+      }
+    }
 }
 
 fn is_against_other_ink(spots: [List<Spot>], x: Int, y: Int) -> Bool {
@@ -97,18 +113,4 @@ fn is_against_other_ink(spots: [List<Spot>], x: Int, y: Int) -> Bool {
       and beside.is_ink
       and beside.owner != spots[y][x].owner
   })
-}
-
-fn is_by_cutter(spots: [List<Spot>], cutters: [Edge], reach: Int, x: Int, y: Int) -> Bool {
-  claim if result { is_by_other_body(spots, reach, x, y) }
-
-  owner = spots[y][x].owner
-  for cutter in cutters {
-    if not cutter.is_near(x, y, reach) { continue }
-    other = spots[cutter.y][cutter.x].owner
-    prove outline.is_within(spots, cutter.x, cutter.y)
-    return owner != background and other != background and other != owner
-  }
-
-  false
 }

@@ -24,6 +24,13 @@ pub fn Edge.is_near(self, x: Int, y: Int, reach: Int) -> Bool {
   (@x - x).abs() <= reach and (@y - y).abs() <= reach
 }
 
+// Each of the pixels is at most `reach` from one of the edges.
+pub spec fn are_along(pixels: [Pixel], edges: [Edge], reach: Int) -> Bool {
+  every pixel in pixels {
+    any edge in edges { bitmap.is_near((edge.x, edge.y), pixel, reach) }
+  }
+}
+
 const sides = [(-1, 0), (1, 0), (0, -1), (0, 1)]
 
 // Neighbors whose depths differ by less than this many pixels are touching.
@@ -334,6 +341,7 @@ pub spec fn is_border(spots: [List<Spot>], x: Int, y: Int, column: Int, row: Int
 // Returns the edges that it has drawn.
 pub fn draw(edit spots: List<List<Spot>>, bodies: [Body], limits: Limits) -> List<Edge> {
   claim adds_only_own_contours(old spots, spots, bodies, limits)
+  claim every edge in result { is_edge_of(old spots, bodies, edge.owner, edge.x, edge.y) }
 
   // The harm would be a line that seems to run on, from one body to another.
   claim every x: Int, y: Int, column: Int, row: Int {

@@ -59,6 +59,8 @@ pub data Mend {
 
 // Returns a mend of these pixels, in the whole picture.
 pub fn Patch.mend(self, ink: [Pixel], thread: [Pixel], ends: [Pixel] = []) -> Mend {
+  claim every (x, y) in result.ink { ink.has((x - @window.left, y - @window.top)) }
+
   Mend { ink: @uncropped(ink), thread: @uncropped(thread), ends: @uncropped(ends) }
 }
 

@@ -10,6 +10,8 @@ import ./stage { Stage }
 
 // Returns the near side of each of these edges that's in front of one of its cutters.
 pub fn in_front(spots: [List<Spot>], edges: [Edge], cutters: Cutters, stage: Stage) -> List<Pixel> {
+  claim outline.are_along(result, edges, 1)
+
   edges.filter_map(edge => {
     near = cutters.near(edge)
     if near.is_empty() { return none }
@@ -32,6 +34,8 @@ pub fn in_front(spots: [List<Spot>], edges: [Edge], cutters: Cutters, stage: Sta
 
 // Returns a pixel, and those beside it that have the same owner.
 fn own_sides(spots: [List<Spot>], x: Int, y: Int) -> List<Pixel> {
+  claim every side in result { bitmap.is_near((x, y), side, 1) }
+
   var sides = neighbors(x, y)
     .filter(((column, row)) => spots.get(row)?.get(column)?.owner == spots[y][x].owner)
   sides.insert(0, (x, y))
@@ -39,13 +43,14 @@ fn own_sides(spots: [List<Spot>], x: Int, y: Int) -> List<Pixel> {
 }
 
 pub fn propose(patch: Patch, rim: [Pixel]) -> Mend {
-  // Where the line can't lie on the very edge, it runs just beside it.
-  thread = rim.flat_map(pixel => {
-    (x, y) = patch.window.to_crop(pixel.0, pixel.1)
-    if price(patch, x, y) is not none { return [(x, y)] }
-    beside = Window.of_pixel(x, y).grown(2).pixels()
-    beside.filter(((column, row)) => price(patch, column, row) is not none)
-  })
+  claim bitmap.are_near(result.ink, rim, patch.sizes.line + 2)
+
+  thread = rim.flat_map(pixel => thread_at(patch, patch.window.to_crop(pixel.0, pixel.1)))
+  prove every at in thread {
+    any (x, y) in rim {
+      bitmap.is_near((x - patch.window.left, y - patch.window.top), at, 2)
+    }
+  }
 
   // It's a drawn line wide if there's room, but only a dab of the press's line is sure to print.
   line = patch.sizes.line
@@ -56,7 +61,18 @@ pub fn propose(patch: Patch, rim: [Pixel]) -> Mend {
     if drawn.has((x, y)) { 0 } else { price(patch, x, y) }
   })
 
-  patch.mend(drawn.keys() + sure, thread)
+  ink = drawn.keys() + sure
+  prove bitmap.are_near(ink, thread, line)
+  patch.mend(ink, thread)
+}
+
+// Where the line can't lie on the very edge, it runs just beside it.
+fn thread_at(patch: Patch, edge: Pixel) -> List<Pixel> {
+  claim every pixel in result { bitmap.is_near(edge, pixel, 2) }
+
+  if price(patch, edge.0, edge.1) is not none { return [edge] }
+  beside = Window.of_pixel(edge.0, edge.1).grown(2).pixels()
+  beside.filter(((x, y)) => price(patch, x, y) is not none)
 }
 
 // There's room on the rim's other side, so its new ink needn't touch a fruit's even at a corner.

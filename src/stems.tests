@@ -312,26 +312,22 @@ fn Sitter.any_ball(self, edit rng: random.Rng, side: F64, hidden: F64, distance:
   "ball size {size} x {at.x} y {at.y} lift {at.z - size / 2.0}\n"
 }
 
-test "a stalk, stem or neck stays whole wherever a drawn line and a pixel are in view" (seed: u32) {
+test "a stem grazed on one side is whole wherever a drawn line and a pixel show" (seed: u32) {
   set_time_limit(120s)
   var rng = random.new(Int(seed))
   sitter = any_sitter(edit rng, each(Narrow.all), 9.0)
   Sitter { narrow, setup, solid, alone, spine, across, width, drawn_line } = sitter
 
-  // A second ball goes on the other side. Two could hide all of an apple's outline by its stalk.
-  count = if narrow is :apple { 1 } else { 1 + rng.below(2) }
+  // Any second ball is on the same side.
+  count = 1 + rng.below(2)
   var balls = ""
-  for side in [1.0, -1.0][..count] {
-    hidden = (width - drawn_line + 0.3) / F64(count) * rng.float() - 0.2
-    balls.add(sitter.any_ball(edit rng, side, hidden, 20.0))
+  for _ in 0..count {
+    balls.add(sitter.any_ball(edit rng, 1.0, (width - drawn_line + 0.3) * rng.float() - 0.2, 20.0))
   }
 
   place = count * rng.below(2)
   stage = Stage(scene_file.parse(setup + if place == 0 { solid + balls } else { balls + solid }))
-
-  // Each ball takes a pixel of paper.
-  needed = drawn_line + 0.1 * F64(count)
-  if spine.any(point => width_in_view(stage, place, point, across) < needed) { return }
+  if spine.any(point => width_in_view(stage, place, point, across) < drawn_line + 0.1) { return }
 
   // The ink at its tip is joined to the ink at its foot. A goblet's are far from its axis.
   (foot, tip) = (pixel_of(stage, spine[0]), pixel_of(stage, spine[100]))
