@@ -582,3 +582,12 @@ test "a grazed stem and a grazed neck keep their pictures, each in one piece" wi
     expect fingerprint("a.ppm") == engraving and fingerprint("p.ppm") == marked
   })
 }
+
+test "a pear stops a gap short of a ball that hides its stalk" with scenarios {
+  scene = "label width 30 height 30 dpi 600\npress line 0.3 gap 0.3 dot 4\nview base 5\n"
+    + "pear size 14\nball size 3 x 1 y -6 lift 15.7\n"
+  with_tool(() => {
+    expect run_scene(scene) == "Likely clogs cover 0.39 square mm.\nLoose specks: 1.\n"
+    expect fingerprint("a.ppm") == "9d35da225a4782ae" and fingerprint("p.ppm") == "34bc7d2c4b5daea9"
+  })
+}
