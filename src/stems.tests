@@ -250,14 +250,18 @@ test "a grazed stalk runs right to the label's edge" {
   expect faults.find(ink, stage.scene.sizes()).is_clean()
 }
 
-// Returns the widest stretch of a body that's in view along a line across it, in mm. That's endless
-// if none of it is hidden there.
-fn width_in_view(stage: Stage, body: Int, middle: Vector, across: Vector) -> F64 {
-  seen = List.filled_by(241, step => {
+// Returns whether a body is in view at each step along a line across it, or none beside the body.
+fn seen_across(stage: Stage, body: Int, middle: Vector, across: Vector) -> List<Bool?> {
+  List.filled_by(241, step => {
     ray = Ray { origin: middle + across * (0.025 * F64(step - 120)), direction: stage.forward }
     stage.bodies[body].first_contact(ray).map(_ => front_hit(stage.bodies, ray)?.body == body)
   })
+}
 
+// Returns the widest stretch of a body that's in view along a line across it, in mm. That's endless
+// if none of it is hidden there.
+fn width_in_view(stage: Stage, body: Int, middle: Vector, across: Vector) -> F64 {
+  seen = seen_across(stage, body, middle, across)
   if not seen.has(false) { return F64.infinity() }
   0.025 * F64(seen.split_where(is_own => is_own != true).map(run => run.size).max() else 0)
 }
@@ -301,12 +305,23 @@ fn any_sitter(edit rng: random.Rng, narrow: Narrow, size: F64) -> Sitter {
   Sitter { narrow, setup, solid, alone, spine, across, width, drawn_line }
 }
 
-// Returns a ball that's `distance` in front of the narrow part, and hides so much of one side.
-fn Sitter.any_ball(self, edit rng: random.Rng, side: F64, hidden: F64, distance: F64) -> Text {
+// Returns the point of the axis that's `share` of the way up the narrow part.
+fn Sitter.point_at(self, share: F64) -> Vector {
+  height = @narrow.low + (@narrow.high - @narrow.low) * share
+  @spine[0] + (@spine[100] - @spine[0]) * (height / @narrow.height)
+}
+
+// Returns a ball that's `distance` in front of that point, and hides so much of one side.
+fn Sitter.any_ball(
+  self,
+  edit rng: random.Rng,
+  share: F64,
+  side: F64,
+  hidden: F64,
+  distance: F64,
+) -> Text {
   size = between(edit rng, 1.0, @alone.bodies[0].solid.size / 1.5)
-  height = @narrow.low + (@narrow.high - @narrow.low) * rng.float()
-  at = @spine[0]
-    + (@spine[100] - @spine[0]) * (height / @narrow.height)
+  at = @point_at(share)
     - @alone.forward * distance
     + @across * (side * (@width / 2.0 + size / 2.0 - hidden))
   "ball size {size} x {at.x} y {at.y} lift {at.z - size / 2.0}\n"
@@ -322,7 +337,8 @@ test "a stem grazed on one side is whole wherever a drawn line and a pixel show"
   count = 1 + rng.below(2)
   var balls = ""
   for _ in 0..count {
-    balls.add(sitter.any_ball(edit rng, 1.0, (width - drawn_line + 0.3) * rng.float() - 0.2, 20.0))
+    (share, hidden) = (rng.float(), (width - drawn_line + 0.3) * rng.float() - 0.2)
+    balls.add(sitter.any_ball(edit rng, share, 1.0, hidden, 20.0))
   }
 
   place = count * rng.below(2)
@@ -369,12 +385,15 @@ test "a solid gains no ink from others in front of it, except along its outline"
   // From this far in front, the balls cast no shadow on it.
   var balls = ""
   for side in [1.0, -1.0, 1.0][..1 + rng.below(3)] {
-    balls.add(sitter.any_ball(edit rng, side, 0.6 * sitter.width * rng.float(), 300.0))
+    (share, hidden) = (rng.float(), 0.6 * sitter.width * rng.float())
+    balls.add(sitter.any_ball(edit rng, share, side, hidden, 300.0))
   }
 
   stage = Stage(scene_file.parse(sitter.setup + sitter.solid + balls))
   ink = both(engrave(stage.scene), pixels_of_body(stage, 0))
   gained = both(ink, ink.difference(engrave(sitter.alone.scene)))
+  if gained.is_blank() { return }
+
   along = brush.spread(outline_in_view(stage), stage.scene.sizes().line + 1)
   expect both(gained, along) == gained
 }
@@ -388,6 +407,36 @@ test "a stalk, stem or neck that's hidden right across still stops a gap short" 
   margin = Brush.round(9)
     .paint_around(both(pixels_of_body(stage, 1), brush.spread(pixels_of_body(stage, 0), 1)))
   expect ink.count() > 100 and both(ink, margin).is_blank()
+}
+
+test "a solid stops a gap short of any balls that hide both sides of its stem" (seed: u32) {
+  set_time_limit(120s)
+  var rng = random.new(Int(seed))
+  sitter = any_sitter(edit rng, each(Narrow.all), 9.0)
+
+  // One ball lies right across it, or two each hide a side at the same height.
+  (count, share) = (1 + rng.below(2), 0.8 * rng.float())
+  var balls = ""
+  for side in [1.0, -1.0][..count] {
+    hidden = 0.2 + sitter.width * if count == 1 { 1.0 + rng.float() } else { 0.4 * rng.float() }
+    balls.add(sitter.any_ball(edit rng, share, side, hidden, 20.0))
+  }
+
+  // A small ball may miss a side, and an apple may show all around its stalk.
+  stage = Stage(scene_file.parse(sitter.setup + sitter.solid + balls))
+  seen = seen_across(stage, 0, sitter.point_at(share), sitter.across).filter_map(is_seen => is_seen)
+  if seen.first_items(4).has(true) or seen.last_items(4).has(true) { return }
+
+  own = pixels_of_body(stage, 0)
+  beside = Bitmap.filled_by(own.width, own.height(), (x, y) => {
+    neighbors(x, y).any(((column, row)) => own.has(column, row))
+  })
+
+  (ink, gap) = (both(engrave(stage.scene), own), stage.scene.sizes().gap)
+  for ball in 1..=count {
+    margin = Brush.round(2 * gap + 1).paint_around(both(pixels_of_body(stage, ball), beside))
+    expect both(ink, margin).is_blank()
+  }
 }
 
 test "a repair doesn't shave a grazed neck away from its tip" {
