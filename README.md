@@ -73,8 +73,9 @@ two solids narrows instead, and can then be a clog like any other.
   that's in view. Where less shows, it counts as hidden, and may be parted. One that's been widened
   has no pixel to spare, so a solid that touches it may part it.
 
-Where other solids hide the outline on both sides, at the same height or at different ones, the solid
-has only its own lines. They stop a gap short, and it may be parted there.
+Where other solids hide the outline on both sides, at the same height or at different ones, the
+solid's own lines are enough. They stop a gap short, and it may be parted there. That includes one
+solid that hides a stalk, stem or neck right across.
 
 ## A panel for lettering
 

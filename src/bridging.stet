@@ -92,22 +92,30 @@ fn Track.stop_at(self, post: Post) -> Post? {
 }
 
 fn Track.way_along(self, stops: [Post], tip: F64) -> List<Pixel> {
-  if not stops.any(stop => stop.is_on_stem) { return [] }
-
   upside_down = stops.map(stop => Post { ..stop, height: -stop.height })
-  way = @cheapest_way(@top_end(upside_down, F64.infinity()), @top_end(stops, tip))
+  bottom = @top_end(upside_down, F64.infinity()) else return []
+  top = @top_end(stops, tip) else return []
+  way = @cheapest_way(bottom, top)
 
   // A mere glimpse of a stem isn't worth a new speck.
   if way.size <= @brush.size() and not way.any(at => @is_inked(at)) { [] } else { way }
 }
 
-// The line has to reach the last ink, and the tip. Before a hidden place, it stops a gap short.
-fn Track.top_end(self, stops: [Post], tip: F64) -> Set<Pixel> {
+// The line has to reach the last ink, and the tip.
+fn Track.must_reach(self, stop: Post, tip: F64) -> Bool {
+  @is_inked(stop.pixel) or stop.height >= tip - F64(@patch.sizes.line)
+}
+
+// Before a hidden place, the line stops a gap short. Returns none if that leaves none of the stem.
+fn Track.top_end(self, stops: [Post], tip: F64) -> Set<Pixel>? {
   (line, gap) = (F64(@patch.sizes.line), F64(@patch.sizes.gap))
   var least = -F64.infinity()
-  for Post { pixel, height, .. } in stops {
-    is_needed = @is_inked(pixel) or height >= tip - line
-    least = max(least, height - if is_needed { line } else { line + gap + 2.0 })
+  for stop in stops {
+    least = max(least, stop.height - if @must_reach(stop, tip) { line } else { line + gap + 2.0 })
+  }
+
+  if not stops.any(stop => stop.is_on_stem and (stop.height < least or @must_reach(stop, tip))) {
+    return none
   }
 
   Set.of(stops.filter(stop => stop.height >= least).map(stop => stop.pixel))

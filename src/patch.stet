@@ -1,6 +1,6 @@
 // One body's part of a window, in which a line is to be put back.
 import ./bitmap { Bitmap, Pixel, Window, neighbors }
-import ./distances { distances_from, side_step }
+import ./distances { diagonal_step, distances_from, side_step }
 import ./outline { Edge, Spot }
 import ./scene { Sizes }
 
@@ -49,6 +49,17 @@ fn crop(spots: [List<Spot>], window: Window, is_chosen: pure fn(Spot) -> Bool) -
 // New ink costs more, the nearer it comes to a cutter.
 pub fn Patch.price(self, x: Int, y: Int) -> Int {
   1 + max(side_step * (@sizes.gap + 2 + @sizes.line) - @clearances[y][x], 0)
+}
+
+// Returns whether a margin may have thinned the line at an edge too much to print.
+pub fn Patch.is_crowded(self, edge: Edge) -> Bool {
+  (x, y) = @window.to_crop(edge.x, edge.y)
+  @price(x, y) > 1
+}
+
+pub fn Patch.is_beside_cutter(self, edge: Edge) -> Bool {
+  (x, y) = @window.to_crop(edge.x, edge.y)
+  @clearances[y][x] <= diagonal_step
 }
 
 pub data Mend {

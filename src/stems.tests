@@ -392,8 +392,6 @@ test "a solid gains no ink from others in front of it, except along its outline"
   stage = Stage(scene_file.parse(sitter.setup + sitter.solid + balls))
   ink = both(engrave(stage.scene), pixels_of_body(stage, 0))
   gained = both(ink, ink.difference(engrave(sitter.alone.scene)))
-  if gained.is_blank() { return }
-
   along = brush.spread(outline_in_view(stage), stage.scene.sizes().line + 1)
   expect both(gained, along) == gained
 }
@@ -407,6 +405,19 @@ test "a stalk, stem or neck that's hidden right across still stops a gap short" 
   margin = Brush.round(9)
     .paint_around(both(pixels_of_body(stage, 1), brush.spread(pixels_of_body(stage, 0), 1)))
   expect ink.count() > 100 and both(ink, margin).is_blank()
+}
+
+// Returns whether the first solid's ink stays a gap from wherever another starts to hide it.
+fn stops_a_gap_short(stage: Stage) -> Bool {
+  own = pixels_of_body(stage, 0)
+  hiding = Bitmap.filled_by(own.width, own.height(), (x, y) => {
+    not own.has(x, y)
+      and neighbors(x, y).any(((column, row)) => own.has(column, row))
+      and front_hit(stage.bodies, stage.sight(x, y)) is not none
+  })
+
+  margin = Brush.round(2 * stage.scene.sizes().gap + 1).paint_around(hiding)
+  both(both(engrave(stage.scene), own), margin).is_blank()
 }
 
 test "a solid stops a gap short of any balls that hide both sides of its stem" (seed: u32) {
@@ -427,16 +438,13 @@ test "a solid stops a gap short of any balls that hide both sides of its stem" (
   seen = seen_across(stage, 0, sitter.point_at(share), sitter.across).filter_map(is_seen => is_seen)
   if seen.first_items(4).has(true) or seen.last_items(4).has(true) { return }
 
-  own = pixels_of_body(stage, 0)
-  beside = Bitmap.filled_by(own.width, own.height(), (x, y) => {
-    neighbors(x, y).any(((column, row)) => own.has(column, row))
-  })
+  expect stops_a_gap_short(stage)
+}
 
-  (ink, gap) = (both(engrave(stage.scene), own), stage.scene.sizes().gap)
-  for ball in 1..=count {
-    margin = Brush.round(2 * gap + 1).paint_around(both(pixels_of_body(stage, ball), beside))
-    expect both(ink, margin).is_blank()
-  }
+test "no stub rises to a stalk of which only a sliver shows" {
+  scene = "label width 6 height 6 dpi 600\n{coarse_press}view base -10\n"
+    + "pear size 14\nball size 3 x 1.45 y -6 lift 15"
+  expect stops_a_gap_short(Stage(scene_file.parse(scene)))
 }
 
 test "a repair doesn't shave a grazed neck away from its tip" {
