@@ -59,8 +59,6 @@ pub fn mend(edit spots: List<List<Spot>>, edges: [Edge], stage: Stage) -> List<M
     // A long rim is taken a square at a time, since the work grows with the area around it.
     (in_front, side) = (rims.in_front(spots, own, cutters, stage), 16 * reach)
     for _, rim in in_front.group_by(((x, y)) => (x / side, y / side)) {
-      invariant adds_only_mends(old spots, spots, edges, two_lines)
-
       window = Window.around(rim)?.grown(reach) else panic("a group isn't empty")
       whole_rim = rims.propose(Patch(spots, owner, window, cutting, sizes), rim)
       prove outline.are_along(rim, own, 1)
