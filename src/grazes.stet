@@ -47,7 +47,7 @@ pub fn propose(
 
   tip = body.height() / stage.scene.label.pixel_size()
   patch = Patch(spots, owner, window, cutting, sizes)
-  bridging.propose(patch, guides.find(spots, edges, patch, stage), posts, tip)
+  bridging.propose(patch, guides.find(spots, edges, cutters, patch, stage), posts, tip)
 }
 
 // Returns how far up its body's axis an edge is, in pixels.

@@ -1,18 +1,26 @@
 // Finds the parts of a body's outline that a stem's new ink may follow.
 import ./bitmap { Pixel, Window }
+import ./cutters { Cutters }
 import ./outline { Edge, Spot }
 import ./patch { Patch }
 import ./stage { Stage }
 
 // `edges` are the body's own.
-pub fn find(spots: [List<Spot>], edges: [Edge], patch: Patch, stage: Stage) -> List<Edge> {
+pub fn find(
+  spots: [List<Spot>],
+  edges: [Edge],
+  cutters: Cutters,
+  patch: Patch,
+  stage: Stage,
+) -> List<Edge> {
   in_view =
     edges.filter(edge => patch.window.has(edge.x, edge.y) and is_on_outline(spots, edge, stage))
 
   // A side that's hidden stops a gap short. Each is taken alone, since the two meet at a tip.
+  crowded = in_view.filter(edge => patch.is_crowded(edge))
   var ends = Set<Pixel>()
-  for _, side in in_view.group_by(edge => offset_of(edge, stage) < 0.0) {
-    ends.add_all(going_behind(side, patch, stage))
+  for _, side in crowded.group_by(edge => is_on_left(edge.owner, edge.x, edge.y, stage)) {
+    ends.add_all(leading_to(side.filter(edge => goes_behind(edge, cutters, stage)), side))
   }
 
   in_view.filter(edge => not ends.has((edge.x, edge.y)))
@@ -22,27 +30,35 @@ pub fn find(spots: [List<Spot>], edges: [Edge], patch: Patch, stage: Stage) -> L
 fn is_on_outline(spots: [List<Spot>], edge: Edge, stage: Stage) -> Bool {
   if edge.behind != edge.owner { return true }
 
-  body = stage.bodies[Int(edge.owner)]
-  radius = body.distance_from_axis(stage.point_at(edge.x, edge.y, edge.depth))
+  (body, point) = (stage.bodies[Int(edge.owner)], stage.point_at(edge.x, edge.y, edge.depth))
+  inset = body.distance_from_axis(point) - body.offset_of(point, stage.forward).abs()
   body.is_on_stem(Int(spots[edge.y][edge.x].piece))
-    and radius - offset_of(edge, stage).abs() <= 1.5 * stage.scene.label.pixel_size()
+    and inset <= 1.5 * stage.scene.label.pixel_size()
 }
 
-fn offset_of(edge: Edge, stage: Stage) -> F64 {
-  stage.bodies[Int(edge.owner)].offset_of(stage.point_at(edge.x, edge.y, edge.depth), stage.forward)
+fn is_on_left(owner: i32, x: Int, y: Int, stage: Stage) -> Bool {
+  stage.bodies[Int(owner)].offset_of(stage.sight(x, y).origin, stage.forward) < 0.0
 }
 
-// Returns where one side goes behind another body, and all that leads there through a margin.
-fn going_behind(side: [Edge], patch: Patch, stage: Stage) -> Set<Pixel> {
-  crowded = side.filter(edge => patch.is_crowded(edge))
-  var waiting = crowded
-    .filter(edge => patch.is_beside_cutter(edge) and not is_at_end(edge, stage))
-    .map(edge => (edge.x, edge.y))
+// Returns whether this edge's side of the outline goes behind another body here.
+fn goes_behind(edge: Edge, cutters: Cutters, stage: Stage) -> Bool {
+  // A side that gets as far as its body's foot or top has been seen in full.
+  (body, pixel) = (stage.bodies[Int(edge.owner)], stage.scene.label.pixel_size())
+  height = body.height_of(stage.point_at(edge.x, edge.y, edge.depth))
+  if not (pixel < height < body.height() - pixel) { return false }
 
+  side = is_on_left(edge.owner, edge.x, edge.y, stage)
+  cutters.near(edge).any(cutter => {
+    cutter.is_near(edge.x, edge.y, 1) and is_on_left(edge.owner, cutter.x, cutter.y, stage) == side
+  })
+}
+
+// Returns the pixels of a side that lead to these edges of it without a break.
+fn leading_to(last: [Edge], side: [Edge]) -> Set<Pixel> {
   // What's seen against the body itself can be hidden while the outer line goes on past it.
-  all = Set.of(crowded.map(edge => (edge.x, edge.y)))
-  outer = Set.of(crowded.filter(edge => edge.behind != edge.owner).map(edge => (edge.x, edge.y)))
-  var found = Set<Pixel>()
+  all = Set.of(side.map(edge => (edge.x, edge.y)))
+  outer = Set.of(side.filter(edge => edge.behind != edge.owner).map(edge => (edge.x, edge.y)))
+  var waiting = last.map(edge => (edge.x, edge.y)), found = Set<Pixel>()
   while waiting.pop() is some(pixel) {
     if not all.has(pixel) or found.has(pixel) { continue }
     found.add(pixel)
@@ -51,11 +67,4 @@ fn going_behind(side: [Edge], patch: Patch, stage: Stage) -> Set<Pixel> {
   }
 
   found
-}
-
-// A side that gets as far as its body's foot or top has been seen in full.
-fn is_at_end(edge: Edge, stage: Stage) -> Bool {
-  (body, pixel) = (stage.bodies[Int(edge.owner)], stage.scene.label.pixel_size())
-  height = body.height_of(stage.point_at(edge.x, edge.y, edge.depth))
-  not (pixel < height < body.height() - pixel)
 }

@@ -1,6 +1,6 @@
 // One body's part of a window, in which a line is to be put back.
 import ./bitmap { Bitmap, Pixel, Window, neighbors }
-import ./distances { diagonal_step, distances_from, side_step }
+import ./distances { distances_from, side_step }
 import ./outline { Edge, Spot }
 import ./scene { Sizes }
 
@@ -55,11 +55,6 @@ pub fn Patch.price(self, x: Int, y: Int) -> Int {
 pub fn Patch.is_crowded(self, edge: Edge) -> Bool {
   (x, y) = @window.to_crop(edge.x, edge.y)
   @price(x, y) > 1
-}
-
-pub fn Patch.is_beside_cutter(self, edge: Edge) -> Bool {
-  (x, y) = @window.to_crop(edge.x, edge.y)
-  @clearances[y][x] <= diagonal_step
 }
 
 pub data Mend {

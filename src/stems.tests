@@ -253,16 +253,30 @@ test "a grazed stalk runs right to the label's edge" {
 // Returns whether a body is in view at each step along a line across it, or none beside the body.
 fn seen_across(stage: Stage, body: Int, middle: Vector, across: Vector) -> List<Bool?> {
   List.filled_by(241, step => {
-    ray = Ray { origin: middle + across * (0.025 * F64(step - 120)), direction: stage.forward }
+    ray = ray_across(stage, middle, across, step)
     stage.bodies[body].first_contact(ray).map(_ => front_hit(stage.bodies, ray)?.body == body)
   })
 }
 
+// A step is 0.025 mm, and the 120th is at `middle`.
+fn ray_across(stage: Stage, middle: Vector, across: Vector, step: Int) -> Ray {
+  Ray { origin: middle + across * (0.025 * F64(step - 120)), direction: stage.forward }
+}
+
 // Returns the widest stretch of a body that's in view along a line across it, in mm. That's endless
-// if none of it is hidden there.
+// if no other body hides it there, or comes within a pixel and a half.
 fn width_in_view(stage: Stage, body: Int, middle: Vector, across: Vector) -> F64 {
   seen = seen_across(stage, body, middle, across)
-  if not seen.has(false) { return F64.infinity() }
+  (some(first), some(last)) = (
+    seen.find_where(own => own is not none),
+    seen.find_last_where(own => own is not none),
+  ) else return F64.infinity()
+  is_grazed = List.filled_by(last - first + 13, step => first - 6 + step).any(step => {
+    front_hit(stage.bodies, ray_across(stage, middle, across, step)) is some(hit)
+      and hit.body != body
+  })
+
+  if not is_grazed { return F64.infinity() }
   0.025 * F64(seen.split_where(is_own => is_own != true).map(run => run.size).max() else 0)
 }
 
@@ -460,4 +474,19 @@ test "a repair doesn't shave a grazed neck away from its tip" {
   for ink in inks_of_body(Stage(scene_file.parse(text)), 0) {
     expect is_joined(ink, [(97, 41), (87, 89)], 2)
   }
+}
+
+test "a ball that touches one side of a stem two pixels wide doesn't hide the other" {
+  text = """
+    label width 15 height 15 dpi 254
+    press line 0.1 gap 0.4 dot 0.3 repair yes
+    light around 176
+    view above 24 base -23.9595
+    goblet size 9 stretch 0.23033 tilt 17 turn -4 x 0.03737 lift 30
+    ball size 2.4961 x 0.92689 y -18.47205 lift 39.62728
+    """
+  stage = Stage(scene_file.parse(text))
+  spine = spine_of(stage.bodies[0], 9.0)
+  ends = [spine[0], spine[100]].map(point => pixel_of(stage, point))
+  for ink in inks_of_body(stage, 0) { expect is_joined(ink, ends, 15) }
 }
