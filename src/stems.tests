@@ -490,3 +490,19 @@ test "a ball that touches one side of a stem two pixels wide doesn't hide the ot
   ends = [spine[0], spine[100]].map(point => pixel_of(stage, point))
   for ink in inks_of_body(stage, 0) { expect is_joined(ink, ends, 15) }
 }
+
+test "a grazed stalk keeps its tip where that's turned a little away from the viewer" {
+  text = """
+    label width 15 height 15 dpi 254
+    press line 0.1 gap 0.6 dot 0.3 repair yes
+    light around 78
+    view above 12 base -26.95045
+    apple size 9 stretch 0.7266 tilt 172 turn 13 x 0.05641 lift 30
+    ball size 1.44365 x -0.36298 y -19.72733 lift 34.23982
+    ball size 5.69187 x -2.39567 y -19.80382 lift 31.332
+    """
+  stage = Stage(scene_file.parse(text))
+  spine = spine_of(stage.bodies[0], 1.17 * 9.0)
+  ends = [spine[0], spine[100]].map(point => pixel_of(stage, point))
+  for ink in inks_of_body(stage, 0) { expect is_joined(ink, ends, 8) }
+}
