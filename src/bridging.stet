@@ -101,9 +101,9 @@ fn Track.way_along(self, stops: [Post], tip: F64) -> List<Pixel> {
   if way.size <= @brush.size() and not way.any(at => @is_inked(at)) { [] } else { way }
 }
 
-// The line has to reach the last ink, and the tip.
+// The line has to reach the last ink, and the tip, whose very top may be turned out of view.
 fn Track.must_reach(self, stop: Post, tip: F64) -> Bool {
-  @is_inked(stop.pixel) or stop.height >= tip - F64(@patch.sizes.line)
+  @is_inked(stop.pixel) or stop.height >= tip - F64(@patch.sizes.line + 1)
 }
 
 // Before a hidden place, the line stops a gap short. Returns none if that leaves none of the stem.
