@@ -43,7 +43,7 @@
 - Each solid has a contour, and the lines behind it stop a gap short. That gap never cuts a surface that passes in front.
 - Where that gap would break the line of a rim or a fold that's in front, the line is drawn in again toward its near side. The paper may narrow to one pixel. A rim is in front wherever it's nearer than the fruit's outline.
 - Where that gap would part a stalk, stem or neck, or take its tip, it's kept whole by a line of just the press's width, along the outline. The two inks may meet at a corner if there's no other way.
-- Where a side of the outline goes behind another solid, or touches one that is in front, nothing is added along that side until it's a line and a gap clear of whatever hides the solid. So a stalk that's hidden right across stops a gap short, and grazes on opposite sides are each kept whole only if they're that far apart.
+- Where a side of the outline goes behind another solid, or touches one that's in front, nothing is added along that side until it comes a line and a gap clear of all that's in front. So a stalk that's hidden right across stops a gap short, and grazes on opposite sides are each kept whole only if it comes that clear between them.
 - Where a graze leaves a sliver that's too thin to print, the line goes on until it's a gap short of that sliver. If that would draw none of the stalk, stem or neck, nothing is added.
 - The sides of a stalk or stem count as outline even where they're seen against its own solid. A stalk that's seen wholly against its own fruit isn't joined to the fruit's outline.
 - An apple, a pear, a goblet or a bottle is widened to one drawn line wherever it's thinner, even away from its stalk, stem or neck, unless all of it is too small or too thin to print. It casts its shadow, and rests on the table, as widened.
