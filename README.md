@@ -22,7 +22,7 @@ The first example has 29 million pixels, and takes about 6 seconds on four cores
 grow with the number of pixels. A label of more than 500,000,000 is refused as a mistake in the scene,
 and one of that many takes about 100 seconds and 7 GB. A coarser press is slower too: with a line and
 a gap of 1 mm, it takes two to three times as long. A close-up of a stalk, stem or neck that another
-solid partly hides can take two thirds more memory.
+solid partly hides can take over twice the memory.
 
 ## Scenes
 
