@@ -174,6 +174,7 @@ test "the new engraving stays if the proof can't be saved" with scenarios {
     expect run_command("apple.txt a.ppm none/p.ppm")
       == refusal(3, "\"none/p.ppm\": no such file or folder")
     expect pixels_of("a.ppm", [0, 0, 0]) == engraver.engrave(scene_file.parse(apple))
+    expect read_file_bytes("none/p.ppm") is none
   })
 }
 
@@ -589,5 +590,69 @@ test "a pear stops a gap short of a ball that hides its stalk" with scenarios {
   with_tool(() => {
     expect run_scene(scene) == "Likely clogs cover 0.39 square mm.\nLoose specks: 1.\n"
     expect fingerprint("a.ppm") == "9d35da225a4782ae" and fingerprint("p.ppm") == "34bc7d2c4b5daea9"
+  })
+}
+
+test "a byte order mark, comments and CRs change neither picture" with scenarios {
+  marked_up = "\u{feff}# My label\r\nball size 20 # in the middle\r\n\r\n"
+    + "press gap 0.1 line 0.1\r\nlabel dpi 600 height 30 width 30\r\n"
+  with_tool(() => {
+    for scene in [one_ball, marked_up] {
+      write_file("scene.txt", scene)
+      expect run_command("scene.txt a.svg p.svg")
+        == CommandResult { stdout: "Likely clogs cover 0.43 square mm.\n" }
+      expect fingerprint("a.svg") == "948865d1c6bb8374"
+      expect fingerprint("p.svg") == "978a3c43d440698a"
+    }
+  })
+}
+
+test "a leaning lemon that's striped along its axis matches its fingerprints" with scenarios {
+  scene = "label width 30 height 30 dpi 600\npress line 0.1 gap 0.1\n"
+    + "lemon size 20 tilt 60 stripes along\n"
+  with_tool(() => {
+    expect run_scene(scene) == "Likely clogs cover 0.46 square mm.\n"
+    expect fingerprint("a.ppm") == "26d6955a84a6624e" and fingerprint("p.ppm") == "be4c513265d57d2b"
+  })
+}
+
+test "a clog that can't be repaired stays in the engraving, and is red in the proof"
+    with scenarios {
+  scene = "label width 30 height 30 dpi 600\npress line 0.3 gap 0.3 dot 0.5 repair yes\n"
+    + "view base 5\npear size 14\nball size 3 x 1.65 y -6 lift 15.7\n"
+  with_tool(() => {
+    expect run_scene(scene)
+      == "Likely clogs cover 0.46 square mm.\nLoose specks: 0.\nSome are left. See the proof.\n"
+    left = clogs.find(pixels_of("a.ppm", black), 8)
+    expect not left.is_blank() and pixels_of("p.ppm", [220, 0, 0]) == left
+  })
+}
+
+test "the least spacing is drawn, and a micron less is refused before anything is saved"
+    with scenarios {
+  too_tight = "{one_ball} spacing 0.338"
+  with_tool(() => {
+    write_file("tight.txt", too_tight)
+    expect run_command("tight.txt a.ppm p.ppm")
+      == refusal(1, "tight.txt:3: 'spacing' has to be at least 0.339 to hold a line and a gap")
+    expect read_file_bytes("a.ppm") is none and read_file_bytes("p.ppm") is none
+    expect read_file("tight.txt") == too_tight
+
+    expect run_scene("{one_ball} spacing 0.339") == "Likely clogs cover 0.39 square mm.\n"
+    expect fingerprint("a.ppm") == "c4b65015e7327125" and fingerprint("p.ppm") == "09ef4ebbfe527fc3"
+  })
+}
+
+test "a wrong name for either picture saves nothing, and leaves the scene as it was"
+    with scenarios {
+  (names, message) = each(
+    ("a.png p.ppm", "a.png has to end in .svg or .ppm"),
+    ("a.ppm ./scene.txt", "scene.txt and ./scene.txt are the same file"),
+  )
+  with_tool(() => {
+    write_file("scene.txt", one_ball)
+    expect run_command("scene.txt {names}") == refusal(2, message)
+    for name in ["a.png", "a.ppm", "p.ppm"] { expect read_file_bytes(name) is none }
+    expect read_file("scene.txt") == one_ball
   })
 }
