@@ -3,8 +3,8 @@
 import ./bitmap { Bitmap, Pixel, Window }
 import ./brush { Brush }
 import ./clogs
-import ./contours
 import ./rules { Rules }
+import ./shaving
 import ./specks
 
 pub type Plate {
@@ -59,7 +59,7 @@ pub fn Plate.retouch(edit self, flips: Set<Pixel>, must_help: Bool = false) -> R
 
   @clogs.set_all(were_clogged, false)
   @clogs.set_all(clogged, true)
-  if moves_contour { contours.reroute(edit @contours, @ink, removed) }
+  if moves_contour { shaving.reroute(edit @contours, @ink, removed) }
   none
 }
 
@@ -72,7 +72,7 @@ fn Plate.can_shave(self, pixels: [Pixel], window: Window) -> Bool {
       @ink.has(x, y) and owners[y][x] == owner
     })
 
-    contours.can_shave(ink, own.map(((x, y)) => (x - window.left, y - window.top)))
+    shaving.can_shave(ink, own.map(((x, y)) => (x - window.left, y - window.top)))
   })
 }
 

@@ -5,10 +5,10 @@ import ./bitmap { Bitmap, neighbors }
 import ./body { Body }
 import ./brush { Brush }
 import ./clogs
-import ./faults
-import ./pieces
 import ./engraver { engrave }
+import ./faults
 import ./lathe { Ray, Vector }
+import ./pieces
 import ./scene { Scene }
 import ./scene_file
 import ./stage { Stage, front_hit }

@@ -1,5 +1,5 @@
-// A contour may be thinned from either side, but never cut. So a thread runs through each one, and
-// moves inward when the ink that it's on is shaved away.
+// A repair may shave a contour from either side, but never cut it. So a thread runs through each
+// one, and moves inward when the ink that it's on is shaved away.
 import ./bitmap { Bitmap, Pixel }
 
 // These go around a pixel in order, with a side at each even place.
