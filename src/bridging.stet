@@ -3,8 +3,8 @@
 // guide, which is a part of the body's outline.
 import ./bitmap { Bitmap, Pixel, Window }
 import ./brush { Brush }
+import ./contours { Edge }
 import ./distances { diagonal_step, side_step }
-import ./outline { Edge }
 import ./patch { Mend, Patch }
 import ./pieces
 
@@ -15,7 +15,7 @@ pub data Post { pixel: Pixel, height: F64, is_on_stem: Bool }
 type Track { patch: read Patch, brush: Brush, room: Bitmap, inked: Bitmap }
 
 pub fn propose(patch: Patch, guides: [Edge], posts: [Post], tip: F64) -> Mend {
-  claim outline.are_along(result.ink, guides, patch.sizes.line + 1)
+  claim contours.are_along(result.ink, guides, patch.sizes.line + 1)
 
   brush = Brush.round(patch.sizes.line)
   (guided, inked) = (positions_along(guides, patch, brush), brush.positions_in(patch.ink))

@@ -1,6 +1,6 @@
 // A cutter is an edge that clears a margin on another body. This finds those that are near a line.
 import ./bitmap { Window }
-import ./outline { Edge, background }
+import ./contours { Edge, background }
 import ./scene { Sizes }
 
 pub type Cutters {

@@ -3,12 +3,12 @@ import parallel
 import ./bitmap { Bitmap, neighbors }
 import ./body { Body, Field, Surface }
 import ./brush { Brush }
+import ./contours { Spot, background }
 import ./hatching { Limits, Place, Tone, black, span_per_pixel }
 import ./lathe { Ray, Vector }
 import ./layout { Layout }
 import ./lighting { Lamp }
 import ./mending
-import ./outline { Spot, background }
 import ./patch { Mend }
 import ./scene { Scene }
 import ./stage { Hit, Stage, front_hit }
@@ -71,7 +71,7 @@ fn Engraver.is_table_ink(self, ray: Ray) -> Bool {
 // This takes in a stalk, stem or neck, and as much of its solid as a margin on each side could cut
 // through.
 fn Engraver.is_slender(self, body: Body, point: Vector) -> Bool {
-  reach = F64(outline.touching) + F64(@limits.line + @limits.gap) / F64(span_per_pixel)
+  reach = F64(contours.touching) + F64(@limits.line + @limits.gap) / F64(span_per_pixel)
   body.solid.shape.has_stem()
     and body.distance_from_axis(point) < reach * @stage.scene.label.pixel_size()
 }
@@ -83,7 +83,7 @@ fn Engraver.is_on_brink(self, hit: Hit, x: Int, y: Int) -> Bool {
     and neighbors(x, y).any(((column, row)) => {
       beside = body.first_contact(@stage.sight(column, row)) else return true
       body.piece(beside.piece).part != body.piece(hit.piece).part
-        or beside.depth - hit.depth >= F64(outline.touching) * pixel
+        or beside.depth - hit.depth >= F64(contours.touching) * pixel
     })
 }
 
@@ -138,7 +138,7 @@ spec fn Engraver.has_only_own_ink(self, ink: Bitmap, seen: [List<Spot>]) -> Bool
     ink.width == seen[y].size and every x in 0..ink.width {
       not ink.rows[y][x]
         or seen[y][x].is_ink
-        or outline.is_by_own_edge(seen, @stage.bodies, @limits, x, y)
+        or contours.is_by_own_edge(seen, @stage.bodies, @limits, x, y)
     }
   }
 }
@@ -146,7 +146,7 @@ spec fn Engraver.has_only_own_ink(self, ink: Bitmap, seen: [List<Spot>]) -> Bool
 // No ink touches the ink of another body, or the table's.
 spec fn keeps_bodies_apart(ink: Bitmap, seen: [List<Spot>]) -> Bool {
   every x: Int, y: Int, column: Int, row: Int {
-    if outline.is_border(seen, x, y, column, row) {
+    if contours.is_border(seen, x, y, column, row) {
       not (ink.is_set(x, y) and ink.is_set(column, row))
     }
   }
@@ -158,7 +158,7 @@ fn Engraver.draw(self, take spots: List<List<Spot>>) -> (Bitmap, List<Mend>) {
   claim keeps_bodies_apart(result.0, old spots)
   claim result.0.is_blank_in(@stage.scene.panel_window())
 
-  edges = outline.draw(edit spots, @stage.bodies, @limits)
+  edges = contours.draw(edit spots, @stage.bodies, @limits)
   mends = mending.mend(edit spots, edges, @stage)
 
   // The panel comes after the contours, so that it has none, and no line stops short of it.

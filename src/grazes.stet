@@ -1,9 +1,9 @@
 // Finds where another body grazes a stem, and what the stem has to reach to be whole.
 import ./bitmap { Window }
 import ./bridging { Post }
+import ./contours { Edge, Spot }
 import ./cutters { Cutters }
 import ./guides
-import ./outline { Edge, Spot }
 import ./patch { Mend, Patch }
 import ./stage { Stage }
 
@@ -16,7 +16,7 @@ pub fn propose(
   stage: Stage,
 ) -> Mend? {
   claim if result is some(mend) {
-    outline.are_along(mend.ink, edges, stage.scene.sizes().line + 1)
+    contours.are_along(mend.ink, edges, stage.scene.sizes().line + 1)
   }
 
   body = stage.bodies[Int(owner)]

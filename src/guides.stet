@@ -1,7 +1,7 @@
 // Finds the parts of a body's outline that a stem's new ink may follow.
 import ./bitmap { Pixel, Window }
+import ./contours { Edge, Spot }
 import ./cutters { Cutters }
-import ./outline { Edge, Spot }
 import ./patch { Patch }
 import ./stage { Stage }
 

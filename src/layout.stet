@@ -1,7 +1,7 @@
 // What a repair has to know about the scene behind an engraving.
 import parallel
 import ./bitmap { Bitmap, Pixel, Window }
-import ./outline { Spot }
+import ./contours { Spot }
 import ./patch { Mend }
 import ./stage { Stage }
 
@@ -18,10 +18,10 @@ pub fn Layout.of(spots: [List<Spot>], stage: Stage) -> Layout {
 
   panel = stage.scene.panel_window()
   widest_contour = 2 * stage.scene.label.pixels_to_hold(stage.scene.press.line)
-  var contours = Bitmap.blank(stage.width, spots.size)
-  for (x, y) in outline.edge_pixels(spots, stage.bodies) {
+  var threads = Bitmap.blank(stage.width, spots.size)
+  for (x, y) in contours.edge_pixels(spots, stage.bodies) {
     for (column, row) in [(x, y), (x - 1, y), (x + 1, y), (x, y - 1), (x, y + 1)] {
-      if contours.window().has(column, row) { contours.set(column, row, true) }
+      if threads.window().has(column, row) { threads.set(column, row, true) }
     }
 
     // A panel can hide an edge but not all of its contour. The thread then runs along the panel.
@@ -29,12 +29,16 @@ pub fn Layout.of(spots: [List<Spot>], stage: Stage) -> Layout {
     for (column, row) in panel.exits(x, y) {
       if max((column - x).abs(), (row - y).abs()) < widest_contour
           and spots.get(row)?.get(column)?.owner == spots[y][x].owner {
-        contours.set(column, row, true)
+        threads.set(column, row, true)
       }
     }
   }
 
-  Layout { owners: parallel.map(spots, row => row.map(spot => spot.owner)), contours, panel }
+  Layout {
+    owners: parallel.map(spots, row => row.map(spot => spot.owner)),
+    contours: threads,
+    panel,
+  }
 }
 
 // A line that has been mended is kept like a contour.

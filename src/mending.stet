@@ -1,9 +1,9 @@
 // The margin around a body can cut a line that's in plain view, or leave it too thin to print. This
 // puts back those that have to stay whole, at the cost of narrower paper.
 import ./bitmap { Pixel, Window, is_near, neighbors }
+import ./contours { Edge, Spot, is_border }
 import ./cutters { Cutters }
 import ./grazes
-import ./outline { Edge, Spot, is_border }
 import ./patch { Mend, Patch }
 import ./rims
 import ./stage { Stage }
@@ -61,8 +61,8 @@ pub fn mend(edit spots: List<List<Spot>>, edges: [Edge], stage: Stage) -> List<M
     for _, rim in in_front.group_by(((x, y)) => (x / side, y / side)) {
       window = Window.around(rim)?.grown(reach) else panic("a group isn't empty")
       whole_rim = rims.propose(Patch(spots, owner, window, cutting, sizes), rim)
-      prove outline.are_along(rim, own, 1)
-      prove outline.are_along(whole_rim.ink, own, two_lines)
+      prove contours.are_along(rim, own, 1)
+      prove contours.are_along(whole_rim.ink, own, two_lines)
       add_ink(edit spots, whole_rim.ink, owner)
       mends.push(whole_rim)
     }

@@ -1,7 +1,7 @@
 // One body's part of a window, in which a line is to be put back.
 import ./bitmap { Bitmap, Pixel, Window, neighbors }
+import ./contours { Edge, Spot }
 import ./distances { distances_from, side_step }
-import ./outline { Edge, Spot }
 import ./scene { Sizes }
 
 // Its pixels are counted from the window's corner.

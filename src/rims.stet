@@ -2,15 +2,15 @@
 // take that half, and leave the rest too thin to print. This proposes to draw it in again.
 import ./bitmap { Pixel, Window, neighbors }
 import ./brush { Brush }
+import ./contours { Edge, Spot }
 import ./cutters { Cutters }
 import ./dabs
-import ./outline { Edge, Spot }
 import ./patch { Mend, Patch }
 import ./stage { Stage }
 
 // Returns the near side of each of these edges that's in front of one of its cutters.
 pub fn in_front(spots: [List<Spot>], edges: [Edge], cutters: Cutters, stage: Stage) -> List<Pixel> {
-  claim outline.are_along(result, edges, 1)
+  claim contours.are_along(result, edges, 1)
 
   edges.filter_map(edge => {
     near = cutters.near(edge)
@@ -19,13 +19,13 @@ pub fn in_front(spots: [List<Spot>], edges: [Edge], cutters: Cutters, stage: Sta
     (x, y) = try own_sides(spots, edge.x, edge.y).min_by(((x, y)) => spots[y][x].depth)
     depth = spots[y][x].depth
     leaps = own_sides(spots, x, y).map(((column, row)) => spots[row][column].depth - depth)
-    is_fold = leaps.any(leap => leap >= outline.touching)
+    is_fold = leaps.any(leap => leap >= contours.touching)
 
     // Seen from high above, a rim hides nothing, so it has no leap in depth to pass.
     is_in_front = if stage.is_by_rim(Int(edge.owner), stage.point_at(x, y, depth)) {
       near.any(cutter => depth < cutter.depth)
     } else {
-      is_fold and near.any(cutter => outline.passes_in_front(spots, cutter, x, y))
+      is_fold and near.any(cutter => contours.passes_in_front(spots, cutter, x, y))
     }
 
     if is_in_front { (x, y) } else { none }
