@@ -3,7 +3,7 @@ import math { tau }
 import vectors { vec2, vec3 }
 import ./clearance { Clearance }
 import ./lathe { Contact, Form, Ray, Vector, to_profile }
-import ./profile { Piece, cut_into_pieces }
+import ./profile { Segment, cut_into_segments }
 import ./rod { Gauge, rod_for }
 import ./scene { Solid, Stripes }
 
@@ -28,17 +28,17 @@ pub data Field { value: F64, gradient: Vector }
 pub data Surface { point: Vector, normal: Vector, main: Field, cross: Field }
 
 pub fn Body.new(solid: Solid, gauge: Gauge) -> Body {
-  pieces = cut_into_pieces(solid.shape.parts(), vec2(solid.stretch, 1.0) * solid.size)
-  rod = if solid.shape.has_stem() { rod_for(pieces, gauge, solid.shape is :bottle) } else { [] }
-  form = Form(pieces + rod)
+  segments = cut_into_segments(solid.shape.parts(), vec2(solid.stretch, 1.0) * solid.size)
+  rod = if solid.shape.has_stem() { rod_for(segments, gauge, solid.shape is :bottle) } else { [] }
+  form = Form(segments + rod)
   (tilt, turn) = (solid.tilt.to_radians(), solid.turn.to_radians())
   axis = vec3(tilt.sin() * turn.cos(), -tilt.sin() * turn.sin(), tilt.cos())
   back = vec3(turn.sin(), turn.cos(), 0.0)
 
   middle = vec2(0.0, (form.bounds().low.y + form.bounds().high.y) / 2.0)
   var radius = 0.0, drop = 0.0
-  for piece in form.pieces {
-    for point in [piece.start.point - middle, piece.end.point - middle] {
+  for segment in form.segments {
+    for point in [segment.start.point - middle, segment.end.point - middle] {
       radius = max(radius, point.length())
       drop = max(drop, point.x * tilt.sin().abs() - point.y * tilt.cos())
     }
@@ -46,7 +46,7 @@ pub fn Body.new(solid: Solid, gauge: Gauge) -> Body {
 
   center = vec3(solid.x, solid.y, solid.lift + drop)
   origin = center - axis * middle.y
-  clearance = Clearance(form.pieces, form.bounds())
+  clearance = Clearance(form.segments, form.bounds())
   Body { solid, form, clearance, center, radius, origin, side: back.cross(axis), back, axis }
 }
 
@@ -57,7 +57,7 @@ pub fn Body.turn_to_local(self, direction: Vector) -> Vector {
 
 fn Body.to_local(self, point: Vector) -> Vector { @turn_to_local(point - @origin) }
 
-pub fn Body.piece(self, index: Int) -> Piece { @form.pieces[index] }
+pub fn Body.segment(self, index: Int) -> Segment { @form.segments[index] }
 
 pub fn Body.distance_from_axis(self, point: Vector) -> F64 { to_profile(@to_local(point)).x }
 
@@ -75,9 +75,9 @@ pub fn Body.is_by_rim(self, point: Vector, reach: F64) -> Bool {
   @solid.shape.rim_height() is some(rim) and @height_of(point) >= rim * @solid.size - reach
 }
 
-// Returns whether a piece is on a stalk, a stem or a neck, or on the rod that widens one.
-pub fn Body.is_on_stem(self, piece: Int) -> Bool {
-  Piece { start, finish, .. } = @form.pieces[piece]
+// Returns whether a segment is on a stalk, a stem or a neck, or on the rod that widens one.
+pub fn Body.is_on_stem(self, segment: Int) -> Bool {
+  Segment { start, finish, .. } = @form.segments[segment]
   finish is :stem
     or (@solid.shape.stem_heights() is some((low, high))
       and low * @solid.size <= start.point.y <= high * @solid.size)
@@ -110,19 +110,19 @@ pub fn Body.blocks(self, ray: Ray) -> Bool {
 }
 
 // Rings would make a stalk look like a screw.
-fn Body.stripes_on(self, piece: Int) -> Stripes {
-  is_stalk = @solid.shape.has_stalk() and @form.pieces[piece].finish is :stem
+fn Body.stripes_on(self, segment: Int) -> Stripes {
+  is_stalk = @solid.shape.has_stalk() and @form.segments[segment].finish is :stem
   if is_stalk { :along } else { @solid.stripes }
 }
 
 // The crosshatching is sheared by this much, which opens the cells into an engraver's lozenges.
 const shear = 0.7
 
-// Returns the surface at a point on one of the form's pieces. `spacing` is the distance between
+// Returns the surface at a point on one of the form's segments. `spacing` is the distance between
 // rings, in mm.
-pub fn Body.surface(self, point: Vector, piece: Int, spacing: F64) -> Surface {
+pub fn Body.surface(self, point: Vector, segment: Int, spacing: F64) -> Surface {
   local = @to_local(point)
-  knot = @form.pieces[piece].knot_nearest(to_profile(local))
+  knot = @form.segments[segment].knot_nearest(to_profile(local))
   angle = local.y.atan2(local.x)
   outward = @side * angle.cos() + @back * angle.sin()
   climb = @axis * knot.normal.x - outward * knot.normal.y
@@ -137,7 +137,7 @@ pub fn Body.surface(self, point: Vector, piece: Int, spacing: F64) -> Surface {
     gradient: meridians.gradient + rings.gradient * twist,
   }
 
-  (main, cross) = match @stripes_on(piece) {
+  (main, cross) = match @stripes_on(segment) {
     :around => (rings, spirals)
     :along => (meridians, rings)
   }

@@ -2,13 +2,13 @@
 // closely the light passes a solid, and this answers that in a few steps.
 import vectors { vec2 }
 import ./lathe { Bounds }
-import ./profile { Piece, Point }
+import ./profile { Segment, Point }
 
 pub type Clearance { pub readonly cell_size: F64, area: Bounds, columns: Int, distances: List<F64> }
 
 const cells_along_longer_side = 96
 
-pub fn Clearance.new(pieces: [Piece], bounds: Bounds) -> Clearance {
+pub fn Clearance.new(segments: [Segment], bounds: Bounds) -> Clearance {
   margin = (bounds.high - bounds.low).max_abs_component() / 4.0
   low = vec2(0.0, bounds.low.y - margin)
   high = bounds.high + vec2(margin, margin)
@@ -16,7 +16,7 @@ pub fn Clearance.new(pieces: [Piece], bounds: Bounds) -> Clearance {
   (columns, rows) =
     (cell_of((high.x - low.x) / cell_size) + 2, cell_of((high.y - low.y) / cell_size) + 2)
   distances = List.filled_by(columns * rows, at => {
-    signed_distance(pieces, low + vec2(F64(at % columns), F64(at / columns)) * cell_size)
+    signed_distance(segments, low + vec2(F64(at % columns), F64(at / columns)) * cell_size)
   })
 
   Clearance { cell_size, area: Bounds { low, high }, columns, distances }
@@ -24,12 +24,12 @@ pub fn Clearance.new(pieces: [Piece], bounds: Bounds) -> Clearance {
 
 fn cell_of(position: F64) -> Int { position.floor().to_int() else panic("a point isn't finite") }
 
-fn signed_distance(pieces: [Piece], point: Point) -> F64 {
+fn signed_distance(segments: [Segment], point: Point) -> F64 {
   // A point is inside if the profile winds around it, which a level line outward shows.
   var least = F64.infinity(), winding = 0
-  for piece in pieces {
-    least = min(least, piece.distance_to(point))
-    (start, end) = (piece.start.point, piece.end.point)
+  for segment in segments {
+    least = min(least, segment.distance_to(point))
+    (start, end) = (segment.start.point, segment.end.point)
     if (start.y <= point.y) == (end.y <= point.y) { continue }
     if start.mix(end, (point.y - start.y) / (end.y - start.y)).x > point.x {
       winding += if end.y > start.y { 1 } else { -1 }

@@ -7,10 +7,10 @@ import ./hatching { Limits, Span, span_per_pixel }
 
 // What's seen at one pixel. It's kept small, since a label has millions.
 pub data Spot {
-  owner: i32,  // a body's index, or `background`
-  piece: u8,   // a widened bottle has the most pieces, with 252
-  depth: F32,  // in pixels
-  shade: u8,   // 255 is black
+  owner: i32,   // a body's index, or `background`
+  segment: u8,  // a widened bottle has the most segments, with 252
+  depth: F32,   // in pixels
+  shade: u8,    // 255 is black
   is_ink: Bool,
   is_fragile: Bool = false,  // on a thin stalk, stem or neck, by its join, or on a rim's line
 }
@@ -58,11 +58,11 @@ fn is_edge(spot: Spot, neighbor: Spot, bodies: [Body]) -> Bool {
     return spot.is_clearly_nearer(neighbor.depth) or spot.owner < neighbor.owner
   }
 
-  // Depth also leaps where a smooth surface is seen edge on, but there the pieces are neighbors.
-  if spot.piece <= neighbor.piece { return false }
+  // Depth also leaps where a smooth surface is seen edge on, but there the segments are neighbors.
+  if spot.segment <= neighbor.segment { return false }
   body = bodies[Int(spot.owner)]
-  ((spot.depth - neighbor.depth).abs() >= touching and spot.piece - neighbor.piece > 3)
-    or body.piece(spot.piece).part != body.piece(neighbor.piece).part
+  ((spot.depth - neighbor.depth).abs() >= touching and spot.segment - neighbor.segment > 3)
+    or body.segment(spot.segment).part != body.segment(neighbor.segment).part
 }
 
 // However two owners lie in depth, the border between them gets a contour from one side.

@@ -4,7 +4,7 @@
 const limits = Limits { line: 2 * span_per_pixel, gap: 3 * span_per_pixel }
 
 fn inked(owner: Int, depth: Int) -> Spot {
-  Spot { owner: i32(owner), piece: 0, depth: F32(depth), shade: 0, is_ink: true }
+  Spot { owner: i32(owner), segment: 0, depth: F32(depth), shade: 0, is_ink: true }
 }
 
 // A flat part of a body. A body may have several, as a bowl has a near wall and a far one.

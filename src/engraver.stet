@@ -82,7 +82,7 @@ fn Engraver.is_on_brink(self, hit: Hit, x: Int, y: Int) -> Bool {
   @stage.is_by_rim(hit.body, @stage.sight(x, y).at(hit.depth))
     and neighbors(x, y).any(((column, row)) => {
       beside = body.first_contact(@stage.sight(column, row)) else return true
-      body.piece(beside.piece).part != body.piece(hit.piece).part
+      body.segment(beside.segment).part != body.segment(hit.segment).part
         or beside.depth - hit.depth >= F64(contours.touching) * pixel
     })
 }
@@ -104,7 +104,7 @@ fn Engraver.spot(self, x: Int, y: Int) -> Spot {
   ray = @stage.sight(x, y)
   hit = front_hit(@stage.bodies, ray) else return Spot {
     owner: background,
-    piece: 0,
+    segment: 0,
     depth: 0.0,
     shade: 0,
     is_ink: @is_table_ink(ray),
@@ -114,7 +114,7 @@ fn Engraver.spot(self, x: Int, y: Int) -> Spot {
   tone = @lamp.body_tone(@stage, hit, surface)
   Spot {
     owner: i32(hit.body),
-    piece: u8(hit.piece),
+    segment: u8(hit.segment),
     depth: F32(hit.depth / @stage.scene.label.pixel_size()),
     shade: u8((255.0 * tone).to_int_clamped(0, 255)),
     is_ink: @is_on_line(surface, tone),

@@ -20,7 +20,7 @@ pub fn propose(
   }
 
   body = stage.bodies[Int(owner)]
-  stem = edges.filter(edge => body.is_on_stem(Int(spots[edge.y][edge.x].piece)))
+  stem = edges.filter(edge => body.is_on_stem(Int(spots[edge.y][edge.x].segment)))
   var grazing = Set<i32>()
   for edge in stem {
     grazing.extend(cutters.near(edge).map(cutter => cutter.owner))
@@ -39,7 +39,7 @@ pub fn propose(
     outline = edges.filter(edge => {
       edge.behind != owner
         and window.has(edge.x, edge.y)
-        and not body.is_on_stem(Int(spots[edge.y][edge.x].piece))
+        and not body.is_on_stem(Int(spots[edge.y][edge.x].segment))
     })
 
     posts.append(outline.map(edge => outline_post(edge, cutters, stage)))

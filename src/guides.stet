@@ -32,7 +32,7 @@ fn is_on_outline(spots: [List<Spot>], edge: Edge, stage: Stage) -> Bool {
 
   (body, point) = (stage.bodies[Int(edge.owner)], stage.point_at(edge.x, edge.y, edge.depth))
   inset = body.distance_from_axis(point) - body.offset_of(point, stage.forward).abs()
-  body.is_on_stem(Int(spots[edge.y][edge.x].piece))
+  body.is_on_stem(Int(spots[edge.y][edge.x].segment))
     and inset <= 1.5 * stage.scene.label.pixel_size()
 }
 

@@ -1,6 +1,6 @@
 // Finds where a line of sight meets a profile that's swept around the z axis.
 import vectors { Vec3, vec2, vec3 }
-import ./profile { Piece, Point }
+import ./profile { Segment, Point }
 
 pub type Vector = Vec3<F64>
 
@@ -16,27 +16,27 @@ pub fn to_profile(point: Vector) -> Point { vec2(point.xy().length(), point.z) }
 pub data Bounds { low: Point, high: Point }
 
 pub type Form {
-  pub readonly pieces: List<Piece>,
+  pub readonly segments: List<Segment>,
   // A binary tree of boxes. Node n has children 2n and 2n + 1, and the second half of the list
-  // stands for the pieces themselves.
+  // stands for the segments themselves.
   tree: List<Bounds>,
 }
 
-pub data Contact { depth: F64, piece: Int }
+pub data Contact { depth: F64, segment: Int }
 
-// Rounding could let a ray slip between two pieces, so each is taken to be this much larger, in mm.
+// Rounding could let a ray slip between two segments, so each counts as this much larger, in mm.
 const slack = 1e-6
 
-pub fn Form.new(take pieces: List<Piece>) -> Form {
+pub fn Form.new(take segments: List<Segment>) -> Form {
   var leaves = 1
-  while leaves < pieces.size { leaves *= 2 }
+  while leaves < segments.size { leaves *= 2 }
 
   far = vec2(F64.infinity(), F64.infinity())
   var tree = List.filled(2 * leaves, Bounds { low: far, high: -far })
-  for at, piece in pieces {
+  for at, segment in segments {
     tree[leaves + at] = Bounds {
-      low: piece.start.point.min(piece.end.point).map(x => x - slack),
-      high: piece.start.point.max(piece.end.point).map(x => x + slack),
+      low: segment.start.point.min(segment.end.point).map(x => x - slack),
+      high: segment.start.point.max(segment.end.point).map(x => x + slack),
     }
   }
 
@@ -45,7 +45,7 @@ pub fn Form.new(take pieces: List<Piece>) -> Form {
     tree[node] = Bounds { low: left.low.min(right.low), high: left.high.max(right.high) }
   }
 
-  Form { pieces, tree }
+  Form { segments, tree }
 }
 
 pub fn Form.bounds(self) -> Bounds { @tree[1] }
@@ -78,22 +78,23 @@ fn Sweep.may_enter(self, box: Bounds, limit: F64) -> Bool {
   box.low.x <= 0.0 or max(@radius_squared(near), @radius_squared(far)) >= box.low.x * box.low.x
 }
 
-// Returns the least depth at which the ray meets the piece's band.
-fn Sweep.meet(self, piece: Piece) -> F64? {
-  tip = if piece.start.point.x < piece.end.point.x { piece.start.point } else { piece.end.point }
-  if tip.x > slack { return @solve(piece) }
+// Returns the least depth at which the ray meets the segment's band.
+fn Sweep.meet(self, segment: Segment) -> F64? {
+  (first, last) = (segment.start.point, segment.end.point)
+  tip = if first.x < last.x { first } else { last }
+  if tip.x > slack { return @solve(segment) }
 
   // Near a cone's tip the roots lose half of their digits, unless the ray starts from there.
   start = (vec3(0.0, 0.0, tip.y) - @ray.origin).dot(@ray.direction)
-  start + try Sweep(Ray { ..@ray, origin: @ray.at(start) }).solve(piece)
+  start + try Sweep(Ray { ..@ray, origin: @ray.at(start) }).solve(segment)
 }
 
-fn Sweep.solve(self, piece: Piece) -> F64? {
-  // On the piece's whole cone, rise × radius = p + q t. Squaring that gives a quadratic, whose
+fn Sweep.solve(self, segment: Segment) -> F64? {
+  // On the segment's whole cone, rise × radius = p + q t. Squaring that gives a quadratic, whose
   // discriminant is factored here so that a flat band's is exactly 0.
-  chord = piece.end.point - piece.start.point
+  chord = segment.end.point - segment.start.point
   rise = chord.y
-  p = rise * piece.start.point.x + chord.x * (@ray.origin.z - piece.start.point.y)
+  p = rise * segment.start.point.x + chord.x * (@ray.origin.z - segment.start.point.y)
   q = chord.x * @ray.direction.z
   reduced = rise * rise * (@b * @b - @a * @c) + @a * p * p - 2.0 * @b * p * q + @c * q * q
 
@@ -104,7 +105,7 @@ fn Sweep.solve(self, piece: Piece) -> F64? {
   var least: F64? = none
   for depth in [pivot / (rise * rise * @a - q * q), (rise * rise * @c - p * p) / pivot] {
     if not depth.is_finite() or (least is some(other) and other <= depth) { continue }
-    if piece.distance_to(to_profile(@ray.at(depth))) <= slack { least = depth }
+    if segment.distance_to(to_profile(@ray.at(depth))) <= slack { least = depth }
   }
 
   least
@@ -113,12 +114,12 @@ fn Sweep.solve(self, piece: Piece) -> F64? {
 fn Form.search(self, node: Int, sweep: Sweep, edit nearest: Contact?) {
   if not sweep.may_enter(@tree[node], nearest?.depth else F64.infinity()) { return }
 
-  piece = node - @tree.size / 2
-  if piece < 0 {
+  segment = node - @tree.size / 2
+  if segment < 0 {
     @search(2 * node, sweep, edit nearest)
     @search(2 * node + 1, sweep, edit nearest)
-  } else if sweep.meet(@pieces[piece]) is some(depth) {
-    if depth < (nearest?.depth else F64.infinity()) { nearest = Contact { depth, piece } }
+  } else if sweep.meet(@segments[segment]) is some(depth) {
+    if depth < (nearest?.depth else F64.infinity()) { nearest = Contact { depth, segment } }
   }
 }
 
@@ -135,9 +136,9 @@ pub fn Form.first_contact(self, ray: Ray) -> Contact? {
 fn Form.meets_before(self, node: Int, sweep: Sweep, limit: F64) -> Bool {
   if not sweep.may_enter(@tree[node], limit) { return false }
 
-  piece = node - @tree.size / 2
-  if piece >= 0 {
-    return sweep.meet(@pieces[piece]) is some(depth) and depth < limit
+  segment = node - @tree.size / 2
+  if segment >= 0 {
+    return sweep.meet(@segments[segment]) is some(depth) and depth < limit
   }
 
   @meets_before(2 * node, sweep, limit) or @meets_before(2 * node + 1, sweep, limit)

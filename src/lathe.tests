@@ -1,9 +1,9 @@
 import random
 import vectors { vec3 }
-import ./profile { cut_into_pieces }
+import ./profile { cut_into_segments }
 import ./shapes { Shape }
 
-fn form_of(shape: Shape) -> Form { Form(cut_into_pieces(shape.parts(), vec2(20.0, 20.0))) }
+fn form_of(shape: Shape) -> Form { Form(cut_into_segments(shape.parts(), vec2(20.0, 20.0))) }
 
 // Returns a ray from 100 mm away that passes near the middle of a form.
 fn random_ray(edit rng: random.Rng) -> Ray {
@@ -27,12 +27,12 @@ test "a ball is met where the formula for a sphere says" {
   }
 }
 
-test "the tree finds what trying every piece finds" {
+test "the tree finds what trying every segment finds" {
   form = form_of(each(Shape.all))
   var rng = random.new(2)
   for _ in 0..500 {
     ray = random_ray(edit rng)
-    expected = form.pieces.filter_map(piece => Sweep(ray).meet(piece)).min_by(depth => depth)
+    expected = form.segments.filter_map(segment => Sweep(ray).meet(segment)).min_by(depth => depth)
     expect (form.first_contact(ray)?.depth else -1.0).is_near(expected else -1.0, 1e-4)
   }
 }
@@ -53,8 +53,8 @@ test "looking into a bowl finds its floor" {
 // A point is inside if a level line outward from it leaves the solid more often than it enters.
 fn Form.holds(self, point: Vector) -> Bool {
   var exits = 0
-  for piece in @pieces {
-    (start, end) = (piece.start.point, piece.end.point)
+  for segment in @segments {
+    (start, end) = (segment.start.point, segment.end.point)
     if (start.y <= point.z) == (end.y <= point.z) { continue }
     radius = start.x + (end.x - start.x) * (point.z - start.y) / (end.y - start.y)
     if radius > point.x.hypot(point.y) {
@@ -67,7 +67,7 @@ fn Form.holds(self, point: Vector) -> Bool {
 
 test "a ray is outside a solid until its first contact, which is on the surface" {
   (size, stretch) = each((20.0, 1.0), (0.01, 0.1), (10_000.0, 0.1), (10_000.0, 10.0))
-  form = Form(cut_into_pieces(each(Shape.all).parts(), vec2(size * stretch, size)))
+  form = Form(cut_into_segments(each(Shape.all).parts(), vec2(size * stretch, size)))
   reach = size * max(1.0, 2.0 * stretch)
   var rng = random.new(3)
   for _ in 0..100 {
@@ -76,7 +76,7 @@ test "a ray is outside a solid until its first contact, which is on the surface"
     ray = Ray { origin, direction }
     contact = form.first_contact(ray)
     if contact is some(met) {
-      expect form.pieces[met.piece].distance_to(to_profile(ray.at(met.depth))) < 1e-5
+      expect form.segments[met.segment].distance_to(to_profile(ray.at(met.depth))) < 1e-5
     }
 
     for step in -100..100 {
@@ -86,11 +86,11 @@ test "a ray is outside a solid until its first contact, which is on the surface"
   }
 }
 
-test "no ray slips through a pole, or between two pieces" {
+test "no ray slips through a pole, or between two segments" {
   (size, stretch) = each((20.0, 1.0), (0.01, 0.1), (10_000.0, 0.1), (10_000.0, 10.0))
-  form = Form(cut_into_pieces(each(Shape.all).parts(), vec2(size * stretch, size)))
+  form = Form(cut_into_segments(each(Shape.all).parts(), vec2(size * stretch, size)))
   var rng = random.new(4)
-  for knot in form.pieces.flat_map(piece => [piece.start, piece.end]) {
+  for knot in form.segments.flat_map(segment => [segment.start, segment.end]) {
     for scatter in [0.0, 1e-16, 1e-16, 0.1, 0.1, 0.1] {
       inward = -vec3(knot.normal.x, 0.0, knot.normal.y)
       direction = inward + vec3(rng.normal(), rng.normal(), rng.normal()) * scatter

@@ -121,7 +121,7 @@ pub fn Lamp.body_tone(self, stage: Stage, hit: Hit, surface: Surface) -> F64 {
   indirect = openness(stage.bodies, surface) * (0.2 + 0.25 * max(-facing, 0.0))
   brightness = min(0.9 * direct + indirect, 1.0)
 
-  match body.piece(hit.piece).finish {
+  match body.segment(hit.segment).finish {
     :body => {
       highlight = body.solid.gloss * lit * @glint(stage.forward, surface.normal, body)
       (1.0 - highlight) * min(1.0 - (1.0 - body.solid.tone) * brightness, darkest)

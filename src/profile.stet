@@ -4,7 +4,7 @@ import vectors { Vec2, vec2 }
 
 pub type Point = Vec2<F64>
 
-// A smooth stretch of a profile, through these points. The solid lies to the left of the way that
+// A smooth curve of a profile, through these points. The solid lies to the left of the way that
 // they run. Where two parts meet, there's a crease.
 pub data Part { points: List<(F64, F64)>, finish: Finish = :body }
 
@@ -12,34 +12,34 @@ pub type Finish = body | stem | paper_label
 
 pub data Knot {
   point: Point,
-  normal: Point,  // of the smooth curve, so that shading doesn't show the pieces
+  normal: Point,  // of the smooth curve, so that shading doesn't show the segments
   arc: F64,       // the distance along the profile from its start
 }
 
-// A straight piece of a profile, which sweeps out a band of a cone.
-pub data Piece { start: Knot, end: Knot, part: u8, finish: Finish }
+// A straight stretch of a profile, which sweeps out a band of a cone.
+pub data Segment { start: Knot, end: Knot, part: u8, finish: Finish }
 
-const pieces_between_points = 12
+const segments_between_points = 12
 
-// Draws a smooth curve through each part's points, stretched by `scale`, and cuts it into pieces.
-pub fn cut_into_pieces(parts: [Part], scale: Point) -> List<Piece> {
-  var pieces = List<Piece>(), arc = 0.0
+// Draws a smooth curve through each part's points, stretched by `scale`, and cuts it into segments.
+pub fn cut_into_segments(parts: [Part], scale: Point) -> List<Segment> {
+  var segments = List<Segment>(), arc = 0.0
   for number, part in parts {
     points = part.points.map(((x, y)) => vec2(x, y))
     for at in 0..points.size - 1 {
       var start = knot_between(points, at, 0.0, scale)
       start.arc = arc
-      for step in 1..=pieces_between_points {
-        var end = knot_between(points, at, F64(step) / F64(pieces_between_points), scale)
+      for step in 1..=segments_between_points {
+        var end = knot_between(points, at, F64(step) / F64(segments_between_points), scale)
         arc += (end.point - start.point).length()
         end.arc = arc
-        pieces.push(Piece { start, end, part: u8(number), finish: part.finish })
+        segments.push(Segment { start, end, part: u8(number), finish: part.finish })
         start = end
       }
     }
   }
 
-  pieces
+  segments
 }
 
 fn unit(direction: Point) -> Point { direction.normalize() else panic("a profile doubles back") }
@@ -67,17 +67,17 @@ fn knot_between(points: [Point], at: Int, t: F64, scale: Point) -> Knot {
   Knot { point: early.mix(late, t).times(scale), normal: vec2(tangent.y, -tangent.x), arc: 0.0 }
 }
 
-// Returns how far along the piece it comes nearest to `point`, from 0 to 1.
-pub fn Piece.nearest_share(self, point: Point) -> F64 {
+// Returns how far along the segment it comes nearest to `point`, from 0 to 1.
+pub fn Segment.nearest_share(self, point: Point) -> F64 {
   chord = @end.point - @start.point
   ((point - @start.point).dot(chord) / chord.length_squared()).clamp(0.0, 1.0)
 }
 
-pub fn Piece.distance_to(self, point: Point) -> F64 {
+pub fn Segment.distance_to(self, point: Point) -> F64 {
   (point - @start.point.mix(@end.point, @nearest_share(point))).length()
 }
 
-pub fn Piece.knot_nearest(self, point: Point) -> Knot {
+pub fn Segment.knot_nearest(self, point: Point) -> Knot {
   share = @nearest_share(point)
   Knot {
     point,

@@ -2,7 +2,7 @@
 // gets a rod along its axis, one drawn line thick, which only shows where the solid is thinner than
 // that.
 import vectors { vec2 }
-import ./profile { Part, Piece, cut_into_pieces }
+import ./profile { Part, Segment, cut_into_segments }
 
 // These widths are in mm.
 pub data Gauge {
@@ -10,9 +10,9 @@ pub data Gauge {
   vanishing: F64,   // and one that's narrower than this leaves no trace
 }
 
-// Returns the rod's pieces, or none of them if the profile doesn't need one.
-pub fn rod_for(pieces: [Piece], gauge: Gauge, has_level_top: Bool) -> List<Piece> {
-  knots = pieces.flat_map(piece => [piece.start.point, piece.end.point])
+// Returns the rod's segments, or none of them if the profile doesn't need one.
+pub fn rod_for(segments: [Segment], gauge: Gauge, has_level_top: Bool) -> List<Segment> {
+  knots = segments.flat_map(segment => [segment.start.point, segment.end.point])
   heights = knots.map(point => point.y).sorted_by(y => y)
   (bottom, top, radius) = (heights[0], heights[heights.size - 1], gauge.drawn_line / 2.0)
 
@@ -22,7 +22,7 @@ pub fn rod_for(pieces: [Piece], gauge: Gauge, has_level_top: Bool) -> List<Piece
   }
 
   // Every stalk is thin at its very tip, which is too short to break off.
-  is_thin = heights.map(y => radius_at(pieces, min(y, top - radius)) < radius)
+  is_thin = heights.map(y => radius_at(segments, min(y, top - radius)) < radius)
   (some(first), some(last)) =
     (is_thin.find(true), is_thin.find_last_where(thin => thin)) else return []
 
@@ -42,15 +42,16 @@ pub fn rod_for(pieces: [Piece], gauge: Gauge, has_level_top: Bool) -> List<Piece
     Part { points: cap },
   ]
 
-  part = pieces[pieces.size - 1].part + 1
-  cut_into_pieces(parts, vec2(1.0, 1.0)).map(piece => Piece { ..piece, part, finish: :stem })
+  part = segments[segments.size - 1].part + 1
+  cut_into_segments(parts, vec2(1.0, 1.0))
+    .map(segment => Segment { ..segment, part, finish: :stem })
 }
 
 // Returns how far the profile reaches from the axis at one height.
-fn radius_at(pieces: [Piece], y: F64) -> F64 {
+fn radius_at(segments: [Segment], y: F64) -> F64 {
   var radius = 0.0
-  for piece in pieces {
-    (start, end) = (piece.start.point, piece.end.point)
+  for segment in segments {
+    (start, end) = (segment.start.point, segment.end.point)
     if start.y != end.y and min(start.y, end.y) <= y <= max(start.y, end.y) {
       radius = max(radius, start.mix(end, (y - start.y) / (end.y - start.y)).x)
     }

@@ -1,25 +1,25 @@
 import vectors { vec2 }
-import ./profile { cut_into_pieces }
+import ./profile { cut_into_segments }
 
 test "a ball's profile is a half circle with outward normals" {
-  pieces = cut_into_pieces(Shape.ball.parts(), vec2(20.0, 20.0))
-  for piece in pieces {
-    outward = piece.end.point - vec2(0.0, 10.0)
+  segments = cut_into_segments(Shape.ball.parts(), vec2(20.0, 20.0))
+  for segment in segments {
+    outward = segment.end.point - vec2(0.0, 10.0)
     expect outward.length().is_near(10.0, 0.001)
-    expect (piece.end.normal - outward * 0.1).length() < 0.001
+    expect (segment.end.normal - outward * 0.1).length() < 0.001
   }
 
-  expect pieces[pieces.size - 1].end.arc.is_near(10.0 * pi, 0.01)
+  expect segments[segments.size - 1].end.arc.is_near(10.0 * pi, 0.01)
 }
 
 test "every body is closed: it runs from the axis to the axis without a break" {
-  all_pieces = cut_into_pieces(each(Shape.all).parts(), vec2(each(0.5, 3.0), 1.0))
-  pieces = all_pieces.filter(piece => piece.finish is not :stem)
-  var reached = vec2(0.0, pieces[0].start.point.y)
-  for piece in pieces {
-    expect (piece.start.point - reached).length() < 1e-12
-    expect piece.end.point.x > -1e-12 and piece.end.arc > piece.start.arc
-    reached = piece.end.point
+  all_segments = cut_into_segments(each(Shape.all).parts(), vec2(each(0.5, 3.0), 1.0))
+  segments = all_segments.filter(segment => segment.finish is not :stem)
+  var reached = vec2(0.0, segments[0].start.point.y)
+  for segment in segments {
+    expect (segment.start.point - reached).length() < 1e-12
+    expect segment.end.point.x > -1e-12 and segment.end.arc > segment.start.arc
+    reached = segment.end.point
   }
 
   expect reached.x.abs() < 1e-12

@@ -20,7 +20,7 @@ pub type Stage {
   corner: Vector,
 }
 
-pub data Hit { body: Int, piece: Int, depth: F64 }
+pub data Hit { body: Int, segment: Int, depth: F64 }
 
 pub fn Stage.new(scene: Scene) -> Stage {
   (width, height) = (scene.label.pixels(scene.label.width), scene.label.pixels(scene.label.height))
@@ -51,7 +51,7 @@ fn gauge_of(scene: Scene) -> Gauge {
   }
 }
 
-// A ball that only repeats an earlier one is left out. If it leaned another way, its flat pieces
+// A ball that only repeats an earlier one is left out. If it leaned another way, its flat segments
 // would poke through the first's.
 fn place_solids(solids: [Solid], gauge: Gauge) -> List<Body> {
   var bodies = List<Body>()
@@ -97,7 +97,7 @@ pub fn front_hit(bodies: [Body], ray: Ray) -> Hit? {
     0 <= hit.body < bodies.size
       and bodies[hit.body].first_contact(ray) is some(own)
       and identical(own.depth, hit.depth)
-      and own.piece == hit.piece
+      and own.segment == hit.segment
   }
 
   claim every body in bodies {
@@ -110,7 +110,7 @@ pub fn front_hit(bodies: [Body], ray: Ray) -> Hit? {
   for at, body in bodies {
     contact = body.first_contact(ray) else continue
     if front is some(hit) and not is_nearer(contact.depth, hit.depth) { continue }
-    front = Hit { body: at, piece: contact.piece, depth: contact.depth }
+    front = Hit { body: at, segment: contact.segment, depth: contact.depth }
   }
 
   front
@@ -120,7 +120,7 @@ pub fn front_hit(bodies: [Body], ray: Ray) -> Hit? {
 fn Stage.spacing(self) -> F64 { @scene.spacing() * @scene.label.pixel_size() }
 
 pub fn Stage.body_surface(self, ray: Ray, hit: Hit) -> Surface {
-  @bodies[hit.body].surface(ray.at(hit.depth), hit.piece, @spacing())
+  @bodies[hit.body].surface(ray.at(hit.depth), hit.segment, @spacing())
 }
 
 // The table is ruled as it's seen, in level lines with a slanted set across them.

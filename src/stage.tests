@@ -97,7 +97,7 @@ test "where two surfaces coincide, only the first is seen" (
   (first, second) = each(
     ("{solid} turn {tilt}", "{solid} turn {turn}"),
     ("{solid} tilt {tilt} turn {turn}", "{solid} tilt {-tilt} turn {turn + 180}"),
-    // A ball's pieces fall differently each way that it leans.
+    // A ball's segments fall differently each way that it leans.
     ("ball size 20 turn {turn}", "ball size 20 tilt {tilt}"),
   )
   stage = stage_of("view above {above}\n{first}\n{second}")

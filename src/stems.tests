@@ -379,7 +379,7 @@ fn outline_in_view(stage: Stage) -> Bitmap {
   [whole, narrow] = [false, true].map(is_narrow => {
     border_of(Bitmap.filled_by(stage.width, stage.height, (x, y) => {
       body.first_contact(stage.sight(x, y)) is some(contact)
-        and (not is_narrow or body.is_on_stem(contact.piece))
+        and (not is_narrow or body.is_on_stem(contact.segment))
     }))
   }) else panic("there are two")
 
