@@ -33,7 +33,7 @@ fn retouched(drawn: Bitmap, found: Faults, rules: Rules) -> Bitmap {
   // One retouch can make way for another.
   loop {
     clogged = plate.clogs.count()
-    for clog in pieces.split(plate.clogs) { mend_any_way(edit plate, clog.pixels()) }
+    for clog in pieces.split(plate.clogs) { repair_any_way(edit plate, clog.pixels()) }
     if plate.clogs.count() == clogged { break }
   }
 
@@ -63,7 +63,7 @@ fn without_specks(drawn: Bitmap, found: [Piece], rules: Rules) -> Plate {
     clogging = free.filter(speck => has_clog(plate, speck))
     if clogging.is_empty() {
       for speck in tight {
-        _ = mend(edit plate, [], :open(:only_contours), speck.pixels())
+        _ = try_repair(edit plate, [], :open(:only_contours), speck.pixels())
       }
 
       return plate
@@ -86,9 +86,9 @@ fn open_long_clogs(edit plate: Plate, clogs: Bitmap) {
   long = pieces.split(clogs)
     .map(clog => clog.pixels())
     .filter(clog => length_of(clog, clogs) > 10 * plate.rules.sizes.gap)
-  for clog in long { mend_in_parts(edit plate, clog, openings[0]) }
+  for clog in long { repair_in_parts(edit plate, clog, openings[0]) }
   for way in openings[1..] {
-    for clog in long { mend_in_parts(edit plate, still_clogged(plate, clog), way) }
+    for clog in long { repair_in_parts(edit plate, still_clogged(plate, clog), way) }
   }
 }
 
@@ -109,12 +109,12 @@ fn propose(plate: Plate, clog: [Pixel], way: Way) -> List<Pixel> {
 }
 
 // Starts with whichever of filling and gentle opening changes less.
-fn mend_any_way(edit plate: Plate, pixels: [Pixel]) {
+fn repair_any_way(edit plate: Plate, pixels: [Pixel]) {
   clog = still_clogged(plate, pixels)
   var ways = [Way.fill] + openings
   if propose(plate, clog, ways[1]).size < propose(plate, clog, ways[0]).size { ways.swap(0, 1) }
-  for way in ways { _ = mend(edit plate, still_clogged(plate, clog), way) }
-  for way in ways { mend_in_parts(edit plate, still_clogged(plate, clog), way) }
+  for way in ways { _ = try_repair(edit plate, still_clogged(plate, clog), way) }
+  for way in ways { repair_in_parts(edit plate, still_clogged(plate, clog), way) }
   widen_mouths(edit plate, still_clogged(plate, clog))
 }
 
@@ -132,21 +132,21 @@ fn widen_mouths(edit plate: Plate, clog: [Pixel]) {
 
 // Halves a clog that's refused, so that one bad spot doesn't hold up the rest. A very long one is
 // halved anyway, since the work grows with the area around it.
-fn mend_in_parts(edit plate: Plate, clog: [Pixel], way: Way) {
+fn repair_in_parts(edit plate: Plate, clog: [Pixel], way: Way) {
   bounds = Window.around(clog) else return
   (extent, sizes) = (max(bounds.width(), bounds.height()), plate.rules.sizes)
-  if extent <= 16 * sizes.reach() and mend(edit plate, clog, way) { return }
+  if extent <= 16 * sizes.reach() and try_repair(edit plate, clog, way) { return }
   if extent <= sizes.gap { return }
 
   sorted = clog.sorted_by(((x, y)) => if extent == bounds.width() { x } else { y })
-  mend_in_parts(edit plate, sorted[..sorted.size / 2], way)
-  mend_in_parts(edit plate, sorted[sorted.size / 2..], way)
+  repair_in_parts(edit plate, sorted[..sorted.size / 2], way)
+  repair_in_parts(edit plate, sorted[sorted.size / 2..], way)
 }
 
 const most_tries = 6
 
 // Returns false if it's refused. A clog or a speck that one try would make is taken into the next.
-fn mend(edit plate: Plate, clog: [Pixel], way: Way, speck: [Pixel] = []) -> Bool {
+fn try_repair(edit plate: Plate, clog: [Pixel], way: Way, speck: [Pixel] = []) -> Bool {
   var targets = copy clog, loose = speck.filter(((x, y)) => plate.ink.has(x, y))
   for _ in 0..most_tries {
     var flips = Set.of(propose(plate, targets, way))
