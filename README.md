@@ -52,14 +52,14 @@ has to be stated. Lengths are in mm on the printed label, and angles are in degr
 | | `width`, `height` | its size | |
 | `apple`, `pear`, `lemon`, `ball`, `bottle`, `bowl`, `goblet` | `x`, `y` | right of the table's middle, and back from it | 0 |
 | | `lift` | from the table to its lowest point, as for fruit in a bowl | 0 |
-| | `size` | its height when upright, without a stem | by shape |
+| | `size` | its height when upright, without a stalk | by shape |
 | | `stretch` | multiplies its width | 1 |
 | | `tilt`, `turn` | leans its top to the right, and then swings that toward you | 0 |
 | | `tone`, `gloss` | its own darkness, and its highlight, from 0 to 1 | by shape |
 | | `stripes` | `around` its axis, or `along` it. A stalk's always run along it | `around` |
 
-A stalk, a goblet's stem or a bottle's neck that's too thin for the press is widened to one drawn
-line, which is the press's line in whole pixels and one more, so that it prints in one piece with
+A narrow part, which is a stalk, a goblet's stem or a bottle's neck, that's too thin for the press is
+widened to one drawn line, which is the press's line in whole pixels and one more, so that it prints in one piece with
 its solid. A stalk that's shorter than the press's line, or a whole solid that's thinner than it, may
 be left out.
 
@@ -129,7 +129,7 @@ pixels, and one pixel more. Distances from an edge, a clog or a speck are taken 
   that solid's own edge, fold or crease. One solid's ink never lies side by side with another's, or
   the table's. For ink that keeps a line whole, that last rule is checked on every pixel, and the run
   stops if the check fails. Placing the solids, working out where each is seen, finding folds and
-  creases, that contours are drawn in full, and that a stem's added ink follows the outline and not a
+  creases, that contours are drawn in full, and that a narrow part's added ink follows the outline and not a
   crease, are only tested.
 - **No thin marks.** All of the ink could be painted with a round brush as wide as the press's line.
   The brush is made of pixels, so on a slant it can be a fraction of one narrower. This doesn't cover

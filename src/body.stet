@@ -29,7 +29,12 @@ pub data Surface { point: Vector, normal: Vector, main: Field, cross: Field }
 
 pub fn Body.new(solid: Solid, gauge: Gauge) -> Body {
   segments = cut_into_segments(solid.shape.parts(), vec2(solid.stretch, 1.0) * solid.size)
-  rod = if solid.shape.has_stem() { rod_for(segments, gauge, solid.shape is :bottle) } else { [] }
+  rod = if solid.shape.has_narrow_part() {
+    rod_for(segments, gauge, solid.shape is :bottle)
+  } else {
+    []
+  }
+
   form = Form(segments + rod)
   (tilt, turn) = (solid.tilt.to_radians(), solid.turn.to_radians())
   axis = vec3(tilt.sin() * turn.cos(), -tilt.sin() * turn.sin(), tilt.cos())
@@ -76,15 +81,15 @@ pub fn Body.is_by_rim(self, point: Vector, reach: F64) -> Bool {
 }
 
 // Returns whether a segment is on a stalk, a stem or a neck, or on the rod that widens one.
-pub fn Body.is_on_stem(self, segment: Int) -> Bool {
+pub fn Body.is_on_narrow_part(self, segment: Int) -> Bool {
   Segment { start, finish, .. } = @form.segments[segment]
-  finish is :stem
-    or (@solid.shape.stem_heights() is some((low, high))
+  finish is :stalk | :rod
+    or (@solid.shape.narrow_heights() is some((low, high))
       and low * @solid.size <= start.point.y <= high * @solid.size)
 }
 
-pub fn Body.is_above_stem(self, point: Vector) -> Bool {
-  @solid.shape.stem_heights() is some((_, high)) and @height_of(point) > high * @solid.size
+pub fn Body.is_above_narrow_part(self, point: Vector) -> Bool {
+  @solid.shape.narrow_heights() is some((_, high)) and @height_of(point) > high * @solid.size
 }
 
 // Returns about how far a point is from the body, which is negative inside it.
@@ -111,7 +116,7 @@ pub fn Body.blocks(self, ray: Ray) -> Bool {
 
 // Rings would make a stalk look like a screw.
 fn Body.stripes_on(self, segment: Int) -> Stripes {
-  is_stalk = @solid.shape.has_stalk() and @form.segments[segment].finish is :stem
+  is_stalk = @solid.shape.has_stalk() and @form.segments[segment].finish is :stalk | :rod
   if is_stalk { :along } else { @solid.stripes }
 }
 

@@ -1,6 +1,6 @@
-// Proposes to keep a stem whole, by sliding a brush along it that's as wide as the press's line.
-// The brush follows the ink that's there if it can, and then adds none. Elsewhere it has to touch a
-// guide, which is a part of the body's outline.
+// Proposes to keep a narrow part whole, by sliding a brush along it that's as wide as the press's
+// line. The brush follows the ink that's there if it can, and then adds none. Elsewhere it has to
+// touch a guide, which is an edge on the body's outline.
 import ./bitmap { Bitmap, Pixel, Window }
 import ./brush { Brush }
 import ./contours { Edge }
@@ -8,8 +8,8 @@ import ./distances { diagonal_step, side_step }
 import ./patch { Mend, Patch }
 import ./pieces
 
-// A place on a contour, and how far up the stem that is, in pixels.
-pub data Post { pixel: Pixel, height: F64, is_on_stem: Bool }
+// A place on a contour, and how far up the narrow part that is, in pixels.
+pub data Post { pixel: Pixel, height: F64, is_on_narrow_part: Bool }
 
 // A position is the top left corner of the brush's square.
 type Track { patch: read Patch, brush: Brush, room: Bitmap, inked: Bitmap }
@@ -25,7 +25,7 @@ pub fn propose(patch: Patch, guides: [Edge], posts: [Post], tip: F64) -> Mend {
 
   stops = posts.filter_map(post => track.stop_at(post)).group_by(stop => stop.pixel)
 
-  // Where a stem is hidden, the stretches on each side of that are separate.
+  // Where the part is hidden, the stretches on each side of that are separate.
   var added = Bitmap.blank(patch.ink.width, patch.ink.height())
   var thread = List<Pixel>(), ends = List<Pixel>()
   for stretch in pieces.split(track.room) {
@@ -80,13 +80,13 @@ fn Track.middle(self, position: Pixel) -> Pixel {
   (position.0 + @brush.size() / 2, position.1 + @brush.size() / 2)
 }
 
-// Moves a post to a position whose square has it, which is an inked one if possible. Off the stem,
-// it has to be.
+// Moves a post to a position whose square has it, which is an inked one if possible. Off the narrow
+// part, it has to be.
 fn Track.stop_at(self, post: Post) -> Post? {
   ((x, y), size) = (@patch.window.to_crop(post.pixel.0, post.pixel.1), @brush.size())
   positions = Window { left: x + 1 - size, top: y + 1 - size, right: x + 1, bottom: y + 1 }
   pixel = try positions.pixels()
-    .filter(at => if post.is_on_stem { @room.has(at.0, at.1) } else { @is_inked(at) })
+    .filter(at => if post.is_on_narrow_part { @room.has(at.0, at.1) } else { @is_inked(at) })
     .min_by(at => (not @is_inked(at), (@middle(at).0 - x).pow(2) + (@middle(at).1 - y).pow(2)))
   Post { ..post, pixel }
 }
@@ -97,7 +97,7 @@ fn Track.way_along(self, stops: [Post], tip: F64) -> List<Pixel> {
   top = @top_end(stops, tip) else return []
   way = @cheapest_way(bottom, top)
 
-  // A mere glimpse of a stem isn't worth a new speck.
+  // A mere glimpse of a narrow part isn't worth a new speck.
   if way.size <= @brush.size() and not way.any(at => @is_inked(at)) { [] } else { way }
 }
 
@@ -106,7 +106,7 @@ fn Track.must_reach(self, stop: Post, tip: F64) -> Bool {
   @is_inked(stop.pixel) or stop.height >= tip - F64(@patch.sizes.line + 1)
 }
 
-// Before a hidden place, the line stops a gap short. Returns none if that leaves none of the stem.
+// Before a hidden place, the line stops a gap short. Returns none if that leaves none of the part.
 fn Track.top_end(self, stops: [Post], tip: F64) -> Set<Pixel>? {
   (line, gap) = (F64(@patch.sizes.line), F64(@patch.sizes.gap))
   var least = -F64.infinity()
@@ -114,7 +114,9 @@ fn Track.top_end(self, stops: [Post], tip: F64) -> Set<Pixel>? {
     least = max(least, stop.height - if @must_reach(stop, tip) { line } else { line + gap + 2.0 })
   }
 
-  if not stops.any(stop => stop.is_on_stem and (stop.height < least or @must_reach(stop, tip))) {
+  if not stops.any(
+    stop => stop.is_on_narrow_part and (stop.height < least or @must_reach(stop, tip))
+  ) {
     return none
   }
 

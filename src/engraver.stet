@@ -72,7 +72,7 @@ fn Engraver.is_table_ink(self, ray: Ray) -> Bool {
 // through.
 fn Engraver.is_slender(self, body: Body, point: Vector) -> Bool {
   reach = F64(contours.touching) + F64(@limits.line + @limits.gap) / F64(span_per_pixel)
-  body.solid.shape.has_stem()
+  body.solid.shape.has_narrow_part()
     and body.distance_from_axis(point) < reach * @stage.scene.label.pixel_size()
 }
 

@@ -1,4 +1,4 @@
-// Finds where another body grazes a stem, and what the stem has to reach to be whole.
+// Finds where another body grazes a narrow part, and what that part has to reach to be whole.
 import ./bitmap { Window }
 import ./bridging { Post }
 import ./contours { Edge, Spot }
@@ -7,7 +7,7 @@ import ./guides
 import ./patch { Mend, Patch }
 import ./stage { Stage }
 
-// `edges` are the body's own. Returns none if no margin comes near a stem of its.
+// `edges` are the body's own. Returns none if no margin comes near its narrow part.
 pub fn propose(
   spots: [List<Spot>],
   owner: i32,
@@ -20,9 +20,9 @@ pub fn propose(
   }
 
   body = stage.bodies[Int(owner)]
-  stem = edges.filter(edge => body.is_on_stem(Int(spots[edge.y][edge.x].segment)))
+  narrow = edges.filter(edge => body.is_on_narrow_part(Int(spots[edge.y][edge.x].segment)))
   var grazing = Set<i32>()
-  for edge in stem {
+  for edge in narrow {
     grazing.extend(cutters.near(edge).map(cutter => cutter.owner))
   }
 
@@ -30,16 +30,16 @@ pub fn propose(
 
   // The way may have to follow the outline for as far as those bodies' margins go.
   (cutting, sizes) = (cutters.on(owner), stage.scene.sizes())
-  around = stem + cutting.filter(cutter => grazing.has(cutter.owner))
+  around = narrow + cutting.filter(cutter => grazing.has(cutter.owner))
   window = try Window.around(around.map(edge => (edge.x, edge.y)))?.grown(2 * sizes.reach())
 
-  // A stem that sticks out has to join its body's outline. One that's seen within it needn't.
-  var posts = stem_posts(stem, stage)
-  if stem.any(edge => edge.behind != owner) {
+  // A part that sticks out has to join its body's outline. One that's seen within it needn't.
+  var posts = narrow_posts(narrow, stage)
+  if narrow.any(edge => edge.behind != owner) {
     outline = edges.filter(edge => {
       edge.behind != owner
         and window.has(edge.x, edge.y)
-        and not body.is_on_stem(Int(spots[edge.y][edge.x].segment))
+        and not body.is_on_narrow_part(Int(spots[edge.y][edge.x].segment))
     })
 
     posts.append(outline.map(edge => outline_post(edge, cutters, stage)))
@@ -56,29 +56,29 @@ fn height_of(edge: Edge, stage: Stage) -> F64 {
   stage.bodies[Int(edge.owner)].height_of(point) / stage.scene.label.pixel_size()
 }
 
-// This many pixels is past either end of any stem.
+// This many pixels is past either end of any narrow part.
 const beyond = 1e9
 
-// Where the label crops a stem, that's one of its ends.
-fn stem_posts(stem: [Edge], stage: Stage) -> List<Post> {
-  middle = stem.sum(edge => height_of(edge, stage)) / F64(stem.size)
+// Where the label crops a narrow part, that's one of its ends.
+fn narrow_posts(narrow: [Edge], stage: Stage) -> List<Post> {
+  middle = narrow.sum(edge => height_of(edge, stage)) / F64(narrow.size)
   inside = Window { left: 1, top: 1, right: stage.width - 1, bottom: stage.height - 1 }
-  stem.map(edge => {
+  narrow.map(edge => {
     height = height_of(edge, stage)
     ranked = if inside.has(edge.x, edge.y) { height } else { beyond.copysign(height - middle) }
-    Post { pixel: (edge.x, edge.y), height: ranked, is_on_stem: true }
+    Post { pixel: (edge.x, edge.y), height: ranked, is_on_narrow_part: true }
   })
 }
 
-// The outline is wholly below the stem, or above it in a cup. A scrap of it that's between two
-// margins may float too, so the parts that are clear of them count as farther.
+// The outline is wholly below the narrow part, or above it in a cup. A scrap of it that's between
+// two margins may float too, so the parts that are clear of them count as farther.
 fn outline_post(edge: Edge, cutters: Cutters, stage: Stage) -> Post {
   point = stage.point_at(edge.x, edge.y, edge.depth)
-  height = if stage.bodies[Int(edge.owner)].is_above_stem(point) { beyond } else { -beyond }
+  height = if stage.bodies[Int(edge.owner)].is_above_narrow_part(point) { beyond } else { -beyond }
   is_clear = cutters.near(edge).is_empty()
   Post {
     pixel: (edge.x, edge.y),
     height: if is_clear { height } else { height / 2.0 },
-    is_on_stem: false,
+    is_on_narrow_part: false,
   }
 }

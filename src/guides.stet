@@ -1,4 +1,4 @@
-// Finds the parts of a body's outline that a stem's new ink may follow.
+// Finds the parts of a body's outline that a narrow part's new ink may follow.
 import ./bitmap { Pixel, Window }
 import ./contours { Edge, Spot }
 import ./cutters { Cutters }
@@ -26,13 +26,13 @@ pub fn find(
   in_view.filter(edge => not ends.has((edge.x, edge.y)))
 }
 
-// A stem's sides count even where they're seen against its own body. A crease across it doesn't.
+// A narrow part's sides count even against its own body. A crease across it doesn't.
 fn is_on_outline(spots: [List<Spot>], edge: Edge, stage: Stage) -> Bool {
   if edge.behind != edge.owner { return true }
 
   (body, point) = (stage.bodies[Int(edge.owner)], stage.point_at(edge.x, edge.y, edge.depth))
   inset = body.distance_from_axis(point) - body.offset_of(point, stage.forward).abs()
-  body.is_on_stem(Int(spots[edge.y][edge.x].segment))
+  body.is_on_narrow_part(Int(spots[edge.y][edge.x].segment))
     and inset <= 1.5 * stage.scene.label.pixel_size()
 }
 

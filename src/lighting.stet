@@ -126,7 +126,7 @@ pub fn Lamp.body_tone(self, stage: Stage, hit: Hit, surface: Surface) -> F64 {
       highlight = body.solid.gloss * lit * @glint(stage.forward, surface.normal, body)
       (1.0 - highlight) * min(1.0 - (1.0 - body.solid.tone) * brightness, darkest)
     }
-    :stem => min(1.0 - 0.4 * brightness, darkest)
+    :stalk | :rod => min(1.0 - 0.4 * brightness, darkest)
     // This stays bare in the light, to leave room for lettering.
     :paper_label => 0.6 * ramp(brightness, 0.8, 0.0)
   }

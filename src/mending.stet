@@ -67,9 +67,9 @@ pub fn mend(edit spots: List<List<Spot>>, edges: [Edge], stage: Stage) -> List<M
       mends.push(whole_rim)
     }
 
-    if grazes.propose(spots, owner, own, cutters, stage) is some(whole_stem) {
-      add_ink(edit spots, whole_stem.ink, owner)
-      mends.push(whole_stem)
+    if grazes.propose(spots, owner, own, cutters, stage) is some(whole_part) {
+      add_ink(edit spots, whole_part.ink, owner)
+      mends.push(whole_part)
     }
   }
 

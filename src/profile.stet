@@ -8,7 +8,8 @@ pub type Point = Vec2<F64>
 // they run. Where two parts meet, there's a crease.
 pub data Part { points: List<(F64, F64)>, finish: Finish = :body }
 
-pub type Finish = body | stem | paper_label
+// A rod widens a stalk, stem or neck that's too thin for the press.
+pub type Finish = body | stalk | rod | paper_label
 
 pub data Knot {
   point: Point,

@@ -43,8 +43,7 @@ pub fn rod_for(segments: [Segment], gauge: Gauge, has_level_top: Bool) -> List<S
   ]
 
   part = segments[segments.size - 1].part + 1
-  cut_into_segments(parts, vec2(1.0, 1.0))
-    .map(segment => Segment { ..segment, part, finish: :stem })
+  cut_into_segments(parts, vec2(1.0, 1.0)).map(segment => Segment { ..segment, part, finish: :rod })
 }
 
 // Returns how far the profile reaches from the axis at one height.

@@ -17,13 +17,13 @@ pub table Shape | size: F64 | tone: F64 | gloss: F64 {
 // These have tall, smooth sides, down which a highlight runs as a streak.
 pub fn Shape.is_tall_vessel(self) -> Bool { self is :bottle | :goblet }
 
-// A fruit's stalk and a bottle's neck count as stems.
-pub fn Shape.has_stem(self) -> Bool { self is :apple | :pear | :goblet | :bottle }
+// A narrow part is a fruit's stalk, a goblet's stem or a bottle's neck.
+pub fn Shape.has_narrow_part(self) -> Bool { self is :apple | :pear | :goblet | :bottle }
 
 pub fn Shape.has_stalk(self) -> Bool { self is :apple | :pear }
 
-// Returns the heights between which a vessel is narrow. A stalk is a part of its own.
-pub fn Shape.stem_heights(self) -> (F64, F64)? {
+// Returns the heights between which a vessel has its stem or neck. A stalk is known by its finish.
+pub fn Shape.narrow_heights(self) -> (F64, F64)? {
   match self {
     :goblet => (0.07, 0.43)
     :bottle => (0.7, F64.infinity())
@@ -60,11 +60,11 @@ fn half_circle() -> List<(F64, F64)> {
 }
 
 // A stalk that widens as it rises from inside the fruit.
-fn stem(foot: F64, tip: F64, radius: F64) -> Part {
-  neck = foot + 0.7 * (tip - foot)
+fn stalk(foot: F64, tip: F64, radius: F64) -> Part {
+  flare = foot + 0.7 * (tip - foot)
   Part {
-    points: [(0.6 * radius, foot), (0.75 * radius, neck), (radius, tip - 0.02), (0.0, tip)],
-    finish: :stem,
+    points: [(0.6 * radius, foot), (0.75 * radius, flare), (radius, tip - 0.02), (0.0, tip)],
+    finish: :stalk,
   }
 }
 
@@ -84,7 +84,7 @@ const apple: List<Part> = [
       (0.0, 0.875),
     ],
   },
-  stem(0.86, 1.17, 0.04),
+  stalk(0.86, 1.17, 0.04),
 ]
 
 const pear: List<Part> = [
@@ -101,7 +101,7 @@ const pear: List<Part> = [
       (0.0, 1.0),
     ],
   },
-  stem(0.98, 1.17, 0.028),
+  stalk(0.98, 1.17, 0.028),
 ]
 
 const lemon: List<Part> = [

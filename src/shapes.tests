@@ -14,7 +14,7 @@ test "a ball's profile is a half circle with outward normals" {
 
 test "every body is closed: it runs from the axis to the axis without a break" {
   all_segments = cut_into_segments(each(Shape.all).parts(), vec2(each(0.5, 3.0), 1.0))
-  segments = all_segments.filter(segment => segment.finish is not :stem)
+  segments = all_segments.filter(segment => segment.finish is not :stalk)
   var reached = vec2(0.0, segments[0].start.point.y)
   for segment in segments {
     expect (segment.start.point - reached).length() < 1e-12

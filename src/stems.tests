@@ -191,10 +191,10 @@ test "a solid behind a stalk, stem or neck takes nothing from it, however close 
 
   // This stretch has the stalk, stem or neck, and its joins.
   spine = spine_of(stage.bodies[1], height * size)
-  stem = if shape == "goblet" { spine[5..50] } else { spine[70..] }
+  narrow = if shape == "goblet" { spine[5..50] } else { spine[70..] }
   drawn_line = 0.1 * F64(scene.label.pixels(line) + 1)
-  expect count_pieces_along(ink, stage, stem, drawn_line) == 1
-  expect_covered(ink, stage, stem, drawn_line)
+  expect count_pieces_along(ink, stage, narrow, drawn_line) == 1
+  expect_covered(ink, stage, narrow, drawn_line)
 }
 
 test "a stalk stays on a pear that's sunk almost to its axis in another solid" {
@@ -341,7 +341,7 @@ fn Sitter.any_ball(
   "ball size {size} x {at.x} y {at.y} lift {at.z - size / 2.0}\n"
 }
 
-test "a stem grazed on one side is whole wherever a drawn line and a pixel show" (seed: u32) {
+test "a narrow part grazed on one side is whole where a drawn line and a pixel show" (seed: u32) {
   set_time_limit(120s)
   var rng = random.new(Int(seed))
   sitter = any_sitter(edit rng, each(Narrow.all), 9.0)
@@ -379,7 +379,7 @@ fn outline_in_view(stage: Stage) -> Bitmap {
   [whole, narrow] = [false, true].map(is_narrow => {
     border_of(Bitmap.filled_by(stage.width, stage.height, (x, y) => {
       body.first_contact(stage.sight(x, y)) is some(contact)
-        and (not is_narrow or body.is_on_stem(contact.segment))
+        and (not is_narrow or body.is_on_narrow_part(contact.segment))
     }))
   }) else panic("there are two")
 
@@ -434,7 +434,7 @@ fn stops_a_gap_short(stage: Stage) -> Bool {
   both(both(engrave(stage.scene), own), margin).is_blank()
 }
 
-test "a solid stops a gap short of any balls that hide both sides of its stem" (seed: u32) {
+test "a solid stops a gap short of any balls that hide both sides of its narrow part" (seed: u32) {
   set_time_limit(120s)
   var rng = random.new(Int(seed))
   sitter = any_sitter(edit rng, each(Narrow.all), 9.0)
