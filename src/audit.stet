@@ -4,7 +4,7 @@ import ./bitmap { Bitmap }
 import ./brush { Brush }
 import ./layout
 import ./rules { Rules }
-import ./scene { Sizes }
+import ./sizes { Sizes }
 
 pub spec fn has_no_thin_mark(ink: Bitmap, line: Size) -> Bool {
   every y in 0..ink.rows.size, x in 0..ink.width {

@@ -1,6 +1,6 @@
 import ./bitmap { Window }
 import ./faults { Faults }
-import ./scene { Sizes }
+import ./sizes { Sizes }
 
 test "the audit passes a fair repair, and no other" {
   // A second body starts at row 10, and a repair may reach column 14.

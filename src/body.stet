@@ -4,8 +4,9 @@ import vectors { vec2, vec3 }
 import ./clearance { Clearance }
 import ./lathe { Contact, Form, Ray, Vector, to_profile }
 import ./profile { Segment, cut_into_segments }
-import ./rod { Gauge, rod_for }
+import ./rod { rod_for }
 import ./scene { Solid, Stripes }
+import ./sizes { Sizes }
 
 pub type Body {
   pub readonly solid: Solid,
@@ -27,10 +28,11 @@ pub data Field { value: F64, gradient: Vector }
 // A point of a surface, with the fields for its main lines and its crosshatching.
 pub data Surface { point: Vector, normal: Vector, main: Field, cross: Field }
 
-pub fn Body.new(solid: Solid, gauge: Gauge) -> Body {
+// `pixel_size` is in mm.
+pub fn Body.new(solid: Solid, sizes: Sizes, pixel_size: F64) -> Body {
   segments = cut_into_segments(solid.shape.parts(), vec2(solid.stretch, 1.0) * solid.size)
   rod = if solid.shape.has_narrow_part() {
-    rod_for(segments, gauge, solid.shape is :bottle)
+    rod_for(segments, sizes, pixel_size, solid.shape is :bottle)
   } else {
     []
   }

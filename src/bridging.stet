@@ -103,15 +103,15 @@ fn Track.way_along(self, stops: [Post], tip: F64) -> List<Pixel> {
 
 // The line has to reach the last ink, and the tip, whose very top may be turned out of view.
 fn Track.must_reach(self, stop: Post, tip: F64) -> Bool {
-  @is_inked(stop.pixel) or stop.height >= tip - F64(@patch.sizes.line + 1)
+  @is_inked(stop.pixel) or stop.height >= tip - F64(@patch.sizes.drawn_line())
 }
 
 // Before a hidden place, the line stops a gap short. Returns none if that leaves none of the part.
 fn Track.top_end(self, stops: [Post], tip: F64) -> Set<Pixel>? {
-  (line, gap) = (F64(@patch.sizes.line), F64(@patch.sizes.gap))
+  (line, crowding) = (F64(@patch.sizes.line), F64(@patch.sizes.crowding_reach()))
   var least = -F64.infinity()
   for stop in stops {
-    least = max(least, stop.height - if @must_reach(stop, tip) { line } else { line + gap + 2.0 })
+    least = max(least, stop.height - if @must_reach(stop, tip) { line } else { crowding })
   }
 
   if not stops.any(

@@ -11,6 +11,7 @@ import ./lighting { Lamp }
 import ./mending
 import ./patch { Mend }
 import ./scene { Scene }
+import ./sizes { Sizes }
 import ./stage { Hit, Stage, front_hit }
 import ./stripes
 
@@ -25,7 +26,7 @@ type Engraver {
   claim @limits.gap == (@stage.scene.label.pixels(@stage.scene.press.gap) + 1) * span_per_pixel
 
   // A stripe is dropped before it's too close to the next to hold a line and a gap.
-  claim not (@closest < @stage.scene.tightest_spacing())
+  claim not (@closest < F64(@stage.sizes.line + 1 + @stage.sizes.gap + 1))
 
 fn Engraver.new(scene: Scene) -> Engraver {
   claim identical(result.stage.scene, scene)
@@ -34,10 +35,10 @@ fn Engraver.new(scene: Scene) -> Engraver {
     stage: Stage(scene),
     lamp: Lamp(scene.light),
     limits: Limits {
-      line: scene.label.pixels_to_hold(scene.press.line) * span_per_pixel,
-      gap: scene.label.pixels_to_hold(scene.press.gap) * span_per_pixel,
+      line: scene.sizes().drawn_line() * span_per_pixel,
+      gap: scene.sizes().drawn_gap() * span_per_pixel,
     },
-    closest: max(0.56 * scene.spacing(), scene.tightest_spacing()),
+    closest: max(0.56 * scene.spacing(), F64(scene.sizes().tightest_spacing())),
   }
 }
 
@@ -174,9 +175,7 @@ fn Engraver.draw(self, take spots: List<List<Spot>>) -> (Bitmap, List<Mend>) {
 
 // Where a line is cut by an edge or the panel, or a stripe is dropped along its length, a sliver
 // can be left. The press wouldn't hold it, so it's trimmed off.
-fn trimmed(ink: Bitmap, scene: Scene) -> Bitmap {
-  Brush.round(scene.label.pixels(scene.press.line)).paint_within(ink)
-}
+fn trimmed(ink: Bitmap, sizes: Sizes) -> Bitmap { Brush.round(sizes.line).paint_within(ink) }
 
 pub fn engrave(scene: Scene) -> Bitmap {
   claim Engraver(scene).has_only_own_ink(result, Engraver(scene).spots())
@@ -189,7 +188,7 @@ pub fn engrave(scene: Scene) -> Bitmap {
   }
 
   engraver = Engraver(scene)
-  trimmed(engraver.draw(engraver.spots()).0, scene)
+  trimmed(engraver.draw(engraver.spots()).0, scene.sizes())
 }
 
 // A layout takes five more bytes a pixel, so it's only made for a repair.
@@ -202,5 +201,5 @@ pub fn engrave_with_layout(scene: Scene) -> (Bitmap, Layout) {
   var layout = Layout.of(spots, engraver.stage)
   (ink, mends) = engraver.draw(spots)
   layout.keep(mends)
-  (trimmed(ink, scene), layout)
+  (trimmed(ink, scene.sizes()), layout)
 }

@@ -2,7 +2,7 @@
 import ./bitmap { Bitmap }
 import ./clogs
 import ./pieces { Piece }
-import ./scene { Sizes }
+import ./sizes { Sizes }
 import ./specks
 
 pub data Faults { clogs: Bitmap, specks: List<Piece> }

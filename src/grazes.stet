@@ -29,9 +29,9 @@ pub fn propose(
   if grazing.is_empty() { return none }
 
   // The way may have to follow the outline for as far as those bodies' margins go.
-  (cutting, sizes) = (cutters.on(owner), stage.scene.sizes())
+  (cutting, sizes) = (cutters.on(owner), stage.sizes)
   around = narrow + cutting.filter(cutter => grazing.has(cutter.owner))
-  window = try Window.around(around.map(edge => (edge.x, edge.y)))?.grown(2 * sizes.reach())
+  window = try Window.around(around.map(edge => (edge.x, edge.y)))?.grown(2 * sizes.mending_reach())
 
   // A part that sticks out has to join its body's outline. One that's seen within it needn't.
   var posts = narrow_posts(narrow, stage)

@@ -17,7 +17,6 @@ pub fn Layout.of(spots: [List<Spot>], stage: Stage) -> Layout {
   claim result.has_owners_of(spots) and result.panel == stage.scene.panel_window()
 
   panel = stage.scene.panel_window()
-  widest_contour = 2 * stage.scene.label.pixels_to_hold(stage.scene.press.line)
   var threads = Bitmap.blank(stage.width, spots.size)
   for (x, y) in contours.edge_pixels(spots, stage.bodies) {
     for (column, row) in [(x, y), (x - 1, y), (x + 1, y), (x, y - 1), (x, y + 1)] {
@@ -27,7 +26,7 @@ pub fn Layout.of(spots: [List<Spot>], stage: Stage) -> Layout {
     // A panel can hide an edge but not all of its contour. The thread then runs along the panel.
     if not panel.has(x, y) { continue }
     for (column, row) in panel.exits(x, y) {
-      if max((column - x).abs(), (row - y).abs()) < widest_contour
+      if max((column - x).abs(), (row - y).abs()) < stage.sizes.widest_contour()
           and spots.get(row)?.get(column)?.owner == spots[y][x].owner {
         threads.set(column, row, true)
       }

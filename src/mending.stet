@@ -39,12 +39,12 @@ pub spec fn adds_only_mends(
 }
 
 pub fn mend(edit spots: List<List<Spot>>, edges: [Edge], stage: Stage) -> List<Mend> {
-  require stage.scene.sizes().line >= 1
+  require stage.sizes.line >= 1
   spec two_lines = 2 * (stage.scene.label.pixels(stage.scene.press.line) + 1)
   claim adds_only_mends(old spots, spots, edges, two_lines)
 
-  sizes = stage.scene.sizes()
-  (cutters, reach) = (Cutters(edges, sizes), sizes.reach())
+  sizes = stage.sizes
+  (cutters, reach) = (Cutters(edges, sizes), sizes.mending_reach())
   var mends = List<Mend>()
   for owner, own in edges.group_by(edge => edge.owner) {
     invariant adds_only_mends(old spots, spots, edges, two_lines)

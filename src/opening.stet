@@ -4,7 +4,7 @@ import ./brush { Brush }
 import ./dabs
 import ./distances { diagonal_step, distances_from }
 import ./plate { Plate }
-import ./scene { Sizes }
+import ./sizes { Sizes }
 
 // What stays where it is, with a whole line's width. The gentlest comes first.
 pub table Spare  | far_sides: Bool | contours: Bool {

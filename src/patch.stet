@@ -2,7 +2,7 @@
 import ./bitmap { Bitmap, Pixel, Window, neighbors }
 import ./contours { Edge, Spot }
 import ./distances { distances_from, side_step }
-import ./scene { Sizes }
+import ./sizes { Sizes }
 
 // Its pixels are counted from the window's corner.
 pub type Patch {
@@ -33,7 +33,7 @@ pub fn Patch.new(
     ink.has(x, y)
       or (own.has(x, y)
         and inner.has(x, y)
-        and clearances[y][x] <= side_step * sizes.reach()
+        and clearances[y][x] <= side_step * sizes.mending_reach()
         and not neighbors(x, y).any(((column, row)) => other_ink.has(column, row)))
   })
 
@@ -48,7 +48,7 @@ fn crop(spots: [List<Spot>], window: Window, is_chosen: pure fn(Spot) -> Bool) -
 
 // New ink costs more, the nearer it comes to a cutter.
 pub fn Patch.price(self, x: Int, y: Int) -> Int {
-  1 + max(side_step * (@sizes.gap + 2 + @sizes.line) - @clearances[y][x], 0)
+  1 + max(side_step * @sizes.crowding_reach() - @clearances[y][x], 0)
 }
 
 // Returns whether a margin may have thinned the line at an edge too much to print.

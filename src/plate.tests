@@ -1,7 +1,7 @@
 import random
 import ./faults { Faults }
 import ./layout { Layout }
-import ./scene { Sizes }
+import ./sizes { Sizes }
 
 // The plate is 40 pixels square, and all of it counts as near a clog. Row 3 is a contour, and a
 // second body starts at column 34.

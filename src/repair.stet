@@ -8,7 +8,7 @@ import ./opening { Spare }
 import ./pieces { Piece }
 import ./plate { Plate }
 import ./rules { Rules }
-import ./scene { Sizes }
+import ./sizes { Sizes }
 import ./specks
 
 type Way = fill | open(Spare)
@@ -135,7 +135,7 @@ fn widen_mouths(edit plate: Plate, clog: [Pixel]) {
 fn repair_in_parts(edit plate: Plate, clog: [Pixel], way: Way) {
   bounds = Window.around(clog) else return
   (extent, sizes) = (max(bounds.width(), bounds.height()), plate.rules.sizes)
-  if extent <= 16 * sizes.reach() and try_repair(edit plate, clog, way) { return }
+  if extent <= 16 * sizes.repair_reach() and try_repair(edit plate, clog, way) { return }
   if extent <= sizes.gap { return }
 
   sorted = clog.sorted_by(((x, y)) => if extent == bounds.width() { x } else { y })

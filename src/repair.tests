@@ -1,13 +1,13 @@
 import ./brush { Brush }
 
-const sizes = Sizes { line: 4, gap: 4, dot: 8 }
+const press = Sizes { line: 4, gap: 4, dot: 8 }
 
 // The picture is 100 by 60 pixels, and all on one body that has no contour.
 fn picture(is_ink: pure fn(Int, Int) -> Bool) -> Bitmap { Bitmap.filled_by(100, 60, is_ink) }
 
 // Like any engraving, this is trimmed to have no thin marks.
 fn engraving(is_ink: pure fn(Int, Int) -> Bool) -> Bitmap {
-  Brush.round(sizes.line).paint_within(picture(is_ink))
+  Brush.round(press.line).paint_within(picture(is_ink))
 }
 
 fn one_body() -> Layout {
@@ -15,7 +15,7 @@ fn one_body() -> Layout {
 }
 
 fn after_repair(drawn: Bitmap, layout: Layout) -> Bitmap {
-  repaired(drawn, faults.find(drawn, sizes), layout, sizes)
+  repaired(drawn, faults.find(drawn, press), layout, press)
 }
 
 test "a pinhole or a short crack is filled" {
@@ -27,7 +27,7 @@ test "a pinhole or a short crack is filled" {
 test "a clog between two bodies' thin contours stays as it is" {
   drawn = engraving((x, y) => 20 <= x < 50 and y is 26..=29 | 31..=34)
   owners = List.filled_by(60, y => List.filled(100, i32(y / 30)))
-  expect not faults.find(drawn, sizes).is_clean()
+  expect not faults.find(drawn, press).is_clean()
   expect after_repair(drawn, Layout { owners, contours: picture((_, y) => y is 29 | 31) }) == drawn
 }
 
@@ -40,7 +40,7 @@ test "a crack that's more than ten gaps long is opened, at any slant" {
   crack = picture((x, y) => 20 <= x < 61 and y == 10 + (x - 20) * rise / 8)
   ink = after_repair(engraving((x, y) => not crack.has(x, y)), one_body())
   expect crack.pixels().all(((x, y)) => not ink.has(x, y))
-  expect faults.find(ink, sizes).is_clean()
+  expect faults.find(ink, press).is_clean()
 }
 
 test "a crack that curls is as long as its whole course" {
@@ -58,20 +58,20 @@ test "if neither can, the line that isn't a contour goes, and leaves no speck" {
   drawn = engraving((_, y) => y is 22..=25 | 27..=30)
   (contour, column) = each((22, "..####.............."), (30, ".......####........."))
   ink = after_repair(drawn, Layout { ..one_body(), contours: picture((_, y) => y == contour) })
-  expect column_of(ink, 50) == column and faults.find(ink, sizes).is_clean()
+  expect column_of(ink, 50) == column and faults.find(ink, press).is_clean()
 }
 
 test "a long clog between two thin contours of one body is filled" {
   drawn = engraving((_, y) => y is 22..=25 | 27..=30)
   ink = after_repair(drawn, Layout { ..one_body(), contours: picture((_, y) => y is 22 | 30) })
-  expect column_of(ink, 50) == "..#########........." and faults.find(ink, sizes).is_clean()
+  expect column_of(ink, 50) == "..#########........." and faults.find(ink, press).is_clean()
 }
 
 test "a clog between two bodies is opened by shaving their contours, if they're thick enough" {
   drawn = engraving((_, y) => y is 25..=29 | 31..=36)
   owners = List.filled_by(60, y => List.filled(100, i32(y / 30)))
   ink = after_repair(drawn, Layout { owners, contours: picture((_, y) => y is 29 | 31) })
-  expect column_of(ink, 50) == ".....####....####..." and faults.find(ink, sizes).is_clean()
+  expect column_of(ink, 50) == ".....####....####..." and faults.find(ink, press).is_clean()
 }
 
 test "removing a speck from a tight spot leaves no new clog" {
@@ -94,7 +94,7 @@ test "removing a speck from a tight spot leaves no new clog" {
 test "a clog in the panel is opened, though it would otherwise be filled" {
   panel = Window { left: 20, top: 30, right: 20 + each(1, 5, 30), bottom: 31 }
   ink = after_repair(engraving((x, y) => not panel.has(x, y)), Layout { ..one_body(), panel })
-  expect ink.crop(panel).is_blank() and faults.find(ink, sizes).is_clean()
+  expect ink.crop(panel).is_blank() and faults.find(ink, press).is_clean()
 }
 
 test "a clog in the panel stays if it can't be opened" {

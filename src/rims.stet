@@ -56,7 +56,8 @@ pub fn propose(patch: Patch, rim: [Pixel]) -> Mend {
   line = patch.sizes.line
   held = Brush.round(line).paint_within(patch.ink)
   bare = thread.filter(((x, y)) => not held.has(x, y))
-  drawn = Set.of(dabs.cover(Brush.round(line + 1), bare, (x, y) => price(patch, x, y)))
+  drawn =
+    Set.of(dabs.cover(Brush.round(patch.sizes.drawn_line()), bare, (x, y) => price(patch, x, y)))
   sure = dabs.cover(Brush.round(line), bare, (x, y) => {
     if drawn.has((x, y)) { 0 } else { price(patch, x, y) }
   })

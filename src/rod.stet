@@ -3,23 +3,23 @@
 // that.
 import vectors { vec2 }
 import ./profile { Part, Segment, cut_into_segments }
-
-// These widths are in mm.
-pub data Gauge {
-  drawn_line: F64,  // a mark this wide stays whole at any slant
-  vanishing: F64,   // and one that's narrower than this leaves no trace
-}
+import ./sizes { Sizes }
 
 // Returns the rod's segments, or none of them if the profile doesn't need one.
-pub fn rod_for(segments: [Segment], gauge: Gauge, has_level_top: Bool) -> List<Segment> {
+pub fn rod_for(
+  segments: [Segment],
+  sizes: Sizes,
+  pixel_size: F64,
+  has_level_top: Bool,
+) -> List<Segment> {
+  drawn_line = F64(sizes.drawn_line()) * pixel_size
+  vanishing = F64(sizes.vanishing_width()) * pixel_size
   knots = segments.flat_map(segment => [segment.start.point, segment.end.point])
   heights = knots.map(point => point.y).sorted_by(y => y)
-  (bottom, top, radius) = (heights[0], heights[heights.size - 1], gauge.drawn_line / 2.0)
+  (bottom, top, radius) = (heights[0], heights[heights.size - 1], drawn_line / 2.0)
 
   // A solid that's a mere speck, or too thin to print at all, has nothing to hold together.
-  if top - bottom < gauge.drawn_line or knots.all(point => 2.0 * point.x < gauge.vanishing) {
-    return []
-  }
+  if top - bottom < drawn_line or knots.all(point => 2.0 * point.x < vanishing) { return [] }
 
   // Every stalk is thin at its very tip, which is too short to break off.
   is_thin = heights.map(y => radius_at(segments, min(y, top - radius)) < radius)

@@ -3,7 +3,7 @@ import ./bitmap { Bitmap }
 import ./brush
 import ./faults { Faults }
 import ./layout { Layout }
-import ./scene { Sizes }
+import ./sizes { Sizes }
 
 pub type Rules {
   pub readonly sizes: Sizes,
@@ -16,11 +16,11 @@ pub fn Rules.new(found: Faults, take layout: Layout, sizes: Sizes) -> Rules {
   claim result.sizes == sizes and result.layout == old layout
   claim every x: Int, y: Int {
     if result.is_by_fault(x, y) {
-      found.clogs.is_near(x, y, sizes.reach()) or found.speck_pixels().is_set(x, y)
+      found.clogs.is_near(x, y, sizes.repair_reach()) or found.speck_pixels().is_set(x, y)
     }
   }
 
-  near_clogs = brush.spread(found.clogs, sizes.reach())
+  near_clogs = brush.spread(found.clogs, sizes.repair_reach())
   Rules { sizes, layout, near_clogs, specks: found.speck_pixels() }
 }
 

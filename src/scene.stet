@@ -2,6 +2,7 @@
 // degrees. On the table, x runs to the right, y away from the viewer and z up.
 import ./bitmap { Window }
 import ./shapes { Shape }
+import ./sizes { Sizes }
 
 pub data Scene {
   label: Label,
@@ -62,10 +63,6 @@ pub fn Label.pixels(self, length: F64) -> Int {
   (length / @pixel_size() - 1e-6).ceil().to_int() else panic("a scene's lengths have ranges")
 }
 
-// Returns how many pixels to draw for a line or a gap that has to be this wide. The extra one makes
-// up for the steps in a slanted edge.
-pub fn Label.pixels_to_hold(self, length: F64) -> Int { @pixels(length) + 1 }
-
 // No paper is narrower than a pixel, so a clog can only show if the gap is wider than that.
 pub fn Label.can_find_clogs(self, gap: F64) -> Bool { @pixels(gap) > 1 }
 
@@ -82,12 +79,6 @@ pub fn Scene.panel_window(self) -> Window {
   }
 }
 
-// What the press can hold, in whole pixels. With no `dot`, that's 0, and no mark is smaller.
-pub data Sizes { line: Size, gap: Size, dot: Size }
-
-// Returns how far from a clog a repair may go, which is two drawn lines and two drawn gaps.
-pub fn Sizes.reach(self) -> Size { 2 * (@line + 1) + 2 * (@gap + 1) }
-
 pub fn Scene.sizes(self) -> Sizes {
   Sizes {
     line: @label.pixels(@press.line),
@@ -96,12 +87,8 @@ pub fn Scene.sizes(self) -> Sizes {
   }
 }
 
-// Returns the least distance between stripes that has room for a line and a gap, in pixels.
-pub fn Scene.tightest_spacing(self) -> F64 {
-  F64(@label.pixels_to_hold(@press.line) + @label.pixels_to_hold(@press.gap))
-}
-
 // Returns the distance between stripes on a surface that faces the viewer, in pixels.
 pub fn Scene.spacing(self) -> F64 {
-  if @press.spacing is some(mm) { mm / @label.pixel_size() } else { 2.2 * @tightest_spacing() }
+  if @press.spacing is some(mm) { return mm / @label.pixel_size() }
+  2.2 * F64(@sizes().tightest_spacing())
 }

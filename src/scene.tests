@@ -9,7 +9,12 @@ fn label_at(dpi: Dpi) -> Label { Label { width: 100.0, height: 100.0, dpi: F64(d
 test "a length is rounded up to whole pixels" (length: Microns, dpi: Dpi) {
   exact = (length * dpi).ceil_div(25_400)
   expect label_at(dpi).pixels(F64(length) / 1000.0) == exact
-  expect label_at(dpi).pixels_to_hold(F64(length) / 1000.0) == exact + 1
+
+  // A line or a gap is drawn with one more.
+  scene = scene_file.parse("press line 1 gap 1")
+  press = Press { ..scene.press, line: F64(length) / 1000.0, gap: F64(length) / 1000.0 }
+  sizes = Scene { ..scene, label: label_at(dpi), press }.sizes()
+  expect sizes.drawn_line() == exact + 1 and sizes.drawn_gap() == exact + 1
 }
 
 test "a whole number of pixels gains none, and a micron more gains one" {

@@ -140,8 +140,9 @@ fn read_scene(edit general: Map<Text, Statement>, take solids: List<Solid>) -> S
     panel: if edit general.get("panel") is some(line) { read_panel(edit line) } else { none },
   }
 
-  if scene.spacing() < scene.tightest_spacing() {
-    least = ((scene.tightest_spacing() * label.pixel_size() * 1000.0).floor() + 1.0) / 1000.0
+  tightest = F64(scene.sizes().tightest_spacing())
+  if scene.spacing() < tightest {
+    least = ((tightest * label.pixel_size() * 1000.0).floor() + 1.0) / 1000.0
     fail general["press"].mistake("'spacing' has to be at least {least} to hold a line and a gap")
   }
 

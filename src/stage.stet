@@ -3,22 +3,24 @@
 import vectors { vec3 }
 import ./body { Body, Field, Surface }
 import ./lathe { Ray, Vector }
-import ./rod { Gauge }
 import ./scene { Scene, Solid }
+import ./sizes { Sizes }
 import ./stripes { Ruling }
 
 pub type Stage {
   pub readonly scene: Scene,
+  pub readonly sizes: Sizes,
   pub readonly bodies: List<Body>,
   pub readonly width: Size,
   pub readonly height: Size,
   pub readonly forward: Vector,
-  gauge: Gauge,
+  spacing: F64,  // between stripes on a surface that faces the viewer, in mm
   // The steps from one pixel to the next, and the middle of the top left one.
   right: Vector,
   down: Vector,
   corner: Vector,
 }
+  claim @sizes == @scene.sizes()
 
 pub data Hit { body: Int, segment: Int, depth: F64 }
 
@@ -28,35 +30,28 @@ pub fn Stage.new(scene: Scene) -> Stage {
   above = scene.view.above.to_radians()
   right = vec3(pixel, 0.0, 0.0)
   down = vec3(0.0, -above.sin(), -above.cos()) * pixel
-  gauge = gauge_of(scene)
+  sizes = scene.sizes()
   Stage {
     scene,
-    bodies: place_solids(scene.solids, gauge),
+    sizes,
+    bodies: place_solids(scene.solids, sizes, pixel),
     width,
     height,
     forward: vec3(0.0, above.cos(), -above.sin()),
-    gauge,
+    spacing: scene.spacing() * pixel,
     right,
     down,
     corner: right * (0.5 - F64(width) / 2.0) + down * (0.5 - F64(height) + scene.view.base / pixel),
   }
 }
 
-// Marks are trimmed by a brush of whole pixels, which can fit in up to two less than its own width.
-fn gauge_of(scene: Scene) -> Gauge {
-  (label, line) = (scene.label, scene.press.line)
-  Gauge {
-    drawn_line: F64(label.pixels_to_hold(line)) * label.pixel_size(),
-    vanishing: F64(label.pixels(line) - 2) * label.pixel_size(),
-  }
-}
-
 // A ball that only repeats an earlier one is left out. If it leaned another way, its flat segments
 // would poke through the first's.
-fn place_solids(solids: [Solid], gauge: Gauge) -> List<Body> {
+fn place_solids(solids: [Solid], sizes: Sizes, pixel_size: F64) -> List<Body> {
   var bodies = List<Body>()
   for solid in solids {
-    if not bodies.any(body => are_same_ball(body.solid, solid)) { bodies.push(Body(solid, gauge)) }
+    if bodies.any(body => are_same_ball(body.solid, solid)) { continue }
+    bodies.push(Body(solid, sizes, pixel_size))
   }
 
   bodies
@@ -78,7 +73,7 @@ pub fn Stage.point_at(self, x: Int, y: Int, depth: F32) -> Vector {
 
 // A rim may be seen edge on, so this takes in a drawn line's width of the wall below it.
 pub fn Stage.is_by_rim(self, body: Int, point: Vector) -> Bool {
-  @bodies[body].is_by_rim(point, @gauge.drawn_line)
+  @bodies[body].is_by_rim(point, F64(@sizes.drawn_line()) * @scene.label.pixel_size())
 }
 
 // Where two surfaces coincide, rounding leaves their depths less than this far apart, in mm.
@@ -116,18 +111,15 @@ pub fn front_hit(bodies: [Body], ray: Ray) -> Hit? {
   front
 }
 
-// Returns the distance between stripes on a surface that faces the viewer, in mm.
-fn Stage.spacing(self) -> F64 { @scene.spacing() * @scene.label.pixel_size() }
-
 pub fn Stage.body_surface(self, ray: Ray, hit: Hit) -> Surface {
-  @bodies[hit.body].surface(ray.at(hit.depth), hit.segment, @spacing())
+  @bodies[hit.body].surface(ray.at(hit.depth), hit.segment, @spacing)
 }
 
 // The table is ruled as it's seen, in level lines with a slanted set across them.
 pub fn Stage.table_surface(self, ray: Ray) -> Surface {
   point = ray.at(-ray.origin.z / ray.direction.z)
-  level = vec3(0.0, -@forward.z, 0.0) * (1.0 / (0.8 * @spacing()))
-  slanted = level * 0.7 + vec3(0.7 / (0.8 * @spacing()), 0.0, 0.0)
+  level = vec3(0.0, -@forward.z, 0.0) * (1.0 / (0.8 * @spacing))
+  slanted = level * 0.7 + vec3(0.7 / (0.8 * @spacing), 0.0, 0.0)
   Surface {
     point,
     normal: vec3(0.0, 0.0, 1.0),
