@@ -3,7 +3,7 @@
 import parallel
 import ./bitmap { Pixel }
 import ./body { Body }
-import ./hatching { Limits, Span, span_per_pixel }
+import ./sizes { Sizes }
 
 // What's seen at one pixel. It's kept small, since a label has millions.
 pub data Spot {
@@ -102,15 +102,15 @@ spec fn is_edge_of(spots: [List<Spot>], bodies: [Body], owner: i32, x: Int, y: I
     and any column: Int, row: Int { ends_against(spots, bodies, x, y, column, row) }
 }
 
-// Within two lines' width of this pixel, its own body ends or folds.
+// Within two drawn lines of this pixel, its own body ends or folds.
 pub spec fn is_by_own_edge(
   spots: [List<Spot>],
   bodies: [Body],
-  limits: Limits,
+  sizes: Sizes,
   x: Int,
   y: Int,
 ) -> Bool {
-  reach = (2 * limits.line).ceil_div(span_per_pixel)
+  reach = 2 * (sizes.line + 1)
   is_within(spots, x, y) and any column: Int, row: Int {
     is_edge_of(spots, bodies, spots[y][x].owner, column, row)
       and (column - x).abs() <= reach
@@ -292,18 +292,15 @@ spec fn leaves_others(before: [List<Spot>], after: [List<Spot>], owner: i32) -> 
   }
 }
 
-fn in_pixels(span: Span) -> F64 { F64(span) / F64(span_per_pixel) }
-
 // A contour swells in shadow. It lies wholly inside its body, so a body's edge gets half of a dab
 // and a fold gets all of one.
-fn draw_contour(edit spots: List<List<Spot>>, edge: Edge, line: Span) {
+fn draw_contour(edit spots: List<List<Spot>>, edge: Edge, sizes: Sizes) {
   claim leaves_others(old spots, spots, edge.owner)
   claim every y in 0..spots.size, x in 0..spots[y].size {
-    spots[y][x].is_ink == (old spots)[y][x].is_ink
-      or edge.is_near(x, y, (2 * line).ceil_div(span_per_pixel))
+    spots[y][x].is_ink == (old spots)[y][x].is_ink or edge.is_near(x, y, 2 * (sizes.line + 1))
   }
 
-  width = in_pixels(line) * (1.1 + 0.8 * F64(edge.shade) / 255.0)
+  width = F64(sizes.drawn_line()) * (1.1 + 0.8 * F64(edge.shade) / 255.0)
   dab(
     edit spots,
     edge,
@@ -318,14 +315,14 @@ pub spec fn adds_only_own_contours(
   before: [List<Spot>],
   after: [List<Spot>],
   bodies: [Body],
-  limits: Limits,
+  sizes: Sizes,
 ) -> Bool {
   after.size == before.size and every y in 0..before.size {
     after[y].size == before[y].size and every x in 0..before[y].size {
       after[y][x].owner == before[y][x].owner
         and (not after[y][x].is_ink
           or before[y][x].is_ink
-          or is_by_own_edge(before, bodies, limits, x, y))
+          or is_by_own_edge(before, bodies, sizes, x, y))
     }
   }
 }
@@ -339,8 +336,8 @@ pub spec fn is_border(spots: [List<Spot>], x: Int, y: Int, column: Int, row: Int
 }
 
 // Returns the edges that it has drawn.
-pub fn draw(edit spots: List<List<Spot>>, bodies: [Body], limits: Limits) -> List<Edge> {
-  claim adds_only_own_contours(old spots, spots, bodies, limits)
+pub fn draw(edit spots: List<List<Spot>>, bodies: [Body], sizes: Sizes) -> List<Edge> {
+  claim adds_only_own_contours(old spots, spots, bodies, sizes)
   claim every edge in result { is_edge_of(old spots, bodies, edge.owner, edge.x, edge.y) }
 
   // The harm would be a line that seems to run on, from one body to another.
@@ -363,9 +360,9 @@ pub fn draw(edit spots: List<List<Spot>>, bodies: [Body], limits: Limits) -> Lis
     one_is_edge(spots[y][x], spots[row][column], bodies)
   }
 
-  for edge in edges { draw_contour(edit spots, edge, limits.line) }
+  for edge in edges { draw_contour(edit spots, edge, sizes) }
 
-  margin = in_pixels(limits.gap) + 1.0
+  margin = F64(sizes.margin())
   for at, edge in edges {
     invariant every done in edges[..at] {
       done.behind == done.owner or is_set_beside(spots, done, done.behind, false)

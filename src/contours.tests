@@ -1,7 +1,7 @@
 // These tests draw contours on a plate that starts out all ink, 24 pixels square.
 
 // The margin beside a contour reaches 3 pixels.
-const limits = Limits { line: 2 * span_per_pixel, gap: 3 * span_per_pixel }
+const press = Sizes { line: 1, gap: 2, dot: 0 }
 
 fn inked(owner: Int, depth: Int) -> Spot {
   Spot { owner: i32(owner), segment: 0, depth: F32(depth), shade: 0, is_ink: true }
@@ -24,7 +24,7 @@ fn plate_of(patches: [Patch]) -> List<List<Spot>> {
 
 test "a body only loses ink beside another that isn't behind it" (patches: List<Patch>) {
   var spots = plate_of(patches)
-  _ = draw(edit spots, [], limits)
+  _ = draw(edit spots, [], press)
   for y, row in spots {
     for x, spot in row {
       if spot.is_ink or spot.owner == background { continue }
@@ -44,7 +44,7 @@ test "a surface stops a gap short of a contour, even if it slopes toward the vie
     if x < 12 { inked(0, 100) } else { inked(1, 100 + drop - slope * (x - 12)) }
   }))
 
-  _ = draw(edit spots, [], limits)
+  _ = draw(edit spots, [], press)
   for row in spots {
     for x, spot in row { expect spot.is_ink == not (12 <= x < 15) }
   }

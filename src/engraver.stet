@@ -4,7 +4,7 @@ import ./bitmap { Bitmap, neighbors }
 import ./body { Body, Field, Surface }
 import ./brush { Brush }
 import ./contours { Spot, background }
-import ./hatching { Limits, Place, Tone, black, span_per_pixel }
+import ./hatching { Place, Tone, black }
 import ./lathe { Ray, Vector }
 import ./layout { Layout }
 import ./lighting { Lamp }
@@ -18,12 +18,11 @@ import ./stripes
 type Engraver {
   stage: Stage,
   lamp: Lamp,
-  limits: Limits,
   closest: F64,  // the spacing at which a stripe is dropped, in pixels
 }
-  // The hatching's claims are about these limits, which are the press's own and one pixel more.
-  claim @limits.line == (@stage.scene.label.pixels(@stage.scene.press.line) + 1) * span_per_pixel
-  claim @limits.gap == (@stage.scene.label.pixels(@stage.scene.press.gap) + 1) * span_per_pixel
+  // The claims on hatching and contours are about these sizes, which are the press's own.
+  claim @stage.sizes.line == @stage.scene.label.pixels(@stage.scene.press.line)
+  claim @stage.sizes.gap == @stage.scene.label.pixels(@stage.scene.press.gap)
 
   // A stripe is dropped before it's too close to the next to hold a line and a gap.
   claim not (@closest < F64(@stage.sizes.line + 1 + @stage.sizes.gap + 1))
@@ -34,10 +33,6 @@ fn Engraver.new(scene: Scene) -> Engraver {
   Engraver {
     stage: Stage(scene),
     lamp: Lamp(scene.light),
-    limits: Limits {
-      line: scene.sizes().drawn_line() * span_per_pixel,
-      gap: scene.sizes().drawn_gap() * span_per_pixel,
-    },
     closest: max(0.56 * scene.spacing(), F64(scene.sizes().tightest_spacing())),
   }
 }
@@ -53,14 +48,14 @@ fn thousandths(tone: F64) -> Tone {
 fn Engraver.is_on_line(self, surface: Surface, tone: F64) -> Bool {
   // The surface's main lines are always inked, and any other ink has to be needed.
   spec stripe = @place(surface.main, surface.normal)
-  claim if hatching.is_on_single_set(thousandths(tone), stripe, @limits) {
+  claim if hatching.is_on_single_set(thousandths(tone), stripe, @stage.sizes) {
     result
   } else {
-    not result or hatching.needs_second_set(thousandths(tone), stripe, @limits)
+    not result or hatching.needs_second_set(thousandths(tone), stripe, @stage.sizes)
   }
 
   (main, cross) = (@place(surface.main, surface.normal), @place(surface.cross, surface.normal))
-  hatching.mark(thousandths(tone), main, cross, @limits) is not :paper
+  hatching.mark(thousandths(tone), main, cross, @stage.sizes) is not :paper
 }
 
 fn Engraver.is_table_ink(self, ray: Ray) -> Bool {
@@ -72,7 +67,7 @@ fn Engraver.is_table_ink(self, ray: Ray) -> Bool {
 // This takes in a stalk, stem or neck, and as much of its solid as a margin on each side could cut
 // through.
 fn Engraver.is_slender(self, body: Body, point: Vector) -> Bool {
-  reach = F64(contours.touching) + F64(@limits.line + @limits.gap) / F64(span_per_pixel)
+  reach = F64(contours.touching) + F64(@stage.sizes.drawn_line() + @stage.sizes.drawn_gap())
   body.solid.shape.has_narrow_part()
     and body.distance_from_axis(point) < reach * @stage.scene.label.pixel_size()
 }
@@ -139,7 +134,7 @@ spec fn Engraver.has_only_own_ink(self, ink: Bitmap, seen: [List<Spot>]) -> Bool
     ink.width == seen[y].size and every x in 0..ink.width {
       not ink.rows[y][x]
         or seen[y][x].is_ink
-        or contours.is_by_own_edge(seen, @stage.bodies, @limits, x, y)
+        or contours.is_by_own_edge(seen, @stage.bodies, @stage.sizes, x, y)
     }
   }
 }
@@ -159,7 +154,7 @@ fn Engraver.draw(self, take spots: List<List<Spot>>) -> (Bitmap, List<Mend>) {
   claim keeps_bodies_apart(result.0, old spots)
   claim result.0.is_blank_in(@stage.scene.panel_window())
 
-  edges = contours.draw(edit spots, @stage.bodies, @limits)
+  edges = contours.draw(edit spots, @stage.bodies, @stage.sizes)
   mends = mending.mend(edit spots, edges, @stage)
 
   // The panel comes after the contours, so that it has none, and no line stops short of it.

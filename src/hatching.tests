@@ -1,7 +1,12 @@
-const limits = Limits { line: 10, gap: 12 }
+// These are drawn as a line of 10 pixels and a gap of 12, and a pair of stripes takes 120.
+const press = Sizes { line: 9, gap: 11, dot: 0 }
 
 fn place_at(offset: Int, strength: Tone = black) -> Place {
-  Place { period: 120, offset: min(offset, 120 - offset), strength }
+  Place {
+    period: 120 * span_per_pixel,
+    offset: min(offset, 120 - offset) * span_per_pixel,
+    strength,
+  }
 }
 
 // Counts each kind of mark over one whole cell of the two sets of stripes.
@@ -9,20 +14,26 @@ fn count_marks(tone: Tone, strength: Tone, kind: Mark) -> Int {
   var count = 0
   for x in 0..120 {
     for y in 0..120 {
-      if mark(tone, place_at(x, strength), place_at(y), limits) == kind { count += 1 }
+      if mark(tone, place_at(x, strength), place_at(y), press) == kind { count += 1 }
     }
   }
 
   count
 }
 
+// Returns the widths of a pair's lasting and fading lines. These and the ink are in pixels.
+fn widths(ink: Int, strength: Tone = black) -> [F64; 2] {
+  pair = share_ink(ink * span_per_pixel, place_at(0, strength), press)
+  [F64(pair.lasting) / F64(span_per_pixel), F64(pair.fading) / F64(span_per_pixel)]
+}
+
 test "lines swell with the tone, and fading ones give their ink to the rest" {
-  expect share_ink(4, place_at(0), limits) == Pair { lasting: 0, fading: 0 }
-  expect share_ink(6, place_at(0), limits) == Pair { lasting: 10, fading: 0 }
-  expect share_ink(60, place_at(0), limits) == Pair { lasting: 30, fading: 30 }
-  expect share_ink(60, place_at(0, 500), limits) == Pair { lasting: 45, fading: 15 }
-  expect share_ink(60, place_at(0, 0), limits) == Pair { lasting: 60, fading: 0 }
-  expect share_ink(120, place_at(0), limits) == Pair { lasting: 48, fading: 48 }
+  expect widths(4) == [0.0, 0.0]
+  expect widths(6) == [10.0, 0.0]
+  expect widths(60) == [30.0, 30.0]
+  expect widths(60, 500) == [45.0, 15.0]
+  expect widths(60, 0) == [60.0, 0.0]
+  expect widths(120) == [48.0, 48.0]
 }
 
 test "the ink covers as much paper as the tone asks for" {
