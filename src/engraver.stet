@@ -8,8 +8,7 @@ import ./hatching { Place, Tone, black }
 import ./lathe { Ray, Vector }
 import ./layout { Layout }
 import ./lighting { Lamp }
-import ./mending
-import ./patch { Mend }
+import ./mending/mending { Mend }
 import ./scene { Scene }
 import ./sizes { Sizes }
 import ./stage { Hit, Stage, front_hit }

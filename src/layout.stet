@@ -2,7 +2,7 @@
 import parallel
 import ./bitmap { Bitmap, Pixel, Window }
 import ./contours { Spot }
-import ./patch { Mend }
+import ./mending/mending { Mend }
 import ./stage { Stage }
 
 pub data Layout {

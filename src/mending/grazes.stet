@@ -1,14 +1,15 @@
 // Finds where another body grazes a narrow part, and what that part has to reach to be whole.
-import ./bitmap { Window }
+import ../bitmap { Window }
+import ../contours { Edge, Spot }
+import ../stage { Stage }
 import ./bridging { Post }
-import ./contours { Edge, Spot }
 import ./cutters { Cutters }
 import ./guides
-import ./patch { Mend, Patch }
-import ./stage { Stage }
+import ./mending { Mend }
+import ./site { Patch }
 
 // `edges` are the body's own. Returns none if no margin comes near its narrow part.
-pub fn propose(
+internal fn propose(
   spots: [List<Spot>],
   owner: i32,
   edges: [Edge],

@@ -1,15 +1,21 @@
 // The line at a rim or a fold lies half on the surface behind it, where the margin of a fruit can
 // take that half, and leave the rest too thin to print. This proposes to draw it in again.
-import ./bitmap { Pixel, Window, neighbors }
-import ./brush { Brush }
-import ./contours { Edge, Spot }
+import ../bitmap { Pixel, Window, neighbors }
+import ../brush { Brush }
+import ../contours { Edge, Spot }
+import ../dabs
+import ../stage { Stage }
 import ./cutters { Cutters }
-import ./dabs
-import ./patch { Mend, Patch }
-import ./stage { Stage }
+import ./mending { Mend }
+import ./site { Patch }
 
 // Returns the near side of each of these edges that's in front of one of its cutters.
-pub fn in_front(spots: [List<Spot>], edges: [Edge], cutters: Cutters, stage: Stage) -> List<Pixel> {
+internal fn in_front(
+  spots: [List<Spot>],
+  edges: [Edge],
+  cutters: Cutters,
+  stage: Stage,
+) -> List<Pixel> {
   claim contours.are_along(result, edges, 1)
 
   edges.filter_map(edge => {
@@ -42,7 +48,7 @@ fn own_sides(spots: [List<Spot>], x: Int, y: Int) -> List<Pixel> {
   sides
 }
 
-pub fn propose(patch: Patch, rim: [Pixel]) -> Mend {
+internal fn propose(patch: Patch, rim: [Pixel]) -> Mend {
   claim bitmap.are_near(result.ink, rim, patch.sizes.line + 2)
 
   thread = rim.flat_map(pixel => thread_at(patch, patch.window.to_crop(pixel.0, pixel.1)))

@@ -1,12 +1,12 @@
 // Finds the parts of a body's outline that a narrow part's new ink may follow.
-import ./bitmap { Pixel, Window }
-import ./contours { Edge, Spot }
+import ../bitmap { Pixel, Window }
+import ../contours { Edge, Spot }
+import ../stage { Stage }
 import ./cutters { Cutters }
-import ./patch { Patch }
-import ./stage { Stage }
+import ./site { Patch }
 
 // `edges` are the body's own.
-pub fn find(
+internal fn find(
   spots: [List<Spot>],
   edges: [Edge],
   cutters: Cutters,

@@ -1,15 +1,15 @@
 // A cutter is an edge that clears a margin on another body. This finds those that are near a line.
-import ./bitmap { Window }
-import ./contours { Edge, background }
-import ./sizes { Sizes }
+import ../bitmap { Window }
+import ../contours { Edge, background }
+import ../sizes { Sizes }
 
-pub type Cutters {
+internal type Cutters {
   sizes: Sizes,
   // These are by the body that's cut, and by squares whose side is the cutting reach.
   tiles: Map<(i32, Int, Int), List<Edge>>,
 }
 
-pub fn Cutters.new(edges: [Edge], sizes: Sizes) -> Cutters {
+internal fn Cutters.new(edges: [Edge], sizes: Sizes) -> Cutters {
   reach = sizes.cutting_reach()
   tiles = edges
     .filter(edge => edge.behind != edge.owner and edge.behind != background)
@@ -18,7 +18,7 @@ pub fn Cutters.new(edges: [Edge], sizes: Sizes) -> Cutters {
 }
 
 // Returns those that are near enough to cut the line at this edge.
-pub fn Cutters.near(self, edge: Edge) -> List<Edge> {
+internal fn Cutters.near(self, edge: Edge) -> List<Edge> {
   reach = @sizes.cutting_reach()
   var found = List<Edge>()
   for (column, row) in Window.of_pixel(edge.x / reach, edge.y / reach).grown(1).pixels() {
@@ -30,6 +30,6 @@ pub fn Cutters.near(self, edge: Edge) -> List<Edge> {
 }
 
 // Returns all that cut a body.
-pub fn Cutters.on(self, owner: i32) -> List<Edge> {
+internal fn Cutters.on(self, owner: i32) -> List<Edge> {
   @tiles.filter_map((key, tile) => if key.0 == owner { copy tile } else { none }).join([])
 }

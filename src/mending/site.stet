@@ -1,20 +1,21 @@
 // One body's part of a window, in which a line is to be put back.
-import ./bitmap { Bitmap, Pixel, Window, neighbors }
-import ./contours { Edge, Spot }
-import ./distances { distances_from, side_step }
-import ./sizes { Sizes }
+import ../bitmap { Bitmap, Pixel, Window, neighbors }
+import ../contours { Edge, Spot }
+import ../distances { distances_from, side_step }
+import ../sizes { Sizes }
+import ./mending { Mend }
 
 // Its pixels are counted from the window's corner.
-pub type Patch {
-  pub readonly window: Window,
-  pub readonly sizes: Sizes,
-  pub readonly ink: Bitmap,
-  pub readonly other_ink: Bitmap,
-  pub readonly free: Bitmap,    // the ink, and wherever more may go
-  clearances: List<List<Int>>,  // from the nearest cutter
+internal type Patch {
+  internal readonly window: Window,
+  internal readonly sizes: Sizes,
+  internal readonly ink: Bitmap,
+  internal readonly other_ink: Bitmap,
+  internal readonly free: Bitmap,  // the ink, and wherever more may go
+  clearances: List<List<Int>>,     // from the nearest cutter
 }
 
-pub fn Patch.new(
+internal fn Patch.new(
   spots: [List<Spot>],
   owner: i32,
   window: Window,
@@ -47,24 +48,18 @@ fn crop(spots: [List<Spot>], window: Window, is_chosen: pure fn(Spot) -> Bool) -
 }
 
 // New ink costs more, the nearer it comes to a cutter.
-pub fn Patch.price(self, x: Int, y: Int) -> Int {
+internal fn Patch.price(self, x: Int, y: Int) -> Int {
   1 + max(side_step * @sizes.crowding_reach() - @clearances[y][x], 0)
 }
 
 // Returns whether a margin may have thinned the line at an edge too much to print.
-pub fn Patch.is_crowded(self, edge: Edge) -> Bool {
+internal fn Patch.is_crowded(self, edge: Edge) -> Bool {
   (x, y) = @window.to_crop(edge.x, edge.y)
   @price(x, y) > 1
 }
 
-pub data Mend {
-  ink: List<Pixel>,
-  thread: List<Pixel>,  // through the line that's kept whole
-  ends: List<Pixel>,    // of that thread, where nothing else holds it
-}
-
 // Returns a mend of these pixels, in the whole picture.
-pub fn Patch.mend(self, ink: [Pixel], thread: [Pixel], ends: [Pixel] = []) -> Mend {
+internal fn Patch.mend(self, ink: [Pixel], thread: [Pixel], ends: [Pixel] = []) -> Mend {
   claim every (x, y) in result.ink { ink.has((x - @window.left, y - @window.top)) }
 
   Mend { ink: @uncropped(ink), thread: @uncropped(thread), ends: @uncropped(ends) }

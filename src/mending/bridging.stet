@@ -1,20 +1,21 @@
 // Proposes to keep a narrow part whole, by sliding a brush along it that's as wide as the press's
 // line. The brush follows the ink that's there if it can, and then adds none. Elsewhere it has to
 // touch a guide, which is an edge on the body's outline.
-import ./bitmap { Bitmap, Pixel, Window }
-import ./brush { Brush }
-import ./contours { Edge }
-import ./distances { diagonal_step, side_step }
-import ./patch { Mend, Patch }
-import ./pieces
+import ../bitmap { Bitmap, Pixel, Window }
+import ../brush { Brush }
+import ../contours { Edge }
+import ../distances { diagonal_step, side_step }
+import ../pieces
+import ./mending { Mend }
+import ./site { Patch }
 
 // A place on a contour, and how far up the narrow part that is, in pixels.
-pub data Post { pixel: Pixel, height: F64, is_on_narrow_part: Bool }
+internal data Post { pixel: Pixel, height: F64, is_on_narrow_part: Bool }
 
 // A position is the top left corner of the brush's square.
 type Track { patch: read Patch, brush: Brush, room: Bitmap, inked: Bitmap }
 
-pub fn propose(patch: Patch, guides: [Edge], posts: [Post], tip: F64) -> Mend {
+internal fn propose(patch: Patch, guides: [Edge], posts: [Post], tip: F64) -> Mend {
   claim contours.are_along(result.ink, guides, patch.sizes.line + 1)
 
   brush = Brush.round(patch.sizes.line)

@@ -1,12 +1,32 @@
-// The margin around a body can cut a line that's in plain view, or leave it too thin to print. This
-// puts back those that have to stay whole, at the cost of narrower paper.
-import ./bitmap { Pixel, Window, is_near, neighbors }
-import ./contours { Edge, Spot, is_border }
+// The margin around a body can cut a line that's in plain view, or leave it too thin to print. A
+// mend puts back one that has to stay whole, at the cost of narrower paper. There are two kinds:
+// the line of a rim or a fold, and a narrow part, which is a stalk, a stem or a neck.
+//
+// `mend` runs after the contours and their margins are drawn, and before thin marks are trimmed. It
+// finds the cutters, which are the edges that cleared those margins (cutters.stet), and then takes
+// each body that's cut through these steps:
+//
+// 1. rims.stet finds where its rim or fold is in front of a cutter, and proposes to draw it again.
+// 2. grazes.stet finds whether a cutter comes near its narrow part. If so, guides.stet chooses the
+//    stretches of outline that new ink may follow, and bridging.stet proposes the cheapest line
+//    along them, from one end of the part to the other.
+//
+// Each proposal is worked out on a Site (site.stet), which says where ink may go and at what price.
+// Only this module changes the picture. It inks each proposal at once, so the next one sees it, and
+// returns them all, so that a repair won't cut them (layout.stet).
+import ../bitmap { Pixel, Window, is_near, neighbors }
+import ../contours { Edge, Spot, is_border }
+import ../stage { Stage }
 import ./cutters { Cutters }
 import ./grazes
-import ./patch { Mend, Patch }
 import ./rims
-import ./stage { Stage }
+import ./site { Patch }
+
+pub data Mend {
+  ink: List<Pixel>,
+  thread: List<Pixel>,  // through the line that's kept whole
+  ends: List<Pixel>,    // of that thread, where nothing else holds it
+}
 
 // No body's ink lies side by side with another's, or the table's.
 pub spec fn are_apart(spots: [List<Spot>]) -> Bool {
