@@ -214,7 +214,7 @@ pub fn passes_in_front(spots: [List<Spot>], edge: Edge, x: Int, y: Int) -> Bool 
   false
 }
 
-// Inks or clears a round patch, but only where `owner` is what's seen. It clears nothing that
+// Inks or clears a disc, but only where `owner` is what's seen. It clears nothing that
 // passes in front of the edge.
 fn dab(edit spots: List<List<Spot>>, edge: Edge, radius: F64, owner: i32, is_ink: Bool) {
   claim leaves_others(old spots, spots, owner)

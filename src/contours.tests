@@ -8,22 +8,22 @@ fn inked(owner: Int, depth: Int) -> Spot {
 }
 
 // A flat part of a body. A body may have several, as a bowl has a near wall and a far one.
-data Patch { owner: Few, layer: Few, left: Step, top: Step, width: Step, height: Step }
+data Facet { owner: Few, layer: Few, left: Step, top: Step, width: Step, height: Step }
 type Few = Int where 0 <= it <= 2
 type Step = Int where 0 <= it <= 15
 
-fn plate_of(patches: [Patch]) -> List<List<Spot>> {
+fn plate_of(facets: [Facet]) -> List<List<Spot>> {
   List.filled_by(24, y => List.filled_by(24, x => {
-    seen = patches.last_where(patch => {
-      0 <= x - patch.left <= patch.width and 0 <= y - patch.top <= patch.height
+    seen = facets.last_where(facet => {
+      0 <= x - facet.left <= facet.width and 0 <= y - facet.top <= facet.height
     })
 
-    if seen is some(patch) { inked(patch.owner, 10 * patch.layer) } else { inked(background, 0) }
+    if seen is some(facet) { inked(facet.owner, 10 * facet.layer) } else { inked(background, 0) }
   }))
 }
 
-test "a body only loses ink beside another that isn't behind it" (patches: List<Patch>) {
-  var spots = plate_of(patches)
+test "a body only loses ink beside another that isn't behind it" (facets: List<Facet>) {
+  var spots = plate_of(facets)
   _ = draw(edit spots, [], press)
   for y, row in spots {
     for x, spot in row {

@@ -7,27 +7,27 @@ import ../contours { Edge }
 import ../distances { diagonal_step, side_step }
 import ../pieces
 import ./mending { Mend }
-import ./site { Patch }
+import ./site { Site }
 
 // A place on a contour, and how far up the narrow part that is, in pixels.
 internal data Post { pixel: Pixel, height: F64, is_on_narrow_part: Bool }
 
 // A position is the top left corner of the brush's square.
-type Track { patch: read Patch, brush: Brush, room: Bitmap, inked: Bitmap }
+type Track { site: read Site, brush: Brush, room: Bitmap, inked: Bitmap }
 
-internal fn propose(patch: Patch, guides: [Edge], posts: [Post], tip: F64) -> Mend {
-  claim contours.are_along(result.ink, guides, patch.sizes.line + 1)
+internal fn propose(site: Site, guides: [Edge], posts: [Post], tip: F64) -> Mend {
+  claim contours.are_along(result.ink, guides, site.sizes.line + 1)
 
-  brush = Brush.round(patch.sizes.line)
-  (guided, inked) = (positions_along(guides, patch, brush), brush.positions_in(patch.ink))
+  brush = Brush.round(site.sizes.line)
+  (guided, inked) = (positions_along(guides, site, brush), brush.positions_in(site.ink))
   room =
     Bitmap.filled_by(inked.width, inked.height(), (x, y) => inked.has(x, y) or guided.has(x, y))
-  track = Track { patch, brush, room, inked }
+  track = Track { site, brush, room, inked }
 
   stops = posts.filter_map(post => track.stop_at(post)).group_by(stop => stop.pixel)
 
   // Where the part is hidden, the stretches on each side of that are separate.
-  var added = Bitmap.blank(patch.ink.width, patch.ink.height())
+  var added = Bitmap.blank(site.ink.width, site.ink.height())
   var thread = List<Pixel>(), ends = List<Pixel>()
   for stretch in pieces.split(track.room) {
     invariant every x: Int, y: Int {
@@ -42,32 +42,32 @@ internal fn propose(patch: Patch, guides: [Edge], posts: [Post], tip: F64) -> Me
     ends.extend([track.middle(way[0]), track.middle(way[way.size - 1])])
   }
 
-  patch.mend(track.brush.paint_at(added).pixels(), thread, ends)
+  site.mend(track.brush.paint_at(added).pixels(), thread, ends)
 }
 
 // Returns the free positions at which the brush is on a guide, or a pixel from one.
-fn positions_along(guides: [Edge], patch: Patch, brush: Brush) -> Bitmap {
+fn positions_along(guides: [Edge], site: Site, brush: Brush) -> Bitmap {
   claim every x: Int, y: Int {
     if result.is_set(x, y) {
       any guide in guides {
-        -2 <= guide.x - patch.window.left - x <= brush.size() + 1
-          and -2 <= guide.y - patch.window.top - y <= brush.size() + 1
+        -2 <= guide.x - site.window.left - x <= brush.size() + 1
+          and -2 <= guide.y - site.window.top - y <= brush.size() + 1
       }
     }
   }
 
-  var marks = Bitmap.blank(patch.ink.width, patch.ink.height())
-  marks.set_all(guides.map(guide => patch.window.to_crop(guide.x, guide.y)), true)
+  var marks = Bitmap.blank(site.ink.width, site.ink.height())
+  marks.set_all(guides.map(guide => site.window.to_crop(guide.x, guide.y)), true)
   prove every x: Int, y: Int {
     if marks.is_set(x, y) {
       any guide in guides {
-        guide.x == patch.window.left + x and guide.y == patch.window.top + y
+        guide.x == site.window.left + x and guide.y == site.window.top + y
       }
     }
   }
 
   (middles, half) = (Brush.round(brush.size() + 2).paint_around(marks), (brush.size() - 1) / 2)
-  free = brush.positions_in(patch.free)
+  free = brush.positions_in(site.free)
   Bitmap.filled_by(
     free.width,
     free.height(),
@@ -84,7 +84,7 @@ fn Track.middle(self, position: Pixel) -> Pixel {
 // Moves a post to a position whose square has it, which is an inked one if possible. Off the narrow
 // part, it has to be.
 fn Track.stop_at(self, post: Post) -> Post? {
-  ((x, y), size) = (@patch.window.to_crop(post.pixel.0, post.pixel.1), @brush.size())
+  ((x, y), size) = (@site.window.to_crop(post.pixel.0, post.pixel.1), @brush.size())
   positions = Window { left: x + 1 - size, top: y + 1 - size, right: x + 1, bottom: y + 1 }
   pixel = try positions.pixels()
     .filter(at => if post.is_on_narrow_part { @room.has(at.0, at.1) } else { @is_inked(at) })
@@ -104,12 +104,12 @@ fn Track.way_along(self, stops: [Post], tip: F64) -> List<Pixel> {
 
 // The line has to reach the last ink, and the tip, whose very top may be turned out of view.
 fn Track.must_reach(self, stop: Post, tip: F64) -> Bool {
-  @is_inked(stop.pixel) or stop.height >= tip - F64(@patch.sizes.drawn_line())
+  @is_inked(stop.pixel) or stop.height >= tip - F64(@site.sizes.drawn_line())
 }
 
 // Before a hidden place, the line stops a gap short. Returns none if that leaves none of the part.
 fn Track.top_end(self, stops: [Post], tip: F64) -> Set<Pixel>? {
-  (line, crowding) = (F64(@patch.sizes.line), F64(@patch.sizes.crowding_reach()))
+  (line, crowding) = (F64(@site.sizes.line), F64(@site.sizes.crowding_reach()))
   var least = -F64.infinity()
   for stop in stops {
     least = max(least, stop.height - if @must_reach(stop, tip) { line } else { crowding })
@@ -131,7 +131,7 @@ fn is_cheaper(a: Step, b: Step) -> Bool { (a.added, a.length) < (b.added, b.leng
 
 fn Track.price(self, position: Pixel) -> Int {
   (x, y) = @middle(position)
-  if @is_inked(position) { 0 } else { @patch.price(x, y) }
+  if @is_inked(position) { 0 } else { @site.price(x, y) }
 }
 
 fn Track.cheapest_way(self, starts: Set<Pixel>, ends: Set<Pixel>) -> List<Pixel> {

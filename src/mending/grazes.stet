@@ -6,7 +6,7 @@ import ./bridging { Post }
 import ./cutters { Cutters }
 import ./guides
 import ./mending { Mend }
-import ./site { Patch }
+import ./site { Site }
 
 // `edges` are the body's own. Returns none if no margin comes near its narrow part.
 internal fn propose(
@@ -47,8 +47,8 @@ internal fn propose(
   }
 
   tip = body.height() / stage.scene.label.pixel_size()
-  patch = Patch(spots, owner, window, cutting, sizes)
-  bridging.propose(patch, guides.find(spots, edges, cutters, patch, stage), posts, tip)
+  site = Site(spots, owner, window, cutting, sizes)
+  bridging.propose(site, guides.find(spots, edges, cutters, site, stage), posts, tip)
 }
 
 // Returns how far up its body's axis an edge is, in pixels.

@@ -3,21 +3,21 @@ import ../bitmap { Pixel, Window }
 import ../contours { Edge, Spot }
 import ../stage { Stage }
 import ./cutters { Cutters }
-import ./site { Patch }
+import ./site { Site }
 
 // `edges` are the body's own.
 internal fn find(
   spots: [List<Spot>],
   edges: [Edge],
   cutters: Cutters,
-  patch: Patch,
+  site: Site,
   stage: Stage,
 ) -> List<Edge> {
   in_view =
-    edges.filter(edge => patch.window.has(edge.x, edge.y) and is_on_outline(spots, edge, stage))
+    edges.filter(edge => site.window.has(edge.x, edge.y) and is_on_outline(spots, edge, stage))
 
   // A side that's hidden stops a gap short. Each is taken alone, since the two meet at a tip.
-  crowded = in_view.filter(edge => patch.is_crowded(edge))
+  crowded = in_view.filter(edge => site.is_crowded(edge))
   var ends = Set<Pixel>()
   for _, side in crowded.group_by(edge => is_on_left(edge.owner, edge.x, edge.y, stage)) {
     ends.add_all(leading_to(side.filter(edge => goes_behind(edge, cutters, stage)), side))

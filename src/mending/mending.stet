@@ -20,7 +20,7 @@ import ../stage { Stage }
 import ./cutters { Cutters }
 import ./grazes
 import ./rims
-import ./site { Patch }
+import ./site { Site }
 
 pub data Mend {
   ink: List<Pixel>,
@@ -80,7 +80,7 @@ pub fn mend(edit spots: List<List<Spot>>, edges: [Edge], stage: Stage) -> List<M
     (in_front, side) = (rims.in_front(spots, own, cutters, stage), 16 * reach)
     for _, rim in in_front.group_by(((x, y)) => (x / side, y / side)) {
       window = Window.around(rim)?.grown(reach) else panic("a group isn't empty")
-      whole_rim = rims.propose(Patch(spots, owner, window, cutting, sizes), rim)
+      whole_rim = rims.propose(Site(spots, owner, window, cutting, sizes), rim)
       prove contours.are_along(rim, own, 1)
       prove contours.are_along(whole_rim.ink, own, two_lines)
       add_ink(edit spots, whole_rim.ink, owner)

@@ -7,7 +7,7 @@ import ../dabs
 import ../stage { Stage }
 import ./cutters { Cutters }
 import ./mending { Mend }
-import ./site { Patch }
+import ./site { Site }
 
 // Returns the near side of each of these edges that's in front of one of its cutters.
 internal fn in_front(
@@ -48,45 +48,45 @@ fn own_sides(spots: [List<Spot>], x: Int, y: Int) -> List<Pixel> {
   sides
 }
 
-internal fn propose(patch: Patch, rim: [Pixel]) -> Mend {
-  claim bitmap.are_near(result.ink, rim, patch.sizes.line + 2)
+internal fn propose(site: Site, rim: [Pixel]) -> Mend {
+  claim bitmap.are_near(result.ink, rim, site.sizes.line + 2)
 
-  thread = rim.flat_map(pixel => thread_at(patch, patch.window.to_crop(pixel.0, pixel.1)))
+  thread = rim.flat_map(pixel => thread_at(site, site.window.to_crop(pixel.0, pixel.1)))
   prove every at in thread {
     any (x, y) in rim {
-      bitmap.is_near((x - patch.window.left, y - patch.window.top), at, 2)
+      bitmap.is_near((x - site.window.left, y - site.window.top), at, 2)
     }
   }
 
   // It's a drawn line wide if there's room, but only a dab of the press's line is sure to print.
-  line = patch.sizes.line
-  held = Brush.round(line).paint_within(patch.ink)
+  line = site.sizes.line
+  held = Brush.round(line).paint_within(site.ink)
   bare = thread.filter(((x, y)) => not held.has(x, y))
   drawn =
-    Set.of(dabs.cover(Brush.round(patch.sizes.drawn_line()), bare, (x, y) => price(patch, x, y)))
+    Set.of(dabs.cover(Brush.round(site.sizes.drawn_line()), bare, (x, y) => price(site, x, y)))
   sure = dabs.cover(Brush.round(line), bare, (x, y) => {
-    if drawn.has((x, y)) { 0 } else { price(patch, x, y) }
+    if drawn.has((x, y)) { 0 } else { price(site, x, y) }
   })
 
   ink = drawn.keys() + sure
   prove bitmap.are_near(ink, thread, line)
-  patch.mend(ink, thread)
+  site.mend(ink, thread)
 }
 
 // Where the line can't lie on the very edge, it runs just beside it.
-fn thread_at(patch: Patch, edge: Pixel) -> List<Pixel> {
+fn thread_at(site: Site, edge: Pixel) -> List<Pixel> {
   claim every pixel in result { bitmap.is_near(edge, pixel, 2) }
 
-  if price(patch, edge.0, edge.1) is not none { return [edge] }
+  if price(site, edge.0, edge.1) is not none { return [edge] }
   beside = Window.of_pixel(edge.0, edge.1).grown(2).pixels()
-  beside.filter(((x, y)) => price(patch, x, y) is not none)
+  beside.filter(((x, y)) => price(site, x, y) is not none)
 }
 
 // There's room on the rim's other side, so its new ink needn't touch a fruit's even at a corner.
-fn price(patch: Patch, x: Int, y: Int) -> Int? {
-  if patch.ink.has(x, y) { return 0 }
+fn price(site: Site, x: Int, y: Int) -> Int? {
+  if site.ink.has(x, y) { return 0 }
 
   corners = [(x - 1, y - 1), (x + 1, y - 1), (x - 1, y + 1), (x + 1, y + 1)]
-  touches = corners.any(((column, row)) => patch.other_ink.has(column, row))
-  if patch.free.has(x, y) and not touches { patch.price(x, y) } else { none }
+  touches = corners.any(((column, row)) => site.other_ink.has(column, row))
+  if site.free.has(x, y) and not touches { site.price(x, y) } else { none }
 }

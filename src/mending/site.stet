@@ -1,4 +1,4 @@
-// One body's part of a window, in which a line is to be put back.
+// A site is one body's share of a window, in which a line is to be mended.
 import ../bitmap { Bitmap, Pixel, Window, neighbors }
 import ../contours { Edge, Spot }
 import ../distances { distances_from, side_step }
@@ -6,22 +6,22 @@ import ../sizes { Sizes }
 import ./mending { Mend }
 
 // Its pixels are counted from the window's corner.
-internal type Patch {
+internal type Site {
   internal readonly window: Window,
   internal readonly sizes: Sizes,
   internal readonly ink: Bitmap,
   internal readonly other_ink: Bitmap,
   internal readonly free: Bitmap,  // the ink, and wherever more may go
-  clearances: List<List<Int>>,     // from the nearest cutter
+  clearances: List<List<Int>>,     // from the nearest cutter, at `side_step` to a pixel
 }
 
-internal fn Patch.new(
+internal fn Site.new(
   spots: [List<Spot>],
   owner: i32,
   window: Window,
   cutters: [Edge],
   sizes: Sizes,
-) -> Patch {
+) -> Site {
   own = crop(spots, window, spot => spot.owner == owner)
   ink = crop(spots, window, spot => spot.is_ink and spot.owner == owner)
   other_ink = crop(spots, window, spot => spot.is_ink and spot.owner != owner)
@@ -38,7 +38,7 @@ internal fn Patch.new(
         and not neighbors(x, y).any(((column, row)) => other_ink.has(column, row)))
   })
 
-  Patch { window, sizes, ink, other_ink, free, clearances }
+  Site { window, sizes, ink, other_ink, free, clearances }
 }
 
 fn crop(spots: [List<Spot>], window: Window, is_chosen: pure fn(Spot) -> Bool) -> Bitmap {
@@ -47,24 +47,24 @@ fn crop(spots: [List<Spot>], window: Window, is_chosen: pure fn(Spot) -> Bool) -
   })
 }
 
-// New ink costs more, the nearer it comes to a cutter.
-internal fn Patch.price(self, x: Int, y: Int) -> Int {
+// New ink costs 1 where there's room, and more the more that a cutter crowds it.
+internal fn Site.price(self, x: Int, y: Int) -> Int {
   1 + max(side_step * @sizes.crowding_reach() - @clearances[y][x], 0)
 }
 
 // Returns whether a margin may have thinned the line at an edge too much to print.
-internal fn Patch.is_crowded(self, edge: Edge) -> Bool {
+internal fn Site.is_crowded(self, edge: Edge) -> Bool {
   (x, y) = @window.to_crop(edge.x, edge.y)
-  @price(x, y) > 1
+  @clearances[y][x] < side_step * @sizes.crowding_reach()
 }
 
 // Returns a mend of these pixels, in the whole picture.
-internal fn Patch.mend(self, ink: [Pixel], thread: [Pixel], ends: [Pixel] = []) -> Mend {
+internal fn Site.mend(self, ink: [Pixel], thread: [Pixel], ends: [Pixel] = []) -> Mend {
   claim every (x, y) in result.ink { ink.has((x - @window.left, y - @window.top)) }
 
   Mend { ink: @uncropped(ink), thread: @uncropped(thread), ends: @uncropped(ends) }
 }
 
-fn Patch.uncropped(self, pixels: [Pixel]) -> List<Pixel> {
+fn Site.uncropped(self, pixels: [Pixel]) -> List<Pixel> {
   pixels.map(((x, y)) => (@window.left + x, @window.top + y))
 }
