@@ -12,8 +12,14 @@ pub data Spot {
   depth: F32,   // in pixels
   shade: u8,    // 255 is black
   is_ink: Bool,
-  is_fragile: Bool = false,  // on a thin stalk, stem or neck, by its join, or on a rim's line
+  feature: Feature = :plain,
 }
+
+// What a pixel is part of, where that changes who gets the contour.
+pub type Feature =
+  | plain
+  | slender_part  // a thin stalk, stem or neck, or its join
+  | rim_line      // where a vessel's rim would have a line, if it stood alone
 
 pub const background = -1
 
@@ -36,10 +42,11 @@ const sides = [(-1, 0), (1, 0), (0, -1), (0, 1)]
 // Neighbors whose depths differ by less than this many pixels are touching.
 pub const touching: F32 = 8.0
 
-// All of a slender stalk may be touching what it rests on, and a rim the fruit that leans on it.
+// All of a slender part may be touching what it rests on, and a rim the fruit that leans on it.
 // Their margin would wipe out its line, so it only has to be nearer at all.
 fn Spot.is_clearly_nearer(self, depth: F32) -> Bool {
-  @owner != background and (depth - @depth >= touching or (@is_fragile and @depth < depth))
+  is_delicate = @feature is :slender_part | :rim_line
+  @owner != background and (depth - @depth >= touching or (is_delicate and @depth < depth))
 }
 
 // Returns whether `spot` carries the contour between itself and its neighbor.
@@ -286,7 +293,7 @@ spec fn leaves_others(before: [List<Spot>], after: [List<Spot>], owner: i32) -> 
     after[y].size == before[y].size and every x in 0..before[y].size {
       after[y][x].owner == before[y][x].owner
         and identical(after[y][x].depth, before[y][x].depth)
-        and after[y][x].is_fragile == before[y][x].is_fragile
+        and after[y][x].feature == before[y][x].feature
         and (before[y][x].owner == owner or after[y][x].is_ink == before[y][x].is_ink)
     }
   }

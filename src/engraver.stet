@@ -3,7 +3,7 @@ import parallel
 import ./bitmap { Bitmap, neighbors }
 import ./body { Body, Field, Surface }
 import ./brush { Brush }
-import ./contours { Spot, background }
+import ./contours { Feature, Spot, background }
 import ./hatching { Place, Tone, black }
 import ./lathe { Ray, Vector }
 import ./layout { Layout }
@@ -72,7 +72,7 @@ fn Engraver.is_slender(self, body: Body, point: Vector) -> Bool {
 }
 
 // Returns whether a vessel's rim would have a line at this pixel, if it stood alone.
-fn Engraver.is_on_brink(self, hit: Hit, x: Int, y: Int) -> Bool {
+fn Engraver.is_on_rim_line(self, hit: Hit, x: Int, y: Int) -> Bool {
   (body, pixel) = (@stage.bodies[hit.body], @stage.scene.label.pixel_size())
   @stage.is_by_rim(hit.body, @stage.sight(x, y).at(hit.depth))
     and neighbors(x, y).any(((column, row)) => {
@@ -80,6 +80,11 @@ fn Engraver.is_on_brink(self, hit: Hit, x: Int, y: Int) -> Bool {
       body.segment(beside.segment).part != body.segment(hit.segment).part
         or beside.depth - hit.depth >= F64(contours.touching) * pixel
     })
+}
+
+fn Engraver.feature(self, hit: Hit, point: Vector, x: Int, y: Int) -> Feature {
+  if @is_slender(@stage.bodies[hit.body], point) { return :slender_part }
+  if @is_on_rim_line(hit, x, y) { :rim_line } else { :plain }
 }
 
 fn Engraver.spot(self, x: Int, y: Int) -> Spot {
@@ -113,7 +118,7 @@ fn Engraver.spot(self, x: Int, y: Int) -> Spot {
     depth: F32(hit.depth / @stage.scene.label.pixel_size()),
     shade: u8((255.0 * tone).to_int_clamped(0, 255)),
     is_ink: @is_on_line(surface, tone),
-    is_fragile: @is_slender(@stage.bodies[hit.body], surface.point) or @is_on_brink(hit, x, y),
+    feature: @feature(hit, surface.point, x, y),
   }
 }
 

@@ -7,15 +7,18 @@ import ../contours { Edge }
 import ../distances { diagonal_step, side_step }
 import ../pieces
 import ./mending { Mend }
+import ./posts { Post, Stop }
 import ./site { Site }
 
-// A place on a contour, and how far up the narrow part that is, in pixels.
-internal data Post { pixel: Pixel, height: F64, is_on_narrow_part: Bool }
+// Where the brush can go. A position is the top left corner of its square.
+type Track {
+  site: read Site,
+  brush: Brush,
+  room: Bitmap,   // the positions that are inked, or free and on a guide
+  inked: Bitmap,  // the positions at which all of the brush is on ink
+}
 
-// A position is the top left corner of the brush's square.
-type Track { site: read Site, brush: Brush, room: Bitmap, inked: Bitmap }
-
-internal fn propose(site: Site, guides: [Edge], posts: [Post], tip: F64) -> Mend {
+internal fn propose(site: Site, guides: [Edge], course: [Post]) -> Mend {
   claim contours.are_along(result.ink, guides, site.sizes.line + 1)
 
   brush = Brush.round(site.sizes.line)
@@ -24,7 +27,7 @@ internal fn propose(site: Site, guides: [Edge], posts: [Post], tip: F64) -> Mend
     Bitmap.filled_by(inked.width, inked.height(), (x, y) => inked.has(x, y) or guided.has(x, y))
   track = Track { site, brush, room, inked }
 
-  stops = posts.filter_map(post => track.stop_at(post)).group_by(stop => stop.pixel)
+  stops = course.filter_map(post => track.stop_at(post)).group_by(stop => stop.position)
 
   // Where the part is hidden, the stretches on each side of that are separate.
   var added = Bitmap.blank(site.ink.width, site.ink.height())
@@ -34,7 +37,7 @@ internal fn propose(site: Site, guides: [Edge], posts: [Post], tip: F64) -> Mend
       if added.is_set(x, y) { guided.is_set(x, y) }
     }
 
-    way = track.way_along(stretch.pixels().filter_map(pixel => copy stops.get(pixel)).join([]), tip)
+    way = track.way_along(stretch.pixels().filter_map(pixel => copy stops.get(pixel)).join([]))
     if way.is_empty() { continue }
 
     added.set_all(way.filter(((x, y)) => guided.has(x, y) and not track.inked.has(x, y)), true)
@@ -81,47 +84,24 @@ fn Track.middle(self, position: Pixel) -> Pixel {
   (position.0 + @brush.size() / 2, position.1 + @brush.size() / 2)
 }
 
-// Moves a post to a position whose square has it, which is an inked one if possible. Off the narrow
+// Finds a position whose square has the post, which is an inked one if possible. Off the narrow
 // part, it has to be.
-fn Track.stop_at(self, post: Post) -> Post? {
+fn Track.stop_at(self, post: Post) -> Stop? {
   ((x, y), size) = (@site.window.to_crop(post.pixel.0, post.pixel.1), @brush.size())
   positions = Window { left: x + 1 - size, top: y + 1 - size, right: x + 1, bottom: y + 1 }
-  pixel = try positions.pixels()
-    .filter(at => if post.is_on_narrow_part { @room.has(at.0, at.1) } else { @is_inked(at) })
+  position = try positions.pixels()
+    .filter(at => if post.is_on_narrow_part() { @room.has(at.0, at.1) } else { @is_inked(at) })
     .min_by(at => (not @is_inked(at), (@middle(at).0 - x).pow(2) + (@middle(at).1 - y).pow(2)))
-  Post { ..post, pixel }
+  Stop { post, position, is_inked: @is_inked(position) }
 }
 
-fn Track.way_along(self, stops: [Post], tip: F64) -> List<Pixel> {
-  upside_down = stops.map(stop => Post { ..stop, height: -stop.height })
-  bottom = @top_end(upside_down, F64.infinity()) else return []
-  top = @top_end(stops, tip) else return []
+fn Track.way_along(self, stops: [Stop]) -> List<Pixel> {
+  bottom = posts.last_positions(stops, :bottom, @site.sizes) else return []
+  top = posts.last_positions(stops, :top, @site.sizes) else return []
   way = @cheapest_way(bottom, top)
 
   // A mere glimpse of a narrow part isn't worth a new speck.
   if way.size <= @brush.size() and not way.any(at => @is_inked(at)) { [] } else { way }
-}
-
-// The line has to reach the last ink, and the tip, whose very top may be turned out of view.
-fn Track.must_reach(self, stop: Post, tip: F64) -> Bool {
-  @is_inked(stop.pixel) or stop.height >= tip - F64(@site.sizes.drawn_line())
-}
-
-// Before a hidden place, the line stops a gap short. Returns none if that leaves none of the part.
-fn Track.top_end(self, stops: [Post], tip: F64) -> Set<Pixel>? {
-  (line, crowding) = (F64(@site.sizes.line), F64(@site.sizes.crowding_reach()))
-  var least = -F64.infinity()
-  for stop in stops {
-    least = max(least, stop.height - if @must_reach(stop, tip) { line } else { crowding })
-  }
-
-  if not stops.any(
-    stop => stop.is_on_narrow_part and (stop.height < least or @must_reach(stop, tip))
-  ) {
-    return none
-  }
-
-  Set.of(stops.filter(stop => stop.height >= least).map(stop => stop.pixel))
 }
 
 // Any way over ink is cheaper than one new dab, so the ink that's added counts first.

@@ -26,6 +26,10 @@ internal fn find(
   in_view.filter(edge => not ends.has((edge.x, edge.y)))
 }
 
+// An edge's pixel has a neighbor on the far side of that edge, so at a narrow part's side, its
+// middle is up to a pixel inside. Half a pixel more is to spare, since the part isn't a cylinder.
+const deepest_side_inset = 1.5
+
 // A narrow part's sides count even against its own body. A crease across it doesn't.
 fn is_on_outline(spots: [List<Spot>], edge: Edge, stage: Stage) -> Bool {
   if edge.behind != edge.owner { return true }
@@ -33,7 +37,7 @@ fn is_on_outline(spots: [List<Spot>], edge: Edge, stage: Stage) -> Bool {
   (body, point) = (stage.bodies[Int(edge.owner)], stage.point_at(edge.x, edge.y, edge.depth))
   inset = body.distance_from_axis(point) - body.offset_of(point, stage.forward).abs()
   body.is_on_narrow_part(Int(spots[edge.y][edge.x].segment))
-    and inset <= 1.5 * stage.scene.label.pixel_size()
+    and inset <= deepest_side_inset * stage.scene.label.pixel_size()
 }
 
 fn is_on_left(owner: i32, x: Int, y: Int, stage: Stage) -> Bool {

@@ -8,8 +8,8 @@
 //
 // 1. rims.stet finds where its rim or fold is in front of a cutter, and proposes to draw it again.
 // 2. grazes.stet finds whether a cutter comes near its narrow part. If so, guides.stet chooses the
-//    stretches of outline that new ink may follow, and bridging.stet proposes the cheapest line
-//    along them, from one end of the part to the other.
+//    stretches of outline that new ink may follow, posts.stet decides how far the line has to run
+//    toward each end, and bridging.stet proposes the cheapest line that does both.
 //
 // Each proposal is worked out on a Site (site.stet), which says where ink may go and at what price.
 // Only this module changes the picture. It inks each proposal at once, so the next one sees it, and
