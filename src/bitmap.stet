@@ -13,6 +13,14 @@ pub inline fn Bitmap.filled_by(
   Bitmap { width, rows: parallel.filled_by(height, y => List.filled_by(width, x => decide(x, y))) }
 }
 
+// Returns a crop of a window. `decide` is asked about each pixel by its place in the whole picture.
+pub inline fn Bitmap.filled_over(window: Window, decide: pure fn(Int, Int) -> Bool) -> Bitmap {
+  Bitmap.filled_by(window.width(), window.height(), (right, down) => {
+    (x, y) = window.from_crop(right, down)
+    decide(x, y)
+  })
+}
+
 pub fn Bitmap.blank(width: Size, height: Size) -> Bitmap {
   Bitmap.filled_by(width, height, (_, _) => false)
 }
@@ -78,7 +86,7 @@ pub fn Bitmap.difference(self, other: Bitmap) -> Bitmap {
 }
 
 pub fn Bitmap.crop(self, window: Window) -> Bitmap {
-  Bitmap.filled_by(window.width(), window.height(), (x, y) => @has(window.left + x, window.top + y))
+  Bitmap.filled_over(window, (x, y) => @has(x, y))
 }
 
 // Returns the pixels that are set.
@@ -91,7 +99,7 @@ pub fn Bitmap.pixels_from(self, window: Window) -> List<Pixel> {
   var pixels = List<Pixel>()
   for y, row in @rows {
     for x, is_set in row {
-      if is_set { pixels.push((window.left + x, window.top + y)) }
+      if is_set { pixels.push(window.from_crop(x, y)) }
     }
   }
 
@@ -185,3 +193,14 @@ pub fn Window.pixels(self) -> List<Pixel> {
 
 // Returns where a pixel is in a crop of this window.
 pub fn Window.to_crop(self, x: Int, y: Int) -> Pixel { (x - @left, y - @top) }
+
+// Returns where a pixel of such a crop is in the whole picture.
+pub fn Window.from_crop(self, x: Int, y: Int) -> Pixel { (@left + x, @top + y) }
+
+pub fn Window.all_to_crop(self, pixels: [Pixel]) -> List<Pixel> {
+  pixels.map(((x, y)) => @to_crop(x, y))
+}
+
+pub fn Window.all_from_crop(self, pixels: [Pixel]) -> List<Pixel> {
+  pixels.map(((x, y)) => @from_crop(x, y))
+}

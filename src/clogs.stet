@@ -1,5 +1,5 @@
 // Finds the paper that's likely to fill with ink on the press.
-import ./bitmap { Bitmap }
+import ./bitmap { Bitmap, neighbors }
 import ./brush { Brush }
 
 // The circle can be put somewhere that covers this pixel and no ink.
@@ -88,7 +88,5 @@ proof fn painting_finds_room(ink: Bitmap, paper: Bitmap, circle: Brush, x: Int, 
 }
 
 fn is_beside_opening(ink: Bitmap, pinched: Bitmap, x: Int, y: Int) -> Bool {
-  [(x - 1, y), (x + 1, y), (x, y - 1), (x, y + 1)].any(((column, row)) => {
-    not ink.has(column, row) and not pinched.has(column, row)
-  })
+  neighbors(x, y).any(((column, row)) => not ink.has(column, row) and not pinched.has(column, row))
 }

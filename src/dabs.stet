@@ -10,8 +10,7 @@ pub fn cover(brush: Brush, targets: [Pixel], price: fn(Int, Int) -> Int?) -> Lis
 
   window = Window.around(targets)?.grown(brush.size() - 1) else return []
   costs = costs_in(window, brush, price)
-  choices =
-    parallel.map(targets, ((x, y)) => cheapest(brush, costs, x - window.left, y - window.top))
+  choices = parallel.map(targets, ((x, y)) => cheapest(brush, costs, window.to_crop(x, y)))
   var positions = Bitmap.blank(window.width(), window.height())
   for choice in choices {
     invariant every left: Int, top: Int {
@@ -60,10 +59,10 @@ fn cost_at(running: [List<Cost>], brush: Brush, left: Int, top: Int) -> Cost {
   cost
 }
 
-fn cheapest(brush: Brush, costs: [List<Cost>], x: Int, y: Int) -> Pixel? {
-  claim if result is some((left, top)) { brush.covers(x - left, y - top) }
+fn cheapest(brush: Brush, costs: [List<Cost>], target: Pixel) -> Pixel? {
+  claim if result is some((left, top)) { brush.covers(target.0 - left, target.1 - top) }
 
-  size = brush.size()
+  ((x, y), size) = (target, brush.size())
   var best: Pixel? = none, least = Int.max_value()
   for down, inset in brush.insets {
     for right in inset..size - inset {

@@ -1,6 +1,6 @@
 // What a repair has to know about the scene behind an engraving.
 import parallel
-import ./bitmap { Bitmap, Pixel, Window }
+import ./bitmap { Bitmap, Pixel, Window, neighbors }
 import ./contours { Spot }
 import ./mending/mending { Mend }
 import ./stage { Stage }
@@ -19,7 +19,8 @@ pub fn Layout.of(spots: [List<Spot>], stage: Stage) -> Layout {
   panel = stage.scene.panel_window()
   var threads = Bitmap.blank(stage.width, spots.size)
   for (x, y) in contours.edge_pixels(spots, stage.bodies) {
-    for (column, row) in [(x, y), (x - 1, y), (x + 1, y), (x, y - 1), (x, y + 1)] {
+    threads.set(x, y, true)
+    for (column, row) in neighbors(x, y) {
       if threads.window().has(column, row) { threads.set(column, row, true) }
     }
 

@@ -19,14 +19,15 @@ pub fn propose(plate: Plate, clog: [Pixel], spare: Spare) -> List<Pixel> {
   area = Window.around(clog)?.grown(gap + line) else return []
   window = area.grown(line)
   (ink, brush) = (plate.ink.crop(window), Brush.round(line))
-  targets = clog.map(((x, y)) => (x - window.left, y - window.top))
+  targets = window.all_to_crop(clog)
   distances = distances_from(targets, window)
 
   // A line that's spared keeps the side that's farthest from the clog.
   anchors = ink.pixels().filter(((x, y)) => {
-    area.has(window.left + x, window.top + y)
+    (column, row) = window.from_crop(x, y)
+    area.has(column, row)
       and distances[y][x] <= diagonal_step * (gap + line)
-      and ((spare.contours and plate.contours.has(window.left + x, window.top + y))
+      and ((spare.contours and plate.contours.has(column, row))
         or (spare.far_sides and faces_away(ink, distances, x, y)))
   })
 
@@ -48,10 +49,11 @@ pub fn nick(plate: Plate, x: Int, y: Int) -> List<Pixel> {
   line = plate.rules.sizes.line
   area = Window.of_pixel(x, y).grown(line)
   window = area.grown(line)
-  cut_and_trim(plate.ink.crop(window), [(2 * line, 2 * line)], window, line)
+  cut_and_trim(plate.ink.crop(window), [window.to_crop(x, y)], window, line)
 }
 
-// Whatever a cut leaves too thin goes with it. The crop's rim only seems thin, so that's left out.
+// Whatever a cut leaves too thin goes with it. The crop's border only seems thin, so that's left
+// out.
 fn cut_and_trim(ink: Bitmap, cut: [Pixel], window: Window, line: Size) -> List<Pixel> {
   var rest = copy ink
   rest.set_all(cut, false)

@@ -1,5 +1,5 @@
 // Tests of whole pictures in which one solid hides part of another.
-import ./bitmap { Bitmap }
+import ./bitmap { Bitmap, neighbors }
 import ./engraver { engrave }
 import ./scene { Scene }
 import ./scene_file
@@ -38,9 +38,8 @@ fn expect_no_lines_across(front: Str, back: Str) {
   joined = pixels_where((x, y) => {
     on_front.has(x, y)
       and dark.has(x, y)
-      and [(x - 1, y), (x + 1, y), (x, y - 1), (x, y + 1)].any(
-        ((column, row)) => dark.has(column, row) and not on_front.has(column, row)
-      )
+      and neighbors(x, y)
+        .any(((column, row)) => dark.has(column, row) and not on_front.has(column, row))
   })
 
   expect joined.count() == 0

@@ -67,12 +67,8 @@ pub fn Plate.retouch(edit self, flips: Set<Pixel>, must_help: Bool = false) -> R
 fn Plate.can_shave(self, pixels: [Pixel], window: Window) -> Bool {
   owners = @rules.layout.owners
   pixels.group_by(((x, y)) => owners[y][x]).all((owner, own) => {
-    ink = Bitmap.filled_by(window.width(), window.height(), (right, down) => {
-      (x, y) = (window.left + right, window.top + down)
-      @ink.has(x, y) and owners[y][x] == owner
-    })
-
-    shaving.can_shave(ink, own.map(((x, y)) => (x - window.left, y - window.top)))
+    ink = Bitmap.filled_over(window, (x, y) => @ink.has(x, y) and owners[y][x] == owner)
+    shaving.can_shave(ink, window.all_to_crop(own))
   })
 }
 
@@ -113,7 +109,7 @@ fn Plate.has_thin_mark_by(self, area: Window) -> Bool {
 fn Plate.specks_by(self, area: Window) -> List<Pixel> {
   (beside, window) = (area.grown(1), area.grown(@rules.sizes.dot).within(@ink.window()))
   specks.find(@ink.crop(window), @rules.sizes.dot)
-    .map(speck => speck.pixels().map(((x, y)) => (window.left + x, window.top + y)))
+    .map(speck => window.all_from_crop(speck.pixels()))
     .filter(pixels => pixels.any(((x, y)) => beside.has(x, y)))
     .join([])
 }

@@ -42,9 +42,7 @@ internal fn Site.new(
 }
 
 fn crop(spots: [List<Spot>], window: Window, is_chosen: pure fn(Spot) -> Bool) -> Bitmap {
-  Bitmap.filled_by(window.width(), window.height(), (x, y) => {
-    spots.get(window.top + y)?.get(window.left + x) is some(spot) and is_chosen(spot)
-  })
+  Bitmap.filled_over(window, (x, y) => spots.get(y)?.get(x) is some(spot) and is_chosen(spot))
 }
 
 // New ink costs 1 where there's room, and more the more that a cutter crowds it.
@@ -62,9 +60,9 @@ internal fn Site.is_crowded(self, edge: Edge) -> Bool {
 internal fn Site.mend(self, ink: [Pixel], thread: [Pixel], ends: [Pixel] = []) -> Mend {
   claim every (x, y) in result.ink { ink.has((x - @window.left, y - @window.top)) }
 
-  Mend { ink: @uncropped(ink), thread: @uncropped(thread), ends: @uncropped(ends) }
-}
-
-fn Site.uncropped(self, pixels: [Pixel]) -> List<Pixel> {
-  pixels.map(((x, y)) => (@window.left + x, @window.top + y))
+  Mend {
+    ink: @window.all_from_crop(ink),
+    thread: @window.all_from_crop(thread),
+    ends: @window.all_from_crop(ends),
+  }
 }
