@@ -342,17 +342,25 @@ pub spec fn is_border(spots: [List<Spot>], x: Int, y: Int, column: Int, row: Int
     and spots[y][x].owner != spots[row][column].owner
 }
 
+// No body's ink lies side by side with another's, or the table's.
+pub spec fn keeps_bodies_apart(seen: [List<Spot>], is_ink: fn(Int, Int) -> Bool) -> Bool {
+  every x: Int, y: Int, column: Int, row: Int {
+    if is_border(seen, x, y, column, row) { not (is_ink(x, y) and is_ink(column, row)) }
+  }
+}
+
+// That holds of the spots' own ink.
+pub spec fn are_apart(spots: [List<Spot>]) -> Bool {
+  keeps_bodies_apart(spots, (x, y) => is_within(spots, x, y) and spots[y][x].is_ink)
+}
+
 // Returns the edges that it has drawn.
 pub fn draw(edit spots: List<List<Spot>>, bodies: [Body], sizes: Sizes) -> List<Edge> {
   claim adds_only_own_contours(old spots, spots, bodies, sizes)
   claim every edge in result { is_edge_of(old spots, bodies, edge.owner, edge.x, edge.y) }
 
   // The harm would be a line that seems to run on, from one body to another.
-  claim every x: Int, y: Int, column: Int, row: Int {
-    if is_border(old spots, x, y, column, row) {
-      not (spots[y][x].is_ink and spots[row][column].is_ink)
-    }
-  }
+  claim are_apart(spots)
 
   edges = find_edges(spots, bodies)
 

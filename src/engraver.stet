@@ -143,19 +143,10 @@ spec fn Engraver.has_only_own_ink(self, ink: Bitmap, seen: [List<Spot>]) -> Bool
   }
 }
 
-// No ink touches the ink of another body, or the table's.
-spec fn keeps_bodies_apart(ink: Bitmap, seen: [List<Spot>]) -> Bool {
-  every x: Int, y: Int, column: Int, row: Int {
-    if contours.is_border(seen, x, y, column, row) {
-      not (ink.is_set(x, y) and ink.is_set(column, row))
-    }
-  }
-}
-
 fn Engraver.draw(self, take spots: List<List<Spot>>) -> (Bitmap, List<Mend>) {
   proved require spots.size == @stage.height and every row in spots { row.size == @stage.width }
   claim @has_only_own_ink(result.0, old spots)
-  claim keeps_bodies_apart(result.0, old spots)
+  claim contours.keeps_bodies_apart(old spots, (x, y) => result.0.is_set(x, y))
   claim result.0.is_blank_in(@stage.scene.panel_window())
 
   edges = contours.draw(edit spots, @stage.bodies, @stage.sizes)
@@ -178,7 +169,7 @@ fn trimmed(ink: Bitmap, sizes: Sizes) -> Bitmap { Brush.round(sizes.line).paint_
 
 pub fn engrave(scene: Scene) -> Bitmap {
   claim Engraver(scene).has_only_own_ink(result, Engraver(scene).spots())
-  claim keeps_bodies_apart(result, Engraver(scene).spots())
+  claim contours.keeps_bodies_apart(Engraver(scene).spots(), (x, y) => result.is_set(x, y))
   claim result.is_blank_in(scene.panel_window())
   claim every y in 0..result.rows.size, x in 0..result.width {
     if result.rows[y][x] {

@@ -15,7 +15,7 @@
 // Only this module changes the picture. It inks each proposal at once, so the next one sees it, and
 // returns them all, so that a repair won't cut them (layout.stet).
 import ../bitmap { Pixel, Window, is_near, neighbors }
-import ../contours { Edge, Spot, is_border }
+import ../contours { Edge, Spot, are_apart, is_border }
 import ../stage { Stage }
 import ./cutters { Cutters }
 import ./grazes
@@ -28,22 +28,12 @@ pub data Mend {
   ends: List<Pixel>,    // of that thread, where nothing else holds it
 }
 
-// No body's ink lies side by side with another's, or the table's.
-pub spec fn are_apart(spots: [List<Spot>]) -> Bool {
-  every x: Int, y: Int, column: Int, row: Int {
-    if is_border(spots, x, y, column, row) {
-      not (spots[y][x].is_ink and spots[row][column].is_ink)
-    }
-  }
-}
-
-// No pixel has changed its owner, and any new ink is near one of these edges that's its own
-// body's, but not against another's ink.
-pub spec fn adds_only_mends(
+// No pixel has changed its owner or lost its ink. Any new ink is where `is_allowed` says, and not
+// against another body's ink.
+spec fn only_adds_ink(
   before: [List<Spot>],
   after: [List<Spot>],
-  edges: [Edge],
-  reach: Int,
+  is_allowed: fn(Int, Int, i32) -> Bool,
 ) -> Bool {
   (are_apart(after) or not are_apart(before))
     and after.size == before.size
@@ -51,11 +41,23 @@ pub spec fn adds_only_mends(
       after[y].size == before[y].size and every x in 0..before[y].size {
         after[y][x].owner == before[y][x].owner
           and (after[y][x].is_ink == before[y][x].is_ink
-            or (after[y][x].is_ink and any edge in edges {
-              edge.owner == before[y][x].owner and is_near((edge.x, edge.y), (x, y), reach)
-            }))
+            or (after[y][x].is_ink and is_allowed(x, y, before[y][x].owner)))
       }
     }
+}
+
+// Any new ink is near one of these edges that's its own body's.
+pub spec fn adds_only_mends(
+  before: [List<Spot>],
+  after: [List<Spot>],
+  edges: [Edge],
+  reach: Int,
+) -> Bool {
+  only_adds_ink(before, after, (x, y, owner) => {
+    any edge in edges {
+      edge.owner == owner and is_near((edge.x, edge.y), (x, y), reach)
+    }
+  })
 }
 
 pub fn mend(edit spots: List<List<Spot>>, edges: [Edge], stage: Stage) -> List<Mend> {
@@ -110,15 +112,7 @@ fn add_ink(edit spots: List<List<Spot>>, pixels: [Pixel], owner: i32) {
 }
 
 spec fn inks_only(before: [List<Spot>], after: [List<Spot>], pixels: [Pixel], owner: i32) -> Bool {
-  (are_apart(after) or not are_apart(before))
-    and after.size == before.size
-    and every y in 0..before.size {
-      after[y].size == before[y].size and every x in 0..before[y].size {
-        after[y][x].owner == before[y][x].owner
-          and (after[y][x].is_ink == before[y][x].is_ink
-            or (after[y][x].is_ink and before[y][x].owner == owner and pixels.has((x, y))))
-      }
-    }
+  only_adds_ink(before, after, (x, y, seen) => seen == owner and pixels.has((x, y)))
 }
 
 fn is_against_other_ink(spots: [List<Spot>], x: Int, y: Int) -> Bool {
