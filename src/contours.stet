@@ -301,20 +301,20 @@ spec fn leaves_others(before: [List<Spot>], after: [List<Spot>], owner: i32) -> 
 
 // A contour swells in shadow. It lies wholly inside its body, so a body's edge gets half of a dab
 // and a fold gets all of one.
+fn contour_radius(edge: Edge, drawn_line: Size) -> F64 {
+  claim result.ceil().to_int() is some(reach) and reach <= 2 * drawn_line
+
+  width = F64(drawn_line) * (1.1 + 0.8 * F64(edge.shade) / 255.0)
+  if edge.behind == edge.owner { width / 2.0 } else { width }
+}
+
 fn draw_contour(edit spots: List<List<Spot>>, edge: Edge, sizes: Sizes) {
   claim leaves_others(old spots, spots, edge.owner)
   claim every y in 0..spots.size, x in 0..spots[y].size {
     spots[y][x].is_ink == (old spots)[y][x].is_ink or edge.is_near(x, y, 2 * (sizes.line + 1))
   }
 
-  width = F64(sizes.drawn_line()) * (1.1 + 0.8 * F64(edge.shade) / 255.0)
-  dab(
-    edit spots,
-    edge,
-    if edge.behind == edge.owner { width / 2.0 } else { width },
-    edge.owner,
-    true,
-  )
+  dab(edit spots, edge, contour_radius(edge, sizes.drawn_line()), edge.owner, true)
 }
 
 // No pixel has changed its owner, and any new ink is by an edge of the body that it's on.

@@ -17,9 +17,7 @@ internal fn propose(
   cutters: Cutters,
   stage: Stage,
 ) -> Mend? {
-  claim if result is some(mend) {
-    contours.are_along(mend.ink, edges, stage.scene.sizes().line + 1)
-  }
+  claim if result is some(mend) { contours.are_along(mend.ink, edges, stage.sizes.line + 1) }
 
   body = stage.bodies[Int(owner)]
   narrow = edges.filter(edge => body.is_on_narrow_part(Int(spots[edge.y][edge.x].segment)))

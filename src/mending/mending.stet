@@ -62,7 +62,7 @@ pub spec fn adds_only_mends(
 
 pub fn mend(edit spots: List<List<Spot>>, edges: [Edge], stage: Stage) -> List<Mend> {
   require stage.sizes.line >= 1
-  spec two_lines = 2 * (stage.scene.label.pixels(stage.scene.press.line) + 1)
+  spec two_lines = 2 * (stage.sizes.line + 1)
   claim adds_only_mends(old spots, spots, edges, two_lines)
 
   sizes = stage.sizes
@@ -79,8 +79,8 @@ pub fn mend(edit spots: List<List<Spot>>, edges: [Edge], stage: Stage) -> List<M
     if cutting.is_empty() { continue }
 
     // A long rim is taken a square at a time, since the work grows with the area around it.
-    (in_front, side) = (rims.in_front(spots, own, cutters, stage), 16 * reach)
-    for _, rim in in_front.group_by(((x, y)) => (x / side, y / side)) {
+    in_front = rims.in_front(spots, own, cutters, stage)
+    for rim in in_squares(in_front, 16 * reach) {
       window = Window.around(rim)?.grown(reach) else panic("a group isn't empty")
       whole_rim = rims.propose(Site(spots, owner, window, cutting, sizes), rim)
       prove contours.are_along(rim, own, 1)
@@ -96,6 +96,15 @@ pub fn mend(edit spots: List<List<Spot>>, edges: [Edge], stage: Stage) -> List<M
   }
 
   mends
+}
+
+// Groups pixels by the squares of a grid.
+fn in_squares(pixels: [Pixel], side: Int) -> List<List<Pixel>> {
+  claim every group in result {
+    every pixel in group { pixels.has(pixel) }
+  }
+
+  pixels.group_by(((x, y)) => (x / side, y / side)).values()
 }
 
 // Inks these pixels, but only where `owner` is what's seen.
