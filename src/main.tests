@@ -11,6 +11,15 @@ import ./specks
 
 const apple = "label width 25.4 height 30 dpi 200\npress line 0.2 gap 0.2\ntable\napple size 16\n"
 
+// These are spelled out, and not taken from the program.
+const black = "000000"
+const white = "ffffff"
+const gray = "828282"
+const yellow = "ffe046"
+const amber = "966400"
+const red = "dc0000"
+const blue = "006ee6"
+
 fn with_tool(commands: fn()) {
   files = [("apple.txt", apple), ("wrong.txt", "\napple size big")]
   scenarios.run(main, autostart: false, files: files.map(x => (x.0, x.1.bytes)), commands)
@@ -19,12 +28,10 @@ fn with_tool(commands: fn()) {
 test "every pixel of the engraving is pure ink or pure paper" with scenarios {
   with_tool(() => {
     expect run_command("apple.txt a.ppm p.ppm").exit_code == 0
-    file = read_file_bytes("a.ppm") else panic("it's saved")
-    pixels = file.strip_prefix("P6\n200 237\n255\n") else panic("it has a header")
-    ink = pixels.chunks(3).filter(pixel => pixel == [0, 0, 0]).size
-    paper = pixels.chunks(3).filter(pixel => pixel == [255, 255, 255]).size
-    expect ink + paper == 200 * 237 and pixels.size == 3 * 200 * 237
-    expect ink > 4000 and paper > ink
+    (ink, paper) = (pixels_of("a.ppm", black), pixels_of("a.ppm", white))
+    expect ink.width == 200 and ink.height() == 237
+    expect ink.count() + paper.count() == 200 * 237
+    expect ink.count() > 4000 and paper.count() > ink.count()
   })
 }
 
@@ -99,11 +106,9 @@ test "the proof never replaces the engraving" with scenarios {
 test "the proof marks as much paper as is reported" with scenarios {
   with_tool(() => {
     report = run_command("apple.txt a.ppm p.ppm")
-    file = read_file_bytes("p.ppm") else panic("it's saved")
-    pixels = file.strip_prefix("P6\n200 237\n255\n") else panic("it has a header")
-    red = pixels.chunks(3).filter(pixel => pixel == [220, 0, 0]).size
-    expect red > 0
-    area = F64(red) * 0.127 * 0.127
+    marked = pixels_of("p.ppm", red)
+    expect marked.width == 200 and marked.height() == 237 and not marked.is_blank()
+    area = F64(marked.count()) * 0.127 * 0.127
     expect report == CommandResult { stdout: "Likely clogs cover {area.to_fixed(2)} square mm.\n" }
   })
 }
@@ -125,12 +130,15 @@ test "each file's name chooses its format" with scenarios {
 }
 
 // Returns the pixels of one color in a PPM.
-fn pixels_of(name: Str, color: [u8]) -> Bitmap {
+fn pixels_of(name: Str, color: Str) -> Bitmap {
   file = read_file_bytes(name) else panic("it's saved")
   [width, height, ..] =
     file[..16].words().filter_map(word => word.to_int()) else panic("it has a size")
   pixels = file.strip_prefix("P6\n{width} {height}\n255\n") else panic("it has a header")
-  Bitmap.filled_by(width, height, (x, y) => pixels[3 * (width * y + x)..].starts_with(color))
+  expect pixels.size == 3 * width * height
+
+  channels = codec.from_hex(color) else panic("it's hex")
+  Bitmap.filled_by(width, height, (x, y) => pixels[3 * (width * y + x)..].starts_with(channels))
 }
 
 test "the proof shows the saved engraving, and its clogs at the press's gap" with scenarios {
@@ -138,19 +146,19 @@ test "the proof shows the saved engraving, and its clogs at the press's gap" wit
   with_tool(() => {
     write_file("press.txt", apple.replace("line 0.2 gap 0.2", press))
     expect run_command("press.txt a.ppm p.ppm").exit_code == 0
-    (ink, red) = (pixels_of("a.ppm", [0, 0, 0]), pixels_of("p.ppm", [220, 0, 0]))
-    expect red == clogs.find(ink, gap) and red != clogs.find(ink, line)
+    (ink, marked) = (pixels_of("a.ppm", black), pixels_of("p.ppm", red))
+    expect marked == clogs.find(ink, gap) and marked != clogs.find(ink, line)
 
-    (gray, amber) = (pixels_of("p.ppm", [130, 130, 130]), pixels_of("p.ppm", [150, 100, 0]))
-    patches = Brush.round(4 * gap + 1).paint_around(red)
-    expect gray == Bitmap.filled_by(200, 237, (x, y) => ink.has(x, y) and not patches.has(x, y))
-    expect amber == Bitmap.filled_by(200, 237, (x, y) => ink.has(x, y) and patches.has(x, y))
-    expect pixels_of("p.ppm", [255, 224, 70]) == Bitmap.filled_by(
+    (faded, flagged) = (pixels_of("p.ppm", gray), pixels_of("p.ppm", amber))
+    patches = Brush.round(4 * gap + 1).paint_around(marked)
+    expect faded == Bitmap.filled_by(200, 237, (x, y) => ink.has(x, y) and not patches.has(x, y))
+    expect flagged == Bitmap.filled_by(200, 237, (x, y) => ink.has(x, y) and patches.has(x, y))
+    expect pixels_of("p.ppm", yellow) == Bitmap.filled_by(
       200,
       237,
-      (x, y) => patches.has(x, y) and not ink.has(x, y) and not red.has(x, y),
+      (x, y) => patches.has(x, y) and not ink.has(x, y) and not marked.has(x, y),
     )
-    expect 2 * gray.count() > ink.count()
+    expect 2 * faded.count() > ink.count()
   })
 }
 
@@ -160,10 +168,9 @@ test "the lines that pinch show in amber, in both formats" with scenarios {
     write_file("dark.txt", press + "view above 90 base 10\ntable width 22 tone 0.8\n")
     expect run_command("dark.txt a.ppm p.ppm").stdout == "Likely clogs cover 0.02 square mm.\n"
     expect run_command("dark.txt a.svg p.svg").exit_code == 0
-    file = read_file_bytes("p.ppm") else panic("it's saved")
-    pixels = file.strip_prefix("P6\n473 473\n255\n") else panic("it has a header")
-    for color in ["dc0000", "ffe046", "966400", "828282"] {
-      expect pixels.chunks(3).any(pixel => codec.hex(pixel) == color)
+    for color in [red, yellow, amber, gray] {
+      shown = pixels_of("p.ppm", color)
+      expect shown.width == 473 and shown.height() == 473 and not shown.is_blank()
       expect read_file("p.svg") is some(paths) and paths.contains("<path fill='#{color}' d='M")
     }
   })
@@ -173,7 +180,7 @@ test "the new engraving stays if the proof can't be saved" with scenarios {
   with_tool(() => {
     expect run_command("apple.txt a.ppm none/p.ppm")
       == refusal(3, "\"none/p.ppm\": no such file or folder")
-    expect pixels_of("a.ppm", [0, 0, 0]) == engraver.engrave(scene_file.parse(apple))
+    expect pixels_of("a.ppm", black) == engraver.engrave(scene_file.parse(apple))
     expect read_file_bytes("none/p.ppm") is none
   })
 }
@@ -245,15 +252,12 @@ test "with a dot, specks are counted and marked, and the engraving is the same" 
     (plain, dotted) = (run_command("apple.txt a.ppm p.ppm"), run_command("dot.txt b.ppm q.ppm"))
     expect read_file_bytes("b.ppm") == read_file_bytes("a.ppm")
 
-    loose = specks.find(pixels_of("b.ppm", [0, 0, 0]), 10)
+    loose = specks.find(pixels_of("b.ppm", black), 10)
     expect loose.size > 0 and dotted.stdout == "{plain.stdout}Loose specks: {loose.size}.\n"
-    amber = pixels_of("q.ppm", [150, 100, 0])
-    expect loose.all(speck => speck.pixels().all(((x, y)) => amber.has(x, y)))
+    flagged = pixels_of("q.ppm", amber)
+    expect loose.all(speck => speck.pixels().all(((x, y)) => flagged.has(x, y)))
   })
 }
-
-const black: [u8] = [0, 0, 0]
-const blue: [u8] = [0, 110, 230]
 
 // Saves a.ppm and p.ppm, and returns what's printed.
 fn run_scene(scene: Str) -> Text {
@@ -291,7 +295,7 @@ test "a clog of a few pixels isn't printed as none" with scenarios {
   with_tool(() => {
     expect run_scene("label width 20 height 20\npress line 0.1 gap 0.1\nball size 2\n")
       == "Likely clogs cover less than 0.01 square mm.\n"
-    expect pixels_of("p.ppm", [220, 0, 0]).count() == 9
+    expect pixels_of("p.ppm", red).count() == 9
   })
 }
 
@@ -343,17 +347,17 @@ fn expect_clean(text: Str) {
   expect clogs.find(ink, scene.sizes().gap).is_blank()
     and specks.find(ink, scene.sizes().dot).is_empty()
   for (color, was_ink, is_ink) in [
-    ("828282", true, true),
-    ("966400", false, true),
-    ("006ee6", true, false),
-    ("ffffff", false, false),
+    (gray, true, true),
+    (amber, false, true),
+    (blue, true, false),
+    (white, false, false),
   ] {
     expected = Bitmap.filled_by(
       ink.width,
       ink.height(),
       (x, y) => drawn.has(x, y) == was_ink and ink.has(x, y) == is_ink,
     )
-    expect pixels_of("p.ppm", codec.from_hex(color) else panic("it's hex")) == expected
+    expect pixels_of("p.ppm", color) == expected
   }
 }
 
@@ -410,7 +414,7 @@ test "a panel hides one ball, and leaves the other as it was" with scenarios {
       == Bitmap.filled_by(1182, 709, (x, y) => both.has(x, y) and x >= 650)
 
     // The panel has no mark in the proof, and nor do the clogs that it hides.
-    expect pixels_of("p.ppm", [255, 255, 255]).rows.all(row => not row[..650].has(false))
+    expect pixels_of("p.ppm", white).rows.all(row => not row[..650].has(false))
   })
 }
 
@@ -473,7 +477,7 @@ test "a panel over the whole label leaves nothing to repair" with scenarios {
   with_tool(() => {
     expect run_scene("{one_ball} dot 0.5 repair yes\npanel left -5 top -5 width 40 height 40\n")
       == "Likely clogs cover 0.00 square mm.\nLoose specks: 0.\nNothing needed repair.\n"
-    for name in ["a.ppm", "p.ppm"] { expect pixels_of(name, [255, 255, 255]).count() == 709 * 709 }
+    for name in ["a.ppm", "p.ppm"] { expect pixels_of(name, white).count() == 709 * 709 }
   })
 }
 
@@ -482,8 +486,8 @@ test "a panel that's narrower than the gap clogs, and a repair doesn't fill it" 
     + "panel left 5 top 0 width 0.1 height 10\npress line 0.2 gap 0.3 spacing 2.5"
   with_tool(() => {
     expect run_scene(scene) != "Likely clogs cover 0.00 square mm.\n"
-    red = pixels_of("p.ppm", [220, 0, 0]).pixels()
-    expect red.any(((x, _)) => x == 50)
+    marked = pixels_of("p.ppm", red).pixels()
+    expect marked.any(((x, _)) => x == 50)
 
     expect run_scene("{scene} repair yes").ends_with("All were repaired.\n")
     expect pixels_of("a.ppm", black).rows.all(row => not row[50])
@@ -624,7 +628,7 @@ test "a clog that can't be repaired stays in the engraving, and is red in the pr
     expect run_scene(scene)
       == "Likely clogs cover 0.46 square mm.\nLoose specks: 0.\nSome are left. See the proof.\n"
     left = clogs.find(pixels_of("a.ppm", black), 8)
-    expect not left.is_blank() and pixels_of("p.ppm", [220, 0, 0]) == left
+    expect not left.is_blank() and pixels_of("p.ppm", red) == left
   })
 }
 
