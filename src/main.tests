@@ -495,23 +495,29 @@ test "a panel that's narrower than the gap clogs, and a repair doesn't fill it" 
   })
 }
 
-fn fingerprint(name: Str) -> Text {
-  codec.hex(sha256.sha256(read_file_bytes(name) else panic("it's saved"))[..8])
+// Returns the first 16 hex digits of the SHA-256 of the saved engraving, and of its proof.
+//
+// A fingerprint only shows that a picture has changed. If you meant it to, run that test's scene
+// through tmp/main, and look at both pictures. If they're right, copy in the two values that the
+// failed test prints on its left, and say why in the commit. `sha256sum` gives the same digits.
+fn fingerprints(format: Str) -> List<Text> {
+  ["a.{format}", "p.{format}"].map(name => {
+    codec.hex(sha256.sha256(read_file_bytes(name) else panic("it's saved"))[..8])
+  })
 }
 
-test "a scene with no panel has the pictures that it had before there were panels" with scenarios {
+test "an apple on a table matches its fingerprints, with and without a repair" with scenarios {
   (settings, engraving, marked) = each(
     ("repair no", "803adc1bcf43742c", "44079f914fbac4a7"),
     ("dot 1.2 repair yes", "539218c71834f4df", "fd02a2e0f145bda8"),
   )
   with_tool(() => {
     _ = run_scene(apple.replace("gap 0.2", "gap 0.2 {settings}"))
-    expect fingerprint("a.ppm") == engraving and fingerprint("p.ppm") == marked
+    expect fingerprints("ppm") == [engraving, marked]
   })
 }
 
-test "one solid that needs no widening has the pictures that it had before lines were mended"
-    with scenarios {
+test "each solid that stands alone and needs no widening matches its fingerprints" with scenarios {
   (solid, engraving, marked) = each(
     ("ball size 11", "6694b11cc1ea6ac4", "ba304af59c4cff45"),
     ("apple size 11", "e38ee97d424a9b54", "10711b796d3cfac8"),
@@ -524,7 +530,7 @@ test "one solid that needs no widening has the pictures that it had before lines
   setup = "label width 16 height 16 dpi 254\npress line 0.2 gap 0.2 dot 0.5 repair yes\n"
   with_tool(() => {
     _ = run_scene("{setup}view above 30 base 3\ntable\n{solid} tilt 15")
-    expect fingerprint("a.ppm") == engraving and fingerprint("p.ppm") == marked
+    expect fingerprints("ppm") == [engraving, marked]
   })
 }
 
@@ -537,7 +543,7 @@ test "a slim bottle's top isn't a speck" with scenarios {
   })
 }
 
-test "a goblet behind two fruits has the pictures that it had before stems were kept whole"
+test "a goblet behind two fruits matches its fingerprints, with no line across its foot"
     with scenarios {
   set_time_limit(120s)
   label = "label width 50 height 52 dpi 600\nview above 16 base 8\npress line 0.2 gap 0.2"
@@ -560,11 +566,11 @@ test "a goblet behind two fruits has the pictures that it had before stems were 
   )
   with_tool(() => {
     expect run_scene(scene) == "Likely clogs cover {report}"
-    expect fingerprint("a.ppm") == engraving and fingerprint("p.ppm") == marked
+    expect fingerprints("ppm") == [engraving, marked]
   })
 }
 
-test "a grazed stem and a grazed neck keep their pictures, each in one piece" with scenarios {
+test "a grazed stem and a grazed neck match their fingerprints, each in one piece" with scenarios {
   (dot, solids, report, engraving, marked) = each(
     (
       8.0,
@@ -584,7 +590,7 @@ test "a grazed stem and a grazed neck keep their pictures, each in one piece" wi
   setup = "label width 30 height 30 dpi 600\npress line 0.3 gap 0.3 dot {dot}\nview base 5\n"
   with_tool(() => {
     expect run_scene(setup + solids) == "Likely clogs cover {report}"
-    expect fingerprint("a.ppm") == engraving and fingerprint("p.ppm") == marked
+    expect fingerprints("ppm") == [engraving, marked]
   })
 }
 
@@ -593,7 +599,7 @@ test "a pear stops a gap short of a ball that hides its stalk" with scenarios {
     + "pear size 14\nball size 3 x 1 y -6 lift 15.7\n"
   with_tool(() => {
     expect run_scene(scene) == "Likely clogs cover 0.39 square mm.\nLoose specks: 1.\n"
-    expect fingerprint("a.ppm") == "9d35da225a4782ae" and fingerprint("p.ppm") == "34bc7d2c4b5daea9"
+    expect fingerprints("ppm") == ["9d35da225a4782ae", "34bc7d2c4b5daea9"]
   })
 }
 
@@ -605,8 +611,7 @@ test "a byte order mark, comments and CRs change neither picture" with scenarios
       write_file("scene.txt", scene)
       expect run_command("scene.txt a.svg p.svg")
         == CommandResult { stdout: "Likely clogs cover 0.43 square mm.\n" }
-      expect fingerprint("a.svg") == "948865d1c6bb8374"
-      expect fingerprint("p.svg") == "978a3c43d440698a"
+      expect fingerprints("svg") == ["948865d1c6bb8374", "978a3c43d440698a"]
     }
   })
 }
@@ -616,7 +621,7 @@ test "a leaning lemon that's striped along its axis matches its fingerprints" wi
     + "lemon size 20 tilt 60 stripes along\n"
   with_tool(() => {
     expect run_scene(scene) == "Likely clogs cover 0.46 square mm.\n"
-    expect fingerprint("a.ppm") == "26d6955a84a6624e" and fingerprint("p.ppm") == "be4c513265d57d2b"
+    expect fingerprints("ppm") == ["26d6955a84a6624e", "be4c513265d57d2b"]
   })
 }
 
@@ -643,7 +648,7 @@ test "the least spacing is drawn, and a micron less is refused before anything i
     expect read_file("tight.txt") == too_tight
 
     expect run_scene("{one_ball} spacing 0.339") == "Likely clogs cover 0.39 square mm.\n"
-    expect fingerprint("a.ppm") == "c4b65015e7327125" and fingerprint("p.ppm") == "09ef4ebbfe527fc3"
+    expect fingerprints("ppm") == ["c4b65015e7327125", "09ef4ebbfe527fc3"]
   })
 }
 

@@ -1,7 +1,7 @@
 import random
 import ./bitmap { Pixel }
 
-// A slow model, from the ticket's words.
+// A slow model: a pixel is in a speck if its whole piece is less than `dot` wide and high.
 fn is_in_speck(ink: Bitmap, dot: Int, start_x: Int, start_y: Int) -> Bool {
   var piece = Set<Pixel>(), waiting: List<Pixel> = [(start_x, start_y)]
   while waiting.pop() is some((x, y)) {
