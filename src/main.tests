@@ -1,144 +1,22 @@
-// These tests run the real main on a simulated machine.
-import codec
-import sha256
+// These tests run the real main on a simulated machine. Others are in command_tests/.
 import server/scenarios { CommandResult, read_file, read_file_bytes, run_command, write_file }
 import ./bitmap { Bitmap }
 import ./brush { Brush }
 import ./clogs
+import ./command_tests/runs {
+  amber, black, blue, expect_clean, fingerprints, gray, one_ball, pixels_of, red, run_scene, white,
+  yellow,
+}
 import ./engraver
 import ./pieces
 import ./specks
 
-const apple = "label width 25.4 height 30 dpi 200\npress line 0.2 gap 0.2\ntable\napple size 16\n"
+pub const apple =
+  "label width 25.4 height 30 dpi 200\npress line 0.2 gap 0.2\ntable\napple size 16\n"
 
-// These are spelled out, and not taken from the program.
-const black = "000000"
-const white = "ffffff"
-const gray = "828282"
-const yellow = "ffe046"
-const amber = "966400"
-const red = "dc0000"
-const blue = "006ee6"
-
-fn with_tool(commands: fn()) {
+pub fn with_tool(commands: fn()) {
   files = [("apple.txt", apple), ("wrong.txt", "\napple size big")]
   scenarios.run(main, autostart: false, files: files.map(x => (x.0, x.1.bytes)), commands)
-}
-
-test "every pixel of the engraving is pure ink or pure paper" with scenarios {
-  with_tool(() => {
-    expect run_command("apple.txt a.ppm p.ppm").exit_code == 0
-    (ink, paper) = (pixels_of("a.ppm", black), pixels_of("a.ppm", white))
-    expect ink.width == 200 and ink.height() == 237
-    expect ink.count() + paper.count() == 200 * 237
-    expect ink.count() > 4000 and paper.count() > ink.count()
-  })
-}
-
-fn refusal(exit_code: u8, message: Str) -> CommandResult {
-  CommandResult { exit_code, stderr: "engrave: {message}\n" }
-}
-
-test "each failure has its message and exit code" with scenarios {
-  with_tool(() => {
-    expect run_command("wrong.txt a.ppm p.ppm")
-      == refusal(1, "wrong.txt:2: 'size' has to be a number from 0.01 to 10000, and not 'big'")
-    expect run_command("none.txt a.ppm p.ppm") == refusal(2, "\"none.txt\": no such file or folder")
-    expect read_file_bytes("a.ppm") is none
-    expect run_command("apple.txt none/a.ppm p.ppm")
-      == refusal(3, "\"none/a.ppm\": no such file or folder")
-  })
-}
-
-test "a label with too many pixels is refused before anything is saved" with scenarios {
-  with_tool(() => {
-    write_file("huge.txt", "label width 500 height 500\npress line 0.1 gap 0.1\nball\n")
-    limit = "the limit is 500,000,000 in all. Its size is in mm"
-    expect run_command("huge.txt a.ppm p.ppm")
-      == refusal(1, "huge.txt:1: the label is 23623 by 23623 pixels, and {limit}")
-    expect read_file_bytes("a.ppm") is none and read_file_bytes("p.ppm") is none
-  })
-}
-
-test "a press that's typed in microns is refused before anything is saved" with scenarios {
-  (scene, place, name, value) = each(
-    ("press line 0.1 gap 0.1 dot 150 repair yes\nlabel dpi 50\ntable\napple", 1, "dot", "150"),
-    ("press line 40 gap 40\nlabel dpi 50\ntable\napple", 1, "line", "40"),
-    (
-      "label width 30 height 30 dpi 600\npress line 0.1 gap 0.1 dot 10.01 repair yes\nball size 20",
-      2,
-      "dot",
-      "10.01",
-    ),
-  )
-  with_tool(() => {
-    write_file("scene.txt", scene)
-    range = "has to be a number from 0.01 to 10, and not '{value}'. It's in mm"
-    expect run_command("scene.txt a.ppm p.ppm") == refusal(1, "scene.txt:{place}: '{name}' {range}")
-    expect read_file_bytes("a.ppm") is none and read_file_bytes("p.ppm") is none
-  })
-}
-
-test "the scene is never written over" with scenarios {
-  with_tool(() => {
-    expect run_command("apple.txt ./apple.txt p.ppm")
-      == refusal(2, "apple.txt and ./apple.txt are the same file")
-    expect run_command("apple.txt a.ppm apple.txt")
-      == refusal(2, "apple.txt and apple.txt are the same file")
-    expect read_file("apple.txt") == apple
-  })
-}
-
-test "the proof never replaces the engraving" with scenarios {
-  with_tool(() => {
-    expect run_command("apple.txt a.ppm p.ppm").exit_code == 0
-    expect run_command("apple.txt b.ppm ./b.ppm")
-      == refusal(2, "b.ppm and ./b.ppm are the same file")
-    expect read_file_bytes("b.ppm") == read_file_bytes("a.ppm")
-
-    // A file that's already there is left as it was.
-    write_file("c.ppm", "old")
-    expect run_command("apple.txt c.ppm c.ppm") == refusal(2, "c.ppm and c.ppm are the same file")
-    expect read_file("c.ppm") == "old"
-  })
-}
-
-test "the proof marks as much paper as is reported" with scenarios {
-  with_tool(() => {
-    report = run_command("apple.txt a.ppm p.ppm")
-    marked = pixels_of("p.ppm", red)
-    expect marked.width == 200 and marked.height() == 237 and not marked.is_blank()
-    area = F64(marked.count()) * 0.127 * 0.127
-    expect report == CommandResult { stdout: "Likely clogs cover {area.to_fixed(2)} square mm.\n" }
-  })
-}
-
-test "each file's name chooses its format" with scenarios {
-  with_tool(() => {
-    expect run_command("apple.txt a.svg p.png") == refusal(2, "p.png has to end in .svg or .ppm")
-    expect read_file("a.svg") is none
-    expect run_command("apple.txt a.svg p.SVG").exit_code == 0
-    expect read_file("a.svg") is some(engraving)
-      and engraving.contains("width='25.4000mm'")
-      and engraving.count("<path") == 1
-    expect read_file("p.SVG") is some(marked) and marked.contains("<path fill='#dc0000' d='M")
-
-    expect run_command("apple.txt b.svg q.ppm").exit_code == 0
-    expect read_file("b.svg") == read_file("a.svg")
-    expect read_file_bytes("q.ppm") is some(pixels) and pixels.starts_with("P6")
-  })
-}
-
-// Returns the pixels of one color in a PPM.
-fn pixels_of(name: Str, color: Str) -> Bitmap {
-  file = read_file_bytes(name) else panic("it's saved")
-  [width, height, ..] =
-    file[..16].words().filter_map(word => word.to_int()) else panic("it has a size")
-  pixels = file.strip_prefix("P6\n{width} {height}\n255\n") else panic("it has a header")
-  expect pixels.size == 3 * width * height
-
-  channels = codec.from_hex(color) else panic("it's hex")
-  Bitmap.filled_by(width, height, (x, y) => pixels[3 * (width * y + x)..].starts_with(channels))
 }
 
 test "the proof shows the saved engraving, and its clogs at the press's gap" with scenarios {
@@ -173,54 +51,6 @@ test "the lines that pinch show in amber, in both formats" with scenarios {
       expect shown.width == 473 and shown.height() == 473 and not shown.is_blank()
       expect read_file("p.svg") is some(paths) and paths.contains("<path fill='#{color}' d='M")
     }
-  })
-}
-
-test "the new engraving stays if the proof can't be saved" with scenarios {
-  with_tool(() => {
-    expect run_command("apple.txt a.ppm none/p.ppm")
-      == refusal(3, "\"none/p.ppm\": no such file or folder")
-    expect pixels_of("a.ppm", black) == engraver.engrave(scene_file.parse(apple))
-    expect read_file_bytes("none/p.ppm") is none
-  })
-}
-
-test "where the gap is one pixel, both pictures are saved with advice and no area" with scenarios {
-  (dpi, press, least) = each((300, "line 0.08 gap 0.08", 318), (254, "line 0.2 gap 0.1", 255))
-  with_tool(() => {
-    write_file("draft.txt", "label width 30 height 30 dpi {dpi}\npress {press}\nball size 20\n")
-    expect run_command("draft.txt a.ppm p.ppm")
-      == CommandResult { stdout: "Clogs can't be found at this dpi. Use {least} or more.\n" }
-    expect read_file_bytes("a.ppm") is not none and read_file_bytes("p.ppm") is not none
-  })
-}
-
-type Microns = Int where 10 <= it <= 1000
-type Dpi = Int where 10 <= it <= 2600
-
-// Returns whether the thinnest slot that a picture can have, walled in by ink, is found to clog.
-fn could_find_clog(gap: Microns, dpi: Int) -> Bool {
-  slot = Bitmap.filled_by(3, 3, (x, y) => x != 1 or y != 1)
-  clogs.find(slot, (gap * dpi).ceil_div(25_400)).count() > 0
-}
-
-test "an area is only reported if a clog could be found, and otherwise the least dpi for that is" (
-  gap: Microns,
-  drawn_dpi: Dpi,
-) with scenarios {
-  var least = 10
-  while not could_find_clog(gap, least) { least += 1 }
-
-  dpi = each(drawn_dpi, least - 1, least)
-  with_tool(() => {
-    press = "press line 0.05 gap {F64(gap) / 1000.0}"
-    write_file("bare.txt", "label width 1.1 height 1.1 dpi {dpi}\n{press}")
-    expect run_command("bare.txt a.ppm p.ppm").stdout
-      == if could_find_clog(gap, dpi) {
-        "Likely clogs cover 0.00 square mm.\n"
-      } else {
-        "Clogs can't be found at this dpi. Use {least} or more.\n"
-      }
   })
 }
 
@@ -259,14 +89,6 @@ test "with a dot, specks are counted and marked, and the engraving is the same" 
   })
 }
 
-// Saves a.ppm and p.ppm, and returns what's printed.
-fn run_scene(scene: Str) -> Text {
-  write_file("scene.txt", scene)
-  outcome = run_command("scene.txt a.ppm p.ppm")
-  expect outcome.exit_code == 0 and outcome.stderr == ""
-  outcome.stdout
-}
-
 test "a repair removes a ball that's narrower than the dot, and shows it in blue" with scenarios {
   scene = "label width 10 height 4 dpi 254\npress line 0.3 gap 0.3 dot 0.71 repair yes\n"
     + "view above 90 base 2\nball x -2 size 0.8\nball x 2.05 y 0.05 size 0.7\n"
@@ -291,22 +113,6 @@ test "an engraving with no faults needs no repair" with scenarios {
   })
 }
 
-test "a clog of a few pixels isn't printed as none" with scenarios {
-  with_tool(() => {
-    expect run_scene("label width 20 height 20\npress line 0.1 gap 0.1\nball size 2\n")
-      == "Likely clogs cover less than 0.01 square mm.\n"
-    expect pixels_of("p.ppm", red).count() == 9
-  })
-}
-
-test "a dot of just 10 mm is accepted" with scenarios {
-  scene = "label width 20 height 10 dpi 254\npress line 0.2 gap 0.2 dot 10\n"
-    + "view above 90 base 5\ntable width 400\n"
-  with_tool(() => {
-    expect run_scene(scene) == "Likely clogs cover 0.00 square mm.\nLoose specks: 0.\n"
-  })
-}
-
 test "where the gap is one pixel, not even specks are repaired" with scenarios {
   scene = "label width 30 height 30 dpi 300\nball size 20\npress line 0.08 gap 0.08"
   with_tool(() => {
@@ -314,18 +120,6 @@ test "where the gap is one pixel, not even specks are repaired" with scenarios {
       == "Clogs can't be found at this dpi. Use 318 or more.\nLoose specks: 4.\n"
         + "Nothing was repaired.\n"
     expect pixels_of("a.ppm", black) == engraver.engrave(scene_file.parse(scene))
-  })
-}
-
-test "a repair that's neither yes nor no is a mistake, and nothing is saved" with scenarios {
-  with_tool(() => {
-    write_file(
-      "scene.txt",
-      "label width 30 height 30 dpi 600\npress line 0.1 gap 0.1 repair maybe\nball size 20\n",
-    )
-    expect run_command("scene.txt a.ppm p.ppm")
-      == refusal(1, "scene.txt:2: 'repair' has to be yes or no, and not 'maybe'")
-    expect read_file_bytes("a.ppm") is none and read_file_bytes("p.ppm") is none
   })
 }
 
@@ -338,27 +132,6 @@ test "an SVG proof only has a blue path if some ink was removed" with scenarios 
       and marked.count("<path") == 4 + paths
       and marked.count("<path fill='#006ee6' d='M") == paths
   })
-}
-
-// The saved engraving has no fault, and its proof shows it and exactly what the repair changed.
-fn expect_clean(text: Str) {
-  scene = scene_file.parse(text)
-  (drawn, ink) = (engraver.engrave(scene), pixels_of("a.ppm", black))
-  expect clogs.find(ink, scene.sizes().gap).is_blank()
-    and specks.find(ink, scene.sizes().dot).is_empty()
-  for (color, was_ink, is_ink) in [
-    (gray, true, true),
-    (amber, false, true),
-    (blue, true, false),
-    (white, false, false),
-  ] {
-    expected = Bitmap.filled_by(
-      ink.width,
-      ink.height(),
-      (x, y) => drawn.has(x, y) == was_ink and ink.has(x, y) == is_ink,
-    )
-    expect pixels_of("p.ppm", color) == expected
-  }
 }
 
 test "a ball's clogs are all repaired" with scenarios {
@@ -433,8 +206,6 @@ test "lines run right up to a panel, and the stubs that it leaves can be specks"
   })
 }
 
-const one_ball = "label width 30 height 30 dpi 600\nball size 20\npress line 0.1 gap 0.1"
-
 test "a panel that misses the label changes nothing" with scenarios {
   with_tool(() => {
     expect run_scene(one_ball) == "Likely clogs cover 0.43 square mm.\n"
@@ -442,22 +213,6 @@ test "a panel that misses the label changes nothing" with scenarios {
     expect run_scene("{one_ball}\npanel left 30 top 0 width 10 height 30\n")
       == "Likely clogs cover 0.43 square mm.\n"
     expect (read_file_bytes("a.ppm"), read_file_bytes("p.ppm")) == without
-  })
-}
-
-test "a panel with no height, or a second panel, is a mistake, and nothing is saved"
-    with scenarios {
-  (panels, message) = each(
-    ("panel left 5 top 5 width 20", "4: the panel needs its 'height'"),
-    (
-      "panel left 1 top 1 width 5 height 2\npanel left 24 top 1 width 5 height 2",
-      "5: there's already a line for the panel",
-    ),
-  )
-  with_tool(() => {
-    write_file("scene.txt", "{one_ball}\n{panels}\n")
-    expect run_command("scene.txt a.ppm p.ppm") == refusal(1, "scene.txt:{message}")
-    expect read_file_bytes("a.ppm") is none and read_file_bytes("p.ppm") is none
   })
 }
 
@@ -495,17 +250,6 @@ test "a panel that's narrower than the gap clogs, and a repair doesn't fill it" 
   })
 }
 
-// Returns the first 16 hex digits of the SHA-256 of the saved engraving, and of its proof.
-//
-// A fingerprint only shows that a picture has changed. If you meant it to, run that test's scene
-// through tmp/main, and look at both pictures. If they're right, copy in the two values that the
-// failed test prints on its left, and say why in the commit. `sha256sum` gives the same digits.
-fn fingerprints(format: Str) -> List<Text> {
-  ["a.{format}", "p.{format}"].map(name => {
-    codec.hex(sha256.sha256(read_file_bytes(name) else panic("it's saved"))[..8])
-  })
-}
-
 test "an apple on a table matches its fingerprints, with and without a repair" with scenarios {
   (settings, engraving, marked) = each(
     ("repair no", "803adc1bcf43742c", "44079f914fbac4a7"),
@@ -531,15 +275,6 @@ test "each solid that stands alone and needs no widening matches its fingerprint
   with_tool(() => {
     _ = run_scene("{setup}view above 30 base 3\ntable\n{solid} tilt 15")
     expect fingerprints("ppm") == [engraving, marked]
-  })
-}
-
-test "a slim bottle's top isn't a speck" with scenarios {
-  scene = "label width 30 height 25\npress line 0.3 gap 0.02 dot 1\nview base 4\n"
-    + "bottle size 20 stretch 0.15\n"
-  with_tool(() => {
-    expect run_scene(scene)
-      == "Clogs can't be found at this dpi. Use 1271 or more.\nLoose specks: 0.\n"
   })
 }
 
@@ -634,34 +369,5 @@ test "a clog that can't be repaired stays in the engraving, and is red in the pr
       == "Likely clogs cover 0.46 square mm.\nLoose specks: 0.\nSome are left. See the proof.\n"
     left = clogs.find(pixels_of("a.ppm", black), 8)
     expect not left.is_blank() and pixels_of("p.ppm", red) == left
-  })
-}
-
-test "the least spacing is drawn, and a micron less is refused before anything is saved"
-    with scenarios {
-  too_tight = "{one_ball} spacing 0.338"
-  with_tool(() => {
-    write_file("tight.txt", too_tight)
-    expect run_command("tight.txt a.ppm p.ppm")
-      == refusal(1, "tight.txt:3: 'spacing' has to be at least 0.339 to hold a line and a gap")
-    expect read_file_bytes("a.ppm") is none and read_file_bytes("p.ppm") is none
-    expect read_file("tight.txt") == too_tight
-
-    expect run_scene("{one_ball} spacing 0.339") == "Likely clogs cover 0.39 square mm.\n"
-    expect fingerprints("ppm") == ["c4b65015e7327125", "09ef4ebbfe527fc3"]
-  })
-}
-
-test "a wrong name for either picture saves nothing, and leaves the scene as it was"
-    with scenarios {
-  (names, message) = each(
-    ("a.png p.ppm", "a.png has to end in .svg or .ppm"),
-    ("a.ppm ./scene.txt", "scene.txt and ./scene.txt are the same file"),
-  )
-  with_tool(() => {
-    write_file("scene.txt", one_ball)
-    expect run_command("scene.txt {names}") == refusal(2, message)
-    for name in ["a.png", "a.ppm", "p.ppm"] { expect read_file_bytes(name) is none }
-    expect read_file("scene.txt") == one_ball
   })
 }
