@@ -1,6 +1,7 @@
 import random
-import ./bitmap { Pixel, Window, neighbors }
+import ./bitmap { Pixel, Window }
 import ./brush { Brush }
+import ./picture_tests/regions { filled_in }
 import ./pieces
 import ./scene { Panel }
 import ./scene_file
@@ -101,34 +102,26 @@ test "solids whose ink meets at a corner near a clog are parted" {
   expect contacts(prepare(scene).ink, Stage(scene)).is_empty()
 }
 
-// Returns the ink and all that it encloses, with a border one pixel wide around it. Where the label
-// crops a solid, there's no outline, so the label's edge stands in for one.
-fn silhouette(ink: Bitmap, stage: Stage) -> Bitmap {
+// Returns the ink and all that it encloses. Where the label crops a solid, there's no outline, so
+// the label's edge stands in for one.
+fn within_outline(ink: Bitmap, stage: Stage) -> Bitmap {
   walls = Bitmap.filled_by(ink.width, ink.height(), (x, y) => {
     is_on_edge = not ink.window().grown(-1).has(x, y)
     ink.has(x, y) or (is_on_edge and front_hit(stage.bodies, stage.sight(x, y)) is not none)
   })
 
-  var inside = Bitmap.filled_by(ink.width + 2, ink.height() + 2, (_, _) => true)
-  var waiting: List<Pixel> = [(0, 0)]
-  while waiting.pop() is some((x, y)) {
-    if not inside.has(x, y) or walls.has(x - 1, y - 1) { continue }
-    inside.set(x, y, false)
-    waiting.extend(neighbors(x, y))
-  }
-
-  inside
+  filled_in(walls)
 }
 
 test "a repair breaks no solid's outline, stalk or stem" (seed: u32) {
   scene = any_scene(seed, 1, false)
   (drawn, stage, sizes) = (engraver.engrave(scene), Stage(scene), scene.sizes())
   kept = drawn.difference(specks.draw(specks.find(drawn, sizes.dot), drawn))
-  (before, after) = (silhouette(kept, stage), silhouette(prepare(scene).ink, stage))
+  (before, after) = (within_outline(kept, stage), within_outline(prepare(scene).ink, stage))
   expect pieces.split(after).size <= pieces.split(before).size
 
   // No paper that the outline enclosed has been let out.
-  expect before.pixels().all(((x, y)) => after.has(x, y) or kept.has(x - 1, y - 1))
+  expect before.pixels().all(((x, y)) => after.has(x, y) or kept.has(x, y))
 }
 
 test "a repair doesn't break a contour whose outer side is under the panel" {

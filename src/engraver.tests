@@ -2,6 +2,7 @@ import random
 import vectors { vec3 }
 import ./bitmap { Window }
 import ./clogs
+import ./picture_tests/views { pixels_of_body }
 import ./scene_file
 import ./shapes { Shape }
 
@@ -10,19 +11,14 @@ fn scene_of(lines: Str) -> Scene {
   scene_file.parse("label width 40 height 40 dpi 254\npress line 0.2 gap 0.2\n{lines}")
 }
 
-fn silhouette(scene: Scene) -> Bitmap {
-  stage = Stage(scene)
-  Bitmap.filled_by(400, 400, (x, y) => front_hit(stage.bodies, stage.sight(x, y)) is not none)
-}
-
 test "a scene with nothing in it is blank" { expect engrave(scene_of("")).count() == 0 }
 
 test "nothing that stands behind a solid changes one pixel of it" {
   // The light is behind the viewer, so the back solid casts no shadow on the front one.
   front = "light around 0 above 20\nball y -10 size 18 tilt 30\n"
   back = "{each(Shape.all).name} x 4 y 30 size 16 tone 1 stripes {each("around", "along")}\n"
-  (alone, cover) = (engrave(scene_of(front)), silhouette(scene_of(front)))
-  hidden = silhouette(scene_of(back))
+  (alone, cover) = (engrave(scene_of(front)), pixels_of_body(Stage(scene_of(front)), 0))
+  hidden = pixels_of_body(Stage(scene_of(back)), 0)
   expect Bitmap.filled_by(400, 400, (x, y) => cover.has(x, y) and hidden.has(x, y)).count() > 300
 
   for lines in [front + back, back + front + "table tone 0.8"] {

@@ -1,14 +1,15 @@
 // Tests of whole pictures in which fruit comes close behind the near rim of a bowl or a goblet.
 import random
 import vectors { vec3 }
-import ./bitmap { Bitmap, Pixel, Window }
-import ./brush { Brush }
-import ./engraver { engrave }
-import ./lathe { Vector }
-import ./scene { Solid }
-import ./scene_file
-import ./stage { Stage }
-import ./views { both, inks_of_body, is_joined, pixel_of, pixels_of_body }
+import ../bitmap { Bitmap, Pixel, Window }
+import ../brush { Brush }
+import ../engraver { engrave }
+import ../lathe { Vector }
+import ../scene { Solid }
+import ../scene_file
+import ../stage { Stage }
+import ./regions { is_joined }
+import ./views { both, drawn_and_saved, pixel_of, pixels_of_body }
 
 // Returns points along the inner edge of the near half of an upright vessel's rim.
 fn near_rim(solid: Solid) -> List<Vector> {
@@ -38,7 +39,7 @@ test "the near rim's line is whole below a ball that rests in a bowl" {
     )
   )
   rim = near_rim(stage.scene.solids[0])[150..=210].map(point => pixel_of(stage, point))
-  for ink in inks_of_body(stage, 0) { expect has_line_along(ink, rim, 10, 8) }
+  for ink in drawn_and_saved(stage, 0) { expect has_line_along(ink, rim, 10, 8) }
 }
 
 test "the near rim's line is whole where a ball leans on it, whichever is listed first" {
@@ -47,13 +48,13 @@ test "the near rim's line is whole where a ball leans on it, whichever is listed
   setup = "label width 12 height 6 dpi 254\npress line 0.2 gap 0.3\nview above 20 base -0.5\n"
   stage = Stage(scene_file.parse(setup + solids))
   rim = near_rim(stage.scene.solids[place])[130..=230].map(point => pixel_of(stage, point))
-  expect has_line_along(inks_of_body(stage, place)[0], rim, 2, 2)
+  expect has_line_along(drawn_and_saved(stage, place)[0], rim, 2, 2)
 }
 
 test "the fold in front of an apple's dimple is whole below a ball that lies there" {
   setup = "label width 16 height 12 dpi 254\npress line 0.3 gap 0.5\nview above 20 base -29\n"
   solids = "light around 0 above 30\napple size 36 tone 0\nball size 3 x 3.5 lift 33.3"
-  ink = inks_of_body(Stage(scene_file.parse(setup + solids)), 0)[0]
+  ink = drawn_and_saved(Stage(scene_file.parse(setup + solids)), 0)[0]
   expect is_joined(ink, [(80, 97), (112, 98)], 2)
 }
 
@@ -104,7 +105,7 @@ test "a rim's line that's whole without a fruit is whole wherever it's in front"
     + "light around {rng.below(360)}\n"
   place = rng.below(2)
   stage = Stage(scene_file.parse(setup + if place == 0 { vessel + fruit } else { fruit + vessel }))
-  (alone, inks) = (engrave(scene_file.parse(setup + vessel)), inks_of_body(stage, place))
+  (alone, inks) = (engrave(scene_file.parse(setup + vessel)), drawn_and_saved(stage, place))
 
   // No ink can go where all that shows of the vessel is thinner than a line.
   room = brush.spread(Brush.round(line + 2).paint_within(pixels_of_body(stage, place)), 1)

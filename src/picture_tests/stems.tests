@@ -1,55 +1,18 @@
 // Tests of whole pictures in which a stalk, a stem or a neck is about as thin as the press's line.
 import random
 import vectors { vec3 }
-import ./bitmap { Bitmap, neighbors }
-import ./body { Body }
-import ./brush { Brush }
-import ./clogs
-import ./engraver { engrave }
-import ./faults
-import ./lathe { Ray, Vector }
-import ./pieces
-import ./scene { Scene }
-import ./scene_file
-import ./stage { Stage, front_hit }
-import ./views { both, inks_of_body, is_joined, pixel_of, pixels_of_body }
-
-// Takes the pixels that are joined side by side to this one out of `rows`.
-fn remove_region(edit rows: List<List<Bool>>, start_x: Int, start_y: Int) {
-  var waiting: List<(Int, Int)> = [(start_x, start_y)]
-  while waiting.pop() is some((x, y)) {
-    if rows.get(y)?.get(x) != true { continue }
-    rows[y][x] = false
-    waiting.extend([(x - 1, y), (x + 1, y), (x, y - 1), (x, y + 1)])
-  }
-}
-
-// Returns the ink and all that it encloses, with a border one pixel wide around it.
-fn filled_in(ink: Bitmap) -> List<List<Bool>> {
-  (width, height) = (ink.width + 2, ink.height() + 2)
-  var enclosed = List.filled_by(height, y => List.filled_by(width, x => not ink.has(x - 1, y - 1)))
-  remove_region(edit enclosed, 0, 0)
-
-  List.filled_by(height, y => List.filled_by(width, x => enclosed[y][x] or ink.has(x - 1, y - 1)))
-}
-
-// Counts the separate pieces of ink that have a chosen pixel. Shading that a contour encloses
-// belongs to that contour.
-fn count_pieces_at(ink: Bitmap, is_chosen: fn(Int, Int) -> Bool) -> Int {
-  var left = filled_in(ink), count = 0
-  for y in 0..ink.height() {
-    for x in 0..ink.width {
-      if left[y + 1][x + 1] and is_chosen(x, y) {
-        remove_region(edit left, x + 1, y + 1)
-        count += 1
-      }
-    }
-  }
-
-  count
-}
-
-fn count_pieces(ink: Bitmap) -> Int { count_pieces_at(ink, (_, _) => true) }
+import ../bitmap { Bitmap, neighbors }
+import ../body { Body }
+import ../brush { Brush }
+import ../clogs
+import ../engraver { engrave }
+import ../faults
+import ../lathe { Ray, Vector }
+import ../pieces
+import ../scene_file
+import ../stage { Stage, front_hit }
+import ./regions { count_pieces, count_pieces_at, filled_in, is_joined }
+import ./views { both, drawn_and_saved, ink_of_body, pixel_of, pixels_of_body }
 
 // At 600 dpi, this line is 8 pixels, and is drawn as 9.
 const coarse_press = "press line 0.3 gap 0.3\n"
@@ -105,13 +68,7 @@ fn count_pieces_along(ink: Bitmap, stage: Stage, points: [Vector], width: F64) -
 
 // Expects ink, or paper that it encloses, within `reach` of where each point is seen.
 fn expect_covered(ink: Bitmap, stage: Stage, points: [Vector], reach: F64) {
-  var covered = List<Ray>()
-  for y, row in filled_in(ink) {
-    for x, is_covered in row {
-      if is_covered { covered.push(stage.sight(x - 1, y - 1)) }
-    }
-  }
-
+  covered = filled_in(ink).pixels().map(((x, y)) => stage.sight(x, y))
   for point in points {
     expect covered.any(ray => distance_from(ray, point) <= reach)
   }
@@ -155,21 +112,14 @@ test "any stalk, stem or neck prints whole, and is widened to at most two drawn 
   }
 }
 
-// Returns the ink of the scene's last solid.
-fn ink_of_last(scene: Scene) -> Bitmap {
-  (stage, ink) = (Stage(scene), engrave(scene))
-  Bitmap.filled_by(ink.width, ink.height(), (x, y) => {
-    ink.has(x, y) and front_hit(stage.bodies, stage.sight(x, y))?.body == stage.bodies.size - 1
-  })
-}
-
 // The viewer looks down on the flat top of this bottle, which is 100 mm above the table.
 const backdrop = "view above 90 base 7\nbottle size 100 stretch 10\n"
 
 test "a stalk stays whole where it rests on a solid that's listed first" {
   pear = "pear size 8 lift 100 tilt 135"
-  ink = ink_of_last(
-    scene_file.parse("label width 14 height 14 dpi 300\n{coarse_press}{backdrop}{pear}")
+  ink = ink_of_body(
+    Stage(scene_file.parse("label width 14 height 14 dpi 300\n{coarse_press}{backdrop}{pear}")),
+    1,
   )
   alone = engrave(
     scene_file.parse("label width 14 height 14 dpi 300\n{coarse_press}view above 90 base 7\n{pear}")
@@ -187,7 +137,8 @@ test "a solid behind a stalk, stem or neck takes nothing from it, however close 
   lean = "tilt {60 + rng.below(75)} turn {rng.below(360)} lift {100.0 + rng.float() / 2.0}"
   setup = "label width 14 height 14 dpi 254\npress line {line} gap {gap}\n{backdrop}"
   scene = scene_file.parse("{setup}{shape} size {size} stretch {stretch} {lean}")
-  (stage, ink) = (Stage(scene), ink_of_last(scene))
+  stage = Stage(scene)
+  ink = ink_of_body(stage, 1)
 
   // This stretch has the stalk, stem or neck, and its joins.
   spine = spine_of(stage.bodies[1], height * size)
@@ -200,7 +151,8 @@ test "a solid behind a stalk, stem or neck takes nothing from it, however close 
 test "a stalk stays on a pear that's sunk almost to its axis in another solid" {
   pear = "pear size 12 stretch 0.3 tilt 90 lift 98.95"
   scene = scene_file.parse("label width 16 height 14 dpi 600\n{coarse_press}{backdrop}{pear}")
-  (stage, ink) = (Stage(scene), ink_of_last(scene))
+  stage = Stage(scene)
+  ink = ink_of_body(stage, 1)
   spine = spine_of(stage.bodies[1], 1.17 * 12.0)
   expect count_pieces_along(ink, stage, spine[70..], 0.3) == 1
   expect count_pieces_along(ink, stage, [spine[99]], 0.3) == 1
@@ -235,7 +187,7 @@ test "a stalk or a stem that a ball grazes stays in one piece with its solid" {
   stage = Stage(scene_file.parse("{setup}\n{solids}"))
   spine = spine_of(stage.bodies[0], height)
   ends = [spine[0], spine[100]].map(point => pixel_of(stage, point))
-  for ink in inks_of_body(stage, 0) { expect is_joined(ink, ends, 32) }
+  for ink in drawn_and_saved(stage, 0) { expect is_joined(ink, ends, 32) }
 }
 
 test "a grazed stalk runs right to the label's edge" {
@@ -363,7 +315,7 @@ test "a narrow part grazed on one side is whole where a drawn line and a pixel s
   (foot, tip) = (pixel_of(stage, spine[0]), pixel_of(stage, spine[100]))
   reach = if narrow is :goblet { 15 } else { 2 * stage.scene.sizes().line + 6 }
   if not is_joined(engrave(alone.scene), [foot, tip], reach - 3) { return }
-  for ink in inks_of_body(stage, place) { expect is_joined(ink, [foot, tip], reach) }
+  for ink in drawn_and_saved(stage, place) { expect is_joined(ink, [foot, tip], reach) }
 }
 
 // Returns the pixels of a shape that have a side on its border.
@@ -404,7 +356,7 @@ test "a solid gains no ink from others in front of it, except along its outline"
   }
 
   stage = Stage(scene_file.parse(sitter.setup + sitter.solid + balls))
-  ink = both(engrave(stage.scene), pixels_of_body(stage, 0))
+  ink = ink_of_body(stage, 0)
   gained = both(ink, ink.difference(engrave(sitter.alone.scene)))
   along = brush.spread(outline_in_view(stage), stage.scene.sizes().line + 1)
   expect both(gained, along) == gained
@@ -415,7 +367,7 @@ test "a stalk, stem or neck that's hidden right across still stops a gap short" 
   setup = "label width 8 height 8 dpi 254\npress line 0.2 gap 0.4\nview above 1 base {2.0 - lift}\n"
   stage =
     Stage(scene_file.parse("{setup}{solid}\nlemon size 12 stretch 0.2 tilt 90 y -20 lift {lift}"))
-  ink = both(engrave(stage.scene), pixels_of_body(stage, 0))
+  ink = ink_of_body(stage, 0)
   margin = Brush.round(9)
     .paint_around(both(pixels_of_body(stage, 1), brush.spread(pixels_of_body(stage, 0), 1)))
   expect ink.count() > 100 and both(ink, margin).is_blank()
@@ -431,7 +383,7 @@ fn stops_a_gap_short(stage: Stage) -> Bool {
   })
 
   margin = Brush.round(2 * stage.scene.sizes().gap + 1).paint_around(hiding)
-  both(both(engrave(stage.scene), own), margin).is_blank()
+  both(ink_of_body(stage, 0), margin).is_blank()
 }
 
 test "a solid stops a gap short of any balls that hide both sides of its narrow part" (seed: u32) {
@@ -471,7 +423,7 @@ test "a repair doesn't shave a grazed neck away from its tip" {
     ball size 5.56 x 4.575 y -29.3 lift 47.74
     ball size 2.88 x -0.06 y -29.15 lift 49.78
     """
-  for ink in inks_of_body(Stage(scene_file.parse(text)), 0) {
+  for ink in drawn_and_saved(Stage(scene_file.parse(text)), 0) {
     expect is_joined(ink, [(97, 41), (87, 89)], 2)
   }
 }
@@ -488,7 +440,7 @@ test "a ball that touches one side of a stem two pixels wide doesn't hide the ot
   stage = Stage(scene_file.parse(text))
   spine = spine_of(stage.bodies[0], 9.0)
   ends = [spine[0], spine[100]].map(point => pixel_of(stage, point))
-  for ink in inks_of_body(stage, 0) { expect is_joined(ink, ends, 15) }
+  for ink in drawn_and_saved(stage, 0) { expect is_joined(ink, ends, 15) }
 }
 
 test "a grazed stalk keeps its tip where that's turned a little away from the viewer" {
@@ -504,5 +456,5 @@ test "a grazed stalk keeps its tip where that's turned a little away from the vi
   stage = Stage(scene_file.parse(text))
   spine = spine_of(stage.bodies[0], 1.17 * 9.0)
   ends = [spine[0], spine[100]].map(point => pixel_of(stage, point))
-  for ink in inks_of_body(stage, 0) { expect is_joined(ink, ends, 8) }
+  for ink in drawn_and_saved(stage, 0) { expect is_joined(ink, ends, 8) }
 }

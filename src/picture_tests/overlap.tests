@@ -1,9 +1,9 @@
 // Tests of whole pictures in which one solid hides part of another.
-import ./bitmap { Bitmap, neighbors }
-import ./engraver { engrave }
-import ./scene { Scene }
-import ./scene_file
-import ./stage { Stage }
+import ../bitmap { Bitmap, neighbors }
+import ../engraver { engrave }
+import ../scene { Scene }
+import ../scene_file
+import ../stage { Stage }
 
 // The label is 200 pixels square, and the press holds lines and gaps of 2 pixels.
 fn scene_of(lines: Str) -> Scene {
