@@ -372,6 +372,7 @@ pub fn draw(edit spots: List<List<Spot>>, bodies: [Body], sizes: Sizes) -> List<
         or (lists(edges, column, row, here.owner) and not here.is_clearly_nearer(there.depth))
     }
   } by {
+    // This holds however the two lie in depth.
     one_is_edge(spots[y][x], spots[row][column], bodies)
   }
 

@@ -1,6 +1,7 @@
 // The press's sizes, and each length that's worked out from them. All are in whole pixels.
 //
-// The code takes these lengths from here. Claims and tests spell them out, so that they check them.
+// The running code takes these lengths from here. The claims behind README.md spell them out again
+// on purpose, so that a slip here can't change both.
 
 // What the press can hold, rounded up. With no `dot`, that's 0, and no mark is smaller.
 pub data Sizes { line: Size, gap: Size, dot: Size }

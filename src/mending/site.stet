@@ -45,7 +45,7 @@ fn crop(spots: [List<Spot>], window: Window, is_chosen: pure fn(Spot) -> Bool) -
   Bitmap.filled_over(window, (x, y) => spots.get(y)?.get(x) is some(spot) and is_chosen(spot))
 }
 
-// New ink costs 1 where there's room, and more the more that a cutter crowds it.
+// New ink costs 1 where there's room, and more as a cutter crowds it.
 internal fn Site.price(self, x: Int, y: Int) -> Int {
   1 + max(side_step * @sizes.crowding_reach() - @clearances[y][x], 0)
 }
