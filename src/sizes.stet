@@ -3,8 +3,12 @@
 // The running code takes these lengths from here. The claims behind README.md spell them out again
 // on purpose, so that a slip here can't change both.
 
+// This is far more than a scene can ask for. It lets the lengths below be worked out for every
+// pixel with no test for overflow.
+pub type Width = Int where 0 <= it <= 1 << 30
+
 // What the press can hold, rounded up. With no `dot`, that's 0, and no mark is smaller.
-pub data Sizes { line: Size, gap: Size, dot: Size }
+pub data Sizes { line: Width, gap: Width, dot: Width }
 
 // A line or a gap is drawn one pixel wider, to make up for the steps in a slanted edge.
 pub fn Sizes.drawn_line(self) -> Size { @line + 1 }

@@ -14,7 +14,8 @@ pub type Stage {
   pub readonly width: Size,
   pub readonly height: Size,
   pub readonly forward: Vector,
-  spacing: F64,  // between stripes on a surface that faces the viewer, in mm
+  spacing: F64,    // between stripes on a surface that faces the viewer, in mm
+  rim_depth: F64,  // in mm
   // The steps from one pixel to the next, and the middle of the top left one.
   right: Vector,
   down: Vector,
@@ -39,6 +40,7 @@ pub fn Stage.new(scene: Scene) -> Stage {
     height,
     forward: vec3(0.0, above.cos(), -above.sin()),
     spacing: scene.spacing() * pixel,
+    rim_depth: F64(sizes.drawn_line()) * pixel,
     right,
     down,
     corner: right * (0.5 - F64(width) / 2.0) + down * (0.5 - F64(height) + scene.view.base / pixel),
@@ -73,7 +75,7 @@ pub fn Stage.point_at(self, x: Int, y: Int, depth: F32) -> Vector {
 
 // A rim may be seen edge on, so this takes in a drawn line's width of the wall below it.
 pub fn Stage.is_by_rim(self, body: Int, point: Vector) -> Bool {
-  @bodies[body].is_by_rim(point, F64(@sizes.drawn_line()) * @scene.label.pixel_size())
+  @bodies[body].is_by_rim(point, @rim_depth)
 }
 
 // Where two surfaces coincide, rounding leaves their depths less than this far apart, in mm.
