@@ -1,38 +1,51 @@
 # Still Life in Engraved Lines
 
-Draws fruit, bottles and bowls as black lines that wrap around their forms and swell in shadow, for
-printing in one ink. You arrange the solids, set a light, and state the thinnest line and gap that
-your press can hold. It saves the engraving, and a proof that marks likely clogs.
+This program draws fruit, bottles and bowls as black lines that wrap around their forms and swell in
+shadow, for a label that's printed in one ink. You arrange the solids, set a light, and state the
+thinnest line and gap that your press can hold. It saves the engraving, and a proof that marks where
+the paper is likely to clog with ink.
+
+## A first engraving
+
+A scene is a short text file. This one, examples/apple.txt, puts an apple on a table, on a label
+that's 40 mm square.
+
+    label width 40 height 40 dpi 600
+    press line 0.1 gap 0.1
+    table
+    apple size 20
+
+From the project's top folder, build the program. Then give it the scene, a name for the engraving
+and a name for the proof.
 
     stet build
-    tmp/main examples/still-life.txt tmp/label.svg tmp/proof.svg
-    tmp/main examples/goblet.txt tmp/goblet.ppm tmp/goblet-proof.ppm
+    tmp/main examples/apple.txt tmp/apple.svg tmp/proof.svg
 
-Each file's name chooses SVG or PPM. An SVG has its printed size, and the same shapes as the PPM.
-The proof shows the engraving in gray, and each likely clog in red on a patch where the paper is
-yellow and the ink is amber. A pinch up to two gaps long that's open at both ends isn't a clog,
-however narrow it is. It can also mark loose specks, and repair both (see below).
+The program saves both pictures, and prints this:
 
-The command prints the clogs' area. That's `0.00` only if there are none, and a smaller one than it
-can show is `less than 0.01`. If the press's gap rounds up to just one pixel, none can be found, so
-it saves both pictures and prints the least dpi that would do. It exits with 1 for a mistake in the
-scene, 2 for a wrong argument or a scene that can't be read, and 3 if a picture can't be saved.
+    Likely clogs cover 0.64 square mm.
 
-The first example has 29 million pixels, and takes about 6 seconds on four cores and 430 MB. Both
-grow with the number of pixels. A label of more than 500,000,000 is refused as a mistake in the scene,
-and one of that many takes about 100 seconds and 7 GB. A coarser press is slower too: with a line and
-a gap of 1 mm, it takes two to three times as long. A close-up of a stalk, stem or neck that another
-solid partly hides can take over twice the memory.
+Open tmp/apple.svg to see the engraving, and tmp/proof.svg to see where those clogs are. Each file's
+name chooses its format, which is SVG or PPM. An SVG has its printed size, and the same shapes as the
+PPM. For larger scenes, try examples/still-life.txt and examples/goblet.txt.
+
+## Reading the proof
+
+The proof shows the engraving in gray, and each likely clog in red. Each clog lies on a patch that
+reaches two gaps around it, where the paper is yellow and the ink is amber.
+
+A clog is paper with no room for a circle as wide as the press's gap. Paper is let off if it's within
+one gap, over paper, of a place that has room, or of the label's edge. So a pinch up to two gaps long
+that's open at both ends isn't a clog, however narrow it is.
+
+The area that's printed is `0.00` only if there are no clogs, and one that's too small to show is
+`less than 0.01`. If the press's gap rounds up to just one pixel, no clog can be found, so the program
+saves both pictures and prints the least dpi that would do.
 
 ## Scenes
 
 Each line is a subject and then its settings, in any order, and `#` starts a comment. Only the press
 has to be stated. Lengths are in mm on the printed label, and angles are in degrees.
-
-    press line 0.1 gap 0.1
-    table
-    bottle x -20 y 20 size 70
-    apple x 10 tilt 20
 
 | Subject | Setting | Meaning | Default |
 |-|-|-|-|
@@ -58,24 +71,32 @@ has to be stated. Lengths are in mm on the printed label, and angles are in degr
 | | `tone`, `gloss` | its own darkness, and its highlight, from 0 to 1 | by shape |
 | | `stripes` | `around` its axis, or `along` it. A stalk's always run along it | `around` |
 
-A narrow part, which is a stalk, a goblet's stem or a bottle's neck, that's too thin for the press is
-widened to one drawn line, which is the press's line in whole pixels and one more, so that it prints in one piece with
-its solid. A stalk that's shorter than the press's line, or a whole solid that's thinner than it, may
-be left out.
+The press's line and gap are each rounded up to whole pixels, and drawn one pixel wider still, so a
+low dpi gives coarser lines. This page calls those widths a *drawn line* and a *drawn gap*.
 
-The lines behind a solid stop a gap short of it, with two exceptions. There the paper between the
-two solids narrows instead, and can then be a clog like any other.
+## Outlines and narrow parts
+
+A solid's *outline* is its border as you see it. The line that's drawn along it, or along a fold or a
+crease, is a *contour*. A *narrow part* is a fruit's stalk, a goblet's stem or a bottle's neck.
+
+A narrow part that's too thin for the press is widened to one drawn line, so that it prints in one
+piece with its solid. A stalk that's shorter than the press's line, or a whole solid that's thinner
+than it, may be left out.
+
+The lines behind a solid stop a gap short of it. In two cases a line is *mended*, which means that
+ink is added to keep it whole. There the paper between the two solids narrows, and can then be a clog
+like any other.
 
 - A rim's line stays whole wherever the rim is in front. It's only left out where all that shows of
   the bowl or goblet is thinner than the press's line.
-- A stalk, stem or neck that's grazed on one side only stays whole wherever one drawn line and one
-  more pixel of its width are in view. The ink that's added runs along its solid's own outline, where
-  that's in view. Where less shows, it counts as hidden, and may be parted. One that's been widened
-  has no pixel to spare, so a solid that touches it may part it.
+- A narrow part that's grazed on one side only stays whole wherever one drawn line and one more pixel
+  of its width are in view. The ink that's added runs along its solid's own outline, where that's in
+  view. Where less shows, it counts as hidden, and may be parted. One that's been widened has no
+  pixel to spare, so a solid that touches it may part it.
 
 Where other solids hide the outline on both sides, at the same height or at different ones, the
 solid's own lines are enough. They stop a gap short, and it may be parted there. That includes one
-solid that hides a stalk, stem or neck right across.
+solid that hides a narrow part right across.
 
 ## A panel for lettering
 
@@ -86,8 +107,8 @@ behind it, and takes every pixel that it covers, even partly. It may hang over t
 miss the label. It has no border, no shadow and no mark in the proof.
 
 Lines run right up to it. Where its edge leaves a sliver or a corner that's thinner than the press's
-line, that's trimmed off, even where it parts a contour, a stalk, a stem or a neck. The proof, what's
-printed and any repair all go by the engraving with its panel, so a stub that it leaves can be a speck.
+line, that's trimmed off, even where it parts a contour or a narrow part. The proof, what's printed
+and any repair all go by the engraving with its panel, so a stub that it leaves can be a speck.
 
 ## Specks and repair
 
@@ -110,65 +131,93 @@ applies:
 - `All were repaired.`
 - `Some are left. See the proof.`
 
-Repairing an example takes up to half as long again, and two fifths more memory. The largest label
-then needs 10 GB.
+## Exit codes and limits
 
-## What's proved, and what's tested
+The program exits with 1 for a mistake in the scene, with 2 for a wrong argument or a scene that can't
+be read, and with 3 if a picture can't be saved. A label of more than 500,000,000 pixels is refused as
+a mistake in the scene.
 
-These are proved for any run that finishes. A drawn line or gap is your press's, rounded up to whole
-pixels, and one pixel more. Distances from an edge, a clog or a speck are taken across and down.
+Time and memory both grow with the number of pixels. examples/still-life.txt has 29 million, and takes
+about 6 seconds on four cores and 430 MB. The largest label takes about 100 seconds and 7 GB. A
+coarser press is slower too: with a line and a gap of 1 mm, it takes two to three times as long. A
+close-up of a narrow part that another solid partly hides can take over twice the memory.
+
+Repairing one of the larger examples takes up to half as long again, and two fifths more memory. The
+largest label then needs 10 GB.
+
+## What's proved
+
+These are proved for any run that finishes. Distances from an edge, a clog or a speck are taken across
+and down.
 
 - **Pure ink or paper.** Each pixel in a PPM engraving's rows is pure black or pure white.
 - **Crosshatching.** A second set of lines is cut only where the first has swollen until its gaps
   are down to one drawn gap, and is still too light. Until then, wherever there's room for a line,
   the first set follows the tone to within half a drawn line. No line or gap is given a width less
-  than a drawn one. Finding a pixel's tone and its place among the stripes, which way the lines run,
-  and drawing them at those widths, are only tested.
+  than a drawn one.
 - **What's in front.** Each pixel belongs to the nearest solid that's seen there, or else to the
   table. Before any repair, it's inked only by that surface's own lines, or within two drawn lines of
-  that solid's own edge, fold or crease. One solid's ink never lies side by side with another's, or
-  the table's. For ink that keeps a line whole, that last rule is checked on every pixel, and the run
-  stops if the check fails. Placing the solids, working out where each is seen, finding folds and
-  creases, that contours are drawn in full, and that a narrow part's added ink follows the outline and not a
-  crease, are only tested.
-- **No thin marks.** All of the ink could be painted with a round brush as wide as the press's line.
-  The brush is made of pixels, so on a slant it can be a fraction of one narrower. This doesn't cover
-  the neck where two marks just touch, which can be much thinner than the line.
-- **Clogs.** A clog is paper with no room for a circle as wide as the press's gap. Paper is let off if
-  it's within one gap, over paper, of a place that has room, or of the label's edge. The proof is red
-  exactly on the saved engraving's clogs, and gray or amber exactly on its ink. More than two gaps
-  from any clog or speck, it has only gray, bare paper and a repair's changes. That the yellow patches
-  are drawn is only tested.
+  that solid's own edge, fold or crease. Before any mend or repair, one solid's ink never lies side by
+  side with another's, or the table's.
+- **No thin marks.** Before any repair, all of the ink could be painted with a round brush as wide as
+  the press's line. The brush is made of pixels, so on a slant it can be a fraction of one narrower.
+  This doesn't cover the place where two marks just touch, which can be much thinner than the line.
+- **Clogs.** The proof is red exactly on the saved engraving's clogs, and gray or amber exactly on its
+  ink. More than two gaps from any clog or speck, it has only gray, bare paper and a repair's changes.
 - **A clean result.** `All were repaired.` or `Nothing needed repair.` is chosen only if the saved
-  engraving has no likely clog and no speck. Counting specks, and that nothing else is taken for one,
-  are only tested.
+  engraving has no likely clog and no speck.
 - **What a repair changed.** In the proof, each added pixel is amber. Each removed one is blue, unless
   the mark for a clog or a speck that's left covers it. Without `repair yes`, or with a gap of one
   pixel, nothing is changed.
-- **A bare panel.** Before any repair, the engraving has no ink in the panel's pixels. Which pixels
-  those are, that the rest is drawn as it would be without the panel, and that a scene with no panel
-  is unchanged, are only tested.
+- **A bare panel.** Before any repair, the engraving has no ink in the panel's pixels.
 - **Your files.** A run that succeeds saves the scene's engraving, and then the proof of that
   engraving, and nothing else. Before each save, the system has said that the file isn't your scene,
-  and before the second, that it isn't the engraving. That this catches links is only tested.
-  Saving a file whole or not at all is left to Stet's library.
-- **A label's size.** No label of more than 500,000,000 pixels is accepted. That one of just that many
-  is accepted is only tested.
-- **No microns.** No `line`, `gap` or `dot` of more than 10 mm is accepted. That one of just 10 is
-  accepted, and the message's words, are only tested.
+  and before the second, that it isn't the engraving.
+- **Limits.** No label of more than 500,000,000 pixels is accepted, and nor is a `line`, `gap` or `dot`
+  of more than 10 mm.
 
-Every repair is checked before it's saved, and the run stops if the check fails. The check is proved
-to pass only if:
+## What's checked on every run
 
-- there's no thin mark, in the sense above
-- no added ink is in the panel, or touches another solid's ink or the table's, even at a corner
-- every change is on a speck that was found, or within two drawn lines and two drawn gaps of a clog
+The program checks these rules as it works, and stops without saving if one is broken. Each check is
+proved to pass only if its rule holds.
 
-That a repair succeeds at all, opens long clogs, makes no new clog or speck, and breaks no contour,
-rim, stalk, stem or neck, is only tested.
+- No ink that a mend adds lies side by side with another solid's, or the table's.
+- A repaired engraving has no thin mark, in the sense above.
+- No ink that a repair adds is in the panel, or touches another solid's ink or the table's, even at a
+  corner.
+- Every change that a repair makes is on a speck that was found, or within two drawn lines and two
+  drawn gaps of a clog.
 
-Several of those rules rely on steps that are only tested: reading the scene, turning mm into whole
-pixels, writing the SVG and PPM files, the proof's exact colors, and printing the words and numbers.
-The proofs limit where ink may be, so that the lines are there at all is only tested too. So are
-lighting and shadows, spacing, adding and dropping stripes, and that rims, stalks, stems and necks
-print whole. Array bounds and arithmetic that aren't proved are checked as it runs.
+Array bounds and arithmetic that aren't proved are also checked as it runs.
+
+## What's only tested
+
+Everything else is only tested, including some steps that the proved rules rely on. The proofs limit
+where ink may be, so even that the lines are there at all is only tested.
+
+- **The scene.** Tests cover reading it, turning mm into whole pixels and the words of each message.
+  They show that a label of just 500,000,000 pixels is accepted, and so is a size of just 10 mm.
+- **Shading.** Tests cover placing the solids, working out where each is seen, and lighting and
+  shadows. They cover finding a pixel's tone and its place among the stripes, which way the lines run,
+  spacing, adding and dropping stripes, and drawing the lines at the widths that were chosen.
+- **Whole lines.** Tests cover finding folds and creases. They check that contours are drawn in full,
+  that rims and narrow parts print whole, and that a narrow part's mend follows the outline and not a
+  crease.
+- **Specks and repair.** Tests cover counting specks, and that nothing else is taken for one. They
+  check that a repair succeeds at all, opens long clogs, makes no new clog or speck, and breaks no
+  contour, rim or narrow part.
+- **The panel.** Tests check which pixels it takes, and that the rest is drawn as it would be without
+  it.
+- **The output.** Tests cover writing the SVG and PPM files, the proof's exact colors and its yellow
+  patches, and printing the words and numbers. They check that a link to your scene or your engraving
+  is caught. Saving a file whole or not at all is left to Stet's library.
+
+## Working on the code
+
+Start at src/artwork.stet, which engraves a scene, finds its faults and repairs them. Every length that
+comes from the press is in src/sizes.stet, and src/mending/mending.stet explains how lines are kept
+whole. NOTES.md has the rules that must always hold.
+
+A module's tests are beside it. Tests of the whole command are in src/command_tests, and tests of whole
+pictures are in src/picture_tests. To check a change, run `stet prove --thorough` and then
+`stet test --thorough --scripts`.
