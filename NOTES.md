@@ -26,7 +26,7 @@ README.md says what a drawn line, a narrow part and a mend are.
 
 - "A single set of lines" is the set at the spacing that it has at that spot. No stripe is dropped to put off crosshatching.
 - A speck is measured in whole pixels, and pixels that touch at a corner are joined. A whole tiny solid, or a cropped piece, can be one.
-- A clog's length is taken as half of its outline, so a curled one counts in full, and a slanted one for more.
+- A clog's length is taken as half of its perimeter, so a curled one counts in full, and a slanted one for more.
 - Opening thins the lines beside a clog if it can. If not, it may remove a stretch of a line that isn't a contour, and any speck that this leaves.
 - A solid's ink is never added outside that solid, so a notch in its outline can be opened, but not filled.
 - A speck stays if removing it would leave a clog that can't be opened, unless a fill then joins it to other ink.
@@ -41,7 +41,7 @@ README.md says what a drawn line, a narrow part and a mend are.
 - Every solid casts a shadow. Wherever one hides the whole light, that's as dark as a ball's, however thin its wall. Its edges are soft.
 - A bottle's or a goblet's highlight is a streak along its axis, however it leans.
 - The table's lines are 0.8 of `spacing` apart. Stripes within a quarter of the least spacing start to be dropped, so asking for the very least gives about twice that.
-- Where two solids are within 8 pixels of each other in depth, the one that's listed first gets the contour, unless the other is in front with a thin narrow part, its join, or the line of a rim. Where they coincide, only that one is drawn.
+- Where two solids are within 8 pixels of each other in depth, the one that's listed first gets the contour, unless the other is in front with a thin stalk, stem or neck, its join, or the line of a rim. Where they coincide, only that one is drawn.
 - There's no perspective: moving a solid back raises it on the label, and doesn't shrink it.
 - Solids may pass through each other, and the label's edge crops them, without a warning.
 - A `spacing` with no room for a line and a gap is refused, and so are a line and a gap that don't fit on the label, which is said even if one of them is also more than 10 mm.

@@ -92,7 +92,7 @@ fn open_long_clogs(edit plate: Plate, clogs: Bitmap) {
   }
 }
 
-// This is half of a clog's outline, which is never too little, however it curves.
+// This is half of a clog's perimeter, which is never too little, however it curves.
 fn length_of(clog: [Pixel], clogs: Bitmap) -> Int {
   clog.sum(((x, y)) => neighbors(x, y).count(((column, row)) => not clogs.has(column, row))) / 2
 }
